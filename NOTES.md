@@ -1,0 +1,38 @@
+# Notes
+
+## Open questions
+- **When a weapon and a creature are both edited, which edit caused their matchup to change?** The brief doesn't say. Here it's each edit that pushed the hits the way that they went, alone or on top of the other. If both did, the matchup is under both, and says so.
+- **May one person both draft and release?** Here a designer can't release and a producer can't edit, but an admin can do both.
+- **Are released notes public?** Here they are, with no account, since anyone can join as a player anyway.
+
+## Rules that always hold
+Who may see and do what:
+
+| | Read released notes and numbers | Follow | See drafts | Edit drafts | Preview and release | Manage people |
+|-|-|-|-|-|-|-|
+| Visitor | yes | | | | | |
+| Player | yes | yes | | | | |
+| Designer | yes | yes | yes | yes | | |
+| Producer | yes | yes | yes | | yes | |
+| Admin | yes | yes | yes | yes | yes | yes |
+
+1. Armor comes off every hit, and the hits to win are the fewest whole hits that use up a creature's health.
+2. Every number that a patch changes is in its notes.
+3. Every matchup whose hits change is in the notes, under an edit that caused it, even if the other side wasn't edited.
+4. A matchup whose hits don't change is never in the notes.
+5. Players never see a draft.
+6. A release is refused if the draft has been edited since that producer's preview, even if the edit was undone.
+7. What's released is what the producer previewed, so a release is also refused if another patch has come out since.
+8. Numbers and notes come out together, and a released patch is never changed or removed.
+9. Only I can change what I follow.
+
+## Other rules
+- A weapon whose damage is no more than a creature's armor can't win. There's no least damage for a hit.
+- Damage and armor are whole numbers from 0 to 9,999,999, and health is from 1.
+- Adding, retiring or renaming a weapon or a creature is an edit too. Matchups that begin or end with it are listed under it.
+- A weapon can't become a creature, and no two weapons, or two creatures, are released with the same name.
+- Several drafts can be open, and any designer can edit or discard any of them.
+- A draft holds only the numbers that it changes. The rest follow whatever is released meanwhile, and an edit to something that has since been retired is dropped.
+- A draft that changes nothing can't be released.
+- Patches are numbered from 1 in the order of their release. A mistake is put right by another patch.
+- Everyone who joins is a player, until an admin gives them another role.
