@@ -1,0 +1,18 @@
+// The game's numbers: its weapons and its creatures.
+
+// A form shows the message that follows each `where`.
+pub type Name = Text
+  where not it.is_blank() and it.char_count() <= 40, "Enter a name of up to 40 characters."
+
+pub type Points = Int where 0 <= it <= 9_999_999, "Enter a whole number from 0 to 9,999,999."
+pub type Health = Int where 1 <= it <= 9_999_999, "Enter a whole number from 1 to 9,999,999."
+
+pub data Weapon { damage: Points }
+pub data Creature { health: Health, armor: Points }
+pub type Stats = weapon(Weapon) | creature(Creature)
+
+// A weapon or a creature.
+pub data Entry { name: Name, stats: Stats }
+
+// Everything in the game at one time, by id. An entry keeps its id when it's renamed.
+pub type Roster = Map<Text, Entry>
