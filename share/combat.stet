@@ -1,0 +1,57 @@
+// How a fight between a weapon and a creature goes.
+import ./roster { Creature, Entry, Health, Points, Weapon }
+
+pub type Outcome =
+  | hits(Health)  // At worst each hit does 1 damage, so there are no more hits than health.
+  | cannot_win
+  | no_fight  // One of the two isn't in the game, or they're both of one kind.
+
+pub fn damage_per_hit(weapon: Weapon, creature: Creature) -> Points {
+  max(0, weapon.damage - creature.armor)
+}
+
+pub fn fight(weapon: Weapon, creature: Creature) -> Outcome {
+  // That many hits use up the creature's health, and one fewer doesn't.
+  spec dealt = weapon.damage - creature.armor
+  claim match result {
+    :hits(count) => (count - 1) * dealt < creature.health <= count * dealt
+    :cannot_win => dealt <= 0
+    :no_fight => false
+  }
+
+  per_hit = damage_per_hit(weapon, creature)
+  if per_hit == 0 { :cannot_win } else { :hits(creature.health.ceil_div(per_hit)) }
+}
+
+// The fight between two entries, whichever of them is the weapon.
+pub fn outcome(one: Entry?, other: Entry?) -> Outcome {
+  match (one?.stats, other?.stats) {
+    (some(:weapon(weapon)), some(:creature(creature))) => fight(weapon, creature)
+    (some(:creature(creature)), some(:weapon(weapon))) => fight(weapon, creature)
+    else => :no_fight
+  }
+}
+
+// Which way a matchup has moved, from the player's side.
+pub type Shift = same | easier | harder | begins | ends
+
+pub table shift(before: Outcome, after: Outcome) -> Shift {
+  :no_fight   | :no_fight   => :same
+  :no_fight   | _           => :begins
+  _           | :no_fight   => :ends
+  :cannot_win | :cannot_win => :same
+  :cannot_win | _           => :easier
+  _           | :cannot_win => :harder
+  :hits(was)  | :hits(now)  => if now > was { :harder } else if now < was { :easier } else { :same }
+}
+
+claim every before: Outcome {
+  every after: Outcome { (shift(before, after) is :same) == (before == after) }
+}
+
+pub proof fn outcome_is_the_fight(one: Entry, other: Entry) {
+  claim outcome(one, other) == outcome(other, one)
+  claim if one.stats is :weapon(weapon) and other.stats is :creature(creature) {
+    outcome(one, other) == fight(weapon, creature)
+  }
+}
