@@ -16,3 +16,10 @@ pub data Entry { name: Name, stats: Stats }
 
 // Everything in the game at one time, by id. An entry keeps its id when it's renamed.
 pub type Roster = Map<Text, Entry>
+
+pub table Kind | title: Str | plural: Str {
+  weapon       | "Weapon"   | "Weapons"
+  creature     | "Creature" | "Creatures"
+}
+
+pub fn Entry.kind(self) -> Kind { if @stats is :weapon(_) { :weapon } else { :creature } }

@@ -1,0 +1,30 @@
+// What has happened to a weapon or a creature between two versions of the game.
+import ./roster { Entry, Kind, Roster }
+
+// `before` is none for an entry that's new, and `after` for one that's retired.
+pub data Change { key id: Text, before: Entry?, after: Entry? }
+
+pub fn Change.between(before: Roster, after: Roster, id: Str) -> Change {
+  Change { id, before: before.get(id), after: after.get(id) }
+}
+
+pub fn Change.is_edit(self) -> Bool { @before != @after }
+
+pub fn Change.name(self) -> Text { @after?.name else @before?.name else "" }
+
+pub fn Change.kind(self) -> Kind { @after?.kind() else @before?.kind() else :weapon }
+
+// Lists everything that's in either version, edited or not. Weapons come first, by name.
+pub fn lineup(before: Roster, after: Roster) -> List<Change> {
+  claim every change in result { change == Change.between(before, after, change.id) }
+  claim every id: Text {
+    if before.has(id) or after.has(id) { result.has(Change.between(before, after, id)) }
+  }
+
+  ids = after.keys() + before.keys().filter(id => not after.has(id))
+  prove every id: Text { if before.has(id) or after.has(id) { ids.has(id) } }
+  var everything = ids.map(id => Change.between(before, after, id))
+  prove every id in ids { everything.has(Change.between(before, after, id)) }
+  everything.sort_by(change => (Int(change.kind()), change.name().lower_ascii()))
+  everything
+}

@@ -1,0 +1,123 @@
+// Writes the patch notes, by comparing every weapon with every creature in two versions of the
+// game.
+import ./changes { Change }
+import ./combat { Outcome, outcome, shift }
+import ./roster { Roster }
+
+// Whose edit changed a matchup.
+pub type Cause = own_edit | opponents_edit | both_edits
+
+// A matchup that has changed, as one of its two sides sees it.
+pub data Matchup {
+  key opponent_id: Text,
+  opponent_name: Text,
+  before: Outcome,
+  after: Outcome,
+  cause: Cause,
+}
+
+// An edit, and the changes in matchups that it caused.
+pub data Note { change: Change, matchups: List<Matchup> }
+
+// The notes for a patch that takes the game from `before` to `after`.
+pub fn between(before: Roster, after: Roster) -> List<Note> {
+  // Every entry that differs has a note, with its true numbers, and no other entry has one.
+  claim every id: Text {
+    if before.get(id) != after.get(id) {
+      any note in result { note.change.id == id }
+    }
+  }
+
+  claim every note in result {
+    note.change.before == before.get(note.change.id)
+      and note.change.after == after.get(note.change.id)
+      and note.change.before != note.change.after
+  }
+
+  // Every matchup whose hits differ is listed, under one side or the other.
+  claim every one: Text {
+    every other: Text {
+      if outcome_in(before, one, other) != outcome_in(after, one, other) {
+        lists(result, one, other) or lists(result, other, one)
+      }
+    }
+  }
+
+  // Whatever is listed has its true hits, and they differ.
+  claim every note in result {
+    every matchup in note.matchups {
+      matchup.before == outcome_in(before, note.change.id, matchup.opponent_id)
+        and matchup.after == outcome_in(after, note.change.id, matchup.opponent_id)
+        and matchup.before != matchup.after
+    }
+  }
+
+  everything = changes.lineup(before, after)
+  everything.filter(change => change.is_edit()).map(change => note_on(change, everything))
+}
+
+spec fn outcome_in(roster: Roster, one: Str, other: Str) -> Outcome {
+  outcome(roster.get(one), roster.get(other))
+}
+
+spec fn lists(notes: [Note], id: Str, opponent_id: Str) -> Bool {
+  any note in notes {
+    note.change.id == id and any matchup in note.matchups { matchup.opponent_id == opponent_id }
+  }
+}
+
+fn note_on(change: Change, everything: [Change]) -> Note {
+  claim result.change == change
+  claim every opponent in everything {
+    if has_moved(change, opponent) and is_cause(change, opponent) {
+      any it in result.matchups { it.opponent_id == opponent.id }
+    }
+  }
+  claim every it in result.matchups {
+    any opponent in everything { has_moved(change, opponent) and it == matchup(change, opponent) }
+  }
+
+  caused = changed_matchups(change, everything).filter(it => it.cause is not :opponents_edit)
+  Note { change, matchups: caused }
+}
+
+// All of an entry's matchups that have changed, whoever was edited.
+pub fn changed_matchups(own: Change, opponents: [Change]) -> List<Matchup> {
+  opponents.filter(opponent => has_moved(own, opponent)).map(opponent => matchup(own, opponent))
+}
+
+fn has_moved(own: Change, opponent: Change) -> Bool {
+  outcome(own.before, opponent.before) != outcome(own.after, opponent.after)
+}
+
+fn matchup(own: Change, opponent: Change) -> Matchup {
+  Matchup {
+    opponent_id: opponent.id,
+    opponent_name: opponent.name(),
+    before: outcome(own.before, opponent.before),
+    after: outcome(own.after, opponent.after),
+    cause: match (is_cause(own, opponent), is_cause(opponent, own)) {
+      (true, true) => :both_edits
+      (true, false) => :own_edit
+      (false, _) => :opponents_edit
+    },
+  }
+}
+
+// An edit is a cause if it pushes the matchup the way that it went, either alone or on top of the
+// opponent's edit. So a stronger sword is never blamed for a longer fight.
+fn is_cause(own: Change, opponent: Change) -> Bool {
+  if own.before?.kind() != own.after?.kind() { return true }
+
+  (before, after) = (outcome(own.before, opponent.before), outcome(own.after, opponent.after))
+  alone = shift(before, outcome(own.after, opponent.before))
+  on_top = shift(outcome(own.before, opponent.after), after)
+  overall = shift(before, after)
+  overall is :easier | :harder and (alone == overall or on_top == overall)
+}
+
+// A matchup that has changed always has a cause, and only an edit is ever one.
+pub proof fn every_move_has_a_cause(one: Change, other: Change) {
+  claim if has_moved(one, other) { is_cause(one, other) or is_cause(other, one) }
+  claim if is_cause(one, other) { one.is_edit() }
+}
