@@ -22,7 +22,10 @@ pub fn lineup(before: Roster, after: Roster) -> List<Change> {
   }
 
   ids = after.keys() + before.keys().filter(id => not after.has(id))
-  prove every id: Text { if before.has(id) or after.has(id) { ids.has(id) } }
+  prove every id: Text {
+    if before.has(id) or after.has(id) { ids.has(id) }
+  }
+
   var everything = ids.map(id => Change.between(before, after, id))
   prove every id in ids { everything.has(Change.between(before, after, id)) }
   everything.sort_by(change => (Int(change.kind()), change.name().lower_ascii()))

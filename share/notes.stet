@@ -73,8 +73,11 @@ fn note_on(change: Change, everything: [Change]) -> Note {
       any it in result.matchups { it.opponent_id == opponent.id }
     }
   }
+
   claim every it in result.matchups {
-    any opponent in everything { has_moved(change, opponent) and it == matchup(change, opponent) }
+    any opponent in everything {
+      has_moved(change, opponent) and it == matchup(change, opponent)
+    }
   }
 
   caused = changed_matchups(change, everything).filter(it => it.cause is not :opponents_edit)

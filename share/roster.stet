@@ -22,4 +22,6 @@ pub table Kind | title: Str | plural: Str {
   creature     | "Creature" | "Creatures"
 }
 
-pub fn Entry.kind(self) -> Kind { if @stats is :weapon(_) { :weapon } else { :creature } }
+pub fn Entry.kind(self) -> Kind {
+  if @stats is :weapon(_) { :weapon } else { :creature }
+}

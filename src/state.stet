@@ -3,23 +3,12 @@
 import server/members
 import server/saved_state
 import server/store
-import ../share/roster { Roster }
+import ./patch_draft { Contents }
 import ./roles { Role }
 
 // A form shows the message that follows each `where`.
 pub type UserName = Text
   where not it.is_blank() and it.char_count() <= 100, "Enter a name of up to 100 characters."
-
-pub type Title = Text
-  where not it.is_blank() and it.char_count() <= 80, "Enter a title of up to 80 characters."
-
-pub type Summary = Text where it.char_count() <= 2_000, "Keep the summary to 2,000 characters."
-
-// The words at the top of a patch's notes.
-pub data Heading { title: Title, summary: Summary = "" }
-
-// What a patch says. It holds all of the game's numbers, and not only those that it changes.
-pub data Contents { heading: Heading, roster: Roster }
 
 pub data Patch { contents: Contents, released_at: Moment }
 

@@ -1,5 +1,6 @@
 // These tests break each rule in `State.rules` on purpose. The mutations never do, so nothing else
 // would notice if a rule were weakened or removed.
+import ./patch_draft { Heading, Title }
 
 fn patch_titled(title: Title) -> Patch {
   contents = Contents { heading: Heading { title }, roster: Map() }

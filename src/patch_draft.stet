@@ -1,0 +1,101 @@
+// A patch that's being written. It holds only its own edits, so that it doesn't undo another patch
+// that's released meanwhile.
+import ../share/roster { Creature, Entry, Roster }
+
+pub type Title = Text
+  where not it.is_blank() and it.char_count() <= 80, "Enter a title of up to 80 characters."
+
+pub type Summary = Text where it.char_count() <= 2_000, "Keep the summary to 2,000 characters."
+pub type Reason = Text where it.char_count() <= 500, "Keep the reason to 500 characters."
+
+// The words at the top of a patch's notes.
+pub data Heading { title: Title, summary: Summary = "" }
+
+// What a patch says. It holds all of the game's numbers, and not only those that it changes.
+// `reasons` has what the designers said about their edits, by the entry's id.
+pub data Contents { heading: Heading, roster: Roster, reasons: Map<Text, Text> = Map() }
+
+// `was` is the entry as it was live when the designer made the edit.
+pub type Proposal = add(Entry) | change(was: Entry, now: Entry) | retire
+
+pub data DraftEdit { proposal: Proposal, reason: Reason }
+
+// `edits` goes by the entry's id, and `revision` goes up each time that the draft is edited.
+pub data PatchDraft {
+  heading: Heading,
+  edits: Map<Text, DraftEdit> = Map(),
+  revision: Int = 1,
+  editor_id: Text,
+  edited_at: Moment,
+}
+
+// What the patch would say if it were released on top of `current`.
+pub fn PatchDraft.contents(self, current: Roster) -> Contents {
+  // A draft changes nothing that it has no edit for.
+  claim every id: Text {
+    if not @edits.has(id) { result.roster.get(id) == current.get(id) }
+  }
+
+  var roster = copy current, reasons = Map<Text, Text>()
+  for id, drafted in @edits {
+    edited = drafted.proposal.applied_to(current.get(id))
+    if edited == current.get(id) { continue }
+    if edited is some(entry) { roster[id] = entry } else { _ = roster.swap_remove(id) }
+    if not drafted.reason.is_blank() { reasons[id] = drafted.reason }
+  }
+
+  Contents { heading: @heading, roster, reasons }
+}
+
+pub fn Proposal.applied_to(self, current: Entry?) -> Entry? {
+  match self {
+    :add(entry) => entry
+    :change(was, now) => merged(was, now, try current)
+    :retire => none
+  }
+}
+
+// Takes from `now` just what the designer changed, and the rest from `current`.
+fn merged(was: Entry, now: Entry, current: Entry) -> Entry {
+  claim if current == was { result == now }
+  claim if now == was { result == current }
+
+  stats = match (was.stats, now.stats, current.stats) {
+    (:creature(seen), :creature(typed), :creature(saved)) => :creature(Creature {
+      health: if typed.health == seen.health { saved.health } else { typed.health },
+      armor: if typed.armor == seen.armor { saved.armor } else { typed.armor },
+    })
+    else => if now.stats == was.stats { copy current.stats } else { copy now.stats }
+  }
+
+  Entry { name: if now.name == was.name { current.name } else { now.name }, stats }
+}
+
+// Records that the entry should go from `current` to `wanted`, in place of any earlier edit to it.
+pub fn PatchDraft.propose(edit self, id: Str, current: Entry?, wanted: Entry?, reason: Reason) {
+  claim if wanted == current {
+    not @edits.has(id)
+  } else {
+    @edits.get(id) is some(drafted) and drafted.proposal.applied_to(current) == wanted
+  }
+
+  claim @revision == old @revision
+
+  if wanted == current {
+    _ = @edits.swap_remove(id)
+    return
+  }
+
+  proposal: Proposal = match (current, wanted) {
+    (some(was), some(now)) => :change(was, now)
+    (none, some(entry)) => :add(entry)
+    (_, none) => :retire
+  }
+
+  @edits[id] = DraftEdit { proposal, reason }
+}
+
+// Whether another patch has changed this entry since the draft's edit to it was made.
+pub fn PatchDraft.is_overtaken(self, id: Str, current: Roster) -> Bool {
+  @edits.get(id)?.proposal is some(:change(was, _)) and current.get(id) != was
+}
