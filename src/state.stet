@@ -1,9 +1,11 @@
 // What the server saves, and the rules that it follows. Rows are held in memory, and each change is
 // synced to a log on disk before the reply is sent.
 import server/members
+import server/private_rows { Private }
 import server/saved_state
 import server/store
-import ./patch_draft { Contents }
+import ../share/roster { Roster }
+import ./patch_draft { Contents, PatchDraft }
 import ./roles { Role }
 
 // A form shows the message that follows each `where`.
@@ -15,7 +17,8 @@ pub data Patch { contents: Contents, released_at: Moment }
 pub type State {
   // By user id. Show these to others, and not email addresses.
   pub names: store.Table<Text, UserName> = store.Table(),
-  pub patches: store.Table<Int, Patch> = store.Table(),  // by number, from 1
+  pub patches: store.Table<Int, Patch> = store.Table(),                // by number, from 1
+  pub drafts: store.Table<Text, Private<PatchDraft>> = store.Table(),  // by id
 }
 
 pub State is store.Tables
@@ -41,7 +44,7 @@ pub State is saved_state.Stored {
   // This runs after every change, whichever mutation, job or sign-up made it. If a rule is broken,
   // nothing is saved. `stet prove` shows that no mutation breaks one that has a `proved require`.
   fn rules(before: State, after: State, edit tx: saved_state.Tx) {
-    State { names, patches } = after
+    State { names, patches, drafts } = after
     role = roles.with_rank(tx.role)
 
     only_own_name = names.all_changes(before.names, (member_id, _, _) => member_id == tx.user_id)
@@ -50,8 +53,54 @@ pub State is saved_state.Stored {
       only_own_name or role.may(:manage_people),
     )
 
+    only_designers = role.may(:edit_drafts) or drafts.all_changes(before.drafts, (_, _, _) => false)
+    kept_designers = tx.keeps_rule("only a designer can change a draft", only_designers)
+    proved require kept_designers
+
+    reader = private_rows.read_as(studio)
+    edits_count = drafts.all_changes(before.drafts, (_, old_row, new_row) => {
+      (some(was), some(now)) = (old_row, new_row) else return true
+      (now.read(reader)?.revision else 0) > (was.read(reader)?.revision else 0)
+    })
+
+    kept_revisions = tx.keeps_rule("each edit to a draft raises its revision", edits_count)
+    proved require kept_revisions
+
     patches_stay = patches.all_old_rows(before.patches, _ => false)
     kept_patches = tx.keeps_rule("a released patch is never changed or removed", patches_stay)
     proved require kept_patches
   }
+}
+
+// The owner of every private row.
+pub const studio = "studio"
+
+pub fn for_studio<T>(take row: T) -> Private<T> { Private(studio, row) }
+
+pub fn State.next_number(self) -> Int { @patches.size() + 1 }
+
+// The game's numbers as that patch left them. There are none before the first.
+pub fn State.roster_at(self, number: Int) -> Roster {
+  @patches.get(number)?.contents.roster else Map()
+}
+
+pub fn State.live_roster(self) -> Roster { @roster_at(@patches.size()) }
+
+// Saves `edited` as the draft's next revision. Saving it as it was isn't an edit.
+pub fn State.revise_draft(
+  edit self,
+  tx: saved_state.Tx,
+  id: Str,
+  saved: PatchDraft,
+  edited: PatchDraft,
+) {
+  if edited == saved { return }
+  revised = PatchDraft {
+    ..edited,
+    revision: saved.revision + 1,
+    editor_id: tx.user_id,
+    edited_at: tx.now,
+  }
+
+  @drafts.put(id, for_studio(revised))
 }

@@ -7,9 +7,15 @@ fn patch_titled(title: Title) -> Patch {
   Patch { contents, released_at: Moment.epoch() }
 }
 
+fn draft_titled(title: Title, revision: Int) -> Private<PatchDraft> {
+  heading = Heading { title }
+  for_studio(PatchDraft { heading, revision, editor_id: "dana", edited_at: Moment.epoch() })
+}
+
 fn sample_state() -> State {
   var sample = State {}
   sample.patches.insert(1, patch_titled("Launch"))
+  sample.drafts.insert("spring", draft_titled("Spring", 2))
   sample
 }
 
@@ -32,4 +38,18 @@ test "a released patch is never changed or removed" {
   rule = "a released patch is never changed or removed"
   expect broken_rule("ann", :admin, db => db.patches.remove(1)) == rule
   expect broken_rule("ann", :admin, db => db.patches.put(1, patch_titled("Oops"))) == rule
+}
+
+test "only a designer can change a draft" {
+  (rule, role) = ("only a designer can change a draft", each(Role.player, Role.producer))
+  (id, edited) = (each("spring", "new"), draft_titled("Thaw", 3))
+  expect broken_rule("dana", :designer, db => db.drafts.put(id, edited)) == ""
+  expect broken_rule("pat", role, db => db.drafts.put(id, edited)) == rule
+  expect broken_rule("pat", role, db => db.drafts.remove("spring")) == rule
+}
+
+test "each edit to a draft raises its revision" {
+  edited = draft_titled("Thaw", each(1, 2))
+  expect broken_rule("dana", :designer, db => db.drafts.put("spring", edited))
+    == "each edit to a draft raises its revision"
 }

@@ -1,0 +1,95 @@
+// Starting, reading and discarding drafts.
+import calls { Edit, Seen }
+import server/backend { Tx, User }
+import ../share/changes
+import ./access
+import ./account
+import ./patch_draft { Heading, PatchDraft, Title }
+import ./patch_notes { PatchNotes }
+import ./state { State }
+
+// One state of a draft. A decision about the draft passes this back, to say what it was about.
+pub data Version { id: Text, revision: Int }
+
+// `patch` is what the draft would say if it were the next to be released. `overtaken` names the
+// entries that another patch has changed since they were edited here.
+pub data OpenDraft {
+  version: Version,
+  editor: Text,
+  edited_at: Moment,
+  patch: PatchNotes,
+  overtaken: List<Text>,
+}
+
+pub data ListedDraft {
+  key id: Text,
+  title: Text,
+  editor: Text,
+  edited_at: Moment,
+  edited_names: List<Text>,
+}
+
+// Gives the one that was edited last first.
+export query list(user: User, db: State) -> List<ListedDraft> {
+  current = db.live_roster()
+  listed = access.drafts(db, user).map(((id, draft)) => {
+    lineup = changes.lineup(current, draft.contents(current).roster)
+    ListedDraft {
+      id,
+      title: draft.heading.title,
+      editor: account.name_of(db, draft.editor_id),
+      edited_at: draft.edited_at,
+      edited_names: lineup.filter(change => change.is_edit()).map(change => change.name()),
+    }
+  })
+
+  listed.sorted_by(draft => draft.edited_at).reversed()
+}
+
+export query one(user: User, db: State, id: Text) -> OpenDraft {
+  draft = access.draft(db, user, id)
+  current = db.live_roster()
+  patch = PatchNotes(db.next_number(), current, draft.contents(current))
+  overtaken = patch.notes.filter(note => draft.is_overtaken(note.change.id, current))
+  OpenDraft {
+    version: Version { id, revision: draft.revision },
+    editor: account.name_of(db, draft.editor_id),
+    edited_at: draft.edited_at,
+    overtaken: overtaken.map(note => note.change.name()),
+    patch,
+  }
+}
+
+// Returns the new draft's id.
+export mutation start(_: User, edit db: State, edit tx: Tx, title: Title) -> Text {
+  access.permit(tx, :edit_drafts)
+  id = tx.new_id()
+  draft = PatchDraft { heading: Heading { title }, editor_id: tx.user_id, edited_at: tx.now }
+  db.drafts.insert(id, state.for_studio(draft))
+  id
+}
+
+export mutation set_heading(
+  user: User,
+  edit db: State,
+  edit tx: Tx,
+  id: Text,
+  change: Edit<Heading>,
+) -> Heading {
+  access.permit(tx, :edit_drafts)
+  saved = access.draft(db, user, id)
+  heading = change.over(saved.heading)
+  db.revise_draft(tx, id, saved, PatchDraft { ..saved, heading })
+  heading
+}
+
+export mutation discard(user: User, edit db: State, edit tx: Tx, seen: Seen<Version>) {
+  access.permit(tx, :edit_drafts)
+  id = seen.value.id
+  saved = access.draft(db, user, id)
+  seen.check_unchanged(
+    Version { id, revision: saved.revision },
+    message: "This draft has been edited since you saw it. Look again before you discard it.",
+  )
+  db.drafts.remove(id)
+}
