@@ -1,4 +1,5 @@
 // The game's numbers: its weapons and its creatures.
+import unicode
 
 // A form shows the message that follows each `where`.
 pub type Name = Text
@@ -24,4 +25,14 @@ pub table Kind | title: Str | plural: Str {
 
 pub fn Entry.kind(self) -> Kind {
   if @stats is :weapon(_) { :weapon } else { :creature }
+}
+
+// Whether another entry of the same kind has this one's name, so that a player couldn't tell them
+// apart in the notes.
+pub fn has_namesake(roster: Roster, id: Str) -> Bool {
+  entry = roster.get(id) else return false
+  name = unicode.name_key(entry.name)
+  roster.any((other_id, other) => {
+    other_id != id and other.kind() == entry.kind() and unicode.name_key(other.name) == name
+  })
 }

@@ -1,10 +1,11 @@
 import server/access_test { Customer }
 import server/scenarios { anonymous }
 import server/two_worlds
+import ../share/notes { weapon }
 import ./account { joined, signed_in }
 import ./main { play }
 import ./people { invited }
-import ./drafts
+import ./edits { drafted }
 
 // This fails if a player can see or change what's another's, or if anyone can use what isn't for
 // their role. It finds each export by itself.
@@ -40,15 +41,18 @@ fn set_up_users(name: Str) -> Customer {
   (designer, _) = invited("designer-{name}", :designer)
   (producer, _) = invited("producer-{name}", :producer)
   (leaver, leaver_id) = invited("left-{name}", :designer)
-  _ = leaver.send(Server.drafts.start("Draft of {name}"))
+  _ = drafted(leaver, "Draft of {name}", [weapon("Axe of {name}", 9)])
   Customer {
     people: [user],
     staff: [copy admin, copy designer, copy producer],
-    staff_only: ["/_calls/people/*", "/_calls/drafts/*"],
+    staff_only: ["/_calls/people/*", "/_calls/drafts/*", "/_calls/edits/*"],
     refused: [
       (signed_out, "/_calls/account/my_name"),
       (designer, "/_calls/people/*"),
-      (producer, "/_calls/people/* /_calls/drafts/* except /_calls/drafts/list /_calls/drafts/one"),
+      (
+        producer,
+        "/_calls/people/* /_calls/drafts/* /_calls/edits/* except /_calls/drafts/list /_calls/drafts/one",
+      ),
     ],
     leavers: [(leaver, admin.new_call(Server.people.set_disabled(leaver_id, true)))],
   }

@@ -4,6 +4,7 @@ import server/backend { Tx, User }
 import ../share/changes
 import ./access
 import ./account
+import ./edits { DraftEntry }
 import ./patch_draft { Heading, PatchDraft, Title }
 import ./patch_notes { PatchNotes }
 import ./state { State }
@@ -18,6 +19,7 @@ pub data OpenDraft {
   editor: Text,
   edited_at: Moment,
   patch: PatchNotes,
+  entries: List<DraftEntry>,
   overtaken: List<Text>,
 }
 
@@ -55,6 +57,7 @@ export query one(user: User, db: State, id: Text) -> OpenDraft {
     version: Version { id, revision: draft.revision },
     editor: account.name_of(db, draft.editor_id),
     edited_at: draft.edited_at,
+    entries: patch.lineup.filter_map(change => edits.draft_entry(draft, current, change.id)),
     overtaken: overtaken.map(note => note.change.name()),
     patch,
   }

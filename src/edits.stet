@@ -1,0 +1,100 @@
+// What designers do to the weapons and creatures in a draft.
+import calls { Edit, Seen }
+import server/backend { Tx, User }
+import ../share/roster { Entry, Roster }
+import ./access
+import ./patch_draft { PatchDraft, Reason }
+import ./state { State }
+
+// What a draft wants for one entry, as a designer fills it in.
+pub data Plan { entry: Entry, is_retired: Bool = false, reason: Reason = "" }
+
+// `current` is the entry as it's live, or none if the draft adds it.
+pub data DraftEntry { key id: Text, current: Entry?, plan: Plan }
+
+// Returns none if the entry is neither live nor added by the draft.
+pub fn draft_entry(draft: PatchDraft, live_roster: Roster, id: Str) -> DraftEntry? {
+  (current, drafted) = (live_roster.get(id), draft.edits.get(id))
+  wanted = if drafted is some(it) { it.proposal.applied_to(current) } else { current }
+  entry = if wanted is some(kept) { kept } else { try current }
+  plan = Plan { entry, is_retired: wanted is none, reason: drafted?.reason else "" }
+  DraftEntry { id, current, plan }
+}
+
+fn existing_entry(draft: PatchDraft, live_roster: Roster, id: Str) -> DraftEntry {
+  draft_entry(draft, live_roster, id) else fail calls.invalid("That's no longer in this draft.")
+}
+
+fn check_name_is_free(wanted: Roster, id: Str) {
+  if roster.has_namesake(wanted, id) {
+    fail calls.invalid("That name is taken in this draft.", field: "entry.name")
+  }
+}
+
+// Players see an entry's id, so it leaves out the part of a store's id that tells when it was made.
+pub fn new_entry_id(edit tx: Tx) -> Text { tx.new_id()[14..] }
+
+export mutation add(user: User, edit db: State, edit tx: Tx, draft_id: Text, plan: Plan) {
+  access.permit(tx, :edit_drafts)
+  saved = access.draft(db, user, draft_id)
+  if plan.is_retired { fail calls.invalid("Something new can't be retired.") }
+
+  id = new_entry_id(edit tx)
+  var edited = copy saved
+  edited.propose(id, none, plan.entry, plan.reason)
+  check_name_is_free(edited.contents(db.live_roster()).roster, id)
+  db.revise_draft(tx, draft_id, saved, edited)
+}
+
+export mutation change(
+  user: User,
+  edit db: State,
+  edit tx: Tx,
+  draft_id: Text,
+  id: Text,
+  typed: Edit<Plan>,
+) -> Plan {
+  access.permit(tx, :edit_drafts)
+  (saved, live_roster) = (access.draft(db, user, draft_id), db.live_roster())
+  shown = existing_entry(saved, live_roster, id)
+  plan = typed.over(shown.plan)
+  check_plan(shown, plan)
+
+  var edited = copy saved
+  edited.propose(id, shown.current, if plan.is_retired { none } else { plan.entry }, plan.reason)
+  check_name_is_free(edited.contents(live_roster).roster, id)
+  db.revise_draft(tx, draft_id, saved, edited)
+  existing_entry(edited, live_roster, id).plan
+}
+
+fn check_plan(shown: DraftEntry, plan: Plan) {
+  if plan.entry.kind() != shown.plan.entry.kind() {
+    fail calls.invalid("A weapon can't become a creature, or a creature a weapon.")
+  }
+
+  if plan.is_retired and shown.current is none {
+    fail calls.invalid("That hasn't been released, so undo it instead.")
+  }
+
+  // A reason is only kept with an edit, so this one would be lost without a word.
+  changes_nothing = not plan.is_retired and plan.entry == shown.current
+  if changes_nothing and not plan.reason.is_blank() and plan.reason != shown.plan.reason {
+    fail calls.invalid("Change a number or the name too, or there's nothing to explain.")
+  }
+}
+
+// Takes an entry back to how it's live, or out of the draft if it's new.
+export mutation undo(
+  user: User,
+  edit db: State,
+  edit tx: Tx,
+  draft_id: Text,
+  seen: Seen<DraftEntry>,
+) {
+  access.permit(tx, :edit_drafts)
+  (saved, id) = (access.draft(db, user, draft_id), seen.value.id)
+  seen.check_unchanged(existing_entry(saved, db.live_roster(), id))
+  var edited = copy saved
+  _ = edited.edits.swap_remove(id)
+  db.revise_draft(tx, draft_id, saved, edited)
+}
