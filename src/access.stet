@@ -5,7 +5,7 @@ import server/backend { Tx, User }
 import server/private_rows { Private }
 import ./patch_draft { PatchDraft }
 import ./roles { Action }
-import ./state { State }
+import ./state { Preview, State }
 
 table refusal(action: Action) -> Str {
   :see_drafts    => "Only the studio can see drafts."
@@ -39,6 +39,16 @@ pub fn drafts(db: State, user: User) -> List<(Text, PatchDraft)> {
 
 pub fn draft(db: State, user: User, id: Str) -> PatchDraft {
   check_rank(user.role, :see_drafts)
-  stored = db.drafts.get(id) else fail calls.not_found("That draft has been discarded.")
-  opened(user, stored)
+  if db.drafts.get(id) is some(stored) { return opened(user, stored) }
+  if db.patches.find(it => it.draft, id) is some((number, _)) {
+    fail calls.not_found("That draft was released as patch {number}.")
+  }
+
+  fail calls.not_found("That draft has been discarded.")
+}
+
+// Returns none if the user hasn't previewed this draft.
+pub fn own_preview(db: State, user: User, draft_id: Str) -> Preview? {
+  check_rank(user.role, :release)
+  opened(user, try db.previews.get((draft_id, user.id)))
 }

@@ -1,10 +1,11 @@
 import server/access_test { Customer }
 import server/scenarios { anonymous }
 import server/two_worlds
-import ../share/notes { weapon }
+import ../share/notes { creature, weapon }
 import ./account { joined, signed_in }
 import ./main { play }
 import ./people { invited }
+import ./releases { previewed, publish }
 import ./edits { drafted }
 
 // This fails if a player can see or change what's another's, or if anyone can use what isn't for
@@ -33,6 +34,18 @@ test "only an admin can tell what a player's email address is" with scenarios {
   })
 }
 
+test "a player can't tell that there's a draft, or what's in it" with scenarios {
+  set_time_limit(5m)
+  two_worlds.run(play, worlds => {
+    publish("Launch", [weapon("Sword", 12), creature("Troll", 30, 2)])
+    (admin, ann) = (signed_in("admin"), joined("ann"))
+    _ = worlds.secretly(owner: admin, outsiders: [ann, anonymous()], () => {
+      id = drafted(admin, "Dull blades", [weapon("Sword", 11), creature("Dragon", 900, 9)])
+      admin.post_call(Server.releases.take_preview(id))
+    })
+  })
+}
+
 // This is called for each of two users, on one server. If the test can't make an export work, it
 // prints a line to add here, and a release waits for that.
 fn set_up_users(name: Str) -> Customer {
@@ -41,14 +54,15 @@ fn set_up_users(name: Str) -> Customer {
   (designer, _) = invited("designer-{name}", :designer)
   (producer, _) = invited("producer-{name}", :producer)
   (leaver, leaver_id) = invited("left-{name}", :designer)
-  _ = drafted(leaver, "Draft of {name}", [weapon("Axe of {name}", 9)])
+  publish("Patch of {name}", [weapon("Bow of {name}", 7)])
+  _ = previewed(producer, drafted(leaver, "Draft of {name}", [weapon("Axe of {name}", 9)]))
   Customer {
     people: [user],
-    staff: [copy admin, copy designer, copy producer],
-    staff_only: ["/_calls/people/*", "/_calls/drafts/*", "/_calls/edits/*"],
+    staff: [copy admin, copy designer, copy producer, copy leaver],
+    staff_only: ["/_calls/people/*", "/_calls/drafts/*", "/_calls/edits/*", "/_calls/releases/*"],
     refused: [
       (signed_out, "/_calls/account/my_name"),
-      (designer, "/_calls/people/*"),
+      (designer, "/_calls/people/* /_calls/releases/*"),
       (
         producer,
         "/_calls/people/* /_calls/drafts/* /_calls/edits/* except /_calls/drafts/list /_calls/drafts/one",

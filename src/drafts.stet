@@ -52,13 +52,12 @@ export query one(user: User, db: State, id: Text) -> OpenDraft {
   draft = access.draft(db, user, id)
   current = db.live_roster()
   patch = PatchNotes(db.next_number(), current, draft.contents(current))
-  overtaken = patch.notes.filter(note => draft.is_overtaken(note.change.id, current))
   OpenDraft {
     version: Version { id, revision: draft.revision },
     editor: account.name_of(db, draft.editor_id),
     edited_at: draft.edited_at,
     entries: patch.lineup.filter_map(change => edits.draft_entry(draft, current, change.id)),
-    overtaken: overtaken.map(note => note.change.name()),
+    overtaken: draft.overtaken(current),
     patch,
   }
 }
@@ -94,5 +93,5 @@ export mutation discard(user: User, edit db: State, edit tx: Tx, seen: Seen<Vers
     Version { id, revision: saved.revision },
     message: "This draft has been edited since you saw it. Look again before you discard it.",
   )
-  db.drafts.remove(id)
+  db.remove_draft(id)
 }

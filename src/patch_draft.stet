@@ -95,7 +95,15 @@ pub fn PatchDraft.propose(edit self, id: Str, current: Entry?, wanted: Entry?, r
   @edits[id] = DraftEdit { proposal, reason }
 }
 
-// Whether another patch has changed this entry since the draft's edit to it was made.
-pub fn PatchDraft.is_overtaken(self, id: Str, current: Roster) -> Bool {
-  @edits.get(id)?.proposal is some(:change(was, _)) and current.get(id) != was
+// The names of the entries that another patch has changed since this draft's edits to them were
+// made.
+pub fn PatchDraft.overtaken(self, current: Roster) -> List<Text> {
+  var names = List<Text>()
+  for id, drafted in @edits {
+    :change(was, _) = drafted.proposal else continue
+    entry = current.get(id) else continue
+    if entry != was and drafted.proposal.applied_to(entry) != entry { names.push(entry.name) }
+  }
+
+  names
 }

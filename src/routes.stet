@@ -7,6 +7,7 @@ import ./drafts
 import ./edits
 import ./patches
 import ./people
+import ./releases
 import ./reset
 import ./state { database }
 
@@ -24,6 +25,7 @@ pub fn add(edit router: backend.Router) {
   edits.add_routes(edit router)
   patches.add_routes(edit router)
   people.add_routes(edit router)
+  releases.add_routes(edit router)
   reset.add_routes(edit router)
   backend.add_sign_out(edit router, database)
   router.background(() => account_mail.send_codes(database))

@@ -12,13 +12,27 @@ import ./roles { Role }
 pub type UserName = Text
   where not it.is_blank() and it.char_count() <= 100, "Enter a name of up to 100 characters."
 
-pub data Patch { contents: Contents, released_at: Moment }
+pub data Patch { contents: Contents, draft_id: Text, released_at: Moment }
+
+pub data PatchIndexes { draft: store.Index<Text> }
+
+pub PatchIndexes is store.Indexes<Int, Patch> {
+  fn add_keys(edit self, _number: Int, patch: Patch) { @draft.add_unique(patch.draft_id) }
+}
+
+// A draft as it was when a producer previewed it, and the number that it would have had then.
+pub data Preview { draft: PatchDraft, number: Int, taken_at: Moment }
 
 pub type State {
   // By user id. Show these to others, and not email addresses.
   pub names: store.Table<Text, UserName> = store.Table(),
-  pub patches: store.Table<Int, Patch> = store.Table(),                // by number, from 1
+
+  // By number, from 1.
+  pub patches: store.Table<Int, Patch, store.InMemory, PatchIndexes> = store.Table(),
   pub drafts: store.Table<Text, Private<PatchDraft>> = store.Table(),  // by id
+
+  // By the draft's id, and then the producer's.
+  pub previews: store.Table<(Text, Text), Private<Preview>> = store.Table(),
 }
 
 pub State is store.Tables
@@ -44,7 +58,7 @@ pub State is saved_state.Stored {
   // This runs after every change, whichever mutation, job or sign-up made it. If a rule is broken,
   // nothing is saved. `stet prove` shows that no mutation breaks one that has a `proved require`.
   fn rules(before: State, after: State, edit tx: saved_state.Tx) {
-    State { names, patches, drafts } = after
+    State { names, patches, drafts, previews } = after
     role = roles.with_rank(tx.role)
 
     only_own_name = names.all_changes(before.names, (member_id, _, _) => member_id == tx.user_id)
@@ -53,7 +67,11 @@ pub State is saved_state.Stored {
       only_own_name or role.may(:manage_people),
     )
 
-    only_designers = role.may(:edit_drafts) or drafts.all_changes(before.drafts, (_, _, _) => false)
+    only_designers = drafts.all_changes(before.drafts, (id, _, new_row) => {
+      is_released = new_row is none and patches.get(before.next_number())?.draft_id == id
+      role.may(:edit_drafts) or is_released
+    })
+
     kept_designers = tx.keeps_rule("only a designer can change a draft", only_designers)
     proved require kept_designers
 
@@ -65,6 +83,34 @@ pub State is saved_state.Stored {
 
     kept_revisions = tx.keeps_rule("each edit to a draft raises its revision", edits_count)
     proved require kept_revisions
+
+    own_previews = previews.all_changes(before.previews, ((_, producer_id), _, new_row) => {
+      new_row is none or (producer_id == tx.user_id and role.may(:release))
+    })
+
+    kept_previews = tx.keeps_rule("only a producer can take their own preview", own_previews)
+    proved require kept_previews
+
+    only_producers = patches.all_changes(before.patches, (_, _, _) => role.may(:release))
+    kept_producers = tx.keeps_rule("only a producer can release a patch", only_producers)
+    proved require kept_producers
+
+    as_previewed = patches.all_changes(before.patches, (number, old_row, new_row) => {
+      (none, some(patch)) = (old_row, new_row) else return true
+      stored = before.previews.get((patch.draft_id, tx.user_id)) else return false
+      preview = stored.read(reader) else return false
+      stored_draft = before.drafts.get(patch.draft_id) else return false
+      draft = stored_draft.read(reader) else return false
+      preview.draft == draft
+        and number == preview.number
+        and number == before.next_number()
+        and patch.contents == preview.draft.contents(before.live_roster())
+        and not drafts.has(patch.draft_id)
+    })
+
+    kept_as_previewed =
+      tx.keeps_rule("a patch is what its producer previewed, with no edit since", as_previewed)
+    proved require kept_as_previewed
 
     patches_stay = patches.all_old_rows(before.patches, _ => false)
     kept_patches = tx.keeps_rule("a released patch is never changed or removed", patches_stay)
@@ -103,4 +149,9 @@ pub fn State.revise_draft(
   }
 
   @drafts.put(id, for_studio(revised))
+}
+
+pub fn State.remove_draft(edit self, id: Str) {
+  @drafts.remove(id)
+  for key in @previews.all().under(id).keys() { @previews.remove(key) }
 }

@@ -1,21 +1,29 @@
 // These tests break each rule in `State.rules` on purpose. The mutations never do, so nothing else
 // would notice if a rule were weakened or removed.
+import ../share/notes
 import ./patch_draft { Heading, Title }
 
 fn patch_titled(title: Title) -> Patch {
   contents = Contents { heading: Heading { title }, roster: Map() }
-  Patch { contents, released_at: Moment.epoch() }
+  Patch { contents, draft_id: title.lower_ascii(), released_at: Moment.epoch() }
 }
 
-fn draft_titled(title: Title, revision: Int) -> Private<PatchDraft> {
-  heading = Heading { title }
-  for_studio(PatchDraft { heading, revision, editor_id: "dana", edited_at: Moment.epoch() })
+fn draft_titled(title: Title, revision: Int) -> PatchDraft {
+  PatchDraft { heading: Heading { title }, revision, editor_id: "dana", edited_at: Moment.epoch() }
 }
 
+fn preview_of(revision: Int, number: Int) -> Private<Preview> {
+  for_studio(Preview { draft: draft_titled("Spring", revision), number, taken_at: Moment.epoch() })
+}
+
+// Patch 1 is out, and Spring is a draft. Of three producers, only Pat has an up-to-date preview.
 fn sample_state() -> State {
   var sample = State {}
   sample.patches.insert(1, patch_titled("Launch"))
-  sample.drafts.insert("spring", draft_titled("Spring", 2))
+  sample.drafts.insert("spring", for_studio(draft_titled("Spring", 2)))
+  sample.previews.insert(("spring", "pat"), preview_of(2, 2))
+  sample.previews.insert(("spring", "before-the-edit"), preview_of(1, 2))
+  sample.previews.insert(("spring", "before-the-launch"), preview_of(2, 1))
   sample
 }
 
@@ -42,14 +50,50 @@ test "a released patch is never changed or removed" {
 
 test "only a designer can change a draft" {
   (rule, role) = ("only a designer can change a draft", each(Role.player, Role.producer))
-  (id, edited) = (each("spring", "new"), draft_titled("Thaw", 3))
+  (id, edited) = (each("spring", "new"), for_studio(draft_titled("Thaw", 3)))
   expect broken_rule("dana", :designer, db => db.drafts.put(id, edited)) == ""
   expect broken_rule("pat", role, db => db.drafts.put(id, edited)) == rule
   expect broken_rule("pat", role, db => db.drafts.remove("spring")) == rule
 }
 
 test "each edit to a draft raises its revision" {
-  edited = draft_titled("Thaw", each(1, 2))
+  edited = for_studio(draft_titled("Thaw", each(1, 2)))
   expect broken_rule("dana", :designer, db => db.drafts.put("spring", edited))
     == "each edit to a draft raises its revision"
+}
+
+test "only a producer can take their own preview" {
+  (rule, taken) = ("only a producer can take their own preview", preview_of(2, 2))
+  expect broken_rule("quin", :producer, db => db.previews.put(("spring", "quin"), taken)) == ""
+  expect broken_rule("quin", :designer, db => db.previews.put(("spring", "quin"), taken)) == rule
+  expect broken_rule("pat", :producer, db => db.previews.put(("spring", "quin"), taken)) == rule
+}
+
+fn force_release(edit db: State, number: Int, patch: Patch) {
+  db.patches.put(number, patch)
+  db.remove_draft("spring")
+}
+
+test "only a producer can release a patch" {
+  spring = patch_titled("Spring")
+  expect broken_rule("pat", :producer, db => force_release(edit db, 2, spring)) == ""
+  expect broken_rule(
+    "pat",
+    each(Role.player, Role.designer),
+    db => force_release(edit db, 2, spring),
+  ) == "only a producer can release a patch"
+}
+
+test "a patch is what its producer previewed, with no edit since" {
+  rule = "a patch is what its producer previewed, with no edit since"
+  spring = patch_titled("Spring")
+  for producer_id in ["before-the-edit", "before-the-launch", "no-preview"] {
+    expect broken_rule(producer_id, :admin, db => force_release(edit db, 2, spring)) == rule
+  }
+
+  var doctored = copy spring
+  doctored.contents.roster["axe"] = notes.weapon("Axe", 9)
+  expect broken_rule("pat", :admin, db => force_release(edit db, 2, doctored)) == rule
+  expect broken_rule("pat", :admin, db => force_release(edit db, 3, spring)) == rule
+  expect broken_rule("pat", :admin, db => db.patches.put(2, spring)) == rule
 }

@@ -1,0 +1,186 @@
+import calls { ExportCall }
+import tasks
+import server/scenarios { TestClient, anonymous, kill, start }
+import ../share/notes { creature, weapon }
+import ../share/roster { Entry }
+import ./account { joined, signed_in }
+import ./drafts { designer, producer, retitle }
+import ./edits { Plan, drafted, set_plan }
+import ./main { play }
+import ./patch_draft { Title }
+import ./patches
+
+with scenarios
+
+// Takes a preview, and returns the call that would release it.
+pub fn previewed(member: TestClient, draft_id: Str) -> ExportCall<Int> {
+  member.send(Server.releases.take_preview(draft_id))
+  shown = member.send(Server.releases.my_preview(draft_id)) else panic("it was just taken")
+  Server.releases.release(Seen.of(shown.stamp))
+}
+
+// Has the admin draft and release a patch.
+pub fn publish(title: Title, wanted: [Entry]) {
+  admin = signed_in("admin")
+  _ = admin.send(previewed(admin, drafted(admin, title, wanted)))
+}
+
+// Patch 1 has a sword and a troll, and Dana has drafted a weaker sword. Pat is a producer.
+pub fn weaker_sword() -> (TestClient, TestClient, Text) {
+  publish("Launch", [weapon("Sword", 12), creature("Troll", 30, 2)])
+  dana = designer("dana")
+  id = drafted(dana, "Dull blades", [weapon("Sword", 11)])
+  (dana, producer("pat"), id)
+}
+
+fn released_titles() -> List<Text> { anonymous().send(Server.patches.list()).map(it => it.title) }
+
+test "a release publishes the patch, and closes its draft" {
+  play(() => {
+    (dana, pat, id) = weaker_sword()
+    releasing = previewed(pat, id)
+    expect released_titles() == ["Launch"]
+    expect pat.send(releasing) == 2
+    expect released_titles() == ["Dull blades", "Launch"]
+    expect dana.send(Server.drafts.list()).is_empty()
+    expect retitle(dana, id, "Late") fails e and e.message == "That draft was released as patch 2."
+    expect pat.send(releasing) fails e and e.message == "That draft was released as patch 2."
+  })
+}
+
+test "a release is refused after any edit since the preview, even one that was undone" {
+  play(() => {
+    (dana, pat, id) = weaker_sword()
+    releasing = previewed(pat, id)
+    match each("number", "reason", "title", "undone") {
+      "number" => set_plan(dana, id, "Troll", Plan { entry: creature("Troll", 31, 2) })
+      "reason" => set_plan(dana, id, "Sword", Plan { entry: weapon("Sword", 11), reason: "Why" })
+      "title" => retitle(dana, id, "Sharp blades")
+      else => for damage in [1, 11] {
+        set_plan(dana, id, "Sword", Plan { entry: weapon("Sword", damage) })
+      }
+    }
+
+    expect pat.send(releasing) fails e
+      and e.message.starts_with("dana has edited this draft since your preview.")
+    expect released_titles() == ["Launch"]
+    expect pat.send(previewed(pat, id)) == 2
+  })
+}
+
+test "saving a form as it was doesn't spoil a preview" {
+  play(() => {
+    (dana, pat, id) = weaker_sword()
+    releasing = previewed(pat, id)
+    set_plan(dana, id, "Sword", Plan { entry: weapon("Sword", 11) })
+    retitle(dana, id, "Dull blades")
+    expect pat.send(releasing) == 2
+  })
+}
+
+test "a newer preview in another tab doesn't let the older one through" {
+  play(() => {
+    (dana, pat, id) = weaker_sword()
+    older = previewed(pat, id)
+    retitle(dana, id, "Sharp blades")
+    _ = previewed(pat, id)
+    expect pat.send(older) fails e and e.message.contains("Read the newer one first.")
+  })
+}
+
+test "only a producer can release, and only from their own preview" {
+  play(() => {
+    (dana, pat, id) = weaker_sword()
+    releasing = previewed(pat, id)
+    for outsider in [dana, joined("ann")] {
+      expect outsider.send(Server.releases.take_preview(id)) fails e and e.kind is :forbidden
+      expect outsider.send(Server.releases.my_preview(id)) fails e and e.kind is :forbidden
+      expect outsider.send(releasing) fails e
+        and e.message == "Only a producer can preview or release a patch."
+    }
+
+    expect producer("quin").send(releasing) fails e
+      and e.message == "Preview this draft before you release it."
+  })
+}
+
+test "a release is refused if another patch has changed what its notes would say" {
+  play(() => {
+    (_, pat, id) = weaker_sword()
+    releasing = previewed(pat, id)
+    publish("Hotfix", [creature("Troll", 27, 2)])
+    expect pat.send(releasing) fails e and e.message.starts_with("Another patch has come out")
+    expect pat.send(Server.releases.my_preview(id)) is some(stale)
+      and stale.patch.notes[0].matchups.size == 1
+
+    // Against the weaker troll, the sword takes three hits either way.
+    again = previewed(pat, id)
+    expect pat.send(Server.releases.my_preview(id)) is some(fresh)
+      and fresh.patch.notes[0].matchups.is_empty()
+    expect pat.send(again) == 3
+  })
+}
+
+test "a draft that changes nothing, or would repeat a name, isn't released" {
+  play(() => {
+    (dana, pat, id) = weaker_sword()
+    set_plan(dana, id, "Sword", Plan { entry: weapon("Sword", 12) })
+    expect pat.send(previewed(pat, id)) fails e and e.message.contains("changes nothing")
+    expect set_plan(dana, id, "Sword", Plan { entry: weapon("Sword", 12), reason: "Why" }) fails e
+      and e.message.contains("nothing to explain")
+
+    dana.send(Server.edits.add(id, Plan { entry: weapon("Axe", 9) }))
+    publish("Axes", [weapon("Axe", 14)])
+    expect pat.send(previewed(pat, id)) fails e and e.message.contains("would be named Axe")
+  })
+}
+
+test "when an edit races a release, just one of them goes through" {
+  play(() => {
+    (dana, pat, id) = weaker_sword()
+    releasing = previewed(pat, id)
+    adding = Server.edits.add(id, Plan { entry: weapon("Axe", 9) })
+    simulate(only: [], () => {
+      replies = tasks.map_index(2, i => {
+        if i == 0 { pat.post_call(releasing) } else { dana.post_call(adding) }
+      })
+
+      expect replies.count(reply => reply.status() < 300) == 1
+      expect released_titles().size == if replies[0].status() < 300 { 2 } else { 1 }
+    })
+  })
+}
+
+test "of two producers who release different drafts at once, one has to preview again" {
+  play(() => {
+    (dana, pat, id) = weaker_sword()
+    (quin, other_id) = (producer("quin"), drafted(dana, "Hotfix", [creature("Troll", 27, 2)]))
+    attempts = [(copy pat, previewed(pat, id)), (copy quin, previewed(quin, other_id))]
+    simulate(only: [], () => {
+      replies = tasks.map_index(2, i => attempts[i].0.post_call(attempts[i].1))
+      expect replies.count(reply => reply.contains("Another patch has come out")) == 1
+      expect released_titles().size == 2
+    })
+  })
+}
+
+test "a preview lasts through a restart, and so does an edit that spoils it" {
+  play(() => {
+    (dana, pat, id) = weaker_sword()
+    (releasing, is_edited) = (previewed(pat, id), each(false, true))
+    if is_edited { retitle(dana, id, "Sharp blades") }
+    kill()
+    start([])
+    expect (pat.send(releasing) fails _) == is_edited
+  })
+}
+
+test "a patch is released once, even if the server crashes or its disk fails" {
+  play(() => {
+    (_, pat, id) = weaker_sword()
+    (same_call, releasing) = (pat.with_header("idempotency-key", "k1"), previewed(pat, id))
+    _ = simulate(() => same_call.post_call(releasing))
+    expect same_call.send(releasing) == 2
+    expect released_titles() == ["Dull blades", "Launch"]
+  })
+}
