@@ -7,6 +7,7 @@ import server/store
 import ../share/roster { Roster }
 import ./patch_draft { Contents, PatchDraft }
 import ./roles { Role }
+import ./rules
 
 // A form shows the message that follows each `where`.
 pub type UserName = Text
@@ -58,62 +59,47 @@ pub State is saved_state.Stored {
   // This runs after every change, whichever mutation, job or sign-up made it. If a rule is broken,
   // nothing is saved. `stet prove` shows that no mutation breaks one that has a `proved require`.
   fn rules(before: State, after: State, edit tx: saved_state.Tx) {
-    State { names, patches, drafts, previews } = after
-    role = roles.with_rank(tx.role)
+    // A new table won't compile until it's listed here, as a reminder to give it a rule.
+    State { names: _, patches: _, drafts: _, previews: _ } = after
+    reader = private_rows.read_as(studio)
 
-    only_own_name = names.all_changes(before.names, (member_id, _, _) => member_id == tx.user_id)
     tx.guard_rule(
       "only an admin can set someone else's name",
-      only_own_name or role.may(:manage_people),
+      rules.names_are_own(before, after, tx),
     )
 
-    only_designers = drafts.all_changes(before.drafts, (id, _, new_row) => {
-      is_released = new_row is none and patches.get(before.next_number())?.draft_id == id
-      role.may(:edit_drafts) or is_released
-    })
-
-    kept_designers = tx.keeps_rule("only a designer can change a draft", only_designers)
+    kept_designers =
+      tx.keeps_rule("only a designer can change a draft", rules.designers_draft(before, after, tx))
     proved require kept_designers
 
-    reader = private_rows.read_as(studio)
-    edits_count = drafts.all_changes(before.drafts, (_, old_row, new_row) => {
-      (some(was), some(now)) = (old_row, new_row) else return true
-      (now.read(reader)?.revision else 0) > (was.read(reader)?.revision else 0)
-    })
-
-    kept_revisions = tx.keeps_rule("each edit to a draft raises its revision", edits_count)
+    kept_revisions = tx.keeps_rule(
+      "each edit to a draft raises its revision",
+      rules.revisions_rise(before, after, reader),
+    )
     proved require kept_revisions
 
-    own_previews = previews.all_changes(before.previews, ((_, producer_id), _, new_row) => {
-      new_row is none or (producer_id == tx.user_id and role.may(:release))
-    })
-
-    kept_previews = tx.keeps_rule("only a producer can take their own preview", own_previews)
+    kept_previews = tx.keeps_rule(
+      "only a producer can take their own preview",
+      rules.previews_are_own(before, after, tx),
+    )
     proved require kept_previews
 
-    only_producers = patches.all_changes(before.patches, (_, _, _) => role.may(:release))
-    kept_producers = tx.keeps_rule("only a producer can release a patch", only_producers)
+    kept_producers = tx.keeps_rule(
+      "only a producer can release a patch",
+      rules.producers_release(before, after, tx),
+    )
     proved require kept_producers
 
-    as_previewed = patches.all_changes(before.patches, (number, old_row, new_row) => {
-      (none, some(patch)) = (old_row, new_row) else return true
-      stored = before.previews.get((patch.draft_id, tx.user_id)) else return false
-      preview = stored.read(reader) else return false
-      stored_draft = before.drafts.get(patch.draft_id) else return false
-      draft = stored_draft.read(reader) else return false
-      preview.draft == draft
-        and number == preview.number
-        and number == before.next_number()
-        and patch.contents == preview.draft.contents(before.live_roster())
-        and not drafts.has(patch.draft_id)
-    })
-
-    kept_as_previewed =
-      tx.keeps_rule("a patch is what its producer previewed, with no edit since", as_previewed)
+    kept_as_previewed = tx.keeps_rule(
+      "a patch is what its producer previewed, with no edit since",
+      rules.released_as_previewed(before, after, tx, reader),
+    )
     proved require kept_as_previewed
 
-    patches_stay = patches.all_old_rows(before.patches, _ => false)
-    kept_patches = tx.keeps_rule("a released patch is never changed or removed", patches_stay)
+    kept_patches = tx.keeps_rule(
+      "a released patch is never changed or removed",
+      rules.patches_stay(before, after),
+    )
     proved require kept_patches
   }
 }
@@ -153,5 +139,5 @@ pub fn State.revise_draft(
 
 pub fn State.remove_draft(edit self, id: Str) {
   @drafts.remove(id)
-  for key in @previews.all().under(id).keys() { @previews.remove(key) }
+  _ = @previews.remove_range(:under(id))
 }
