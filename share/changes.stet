@@ -1,5 +1,5 @@
 // What has happened to a weapon or a creature between two versions of the game.
-import ./roster { Entry, Kind, Roster }
+import ./roster { Entry, Kind, Roster, Stat }
 
 // `before` is none for an entry that's new, and `after` for one that's retired.
 pub data Change { key id: Text, before: Entry?, after: Entry? }
@@ -13,6 +13,17 @@ pub fn Change.is_edit(self) -> Bool { @before != @after }
 pub fn Change.name(self) -> Text { @after?.name else @before?.name else "" }
 
 pub fn Change.kind(self) -> Kind { @after?.kind() else @before?.kind() else :weapon }
+
+// The numbers that a note shows.
+pub fn Change.changed_stats(self) -> List<Stat> {
+  // Whatever differs, apart from the name, is one of these. So a new field can't go unmentioned.
+  claim result.is_empty() == (@before?.stats == @after?.stats)
+  claim every stat: Stat {
+    result.has(stat) == (@before?.number(stat) != @after?.number(stat))
+  }
+
+  Stat.all.filter(stat => @before?.number(stat) != @after?.number(stat))
+}
 
 // Lists everything that's in either version, edited or not. Weapons come first, by name.
 pub fn lineup(before: Roster, after: Roster) -> List<Change> {

@@ -27,6 +27,22 @@ pub fn Entry.kind(self) -> Kind {
   if @stats is :weapon(_) { :weapon } else { :creature }
 }
 
+pub table Stat | title: Str {
+  damage       | "Damage"
+  health       | "Health"
+  armor        | "Armor"
+}
+
+// Returns none for a number that this kind of entry doesn't have.
+pub fn Entry.number(self, stat: Stat) -> Int? {
+  match (@stats, stat) {
+    (:weapon(weapon), :damage) => weapon.damage
+    (:creature(creature), :health) => creature.health
+    (:creature(creature), :armor) => creature.armor
+    else => none
+  }
+}
+
 // Whether another entry of the same kind has this one's name, so that a player couldn't tell them
 // apart in the notes.
 pub fn has_namesake(roster: Roster, id: Str) -> Bool {

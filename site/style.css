@@ -12,3 +12,23 @@
 .sign-in-again > .row { order: -1 }
 .sign-in-again::backdrop { background: var(--background) }
 fieldset[name=code] { display: contents }
+
+.eyebrow {
+  color: var(--primary-text);
+  font-size: 0.8rem;
+  font-weight: 600;
+  letter-spacing: 0.06em;
+  text-transform: uppercase;
+}
+
+/* Text that someone has typed keeps its line breaks, and never widens the page. */
+.prose { max-width: 65ch; white-space: pre-line; overflow-wrap: anywhere }
+h1, h2, h3 { overflow-wrap: anywhere }
+
+/* A main column with a narrower one beside it, which goes underneath on a phone. */
+.with-aside { display: grid; gap: 2rem 3rem; align-items: start; grid-template-columns: minmax(0, 1fr) }
+@media (min-width: 60rem) { .with-aside { grid-template-columns: minmax(0, 1fr) 16rem } }
+.spaced { --gap: 1.5rem }
+
+.shift-easier { --shift: light-dark(#15703a, #6ad391) }
+.shift-harder { --shift: light-dark(#b91c1c, #ff8f87) }

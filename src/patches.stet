@@ -1,4 +1,6 @@
 // The patches that have been released, which anyone may read.
+import calls
+import ./patch_notes { PatchNotes }
 import ./state { State }
 
 pub data ListedPatch { key number: Int, title: Text, released_at: Moment }
@@ -10,4 +12,19 @@ export query list(db: State) -> List<ListedPatch> by anyone {
     title: patch.contents.heading.title,
     released_at: patch.released_at,
   }))
+}
+
+pub data ReleasedPatch { patch: PatchNotes, released_at: Moment }
+
+export query one(db: State, number: Int) -> ReleasedPatch by anyone {
+  released(db, number) else fail calls.not_found("There's no patch {number}.")
+}
+
+// Returns none until the first release.
+export query latest(db: State) -> ReleasedPatch? by anyone { released(db, db.patches.size()) }
+
+fn released(db: State, number: Int) -> ReleasedPatch? {
+  saved = try db.patches.get(number)
+  patch = PatchNotes(number, db.roster_at(number - 1), saved.contents)
+  ReleasedPatch { patch, released_at: saved.released_at }
 }

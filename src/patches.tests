@@ -1,9 +1,138 @@
-import test_tabs { open_tab }
-import server/scenarios
+import test_tabs { BrowserTab, css, open_tab }
+import server/scenarios { anonymous, becomes_true }
+import ../share/notes { creature, weapon }
+import ./account { signed_in }
+import ./edits { Plan, drafted, set_plan }
 import ./main { play }
+import ./releases { previewed, publish, weaker_sword }
 
-test "a visitor to a new server is told that nothing is out yet" with scenarios, test_tabs {
+with scenarios, test_tabs
+
+// Releases two patches. The hits before and after the second are:
+//
+//                    Golem        Rat          Troll
+//   health, armor    20, 11       5 → 9, 0     27 → 28, 2
+//   Axe 8 → 9        never        1            5 → 4
+//   Bow 6            never        1 → 2        7
+//   Sword 12 → 11    20 → never   1            3 → 4
+pub fn two_patches() {
+  weapons = [weapon("Axe", 8), weapon("Bow", 6), weapon("Sword", 12)]
+  publish(
+    "Launch",
+    weapons + [creature("Golem", 20, 11), creature("Rat", 5, 0), creature("Troll", 27, 2)],
+  )
+
+  admin = signed_in("admin")
+  id = drafted(admin, "Spring", [weapon("Axe", 9), creature("Rat", 9, 0), creature("Troll", 28, 2)])
+  set_plan(admin, id, "Sword", Plan { entry: weapon("Sword", 11), reason: "It was too good." })
+  _ = admin.send(previewed(admin, id))
+}
+
+// Reads back a note's badge, numbers and matchups.
+pub fn note_on(tab: BrowserTab, name: Str) -> List<Text> {
+  tab.texts(css("article[aria-label='{name}'] :is(.badge, .numbers li, .opponent, .cause, .hits)"))
+}
+
+test "a visitor to a new server is told that nothing is out yet" {
   play(() => {
     expect open_tab("/").is_visible("No patch has been released yet.")
+  })
+}
+
+test "the notes show each edit, with the matchups that it changed and no others" {
+  play(() => {
+    two_patches()
+    tab = open_tab("/")
+    expect tab.title() == "Patch 2: Spring"
+    expect tab.texts(css(".note h3")) == ["Axe", "Sword", "Rat", "Troll"]
+    expect note_on(tab, "Axe") == ["Stronger", "Damage 8 → 9 (+1)", "vs Troll", "5 hits → 4 hits"]
+    expect note_on(tab, "Sword") == [
+      "Weaker", "Damage 12 → 11 (−1)", "vs Golem", "20 hits → can't win", "vs Troll",
+      "Together with the edit to Troll", "3 hits → 4 hits",
+    ]
+    expect note_on(tab, "Rat") == ["Tougher", "Health 5 → 9 (+4)", "vs Bow", "1 hit → 2 hits"]
+    expect note_on(tab, "Troll") == [
+      "Tougher",
+      "Health 27 → 28 (+1)",
+      "vs Sword",
+      "Together with the edit to Sword",
+      "3 hits → 4 hits",
+    ]
+    expect tab.texts(css("[aria-label=Sword] .reason")) == ["It was too good."]
+  })
+}
+
+test "the totals count a matchup once, and the marks show the hits added and saved" {
+  play(() => {
+    two_patches()
+    tab = open_tab("/")
+    expect tab.texts(css(".totals dt")) == ["Edits", "Harder fights", "Easier fights", "New fights"]
+    expect tab.texts(css(".totals dd")) == ["4", "3", "1", "0"]
+    marks = ["Axe] i", "Axe] i.saved", "Axe] i.added", "Troll] i", "Troll] i.added"]
+    expect marks.map(mark => tab.count(css("[aria-label={mark}"))) == [5, 1, 0, 4, 1]
+  })
+}
+
+test "an older patch still reads as it did" {
+  play(() => {
+    two_patches()
+    tab = open_tab("/")
+    expect tab.texts(css(".history span")) == ["Spring", "Launch"]
+    tab.click(css(".history span", text: "Launch"))
+    expect tab.texts(css(".totals dd")) == ["6", "0", "0", "9"]
+    expect note_on(tab, "Golem") == [
+      "New", "Health 20", "Armor 11", "vs Axe", "can't win", "vs Bow", "can't win", "vs Sword",
+      "20 hits",
+    ]
+  })
+}
+
+test "the notes tell of what's renamed, reworked, softened or retired" {
+  play(() => {
+    two_patches()
+    admin = signed_in("admin")
+    id = drafted(admin, "Summer", [creature("Troll", 31, 1), creature("Rat", 8, 0)])
+    set_plan(admin, id, "Bow", Plan { entry: weapon("Longbow", 6) })
+    set_plan(admin, id, "Axe", Plan { entry: weapon("Axe", 9), is_retired: true })
+    _ = admin.send(previewed(admin, id))
+
+    tab = open_tab("/")
+    expect note_on(tab, "Longbow") == ["Renamed", "Name Bow → Longbow"]
+    expect note_on(tab, "Troll") == ["Reworked", "Health 28 → 31 (+3)", "Armor 2 → 1 (−1)"]
+    expect note_on(tab, "Rat") == ["Softer", "Health 9 → 8 (−1)"]
+    expect tab.count(css(".no-effect")) == 3
+    expect note_on(tab, "Axe") == [
+      "Retired", "Damage 9", "vs Golem", "couldn't win", "vs Rat", "took 1 hit", "vs Troll",
+      "took 4 hits",
+    ]
+  })
+}
+
+test "a newcomer's long list of matchups is folded until it's asked for" {
+  play(() => {
+    publish(
+      "Launch",
+      [weapon("Sword", 12)] + [1, 2, 3, 4, 5].map(n => creature("Orc {n}", 12 * n, 0)),
+    )
+    tab = open_tab("/")
+    expect note_on(tab, "Sword") == ["New", "Damage 12"]
+    tab.click("Show Sword's 5 matchups")
+    expect tab.texts(css("[aria-label=Sword] .hits"))
+      == ["1 hit", "2 hits", "3 hits", "4 hits", "5 hits"]
+  })
+}
+
+test "an open page gets nothing of a draft, and then the whole patch when it's released" {
+  play(() => {
+    (_, pat, id) = weaker_sword()
+    tab = open_tab("/")
+    releasing = previewed(pat, id)
+    scenarios.wait(5s)
+    expect not tab.received_text().contains("Dull blades")
+    expect anonymous().send(Server.patches.one(2)) fails e and e.message == "There's no patch 2."
+
+    _ = pat.send(releasing)
+    expect becomes_true(5s, () => tab.title() == "Patch 2: Dull blades")
+    expect note_on(tab, "Sword") == ["Weaker", "Damage 12 → 11 (−1)", "vs Troll", "3 hits → 4 hits"]
   })
 }

@@ -1,14 +1,71 @@
-// The released patches.
-import ../../src/patches
+// The released patches, as players read them.
+import icons { Icon }
+import locale
+import ../../src/patches { ListedPatch, ReleasedPatch }
 import ./layout { Layout }
+import ./patch_view { NoteList, PatchHeading, Totals }
 
 view Home() at "/" in Layout {
-  live released = await Server.patches.list()
+  live latest = await Server.patches.latest()
+  live history = await Server.patches.list()
 
+  if @latest is some(released) {
+    <PatchPage released={released} history={@history}/>
+  } else {
+    <main class="flow narrow">
+      <div class="empty">
+        <Icon name={icons.scroll_text}/>
+        <h1>"No patch has been released yet."</h1>
+        <p>
+          "When one is, you'll see every number that it changes, and what that does to each fight."
+        </p>
+      </div>
+    </main>
+  }
+}
+
+view PatchScreen(number: Int) at "/patches/{number}" in Layout {
+  live released = await Server.patches.one(number)
+  live history = await Server.patches.list()
+
+  <PatchPage released={@released} history={@history}/>
+}
+
+pub fn day_of(moment: Moment) -> Text {
+  if locale.local_date(moment) is some(day) { locale.date(day) } else { "" }
+}
+
+view PatchPage(released: ReleasedPatch, history: [ListedPatch]) {
+  live patch = released.patch
+
+  <title>"Patch {@patch.number}: {@patch.heading.title}"</title>
   <main class="flow">
-    if @released.is_empty() { <p class="empty">"No patch has been released yet."</p> }
-    <ul class="list">
-      for patch in @released { <li>"Patch {patch.number}: {patch.title}"</li> }
-    </ul>
+    <div class="with-aside">
+      <div class="stack spaced">
+        <PatchHeading
+          patch={@patch}
+          eyebrow="Patch {@patch.number} · {day_of(released.released_at)}"
+        />
+        <Totals notes={@patch.notes}/>
+        <NoteList patch={@patch}/>
+      </div>
+      <History history={history} shown={@patch.number}/>
+    </div>
   </main>
+}
+
+view History(history: [ListedPatch], shown: Int) {
+  <aside class="stack" aria-label="All patches">
+    <h2>"All patches"</h2>
+    <ol class="history">
+      for listed in history {
+        <li>
+          <a href="/patches/{listed.number}" aria-current={if listed.number == shown { "page" }}>
+            <span>{listed.title}</span>
+            <small>"Patch {listed.number} · {day_of(listed.released_at)}"</small>
+          </a>
+        </li>
+      }
+    </ol>
+  </aside>
 }

@@ -1,0 +1,28 @@
+.matchups { margin: 0; padding: 0; list-style: none }
+
+li {
+  display: grid;
+  grid-template-columns: minmax(0, 1fr) auto minmax(8.5rem, auto);
+  align-items: center;
+  gap: 1rem;
+  margin: 0;
+  padding-block: 0.45rem;
+  border-top: 1px solid var(--border);
+}
+
+li:last-child { padding-bottom: 0 }
+.opponent { overflow-wrap: anywhere }
+.cause { display: block; color: var(--muted-foreground) }
+
+.hits { color: var(--muted-foreground); font-variant-numeric: tabular-nums; text-align: end }
+.hits b { color: var(--shift, var(--foreground)); font-weight: 600 }
+
+.pips { display: flex; gap: 3px }
+.pips i { width: 6px; height: 14px; border-radius: 2px; transform: skewX(-15deg); background: color-mix(in oklab, var(--muted-foreground) 40%, transparent) }
+.pips .added { background: var(--shift) }
+.pips .saved { background: none; box-shadow: inset 0 0 0 1.5px var(--shift) }
+
+@container (max-width: 26rem) {
+  li { grid-template-columns: minmax(0, 1fr) auto }
+  .pips { display: none }
+}

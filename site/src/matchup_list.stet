@@ -1,0 +1,52 @@
+// An entry's changed matchups, each with its hits before and after.
+import ../../share/combat { Outcome, shift }
+import ../../share/notes { Matchup }
+import ./wording { outcome_text }
+
+pub view MatchupList(matchups: [Matchup]) {
+  <ul class="matchups">
+    for matchup in matchups { <MatchupRow matchup={matchup}/> }
+  </ul>
+}
+
+view MatchupRow(matchup: Matchup) {
+  live moved = shift(matchup.before, matchup.after)
+  live name = matchup.opponent_name
+
+  <li class="shift-{@moved.name}">
+    <div>
+      <span class="opponent">"vs {@name}"</span>
+      if matchup.cause is :opponents_edit {
+        <small class="cause">"Caused by the edit to {@name}"</small>
+      } else if matchup.cause is :both_edits and @moved is :easier | :harder {
+        <small class="cause">"Together with the edit to {@name}"</small>
+      }
+    </div>
+    <Pips before={matchup.before} after={matchup.after}/>
+    <span class="hits">
+      match @moved {
+        :begins => <b>{outcome_text(matchup.after)}</b>
+        :ends if matchup.before is :cannot_win => "couldn't win"
+        :ends => "took {outcome_text(matchup.before)}"
+        else => {
+          "{outcome_text(matchup.before)} → "
+          <b>{outcome_text(matchup.after)}</b>
+        }
+      }
+    </span>
+  </li>
+}
+
+// Beyond this many, nobody could count them at a glance.
+const most_pips = 20
+
+// Draws a mark for each hit. One that's been added is filled, and one that's been saved is hollow.
+view Pips(before: Outcome, after: Outcome) {
+  <span class="pips" aria-hidden="true">
+    if before is :hits(was) and after is :hits(now) and max(was, now) <= most_pips {
+      for pip in 0..max(was, now) {
+        <i class.added={pip >= was} class.saved={pip >= now}></i>
+      }
+    }
+  </span>
+}

@@ -1,0 +1,28 @@
+.note { display: grid; gap: 0.75rem; container-type: inline-size }
+.note > header { display: flex; align-items: center; gap: 0.65rem }
+.note h3 { margin: 0; font-size: 1.2rem }
+.note .badge { margin-inline-start: auto }
+.note > button { justify-self: start; text-align: start; white-space: normal }
+
+.kind {
+  display: inline-grid;
+  flex: none;
+  place-items: center;
+  width: 2rem;
+  height: 2rem;
+  border-radius: 50%;
+  color: var(--primary-text);
+  background: color-mix(in oklab, var(--primary) 13%, transparent);
+}
+
+.numbers { display: flex; flex-wrap: wrap; gap: 0.25rem 1.5rem; margin: 0; padding: 0; list-style: none }
+.numbers li { margin: 0; color: var(--muted-foreground); overflow-wrap: anywhere }
+.numbers b { font-size: 1.1rem }
+b { color: var(--foreground); font-weight: 600 }
+
+/* A line through a digit makes it hard to read, so an old number is only dimmed. */
+s { color: var(--muted-foreground); text-decoration: none }
+small { color: var(--muted-foreground) }
+
+.reason { padding-inline-start: 0.75rem; border-inline-start: 2px solid var(--primary); font-style: italic }
+.no-effect { font-size: 0.9rem }

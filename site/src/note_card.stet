@@ -1,0 +1,73 @@
+// One edit in the notes, with the matchups that it changed.
+import icons { Icon }
+import ../../share/changes { Change }
+import ../../share/notes { Note }
+import ../../share/roster { Kind, Stat }
+import ./matchup_list { MatchupList }
+import ./wording
+
+// A new or retired entry has a matchup with everything, which would bury the rest of the notes.
+const most_unfolded = 4
+
+pub view NoteCard(note: Note, reason: Text?) {
+  live change = note.change
+  live count = note.matchups.size
+  live is_folded = (@change.before is none or @change.after is none) and @count > most_unfolded
+  var is_open = false
+
+  <article class="card note" aria-label={@change.name()}>
+    <header>
+      <KindIcon kind={@change.kind()}/>
+      <h3>{@change.name()}</h3>
+      <VerdictBadge change={@change}/>
+    </header>
+    <ChangedNumbers change={@change}/>
+    if reason is some(text) { <p class="prose reason">{text}</p> }
+    if @count == 0 {
+      <p class="muted no-effect">"No matchup changes because of this edit."</p>
+    } else if @is_folded {
+      <button class="link" aria-expanded={@is_open} on.click={@is_open = not @is_open}>
+        "{if @is_open { "Hide" } else { "Show" }} {@change.name()}'s {@count} matchups"
+      </button>
+    }
+    if @count > 0 and (@is_open or not @is_folded) { <MatchupList matchups={note.matchups}/> }
+  </article>
+}
+
+pub view KindIcon(kind: Kind) {
+  <span class="kind" role="img" aria-label={kind.title}>
+    <Icon name={if kind is :weapon { icons.sword } else { icons.skull }}/>
+  </span>
+}
+
+pub view VerdictBadge(change: Change) {
+  live verdict = wording.verdict(change)
+
+  <span class="badge {@verdict.tone}">{@verdict.title}</span>
+}
+
+pub view ChangedNumbers(change: Change) {
+  <ul class="numbers">
+    if change.before is some(was) and change.after is some(now) and was.name != now.name {
+      <li>"Name " <s>{was.name}</s> " → " <b>{now.name}</b></li>
+    }
+    for stat in change.changed_stats() {
+      <li>"{stat.title} " <Number change={change} stat={stat}/></li>
+    }
+  </ul>
+}
+
+// One of an entry's numbers, with what it was if it has changed.
+pub view Number(change: Change, stat: Stat) {
+  match (change.before?.number(stat), change.after?.number(stat)) {
+    (some(was), some(now)) if was != now => {
+      <s>{was.with_commas()}</s>
+      " → "
+      <b>{now.with_commas()}</b>
+      <small>" ({wording.signed(now - was)})"</small>
+    }
+    (_, some(now)) => <b>{now.with_commas()}</b>
+    (some(was), none) => <s>{was.with_commas()}</s>
+    (none, none) => ""
+  }
+}

@@ -1,0 +1,51 @@
+// The parts of a patch's notes. A preview draws the same ones that players get.
+import ../../share/combat { Shift, shift }
+import ../../share/notes { Note }
+import ../../share/roster { Kind }
+import ../../src/patch_notes { PatchNotes }
+import ./note_card { NoteCard }
+
+pub view PatchHeading(patch: PatchNotes, eyebrow: Str) {
+  <div class="stack">
+    <div>
+      <p class="eyebrow">{eyebrow}</p>
+      <h1>{patch.heading.title}</h1>
+    </div>
+    if not patch.heading.summary.is_blank() { <p class="prose">{patch.heading.summary}</p> }
+  </div>
+}
+
+// A matchup that both sides caused is in two notes, so only the weapon's counts it.
+fn count_moved(notes: [Note], way: Shift) -> Int {
+  notes.sum(note => note.matchups.count(it => {
+    shift(it.before, it.after) == way and (it.cause is :own_edit or note.change.kind() is :weapon)
+  }))
+}
+
+pub view Totals(notes: [Note]) {
+  <dl class="stats totals">
+    <div><dt>"Edits"</dt><dd>{notes.size.with_commas()}</dd></div>
+    <Total label="Harder fights" count={count_moved(notes, :harder)} class="shift-harder"/>
+    <Total label="Easier fights" count={count_moved(notes, :easier)} class="shift-easier"/>
+    <Total label="New fights" count={count_moved(notes, :begins)}/>
+  </dl>
+}
+
+view Total(label: Str, count: Int, ...div) {
+  <div ...><dt>{label}</dt><dd class.some={count > 0}>{count.with_commas()}</dd></div>
+}
+
+pub view NoteList(patch: PatchNotes) {
+  <div class="stack spaced">
+    for kind in Kind.all {
+      of_kind = patch.notes.filter(note => note.change.kind() == kind)
+      if of_kind.is_empty() { continue }
+      <div class="stack">
+        <h2>{kind.plural}</h2>
+        for note in of_kind key note.change.id {
+          <NoteCard note={note} reason={patch.reasons.get(note.change.id)}/>
+        }
+      </div>
+    }
+  </div>
+}
