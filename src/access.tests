@@ -59,13 +59,16 @@ fn set_up_users(name: Str) -> Customer {
   Customer {
     people: [user],
     staff: [copy admin, copy designer, copy producer, copy leaver],
-    staff_only: ["/_calls/people/*", "/_calls/drafts/*", "/_calls/edits/*", "/_calls/releases/*"],
+    staff_only: [
+      "/_calls/people/*", "/_calls/drafts/*", "/_calls/edits/*", "/_calls/releases/*",
+      "/_calls/sample/*",
+    ],
     refused: [
       (signed_out, "/_calls/account/my_name"),
       (designer, "/_calls/people/* /_calls/releases/*"),
       (
         producer,
-        "/_calls/people/* /_calls/drafts/* /_calls/edits/* except /_calls/drafts/list /_calls/drafts/one",
+        "/_calls/people/* /_calls/drafts/* /_calls/edits/* /_calls/sample/* except /_calls/drafts/list /_calls/drafts/one",
       ),
     ],
     leavers: [(leaver, admin.new_call(Server.people.set_disabled(leaver_id, true)))],
