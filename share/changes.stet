@@ -10,9 +10,14 @@ pub fn Change.between(before: Roster, after: Roster, id: Str) -> Change {
 
 pub fn Change.is_edit(self) -> Bool { @before != @after }
 
-pub fn Change.name(self) -> Text { @after?.name else @before?.name else "" }
+// The entry as it is, or as it last was if it's retired.
+pub fn Change.latest(self) -> Entry? {
+  if @after is none { @before } else { @after }
+}
 
-pub fn Change.kind(self) -> Kind { @after?.kind() else @before?.kind() else :weapon }
+pub fn Change.name(self) -> Text { @latest()?.name else "" }
+
+pub fn Change.kind(self) -> Kind { @latest()?.kind() else :weapon }
 
 // The numbers that a note shows.
 pub fn Change.changed_stats(self) -> List<Stat> {

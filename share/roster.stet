@@ -33,6 +33,10 @@ pub table Stat | title: Str {
   armor        | "Armor"
 }
 
+pub fn Kind.stats(self) -> List<Stat> {
+  if self is :weapon { [:damage] } else { [:health, :armor] }
+}
+
 // Returns none for a number that this kind of entry doesn't have.
 pub fn Entry.number(self, stat: Stat) -> Int? {
   match (@stats, stat) {

@@ -136,3 +136,30 @@ test "an open page gets nothing of a draft, and then the whole patch when it's r
     expect note_on(tab, "Sword") == ["Weaker", "Damage 12 → 11 (−1)", "vs Troll", "3 hits → 4 hits"]
   })
 }
+
+test "the grid has every matchup's hits, and marks those that changed" {
+  play(() => {
+    two_patches()
+    tab = open_tab("/patches/2")
+    tab.click("All matchups")
+    expect tab.texts(css("thead th")) == ["Weapon", "Golem", "Rat", "Troll"]
+    expect tab.texts(css("tbody :is(th, td)")).chunks(4).map(row => row.join(" | "))
+      == ["Axe | never | 1 | 5 → 4", "Bow | never | 1 → 2 | 7", "Sword | 20 → never | 1 | 3 → 4"]
+    expect tab.texts(css("mark.shift-easier")) == ["5 → 4"]
+    expect tab.address() == "/patches/2?show=matchups"
+  })
+}
+
+test "each patch has all of the numbers as they were then" {
+  play(() => {
+    two_patches()
+    tab = open_tab("/?show=numbers")
+    expect tab.texts(css(".entries-weapon tbody :is(th, td)"))
+      == ["Axe Stronger", "8 → 9 (+1)", "Bow", "6", "Sword Weaker", "12 → 11 (−1)"]
+    expect tab.texts(css(".entries-creature tbody :is(th, td)")) == [
+      "Golem", "20", "11", "Rat Tougher", "5 → 9 (+4)", "0", "Troll Tougher", "27 → 28 (+1)", "2",
+    ]
+    tab.visit("/patches/1?show=numbers")
+    expect tab.texts(css(".entries-weapon tbody b")) == ["8", "6", "12"]
+  })
+}

@@ -3,14 +3,14 @@ import icons { Icon }
 import locale
 import ../../src/patches { ListedPatch, ReleasedPatch }
 import ./layout { Layout }
-import ./patch_view { NoteList, PatchHeading, Totals }
+import ./patch_view { Part, PatchHeading, PatchParts, Totals }
 
-view Home() at "/" in Layout {
+view Home(edit show: Part = :notes) at "/" in Layout {
   live latest = await Server.patches.latest()
   live history = await Server.patches.list()
 
   if @latest is some(released) {
-    <PatchPage released={released} history={@history}/>
+    <PatchPage released={released} history={@history} part={edit @show}/>
   } else {
     <main class="flow narrow">
       <div class="empty">
@@ -24,18 +24,18 @@ view Home() at "/" in Layout {
   }
 }
 
-view PatchScreen(number: Int) at "/patches/{number}" in Layout {
+view PatchScreen(number: Int, edit show: Part = :notes) at "/patches/{number}" in Layout {
   live released = await Server.patches.one(number)
   live history = await Server.patches.list()
 
-  <PatchPage released={@released} history={@history}/>
+  <PatchPage released={@released} history={@history} part={edit @show}/>
 }
 
 pub fn day_of(moment: Moment) -> Text {
   if locale.local_date(moment) is some(day) { locale.date(day) } else { "" }
 }
 
-view PatchPage(released: ReleasedPatch, history: [ListedPatch]) {
+view PatchPage(released: ReleasedPatch, history: [ListedPatch], edit part: Part) {
   live patch = released.patch
 
   <title>"Patch {@patch.number}: {@patch.heading.title}"</title>
@@ -47,7 +47,7 @@ view PatchPage(released: ReleasedPatch, history: [ListedPatch]) {
           eyebrow="Patch {@patch.number} · {day_of(released.released_at)}"
         />
         <Totals notes={@patch.notes}/>
-        <NoteList patch={@patch}/>
+        <PatchParts patch={@patch} part={edit @part}/>
       </div>
       <History history={history} shown={@patch.number}/>
     </div>

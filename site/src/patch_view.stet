@@ -1,8 +1,11 @@
 // The parts of a patch's notes. A preview draws the same ones that players get.
+import widgets/tabs
 import ../../share/combat { Shift, shift }
 import ../../share/notes { Note }
 import ../../share/roster { Kind }
 import ../../src/patch_notes { PatchNotes }
+import ./entry_table { EntryTable }
+import ./matchup_grid { MatchupGrid }
 import ./note_card { NoteCard }
 
 pub view PatchHeading(patch: PatchNotes, eyebrow: Str) {
@@ -48,4 +51,31 @@ pub view NoteList(patch: PatchNotes) {
       </div>
     }
   </div>
+}
+
+pub table Part | title: Str {
+  notes        | "What changed"
+  matchups     | "All matchups"
+  numbers      | "All numbers"
+}
+
+pub view PatchParts(patch: PatchNotes, edit part: Part) {
+  <tabs.Tabs
+    id="parts"
+    aria-label="Show"
+    items={Part.all}
+    selected={@part}
+    on.select={@part = value}
+  >
+    view label(item) { {item.title} }
+  </tabs.Tabs>
+  <tabs.Panel id="parts">
+    match @part {
+      :notes => <NoteList patch={patch}/>
+      :matchups => <MatchupGrid lineup={patch.lineup}/>
+      :numbers => <div class="stack spaced">
+        for kind in Kind.all { <EntryTable lineup={patch.lineup} kind={kind}/> }
+      </div>
+    }
+  </tabs.Panel>
 }

@@ -1,0 +1,65 @@
+// The weapons or the creatures with their numbers, before and after a patch.
+import fields
+import extra/data_table
+import ../../share/changes { Change }
+import ../../share/roster { Kind, Stat }
+import ./note_card { Number, VerdictBadge }
+
+// A table sorts by a row's fields, so each number has one.
+pub data EntryRow { name: Text, damage: Int?, health: Int?, armor: Int?, change: Change }
+
+pub EntryRow is fields.Fields
+
+pub fn EntryRow.new(change: Change) -> EntryRow {
+  entry = change.latest()
+  EntryRow {
+    name: change.name(),
+    damage: entry?.number(:damage),
+    health: entry?.number(:health),
+    armor: entry?.number(:armor),
+    change,
+  }
+}
+
+fn columns_for(kind: Kind, has_actions: Bool) -> List<data_table.Column> {
+  var columns = [data_table.column("name", kind.title)]
+    + kind.stats().map(stat => { data_table.column(stat.name, stat.title) })
+
+  if has_actions {
+    columns.push(data_table.actions_column("Actions", width: 96))
+  }
+
+  columns
+}
+
+pub view EntryTable(
+  lineup: [Change],
+  kind: Kind,
+  has_actions: Bool = false,
+  actions: view(Change),
+) {
+  live rows = lineup.filter(change => change.kind() == kind).map(change => EntryRow(change))
+  live columns = columns_for(kind, has_actions)
+  live table = data_table.table(@rows, row => row.change.id, @columns, default_sort: "name")
+
+  <div class="stack entries-{kind.name}">
+    if @rows.size > 10 {
+      <data_table.Search table={@table} label="Search {kind.name}s"/>
+    }
+    <data_table.Table table={@table} label={kind.plural} empty="No {kind.name}s yet." cards={false}>
+      view cell(row, field) {
+        if Stat.from_name(field) is some(stat) {
+          <Number change={row.change} stat={stat}/>
+        } else if field == "name" {
+          "{row.name} "
+          if row.change.is_edit() { <VerdictBadge change={row.change}/> }
+        } else {
+          actions(row.change)
+        }
+      }
+    </data_table.Table>
+    if @rows.size > 10 {
+      <data_table.Footer table={@table} label="Pages of {kind.name}s"/>
+    }
+  </div>
+}

@@ -1,0 +1,8 @@
+mark {
+  margin-inline-end: -0.45rem;
+  padding: 0.2rem 0.45rem;
+  border-radius: 0.35rem;
+  color: var(--shift);
+  background: color-mix(in oklab, var(--shift) 12%, transparent);
+  white-space: nowrap;
+}
