@@ -3,7 +3,7 @@
 /* The build works out the page's colors from this one. */
 @palette { color: #b45309; gray: warm }
 
-:root { --font-heading: "Iowan Old Style", "Palatino Linotype", Palatino, Georgia, serif }
+:root { --font-size: 15px; --font-heading: "Iowan Old Style", "Palatino Linotype", Palatino, Georgia, serif }
 
 .sign-in { width: 100%; max-width: 24rem; margin-inline: auto }
 .signed-out { visibility: hidden }
@@ -14,6 +14,7 @@
 fieldset[name=code] { display: contents }
 
 .eyebrow {
+  margin: 0;
   color: var(--primary-text);
   font-size: 0.8rem;
   font-weight: 600;
@@ -32,3 +33,5 @@ h1, h2, h3 { overflow-wrap: anywhere }
 
 .shift-easier { --shift: light-dark(#15703a, #6ad391) }
 .shift-harder { --shift: light-dark(#b91c1c, #ff8f87) }
+
+.entry-name .badge { margin-inline: 0.35rem 0 }

@@ -163,3 +163,13 @@ test "each patch has all of the numbers as they were then" {
     expect tab.texts(css(".entries-weapon tbody b")) == ["8", "6", "12"]
   })
 }
+
+test "a long fight is drawn as a bar, in proportion" {
+  play(() => {
+    publish("Launch", [weapon("Sword", 3), creature("Dragon", 120, 0)])
+    publish("Sharper", [weapon("Sword", 4)])
+    tab = open_tab("/")
+    expect tab.texts(css(".hits")) == ["40 hits → 30 hits"]
+    expect tab.attribute(css(".bar .saved"), "style") is some(style) and style.contains("25%")
+  })
+}

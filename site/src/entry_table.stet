@@ -51,8 +51,10 @@ pub view EntryTable(
         if Stat.from_name(field) is some(stat) {
           <Number change={row.change} stat={stat}/>
         } else if field == "name" {
-          "{row.name} "
-          if row.change.is_edit() { <VerdictBadge change={row.change}/> }
+          <span class="entry-name">
+            "{row.name} "
+            if row.change.is_edit() { <VerdictBadge change={row.change}/> }
+          </span>
         } else {
           actions(row.change)
         }

@@ -1,5 +1,6 @@
+span { padding-inline: 0.45rem }
+
 mark {
-  margin-inline-end: -0.45rem;
   padding: 0.2rem 0.45rem;
   border-radius: 0.35rem;
   color: var(--shift);

@@ -40,12 +40,22 @@ view MatchupRow(matchup: Matchup) {
 // Beyond this many, nobody could count them at a glance.
 const most_pips = 20
 
-// Draws a mark for each hit. One that's been added is filled, and one that's been saved is hollow.
+// Draws a mark for each hit, or else a bar in the same proportions. What's been added is filled,
+// and what's been saved is hollow.
 view Pips(before: Outcome, after: Outcome) {
   <span class="pips" aria-hidden="true">
-    if before is :hits(was) and after is :hits(now) and max(was, now) <= most_pips {
-      for pip in 0..max(was, now) {
-        <i class.added={pip >= was} class.saved={pip >= now}></i>
+    if before is :hits(was) and after is :hits(now) {
+      most = max(was, now)
+      if most <= most_pips {
+        for pip in 0..most {
+          <i class.added={pip >= was} class.saved={pip >= now}></i>
+        }
+      } else {
+        kept = min(was, now) * 100 / most
+        <span class="bar">
+          <i style.width="{kept}%"></i>
+          <i class={if now > was { "added" } else { "saved" }} style.width="{100 - kept}%"></i>
+        </span>
       }
     }
   </span>

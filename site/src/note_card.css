@@ -1,6 +1,7 @@
 .note { display: grid; gap: 0.75rem; container-type: inline-size }
+.note > * { margin: 0 }
 .note > header { display: flex; align-items: center; gap: 0.65rem }
-.note h3 { margin: 0; font-size: 1.2rem }
+.note h3 { margin: 0; font-family: var(--font-heading); font-size: 1.3rem }
 .note .badge { margin-inline-start: auto }
 .note > button { justify-self: start; text-align: start; white-space: normal }
 
@@ -22,7 +23,7 @@ b { color: var(--foreground); font-weight: 600 }
 
 /* A line through a digit makes it hard to read, so an old number is only dimmed. */
 s { color: var(--muted-foreground); text-decoration: none }
-small { color: var(--muted-foreground) }
+small { display: inline; color: var(--muted-foreground) }
 
 .reason { padding-inline-start: 0.75rem; border-inline-start: 2px solid var(--primary); font-style: italic }
 .no-effect { font-size: 0.9rem }

@@ -18,7 +18,7 @@ pub fn signed(difference: Int) -> Text {
 }
 
 pub table Verdict | title: Str | tone: Literal {
-  added           | "New"      | "primary"
+  added           | "New"      | "hue-1"
   retired         | "Retired"  | "muted"
   renamed         | "Renamed"  | "muted"
   stronger        | "Stronger" | "success"
