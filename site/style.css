@@ -35,3 +35,4 @@ h1, h2, h3 { overflow-wrap: anywhere }
 .shift-harder { --shift: light-dark(#b91c1c, #ff8f87) }
 
 .entry-name .badge { margin-inline: 0.35rem 0 }
+dialog.roomy { width: 36rem }

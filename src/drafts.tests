@@ -1,7 +1,12 @@
+import test_tabs { css, open_tab }
 import server/scenarios { TestClient, anonymous }
+import ../share/notes { weapon }
 import ./account { joined }
+import ./edits { drafted }
 import ./main { play }
+import ./patches { note_on }
 import ./people { invited }
+import ./releases { publish, weaker_sword }
 
 with scenarios
 
@@ -67,5 +72,68 @@ test "a designer who is made a player can no longer see drafts" {
     id = dana.send(Server.drafts.start("Spring"))
     account.signed_in("admin").send(Server.people.set_role(dana_id, :player))
     expect dana.send(Server.drafts.one(id)) fails e and e.kind is :forbidden
+  })
+}
+
+// ## Through the page
+
+test "a designer starts a draft, describes it, and discards it" with test_tabs {
+  play(() => {
+    tab = designer("dana").open_tab("/")
+    tab.click("Drafts")
+    tab.type("New draft's title", "Spring")
+    tab.click("Start a draft")
+    tab.click("Title and summary")
+    tab.type("Title", " ")
+    tab.click("Save")
+    expect tab.is_visible("Enter a title of up to 80 characters.")
+    tab.type("Title", "Thaw")
+    tab.type("Summary", "The snow melts.")
+    tab.click("Save")
+    expect tab.texts(css("h1, .prose")) == ["Thaw", "The snow melts."]
+
+    tab.click("Discard draft")
+    tab.click("Discard")
+    expect tab.address() == "/drafts" and tab.is_visible("Nobody is working on a patch right now.")
+  })
+}
+
+test "the list says what each draft edits" with test_tabs {
+  play(() => {
+    dana = designer("dana")
+    tab = dana.open_tab("/drafts")
+    tab.click("Start from a sample game")
+    scenarios.wait(1s)
+    _ = drafted(dana, "Arms", [weapon("Pike", 9), weapon("Mace", 8)])
+    scenarios.wait(1s)
+    _ = dana.send(Server.drafts.start("Blank"))
+    tab.visit("/drafts")
+    expect tab.texts(css(".draft p"))
+      == ["No edits yet", "Mace, Pike", "Battle Axe, Dagger, Longbow, Sword and 7 more"]
+  })
+}
+
+test "a draft's notes start from whatever has been released meanwhile" with test_tabs {
+  play(() => {
+    (_, pat, id) = weaker_sword()
+    tab = pat.open_tab("/drafts/{id}")
+    expect note_on(tab, "Sword") == ["Weaker", "Damage 12 → 11 (−1)", "vs Troll", "3 hits → 4 hits"]
+    expect not tab.is_visible("Discard draft") and tab.count(css(".alert")) == 0
+
+    publish("Hotfix", [weapon("Sword", 8)])
+    scenarios.wait(1s)
+    expect note_on(tab, "Sword")
+      == ["Stronger", "Damage 8 → 11 (+3)", "vs Troll", "5 hits → 4 hits"]
+    expect tab.has_text(css(".alert"), "Another patch has changed Sword")
+  })
+}
+
+test "a link to a draft shows a player a refusal, and a visitor the sign-in form" with test_tabs {
+  play(() => {
+    (_, _, id) = weaker_sword()
+    tab = joined("ann").open_tab("/drafts/{id}")
+    expect tab.is_visible("Only the studio can see drafts.") and not tab.is_visible("Drafts")
+    expect not tab.received_text().contains("Dull blades")
+    expect open_tab("/drafts/{id}").is_visible("Forgot your password?")
   })
 }

@@ -3,6 +3,8 @@ import calls { CallError }
 import site
 import ./layout { Layout }
 import ./account_screen
+import ./draft_screen
+import ./drafts_screen
 import ./patch_screens
 import ./people_screen
 import ./reset_screens

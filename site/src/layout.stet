@@ -2,6 +2,7 @@
 import avatar { Avatar }
 import icons { Icon }
 import router
+import widgets/dialog
 import widgets/menus
 import ../../src/account { Me }
 import ./sign_in { SignInAgain }
@@ -29,6 +30,7 @@ pub view Layout(children: view()) {
       </div>
     </header>
     children()
+    <dialog.ConfirmDialog/>
   </div>
 
   // The last title wins, and the screen's may be private.
@@ -49,6 +51,12 @@ view Sections(me: Me?) {
       <Icon name={icons.scroll_text}/>
       "Notes"
     </a>
+    if @allowed.has(:see_drafts) {
+      <a href="/drafts" aria-current={if section() == "drafts" { "page" }}>
+        <Icon name={icons.pencil_ruler}/>
+        "Drafts"
+      </a>
+    }
     if @allowed.has(:manage_people) {
       <a href="/people" aria-current={if section() == "people" { "page" }}>
         <Icon name={icons.users}/>

@@ -79,3 +79,11 @@ pub view PatchParts(patch: PatchNotes, edit part: Part) {
     }
   </tabs.Panel>
 }
+
+pub view Overtaken(names: [Text]) {
+  if not names.is_empty() {
+    <p class="alert warning">
+      "Another patch has changed {names.join(", ")} since this draft's edit. The notes start from the live numbers, so check that the edit still makes sense."
+    </p>
+  }
+}

@@ -1,0 +1,6 @@
+main > header { align-items: start }
+
+.workbench { display: grid; gap: 2.5rem; align-items: start; grid-template-columns: minmax(0, 1fr) }
+@media (min-width: 64rem) { .workbench { grid-template-columns: repeat(2, minmax(0, 1fr)) } }
+
+aside { padding: 1.25rem; border-radius: var(--radius); background: var(--muted) }

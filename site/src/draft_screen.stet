@@ -1,0 +1,105 @@
+// One draft, with its numbers beside the notes that they'd make.
+import calls
+import editing { Draft }
+import icons { Icon }
+import router
+import widgets/dialog
+import widgets/relative_time { RelativeTime }
+import ../../share/roster { Kind }
+import ../../src/account
+import ../../src/drafts { OpenDraft, Version }
+import ../../src/patch_draft { Heading }
+import ./entry_table { EntryTable }
+import ./layout { Field, Layout }
+import ./matchup_grid { MatchupGrid }
+import ./patch_view { NoteList, Overtaken, PatchHeading, Totals }
+
+view DraftScreen(id: Text) at "/drafts/{id}" in Layout {
+  live draft = await Server.drafts.one(id)
+  live me = await Server.account.me()
+  live may_edit = (@me?.allowed else []).has(:edit_drafts)
+  live patch = @draft.patch
+
+  <title>"Draft: {@patch.heading.title}"</title>
+  <main class="flow">
+    <header>
+      <PatchHeading patch={@patch} eyebrow="Draft · hidden from players"/>
+      <div class="row">
+        if @may_edit { <DesignerButtons draft={@draft}/> }
+      </div>
+    </header>
+    <p class="muted">
+      "Last edited by {@draft.editor}, "
+      <RelativeTime at={@draft.edited_at} is_past={true}/>
+    </p>
+    <Overtaken names={@draft.overtaken}/>
+    <div class="workbench">
+      <div class="stack spaced">
+        for kind in Kind.all { <EntryTable lineup={@patch.lineup} kind={kind}/> }
+      </div>
+      <aside class="stack spaced" aria-label="The notes so far">
+        <h2>"The notes so far"</h2>
+        if @patch.notes.is_empty() {
+          <p class="empty">"Each edit will appear here, with the matchups that it changes."</p>
+        } else {
+          <Totals notes={@patch.notes}/>
+          <NoteList patch={@patch}/>
+        }
+      </aside>
+    </div>
+    <section><h2>"All matchups"</h2><MatchupGrid lineup={@patch.lineup}/></section>
+  </main>
+}
+
+view DesignerButtons(draft: OpenDraft) {
+  live decision = calls.deciding_on(draft.version)
+  var is_retitling = false
+
+  action discard() {
+    skip if running
+
+    is_sure = await dialog.confirm(
+      "Discard {draft.patch.heading.title}?",
+      detail: "Its edits will be lost, for every designer.",
+      accept: "Discard",
+      is_destructive: true,
+    )
+
+    if not is_sure { return }
+    await Server.drafts.discard(@decision.seen)
+    router.replace("/drafts")
+  }
+
+  <button on.click={@is_retitling = true}><Icon name={icons.pencil}/>"Title and summary"</button>
+  <button class="ghost" on.click={discard()}><Icon name={icons.trash}/>"Discard draft"</button>
+  if @is_retitling {
+    <HeadingDialog
+      id={draft.version.id}
+      heading={draft.patch.heading}
+      on.close={@is_retitling = false}
+    />
+  }
+}
+
+view HeadingDialog(id: Text, heading: Heading, on.close) {
+  var typed = Draft.of(heading)
+
+  <dialog.AlertDialog aria-label="Title and summary" class="roomy" on.close={on.close()}>
+    <form
+      edits={edit @typed}
+      key={id}
+      on.submit={
+        await Server.drafts.set_heading(id, form)
+        on.close()
+      }
+    >
+      <h2>"Title and summary"</h2>
+      <Field label="Title" value={edit @typed.title} required autofocus/>
+      <div><label>"Summary" <textarea rows="5" value={edit @typed.summary}></textarea></label></div>
+      <footer>
+        <button type="button" on.click={on.close()}>"Cancel"</button>
+        <button class="primary">"Save"</button>
+      </footer>
+    </form>
+  </dialog.AlertDialog>
+}
