@@ -66,7 +66,7 @@ spec fn lists(notes: [Note], id: Str, opponent_id: Str) -> Bool {
   }
 }
 
-fn note_on(change: Change, everything: [Change]) -> Note {
+pub fn note_on(change: Change, everything: [Change]) -> Note {
   claim result.change == change
   claim every opponent in everything {
     if has_moved(change, opponent) and is_cause(change, opponent) {

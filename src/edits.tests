@@ -1,9 +1,12 @@
 import tasks
-import server/scenarios { TestClient, kill, start }
+import test_tabs { css }
+import server/scenarios { TestClient, kill, start, wait }
 import ../share/notes { creature, weapon }
 import ./drafts { designer, producer }
 import ./main { play }
 import ./patch_draft { Title }
+import ./patches { note_on }
+import ./releases { weaker_sword }
 
 with scenarios
 
@@ -120,5 +123,104 @@ test "an entry is added once, even if it's sent again after the server is killed
     start([])
     same_call.send(Server.edits.add(id, Plan { entry: weapon("Sword", 12) }))
     expect entries(dana, id).size == 1
+  })
+}
+
+// ## Through the page
+
+test "a designer sees what a number would do as they type it, and then saves it" with test_tabs {
+  play(() => {
+    (dana, _, id) = weaker_sword()
+    tab = dana.open_tab("/drafts/{id}")
+    tab.click("Edit Troll")
+    expect tab.texts(css("dialog .fields small")) == ["Live: 30", "Live: 2"]
+
+    // The draft's sword does 11, so this armor leaves it at three hits, as it is today.
+    tab.type("Armor", "1")
+    expect tab.is_visible("No matchup would change because of this edit.")
+    tab.type("Armor", "5")
+    expect tab.texts(css(".what-if .hits")) == ["3 hits → 5 hits"]
+    tab.type("Reason, for players to read", "Thicker hide.")
+    tab.click("Save to draft")
+    expect note_on(tab, "Troll") == [
+      "Tougher",
+      "Armor 2 → 5 (+3)",
+      "vs Sword",
+      "Together with the edit to Sword",
+      "3 hits → 5 hits",
+    ]
+    expect tab.is_visible("Thicker hide.") and tab.count(css("dialog")) == 0
+  })
+}
+
+test "a designer adds a creature, after being told what's wrong with it" with test_tabs {
+  play(() => {
+    (dana, _, id) = weaker_sword()
+    tab = dana.open_tab("/drafts/{id}")
+    tab.click("Add a creature")
+    tab.type("Name", "troll")
+    tab.type("Health", "0")
+    tab.click("Add to draft")
+    expect tab.is_visible("Enter a whole number from 1 to 9,999,999.")
+    tab.type("Health", "23")
+    tab.click("Add to draft")
+    expect tab.texts(css(".fields .field-error")) == ["That name is taken in this draft."]
+    tab.type("Name", "Ogre")
+    tab.click("Add to draft")
+    expect note_on(tab, "Ogre") == ["New", "Health 23", "Armor 0", "vs Sword", "3 hits"]
+  })
+}
+
+test "a designer retires a weapon, and undoes that" with test_tabs {
+  play(() => {
+    (dana, _, id) = weaker_sword()
+    tab = dana.open_tab("/drafts/{id}")
+    tab.click("Edit Sword")
+    tab.click("Retire it from the game")
+    tab.click("Save to draft")
+    expect note_on(tab, "Sword") == ["Retired", "Damage 12", "vs Troll", "took 3 hits"]
+    tab.click("Undo the edit to Sword")
+    tab.click("Undo")
+    expect tab.count(css(".note")) == 0 and tab.texts(css(".entries-weapon tbody b")) == ["12"]
+  })
+}
+
+test "a designer is asked before they overwrite a number that another has just changed"
+    with test_tabs {
+  play(() => {
+    (dana, _, id) = weaker_sword()
+    (tab, eli) = (dana.open_tab("/drafts/{id}"), designer("eli"))
+    tab.click("Edit Sword")
+    tab.type("Damage", "10")
+    set_plan(eli, id, "Sword", Plan { entry: weapon("Sword", 20) })
+    wait(1s)
+    tab.click("Save to draft")
+    expect entry_named(eli, id, "Sword").plan.entry == weapon("Sword", 20)
+    tab.click("Keep mine")
+    tab.click("Save to draft")
+    expect entry_named(eli, id, "Sword").plan.entry == weapon("Sword", 10)
+  })
+}
+
+test "a weapon is added once, whatever the network does" with test_tabs {
+  play(() => {
+    (dana, _, id) = weaker_sword()
+    tab = dana.open_tab("/drafts/{id}")
+    tab.click("Add a weapon")
+    tab.type("Name", "Axe")
+    tab.set_network(each(:lost_request(1), :lost_reply(1), :repeat(5s)), only: "edits/add")
+    tab.click("Add to draft")
+    wait(45s)
+    expect tab.texts(css(".note h3")) == ["Axe", "Sword"] and tab.count(css("dialog")) == 0
+  })
+}
+
+test "a producer isn't offered the buttons that edit" with test_tabs {
+  play(() => {
+    (_, pat, id) = weaker_sword()
+    tab = pat.open_tab("/drafts/{id}")
+    expect not ["Edit Sword", "Undo the edit to Sword", "Add a weapon"].any(
+      it => tab.is_visible(it)
+    )
   })
 }

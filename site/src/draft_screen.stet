@@ -9,7 +9,7 @@ import ../../share/roster { Kind }
 import ../../src/account
 import ../../src/drafts { OpenDraft, Version }
 import ../../src/patch_draft { Heading }
-import ./entry_table { EntryTable }
+import ./draft_numbers { DraftNumbers }
 import ./layout { Field, Layout }
 import ./matchup_grid { MatchupGrid }
 import ./patch_view { NoteList, Overtaken, PatchHeading, Totals }
@@ -35,7 +35,9 @@ view DraftScreen(id: Text) at "/drafts/{id}" in Layout {
     <Overtaken names={@draft.overtaken}/>
     <div class="workbench">
       <div class="stack spaced">
-        for kind in Kind.all { <EntryTable lineup={@patch.lineup} kind={kind}/> }
+        for kind in Kind.all {
+          <DraftNumbers draft={@draft} kind={kind} may_edit={@may_edit}/>
+        }
       </div>
       <aside class="stack spaced" aria-label="The notes so far">
         <h2>"The notes so far"</h2>

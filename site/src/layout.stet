@@ -4,6 +4,7 @@ import icons { Icon }
 import router
 import widgets/dialog
 import widgets/menus
+import widgets/tooltips
 import ../../src/account { Me }
 import ./sign_in { SignInAgain }
 
@@ -31,6 +32,7 @@ pub view Layout(children: view()) {
     </header>
     children()
     <dialog.ConfirmDialog/>
+    <tooltips.Tooltips/>
   </div>
 
   // The last title wins, and the screen's may be private.

@@ -1,0 +1,137 @@
+// The forms that add an entry to a draft and edit one. Each shows what it would do as it's typed.
+import editing { Draft }
+import widgets/dialog
+import ../../share/changes { Change }
+import ../../share/notes
+import ../../share/roster { Creature, Entry, Kind, Stats, Weapon }
+import ../../src/edits { DraftEntry, Plan }
+import ./layout { Field }
+import ./matchup_list { MatchupList }
+
+fn first_stats(kind: Kind) -> Stats {
+  match kind {
+    :weapon => :weapon(Weapon { damage: 10 })
+    :creature => :creature(Creature { health: 20, armor: 0 })
+  }
+}
+
+pub view AddDialog(draft_id: Text, kind: Kind, lineup: [Change], on.close) {
+  var plan = Draft<Plan>.blank().preset((edit new) => new.entry.stats.set(first_stats(kind)))
+
+  <dialog.AlertDialog aria-label="New {kind.name}" class="roomy" on.close={on.close()}>
+    <form
+      edits={edit @plan}
+      key={kind}
+      on.submit={
+        await Server.edits.add(draft_id, form)
+        on.close()
+      }
+    >
+      <h2>"New {kind.name}"</h2>
+      <PlanFields plan={edit @plan} current={none} lineup={lineup}/>
+      <footer>
+        <button type="button" on.click={on.close()}>"Cancel"</button>
+        <button class="primary">"Add to draft"</button>
+      </footer>
+    </form>
+  </dialog.AlertDialog>
+}
+
+pub view EditDialog(draft_id: Text, shown: DraftEntry, lineup: [Change], on.close) {
+  var plan = Draft.of(shown.plan)
+
+  <dialog.AlertDialog aria-label="Edit {shown.plan.entry.name}" class="roomy" on.close={on.close()}>
+    <form
+      edits={edit @plan}
+      key={shown.id}
+      on.submit={
+        await Server.edits.change(draft_id, shown.id, form)
+        on.close()
+      }
+    >
+      <h2>"Edit {shown.plan.entry.name}"</h2>
+      <PlanFields plan={edit @plan} current={shown.current} lineup={lineup}/>
+      <footer>
+        <button type="button" on.click={on.close()}>"Cancel"</button>
+        <button class="primary">"Save to draft"</button>
+      </footer>
+    </form>
+  </dialog.AlertDialog>
+}
+
+// `current` is the entry as it's live, if it is.
+view PlanFields(edit plan: Draft<Plan>, current: Entry?, lineup: [Change]) {
+  live is_retired = @plan.is_retired.value() == true
+  live typed =
+    @plan.entry.stats.value().map(stats => Entry { name: current?.name else "New", stats })
+
+  <div class="fields">
+    <Field
+      label="Name"
+      value={edit @plan.entry.name}
+      required
+      autofocus={current is none}
+      disabled={@is_retired}
+    />
+    if @plan.entry.stats.weapon.is_on() {
+      <NumberField
+        label="Damage"
+        live_value={current?.number(:damage)}
+        value={edit @plan.entry.stats.weapon.damage}
+        autofocus={current is not none}
+        disabled={@is_retired}
+      />
+    } else {
+      <NumberField
+        label="Health"
+        live_value={current?.number(:health)}
+        value={edit @plan.entry.stats.creature.health}
+        autofocus={current is not none}
+        disabled={@is_retired}
+      />
+      <NumberField
+        label="Armor"
+        live_value={current?.number(:armor)}
+        value={edit @plan.entry.stats.creature.armor}
+        disabled={@is_retired}
+      />
+    }
+  </div>
+  if current is not none {
+    <label>
+      <input type="checkbox" checked={edit @plan.is_retired}/> "Retire it from the game"
+    </label>
+  }
+  <div class="what-if" role="group" aria-label="What this would change" tabindex="0">
+    if @is_retired or @typed is not none {
+      <WhatIf before={current} after={if @is_retired { none } else { @typed }} lineup={lineup}/>
+    } else {
+      <p class="muted">"Enter the numbers to see what they'd change."</p>
+    }
+  </div>
+  <div>
+    <label>
+      "Reason, for players to read"
+      <textarea rows="2" value={edit @plan.reason} placeholder="Optional"></textarea>
+    </label>
+  </div>
+}
+
+view NumberField(label: Str, live_value: Int?, ...input) {
+  <div>
+    <label>{label} <input type="number" required .../></label>
+    if live_value is some(number) { <small class="muted">"Live: {number.with_commas()}"</small> }
+  </div>
+}
+
+// The matchups that the notes would list under this edit, given the rest of the draft.
+view WhatIf(before: Entry?, after: Entry?, lineup: [Change]) {
+  live matchups = notes.note_on(Change { id: "", before, after }, lineup).matchups
+
+  if @matchups.is_empty() {
+    <p class="muted">"No matchup would change because of this edit."</p>
+  } else {
+    <p><b>"This changes {@matchups.size.with_noun("matchup", "matchups")}"</b></p>
+    <MatchupList matchups={@matchups}/>
+  }
+}
