@@ -1,6 +1,7 @@
 import calls { ExportCall }
 import tasks
-import server/scenarios { TestClient, anonymous, kill, start }
+import test_tabs { css }
+import server/scenarios { TestClient, anonymous, kill, start, wait }
 import ../share/notes { creature, weapon }
 import ../share/roster { Entry }
 import ./account { joined, signed_in }
@@ -8,6 +9,7 @@ import ./drafts { designer, producer, retitle }
 import ./edits { Plan, drafted, set_plan }
 import ./main { play }
 import ./patch_draft { Title }
+import ./patches { note_on }
 import ./patches
 
 with scenarios
@@ -182,5 +184,72 @@ test "a patch is released once, even if the server crashes or its disk fails" {
     _ = simulate(() => same_call.post_call(releasing))
     expect same_call.send(releasing) == 2
     expect released_titles() == ["Dull blades", "Launch"]
+  })
+}
+
+// ## Through the page
+
+test "a producer previews and releases, and players read the same notes" with test_tabs {
+  play(() => {
+    (dana, pat, id) = weaker_sword()
+    expect not dana.open_tab("/drafts/{id}").is_visible("Preview for release")
+
+    tab = pat.open_tab("/drafts/{id}")
+    tab.click("Preview for release")
+    previewed_notes = tab.texts(css("h1, .totals, .note"))
+    expect note_on(tab, "Sword") == ["Weaker", "Damage 12 → 11 (−1)", "vs Troll", "3 hits → 4 hits"]
+    tab.click("Release patch 2")
+    tab.click("Release")
+    expect tab.address() == "/patches/2" and tab.is_visible("Patch 2 is out.")
+    expect joined("ann").open_tab("/").texts(css("h1, .totals, .note")) == previewed_notes
+  })
+}
+
+test "an open preview stays as it was, and says what has been edited since" with test_tabs {
+  play(() => {
+    (dana, pat, id) = weaker_sword()
+    tab = pat.open_tab("/drafts/{id}/preview")
+    tab.click("Preview for release")
+    set_plan(dana, id, "Sword", Plan { entry: weapon("Sword", 7) })
+    wait(2s)
+    expect tab.has_text(css(".release"), "dana has edited this draft since your preview.")
+    expect tab.texts(css(".since > b, .since li")) == ["Sword", "Damage 11 → 7 (−4)"]
+    expect tab.texts(css(".hits")) == ["3 hits → 4 hits"] and not tab.is_visible("Release patch 2")
+
+    tab.click("Preview again")
+    expect tab.texts(css(".hits")) == ["3 hits → 6 hits"]
+    wait(1s)
+    tab.click("Release patch 2")
+    tab.click("Release")
+    expect note_on(tab, "Sword") == ["Weaker", "Damage 12 → 7 (−5)", "vs Troll", "3 hits → 6 hits"]
+    expect tab.address() == "/patches/2"
+  })
+}
+
+test "a release that an edit overtakes on its way to the server is refused" with test_tabs {
+  play(() => {
+    (dana, pat, id) = weaker_sword()
+    tab = pat.open_tab("/drafts/{id}")
+    tab.click("Preview for release")
+    tab.click("Release patch 2")
+    tab.set_network(:late_request(2s), only: "releases/release")
+    tab.click("Release")
+    retitle(dana, id, "Sharp blades")
+    wait(5s)
+    expect tab.has_text(css("#notices"), "dana has edited this draft since your preview.")
+    expect released_titles() == ["Launch"]
+  })
+}
+
+test "a producer whose reply is lost still ends up at the one new patch" with test_tabs {
+  play(() => {
+    (_, pat, id) = weaker_sword()
+    tab = pat.open_tab("/drafts/{id}")
+    tab.click("Preview for release")
+    tab.click("Release patch 2")
+    tab.set_network(:lost_reply(1), only: "releases/release")
+    tab.click("Release")
+    wait(45s)
+    expect tab.address() == "/patches/2" and released_titles() == ["Dull blades", "Launch"]
   })
 }

@@ -7,6 +7,7 @@ import ./draft_screen
 import ./drafts_screen
 import ./patch_screens
 import ./people_screen
+import ./preview_screen
 import ./reset_screens
 import ./sign_in { SignInForm }
 

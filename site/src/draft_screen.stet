@@ -13,11 +13,13 @@ import ./draft_numbers { DraftNumbers }
 import ./layout { Field, Layout }
 import ./matchup_grid { MatchupGrid }
 import ./patch_view { NoteList, Overtaken, PatchHeading, Totals }
+import ./preview_screen { PreviewButton }
 
 view DraftScreen(id: Text) at "/drafts/{id}" in Layout {
   live draft = await Server.drafts.one(id)
   live me = await Server.account.me()
-  live may_edit = (@me?.allowed else []).has(:edit_drafts)
+  live allowed = @me?.allowed else []
+  live may_edit = @allowed.has(:edit_drafts)
   live patch = @draft.patch
 
   <title>"Draft: {@patch.heading.title}"</title>
@@ -26,6 +28,7 @@ view DraftScreen(id: Text) at "/drafts/{id}" in Layout {
       <PatchHeading patch={@patch} eyebrow="Draft · hidden from players"/>
       <div class="row">
         if @may_edit { <DesignerButtons draft={@draft}/> }
+        if @allowed.has(:release) { <PreviewButton draft_id={id} label="Preview for release"/> }
       </div>
     </header>
     <p class="muted">

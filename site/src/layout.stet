@@ -4,6 +4,7 @@ import icons { Icon }
 import router
 import widgets/dialog
 import widgets/menus
+import widgets/toasts
 import widgets/tooltips
 import ../../src/account { Me }
 import ./sign_in { SignInAgain }
@@ -32,6 +33,7 @@ pub view Layout(children: view()) {
     </header>
     children()
     <dialog.ConfirmDialog/>
+    <toasts.ToastList/>
     <tooltips.Tooltips/>
   </div>
 
