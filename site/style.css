@@ -35,4 +35,10 @@ h1, h2, h3 { overflow-wrap: anywhere }
 .shift-harder { --shift: light-dark(#b91c1c, #ff8f87) }
 
 .entry-name .badge { margin-inline: 0.35rem 0 }
+
+/* A phone has room for the numbers and the buttons only if the extras go. */
+@media (max-width: 36rem) {
+  .entries td small, .entry-name .badge { display: none }
+  .entries :is(th, td) { min-width: 0; padding-inline: 0.3rem }
+}
 dialog.roomy { width: 36rem }

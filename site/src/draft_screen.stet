@@ -25,16 +25,17 @@ view DraftScreen(id: Text) at "/drafts/{id}" in Layout {
   <title>"Draft: {@patch.heading.title}"</title>
   <main class="flow">
     <header>
-      <PatchHeading patch={@patch} eyebrow="Draft · hidden from players"/>
-      <div class="row">
+      <PatchHeading patch={@patch} eyebrow="Draft · hidden from players">
+        <small class="muted">
+          "Last edited by {@draft.editor}, "
+          <RelativeTime at={@draft.edited_at} is_past={true}/>
+        </small>
+      </PatchHeading>
+      <div class="row end">
         if @may_edit { <DesignerButtons draft={@draft}/> }
         if @allowed.has(:release) { <PreviewButton draft_id={id} label="Preview for release"/> }
       </div>
     </header>
-    <p class="muted">
-      "Last edited by {@draft.editor}, "
-      <RelativeTime at={@draft.edited_at} is_past={true}/>
-    </p>
     <Overtaken names={@draft.overtaken}/>
     <div class="workbench">
       <div class="stack spaced">
@@ -42,7 +43,7 @@ view DraftScreen(id: Text) at "/drafts/{id}" in Layout {
           <DraftNumbers draft={@draft} kind={kind} may_edit={@may_edit}/>
         }
       </div>
-      <aside class="stack spaced" aria-label="The notes so far">
+      <aside class="stack spaced" aria-label="The notes so far" tabindex="0">
         <h2>"The notes so far"</h2>
         if @patch.notes.is_empty() {
           <p class="empty">"Each edit will appear here, with the matchups that it changes."</p>

@@ -22,11 +22,11 @@ pub fn EntryRow.new(change: Change) -> EntryRow {
 }
 
 fn columns_for(kind: Kind, has_actions: Bool) -> List<data_table.Column> {
-  var columns = [data_table.column("name", kind.title)]
+  var columns = [data_table.column("name", kind.title, cell_class: "wrap")]
     + kind.stats().map(stat => { data_table.column(stat.name, stat.title) })
 
   if has_actions {
-    columns.push(data_table.actions_column("Actions", width: 96))
+    columns.push(data_table.actions_column("Actions", width: 80))
   }
 
   columns
@@ -42,7 +42,7 @@ pub view EntryTable(
   live columns = columns_for(kind, has_actions)
   live table = data_table.table(@rows, row => row.change.id, @columns, default_sort: "name")
 
-  <div class="stack entries-{kind.name}">
+  <div class="stack entries entries-{kind.name}">
     if @rows.size > 10 {
       <data_table.Search table={@table} label="Search {kind.name}s"/>
     }

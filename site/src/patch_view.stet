@@ -8,11 +8,12 @@ import ./entry_table { EntryTable }
 import ./matchup_grid { MatchupGrid }
 import ./note_card { NoteCard }
 
-pub view PatchHeading(patch: PatchNotes, eyebrow: Str) {
+pub view PatchHeading(patch: PatchNotes, eyebrow: Str, children: view()) {
   <div class="stack">
     <div>
       <p class="eyebrow">{eyebrow}</p>
       <h1>{patch.heading.title}</h1>
+      children()
     </div>
     if not patch.heading.summary.is_blank() { <p class="prose">{patch.heading.summary}</p> }
   </div>
