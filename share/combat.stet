@@ -23,13 +23,20 @@ pub fn fight(weapon: Weapon, creature: Creature) -> Outcome {
   if per_hit == 0 { :cannot_win } else { :hits(creature.health.ceil_div(per_hit)) }
 }
 
+// Returns none unless one of the two is a weapon and the other is a creature.
+pub fn sides(one: Entry, other: Entry) -> (Weapon, Creature)? {
+  match (one.stats, other.stats) {
+    (:weapon(weapon), :creature(creature)) | (:creature(creature), :weapon(weapon)) =>
+      (weapon, creature)
+    else => none
+  }
+}
+
 // The fight between two entries, whichever of them is the weapon.
 pub fn outcome(one: Entry?, other: Entry?) -> Outcome {
-  match (one?.stats, other?.stats) {
-    (some(:weapon(weapon)), some(:creature(creature))) => fight(weapon, creature)
-    (some(:creature(creature)), some(:weapon(weapon))) => fight(weapon, creature)
-    else => :no_fight
-  }
+  (some(first), some(second)) = (one, other) else return :no_fight
+  (weapon, creature) = sides(first, second) else return :no_fight
+  fight(weapon, creature)
 }
 
 // Which way a matchup has moved, from the player's side.

@@ -22,6 +22,12 @@ fieldset[name=code] { display: contents }
   text-transform: uppercase;
 }
 
+.headline { margin: 0.25rem 0 0; font-size: 2.25rem; line-height: 1.15 }
+
+/* A name that's a link, where there are too many of them to color each one. */
+a.quiet { color: inherit; text-decoration-color: var(--border) }
+a.quiet:hover { color: var(--primary-text); text-decoration-color: currentColor }
+
 /* Text that someone has typed keeps its line breaks, and never widens the page. */
 .prose { max-width: 65ch; white-space: pre-line; overflow-wrap: anywhere }
 h1, h2, h3 { overflow-wrap: anywhere }
@@ -29,6 +35,8 @@ h1, h2, h3 { overflow-wrap: anywhere }
 /* A main column with a narrower one beside it, which goes underneath on a phone. */
 .with-aside { display: grid; gap: 2rem 3rem; align-items: start; grid-template-columns: minmax(0, 1fr) }
 @media (min-width: 60rem) { .with-aside { grid-template-columns: minmax(0, 1fr) 16rem } }
+.side-by-side { --gap: 3rem; --column-width: 24rem; align-items: start }
+.side-by-side > * { --gap: 1rem }
 .spaced { --gap: 1.5rem }
 
 .shift-easier { --shift: light-dark(#15703a, #6ad391) }

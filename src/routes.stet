@@ -5,6 +5,7 @@ import ./account
 import ./account_mail
 import ./drafts
 import ./edits
+import ./entries
 import ./patches
 import ./people
 import ./releases
@@ -24,6 +25,7 @@ pub fn add(edit router: backend.Router) {
   account.add_routes(edit router)
   drafts.add_routes(edit router)
   edits.add_routes(edit router)
+  entries.add_routes(edit router)
   patches.add_routes(edit router)
   people.add_routes(edit router)
   releases.add_routes(edit router)

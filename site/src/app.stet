@@ -5,6 +5,7 @@ import ./layout { Layout }
 import ./account_screen
 import ./draft_screen
 import ./drafts_screen
+import ./entry_screens
 import ./patch_screens
 import ./people_screen
 import ./preview_screen

@@ -3,6 +3,7 @@ import fields
 import extra/data_table
 import ../../share/changes { Change }
 import ../../share/roster { Kind, Stat }
+import ./matchup_list { EntryName }
 import ./note_card { Number, VerdictBadge }
 
 // A table sorts by a row's fields, so each number has one.
@@ -35,6 +36,7 @@ fn columns_for(kind: Kind, has_actions: Bool) -> List<data_table.Column> {
 pub view EntryTable(
   lineup: [Change],
   kind: Kind,
+  is_linked: Bool = false,
   has_actions: Bool = false,
   actions: view(Change),
 ) {
@@ -52,8 +54,8 @@ pub view EntryTable(
           <Number change={row.change} stat={stat}/>
         } else if field == "name" {
           <span class="entry-name">
-            "{row.name} "
-            if row.change.is_edit() { <VerdictBadge change={row.change}/> }
+            <EntryName id={row.change.id} name={row.name} is_linked={is_linked}/>
+            if row.change.is_edit() { " " <VerdictBadge change={row.change}/> }
           </span>
         } else {
           actions(row.change)

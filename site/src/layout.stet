@@ -55,6 +55,10 @@ view Sections(me: Me?) {
       <Icon name={icons.scroll_text}/>
       "Notes"
     </a>
+    <a href="/entries" aria-current={if section() == "entries" { "page" }}>
+      <Icon name={icons.book_open}/>
+      "Numbers"
+    </a>
     if @allowed.has(:see_drafts) {
       <a href="/drafts" aria-current={if section() == "drafts" { "page" }}>
         <Icon name={icons.pencil_ruler}/>

@@ -3,24 +3,26 @@ import ../../share/combat { Outcome, shift }
 import ../../share/notes { Matchup }
 import ./wording { outcome_text }
 
-pub view MatchupList(matchups: [Matchup]) {
+pub view MatchupList(matchups: [Matchup], is_linked: Bool = false) {
   <ul class="matchups">
-    for matchup in matchups { <MatchupRow matchup={matchup}/> }
+    for matchup in matchups { <MatchupRow matchup={matchup} is_linked={is_linked}/> }
   </ul>
 }
 
-view MatchupRow(matchup: Matchup) {
+pub view EntryName(id: Str, name: Str, is_linked: Bool) {
+  if is_linked { <a class="quiet" href="/entries/{id}">{name}</a> } else { {name} }
+}
+
+view MatchupRow(matchup: Matchup, is_linked: Bool) {
   live moved = shift(matchup.before, matchup.after)
   live name = matchup.opponent_name
 
   <li class="shift-{@moved.name}">
     <div>
-      <span class="opponent">"vs {@name}"</span>
-      if matchup.cause is :opponents_edit {
-        <small class="cause">"Caused by the edit to {@name}"</small>
-      } else if matchup.cause is :both_edits and @moved is :easier | :harder {
-        <small class="cause">"Together with the edit to {@name}"</small>
-      }
+      <span class="opponent">
+        "vs " <EntryName id={matchup.opponent_id} name={@name} is_linked={is_linked}/>
+      </span>
+      if wording.cause_text(matchup) is some(cause) { <small class="cause">{cause}</small> }
     </div>
     <Pips before={matchup.before} after={matchup.after}/>
     <span class="hits">

@@ -1,40 +1,59 @@
 // One edit in the notes, with the matchups that it changed.
 import icons { Icon }
 import ../../share/changes { Change }
-import ../../share/notes { Note }
+import ../../share/notes { Matchup }
 import ../../share/roster { Kind, Stat }
-import ./matchup_list { MatchupList }
+import ./matchup_list { EntryName, MatchupList }
 import ./wording
 
 // A new or retired entry has a matchup with everything, which would bury the rest of the notes.
 const most_unfolded = 4
 
-pub view NoteCard(note: Note, reason: Text?) {
-  live change = note.change
-  live count = note.matchups.size
-  live is_folded = (@change.before is none or @change.after is none) and @count > most_unfolded
+// Names are links only in a released patch, since what a draft adds has no screen yet.
+pub view NoteCard(change: Change, matchups: [Matchup], reason: Text?, is_linked: Bool) {
+  <EditCard
+    change={change}
+    matchups={matchups}
+    reason={reason}
+    is_linked={is_linked}
+    aria-label={change.name()}
+  >
+    <KindIcon kind={change.kind()}/>
+    <h3><EntryName id={change.id} name={change.name()} is_linked={is_linked}/></h3>
+  </EditCard>
+}
+
+// `children` is the card's title.
+pub view EditCard(
+  change: Change,
+  matchups: [Matchup],
+  reason: Text?,
+  is_linked: Bool,
+  children: view(),
+  ...article,
+) {
+  live count = matchups.size
+  live is_folded = (change.before is none or change.after is none) and @count > most_unfolded
   var is_open = false
 
-  <article class="card note" aria-label={@change.name()}>
-    <header>
-      <KindIcon kind={@change.kind()}/>
-      <h3>{@change.name()}</h3>
-      <VerdictBadge change={@change}/>
-    </header>
-    <ChangedNumbers change={@change}/>
+  <article class="card note" ...>
+    <header>children() <VerdictBadge change={change}/></header>
+    if change.is_edit() { <ChangedNumbers change={change}/> }
     if reason is some(text) { <p class="prose reason">{text}</p> }
     if @count == 0 {
       <p class="muted no-effect">"No matchup changes because of this edit."</p>
     } else if @is_folded {
       <button class="link" aria-expanded={@is_open} on.click={@is_open = not @is_open}>
-        "{if @is_open { "Hide" } else { "Show" }} {@change.name()}'s {@count} matchups"
+        "{if @is_open { "Hide" } else { "Show" }} {change.name()}'s {@count} matchups"
       </button>
     }
-    if @count > 0 and (@is_open or not @is_folded) { <MatchupList matchups={note.matchups}/> }
+    if @count > 0 and (@is_open or not @is_folded) {
+      <MatchupList matchups={matchups} is_linked={is_linked}/>
+    }
   </article>
 }
 
-pub view KindIcon(kind: Kind) {
+view KindIcon(kind: Kind) {
   <span class="kind" role="img" aria-label={kind.title}>
     <Icon name={if kind is :weapon { icons.sword } else { icons.skull }}/>
   </span>

@@ -1,9 +1,9 @@
 // The released patches, as players read them.
 import icons { Icon }
-import locale
 import ../../src/patches { ListedPatch, ReleasedPatch }
 import ./layout { Layout }
 import ./patch_view { Part, PatchHeading, PatchParts, Totals }
+import ./wording { day_of }
 
 view Home(edit show: Part = :notes) at "/" in Layout {
   live latest = await Server.patches.latest()
@@ -31,10 +31,6 @@ view PatchScreen(number: Int, edit show: Part = :notes) at "/patches/{number}" i
   <PatchPage released={@released} history={@history} part={edit @show}/>
 }
 
-pub fn day_of(moment: Moment) -> Text {
-  if locale.local_date(moment) is some(day) { locale.date(day) } else { "" }
-}
-
 view PatchPage(released: ReleasedPatch, history: [ListedPatch], edit part: Part) {
   live patch = released.patch
 
@@ -47,7 +43,7 @@ view PatchPage(released: ReleasedPatch, history: [ListedPatch], edit part: Part)
           eyebrow="Patch {@patch.number} · {day_of(released.released_at)}"
         />
         <Totals notes={@patch.notes}/>
-        <PatchParts patch={@patch} part={edit @part}/>
+        <PatchParts patch={@patch} part={edit @part} is_linked={true}/>
       </div>
       <History history={history} shown={@patch.number}/>
     </div>

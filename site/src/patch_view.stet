@@ -12,7 +12,7 @@ pub view PatchHeading(patch: PatchNotes, eyebrow: Str, children: view()) {
   <div class="stack">
     <div>
       <p class="eyebrow">{eyebrow}</p>
-      <h1>{patch.heading.title}</h1>
+      <h1 class="headline">{patch.heading.title}</h1>
       children()
     </div>
     if not patch.heading.summary.is_blank() { <p class="prose">{patch.heading.summary}</p> }
@@ -39,7 +39,7 @@ view Total(label: Str, count: Int, ...div) {
   <div ...><dt>{label}</dt><dd class.some={count > 0}>{count.with_commas()}</dd></div>
 }
 
-pub view NoteList(patch: PatchNotes) {
+pub view NoteList(patch: PatchNotes, is_linked: Bool = false) {
   <div class="stack spaced">
     for kind in Kind.all {
       of_kind = patch.notes.filter(note => note.change.kind() == kind)
@@ -47,7 +47,12 @@ pub view NoteList(patch: PatchNotes) {
       <div class="stack">
         <h2>{kind.plural}</h2>
         for note in of_kind key note.change.id {
-          <NoteCard note={note} reason={patch.reasons.get(note.change.id)}/>
+          <NoteCard
+            change={note.change}
+            matchups={note.matchups}
+            reason={patch.reasons.get(note.change.id)}
+            is_linked={is_linked}
+          />
         }
       </div>
     }
@@ -60,7 +65,7 @@ pub table Part | title: Str {
   numbers      | "All numbers"
 }
 
-pub view PatchParts(patch: PatchNotes, edit part: Part) {
+pub view PatchParts(patch: PatchNotes, edit part: Part, is_linked: Bool = false) {
   <tabs.Tabs
     id="parts"
     aria-label="Show"
@@ -72,10 +77,12 @@ pub view PatchParts(patch: PatchNotes, edit part: Part) {
   </tabs.Tabs>
   <tabs.Panel id="parts">
     match @part {
-      :notes => <NoteList patch={patch}/>
+      :notes => <NoteList patch={patch} is_linked={is_linked}/>
       :matchups => <MatchupGrid lineup={patch.lineup}/>
       :numbers => <div class="stack spaced">
-        for kind in Kind.all { <EntryTable lineup={patch.lineup} kind={kind}/> }
+        for kind in Kind.all {
+          <EntryTable lineup={patch.lineup} kind={kind} is_linked={is_linked}/>
+        }
       </div>
     }
   </tabs.Panel>

@@ -1,6 +1,8 @@
 // The words and colors for changes. Green is good news for a player, and red is bad.
+import locale
 import ../../share/changes { Change }
-import ../../share/combat { Outcome }
+import ../../share/combat { Outcome, shift }
+import ../../share/notes { Matchup }
 import ../../share/roster { Stat }
 
 pub fn outcome_text(outcome: Outcome) -> Text {
@@ -12,24 +14,42 @@ pub fn outcome_text(outcome: Outcome) -> Text {
   }
 }
 
+// Says what the opponent had to do with a changed matchup, if anything.
+pub fn cause_text(matchup: Matchup) -> Text? {
+  name = matchup.opponent_name
+  match (matchup.cause, shift(matchup.before, matchup.after)) {
+    (:opponents_edit, :begins) => "{name} is new"
+    (:opponents_edit, :ends) => "{name} is retired"
+    (:opponents_edit, _) => "Caused by the edit to {name}"
+    (:both_edits, :easier | :harder) => "Together with the edit to {name}"
+    else => none
+  }
+}
+
+pub fn day_of(moment: Moment) -> Text {
+  if locale.local_date(moment) is some(day) { locale.date(day) } else { "" }
+}
+
 // As in "+3" or "−1".
 pub fn signed(difference: Int) -> Text {
   "{if difference < 0 { "−" } else { "+" }}{difference.abs().with_commas()}"
 }
 
-pub table Verdict | title: Str | tone: Literal {
-  added           | "New"      | "hue-1"
-  retired         | "Retired"  | "muted"
-  renamed         | "Renamed"  | "muted"
-  stronger        | "Stronger" | "success"
-  weaker          | "Weaker"   | "danger"
-  tougher         | "Tougher"  | "danger"
-  softer          | "Softer"   | "success"
-  reworked        | "Reworked" | "warning"
+pub table Verdict | title: Str   | tone: Literal {
+  untouched       | "Not edited" | "muted"
+  added           | "New"        | "hue-1"
+  retired         | "Retired"    | "muted"
+  renamed         | "Renamed"    | "muted"
+  stronger        | "Stronger"   | "success"
+  weaker          | "Weaker"     | "danger"
+  tougher         | "Tougher"    | "danger"
+  softer          | "Softer"     | "success"
+  reworked        | "Reworked"   | "warning"
 }
 
 // Sums up an edit in a word.
 pub fn verdict(change: Change) -> Verdict {
+  if not change.is_edit() { return :untouched }
   if change.before is none { return :added }
   if change.after is none { return :retired }
 
