@@ -37,3 +37,4 @@ Who may see and do what:
 - Patches are numbered from 1 in the order of their release. A mistake is put right by another patch.
 - Everyone who joins is a player, until an admin gives them another role.
 - Until the first patch is out, a designer can start a draft that holds a sample game.
+- A player can follow whatever is in the game now. “For you” shows a patch's effects on those, whoever was edited.

@@ -17,6 +17,7 @@ test "each route keeps users apart" with scenarios {
     :shared("/_calls/reset/*"),
     :shared("/_calls/patches/*"),
     :shared("/_calls/entries/*"),
+    :shared_input("POST /_calls/follows/set", "id"),  // Anyone may follow what's released.
   ])
 }
 

@@ -141,7 +141,7 @@ test "the grid has every matchup's hits, and marks those that changed" {
   play(() => {
     two_patches()
     tab = open_tab("/patches/2")
-    tab.click("All matchups")
+    tab.click("Matchups")
     expect tab.texts(css("thead th")) == ["Weapon", "Golem", "Rat", "Troll"]
     expect tab.texts(css("tbody :is(th, td)")).chunks(4).map(row => row.join(" | "))
       == ["Axe | never | 1 | 5 → 4", "Bow | never | 1 → 2 | 7", "Sword | 20 → never | 1 | 3 → 4"]

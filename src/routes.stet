@@ -6,6 +6,7 @@ import ./account_mail
 import ./drafts
 import ./edits
 import ./entries
+import ./follows
 import ./patches
 import ./people
 import ./releases
@@ -26,6 +27,7 @@ pub fn add(edit router: backend.Router) {
   drafts.add_routes(edit router)
   edits.add_routes(edit router)
   entries.add_routes(edit router)
+  follows.add_routes(edit router)
   patches.add_routes(edit router)
   people.add_routes(edit router)
   releases.add_routes(edit router)

@@ -58,3 +58,7 @@ fn matches_preview(before: State, tx: Tx, reader: Reader, number: Int, patch: Pa
 pub fn patches_stay(before: State, after: State) -> Bool {
   after.patches.all_old_rows(before.patches, _ => false)
 }
+
+pub fn follows_are_own(before: State, after: State, tx: Tx) -> Bool {
+  after.follows.all_changes(before.follows, ((player_id, _), _, _) => player_id == tx.user_id)
+}

@@ -24,6 +24,8 @@ pub PatchIndexes is store.Indexes<Int, Patch> {
 // A draft as it was when a producer previewed it, and the number that it would have had then.
 pub data Preview { draft: PatchDraft, number: Int, taken_at: Moment }
 
+pub data Follow {}
+
 pub type State {
   // By user id. Show these to others, and not email addresses.
   pub names: store.Table<Text, UserName> = store.Table(),
@@ -34,6 +36,9 @@ pub type State {
 
   // By the draft's id, and then the producer's.
   pub previews: store.Table<(Text, Text), Private<Preview>> = store.Table(),
+
+  // By the player's id, and then the entry's.
+  pub follows: store.Table<(Text, Text), Follow> = store.Table(),
 }
 
 pub State is store.Tables
@@ -60,7 +65,7 @@ pub State is saved_state.Stored {
   // nothing is saved. `stet prove` shows that no mutation breaks one that has a `proved require`.
   fn rules(before: State, after: State, edit tx: saved_state.Tx) {
     // A new table won't compile until it's listed here, as a reminder to give it a rule.
-    State { names: _, patches: _, drafts: _, previews: _ } = after
+    State { names: _, patches: _, drafts: _, previews: _, follows: _ } = after
     reader = private_rows.read_as(studio)
 
     tx.guard_rule(
@@ -101,6 +106,12 @@ pub State is saved_state.Stored {
       rules.patches_stay(before, after),
     )
     proved require kept_patches
+
+    kept_follows = tx.keeps_rule(
+      "only a player can change what they follow",
+      rules.follows_are_own(before, after, tx),
+    )
+    proved require kept_follows
   }
 }
 

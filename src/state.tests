@@ -97,3 +97,9 @@ test "a patch is what its producer previewed, with no edit since" {
   expect broken_rule("pat", :admin, db => force_release(edit db, 3, spring)) == rule
   expect broken_rule("pat", :admin, db => db.patches.put(2, spring)) == rule
 }
+
+test "only a player can change what they follow" {
+  expect broken_rule("ann", :player, db => db.follows.put(("ann", "sword"), Follow {})) == ""
+  expect broken_rule("bo", :admin, db => db.follows.put(("ann", "sword"), Follow {}))
+    == "only a player can change what they follow"
+}

@@ -4,14 +4,17 @@ import extra/data_table
 import ../../share/combat
 import ../../share/roster { Entry, Kind }
 import ../../src/entries { Episode, Opponent }
+import ../../src/follows
 import ../../src/patches
 import ./entry_table { EntryTable }
+import ./following { FollowButton }
 import ./layout { Layout }
 import ./note_card { EditCard }
 import ./wording { day_of }
 
 view EntriesScreen() at "/entries" in Layout {
   live latest = await Server.patches.latest()
+  live followed = await Server.follows.mine()
   live lineup = (@latest?.patch.lineup else []).filter(change => change.after is not none)
 
   <title>"Weapons and creatures"</title>
@@ -24,7 +27,21 @@ view EntriesScreen() at "/entries" in Layout {
     </hgroup>
     <div class="columns side-by-side">
       for kind in Kind.all {
-        <EntryTable lineup={@lineup} kind={kind} is_linked={true}/>
+        <EntryTable
+          lineup={@lineup}
+          kind={kind}
+          is_linked={true}
+          has_actions={@followed is not none}
+        >
+          view actions(change) {
+            <FollowButton
+              id={change.id}
+              name={change.name()}
+              followed={@followed else []}
+              is_compact={true}
+            />
+          }
+        </EntryTable>
       }
     </div>
   </main>
@@ -32,6 +49,7 @@ view EntriesScreen() at "/entries" in Layout {
 
 view EntryScreen(id: Text) at "/entries/{id}" in Layout {
   live profile = await Server.entries.profile(id)
+  live followed = await Server.follows.mine()
   live entry = @profile.entry
 
   <title>{@entry.name}</title>
@@ -43,6 +61,9 @@ view EntryScreen(id: Text) at "/entries/{id}" in Layout {
         </p>
         <h1 class="headline">{@entry.name}</h1>
       </div>
+      if @followed is some(ids) and (ids.has(id) or not @profile.is_retired) {
+        <FollowButton id={id} name={@entry.name} followed={ids} class="end"/>
+      }
     </header>
     <div class="columns side-by-side">
       <div class="stack spaced">

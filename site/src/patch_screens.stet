@@ -43,7 +43,7 @@ view PatchPage(released: ReleasedPatch, history: [ListedPatch], edit part: Part)
           eyebrow="Patch {@patch.number} · {day_of(released.released_at)}"
         />
         <Totals notes={@patch.notes}/>
-        <PatchParts patch={@patch} part={edit @part} is_linked={true}/>
+        <PatchParts patch={@patch} part={edit @part} is_released={true}/>
       </div>
       <History history={history} shown={@patch.number}/>
     </div>

@@ -5,6 +5,7 @@ import ../../share/notes { Note }
 import ../../share/roster { Kind }
 import ../../src/patch_notes { PatchNotes }
 import ./entry_table { EntryTable }
+import ./following { ForYou }
 import ./matchup_grid { MatchupGrid }
 import ./note_card { NoteCard }
 
@@ -60,16 +61,17 @@ pub view NoteList(patch: PatchNotes, is_linked: Bool = false) {
 }
 
 pub table Part | title: Str {
-  notes        | "What changed"
-  matchups     | "All matchups"
+  notes        | "Changes"
+  yours        | "For you"
+  matchups     | "Matchups"
   numbers      | "All numbers"
 }
 
-pub view PatchParts(patch: PatchNotes, edit part: Part, is_linked: Bool = false) {
+pub view PatchParts(patch: PatchNotes, edit part: Part, is_released: Bool = false) {
   <tabs.Tabs
     id="parts"
     aria-label="Show"
-    items={Part.all}
+    items={Part.all.filter(it => is_released or it is not :yours)}
     selected={@part}
     on.select={@part = value}
   >
@@ -77,11 +79,12 @@ pub view PatchParts(patch: PatchNotes, edit part: Part, is_linked: Bool = false)
   </tabs.Tabs>
   <tabs.Panel id="parts">
     match @part {
-      :notes => <NoteList patch={patch} is_linked={is_linked}/>
+      :notes => <NoteList patch={patch} is_linked={is_released}/>
+      :yours => <ForYou patch={patch}/>
       :matchups => <MatchupGrid lineup={patch.lineup}/>
       :numbers => <div class="stack spaced">
         for kind in Kind.all {
-          <EntryTable lineup={patch.lineup} kind={kind} is_linked={is_linked}/>
+          <EntryTable lineup={patch.lineup} kind={kind} is_linked={is_released}/>
         }
       </div>
     }
