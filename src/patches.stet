@@ -1,5 +1,6 @@
 // The patches that have been released, which anyone may read.
 import calls
+import ./patch_draft { Contents, Heading }
 import ./patch_notes { PatchNotes }
 import ./state { State }
 
@@ -22,6 +23,17 @@ export query one(db: State, number: Int) -> ReleasedPatch by anyone {
 
 // Returns none until the first release.
 export query latest(db: State) -> ReleasedPatch? by anyone { released(db, db.patches.size()) }
+
+// Sums up all the patches after `number`, for a player who has been away. A number that went up and
+// came back down hasn't changed for them.
+export query since(db: State, number: Int) -> PatchNotes by anyone {
+  if not db.patches.has(number) { fail calls.not_found("There's no patch {number}.") }
+  heading = Heading { title: "Since patch {number}" }
+  PatchNotes(db.patches.size(), db.roster_at(number), Contents {
+    heading,
+    roster: db.live_roster(),
+  })
+}
 
 fn released(db: State, number: Int) -> ReleasedPatch? {
   saved = try db.patches.get(number)

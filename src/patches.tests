@@ -173,3 +173,28 @@ test "a long fight is drawn as a bar, in proportion" {
     expect tab.attribute(css(".bar .saved"), "style") is some(style) and style.contains("25%")
   })
 }
+
+test "a player who has been away sees the sum of the patches that they missed" {
+  play(() => {
+    two_patches()
+    publish("Second thoughts", [weapon("Axe", 8), weapon("Sword", 10), creature("Rat", 5, 0)])
+    tab = open_tab("/")
+    expect not tab.is_visible("See all that has changed since")
+    tab.visit("/patches/1")
+    tab.click("See all that has changed since")
+    expect tab.texts(css(".note h3")) == ["Sword", "Troll"]
+    expect note_on(tab, "Sword") == [
+      "Weaker",
+      "Damage 12 → 10 (−2)",
+      "vs Golem",
+      "20 hits → can't win",
+      "vs Troll",
+      "3 hits → 4 hits",
+    ]
+
+    tab.visit("/patches/3/since")
+    expect tab.is_visible("No number or matchup is different.")
+    tab.visit("/patches/4/since")
+    expect tab.is_visible("There's no patch 4.")
+  })
+}

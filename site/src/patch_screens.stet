@@ -31,6 +31,25 @@ view PatchScreen(number: Int, edit show: Part = :notes) at "/patches/{number}" i
   <PatchPage released={@released} history={@history} part={edit @show}/>
 }
 
+view CatchUpScreen(number: Int, edit show: Part = :notes) at "/patches/{number}/since" in Layout {
+  live patch = await Server.patches.since(number)
+  live history = await Server.patches.list()
+
+  <title>{@patch.heading.title}</title>
+  <main class="flow">
+    <div class="with-aside">
+      <div class="stack spaced">
+        <PatchHeading patch={@patch} eyebrow="Catch up">
+          <p class="muted">"How the game today differs from patch {number}, all in one."</p>
+        </PatchHeading>
+        <Totals notes={@patch.notes}/>
+        <PatchParts patch={@patch} part={edit @show} is_released={true}/>
+      </div>
+      <History history={@history} shown={none}/>
+    </div>
+  </main>
+}
+
 view PatchPage(released: ReleasedPatch, history: [ListedPatch], edit part: Part) {
   live patch = released.patch
 
@@ -42,6 +61,14 @@ view PatchPage(released: ReleasedPatch, history: [ListedPatch], edit part: Part)
           patch={@patch}
           eyebrow="Patch {@patch.number} · {day_of(released.released_at)}"
         />
+        if history.first()?.number != @patch.number {
+          <p class="alert">
+            <span>
+              "There have been patches since this one. "
+              <a href="/patches/{@patch.number}/since">"See all that has changed since"</a>
+            </span>
+          </p>
+        }
         <Totals notes={@patch.notes}/>
         <PatchParts patch={@patch} part={edit @part} is_released={true}/>
       </div>
@@ -50,7 +77,7 @@ view PatchPage(released: ReleasedPatch, history: [ListedPatch], edit part: Part)
   </main>
 }
 
-view History(history: [ListedPatch], shown: Int) {
+view History(history: [ListedPatch], shown: Int?) {
   <aside class="stack" aria-label="All patches">
     <h2>"All patches"</h2>
     <ol class="history">

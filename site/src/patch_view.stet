@@ -42,6 +42,7 @@ view Total(label: Str, count: Int, ...div) {
 
 pub view NoteList(patch: PatchNotes, is_linked: Bool = false) {
   <div class="stack spaced">
+    if patch.notes.is_empty() { <p class="empty">"No number or matchup is different."</p> }
     for kind in Kind.all {
       of_kind = patch.notes.filter(note => note.change.kind() == kind)
       if of_kind.is_empty() { continue }
