@@ -80,7 +80,7 @@ test "a designer who is made a player can no longer see drafts" {
 test "a designer starts a draft, describes it, and discards it" with test_tabs {
   play(() => {
     tab = designer("dana").open_tab("/")
-    tab.click("Drafts")
+    tab.click("Draft the first patch")
     tab.type("New draft's title", "Spring")
     tab.click("Start a draft")
     tab.click("Title and summary")

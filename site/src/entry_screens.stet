@@ -9,6 +9,7 @@ import ../../src/patches
 import ./entry_table { EntryTable }
 import ./following { FollowButton }
 import ./layout { Layout }
+import ./matchup_grid { MatchupGrid }
 import ./note_card { EditCard }
 import ./wording { day_of }
 
@@ -44,6 +45,7 @@ view EntriesScreen() at "/entries" in Layout {
         </EntryTable>
       }
     </div>
+    <section><h2>"All matchups"</h2><MatchupGrid lineup={@lineup}/></section>
   </main>
 }
 
@@ -115,14 +117,15 @@ fn fight_with(own: Entry, opponent: Opponent) -> Fight? {
 }
 
 view Fights(entry: Entry, opponents: [Opponent]) {
-  live fights = opponents.filter_map(opponent => fight_with(entry, opponent))
+  live fights =
+    opponents.filter_map(opponent => fight_with(entry, opponent)).sorted_by(fight => fight.name)
   live columns = [
     data_table.column("name", "Against", cell_class: "wrap"),
     data_table.column("health", "Health", hidden: entry.kind() is :creature),
     data_table.column("per_hit", "Per hit"),
     data_table.column("hits", "Hits to win"),
   ]
-  live table = data_table.table(@fights, fight => fight.id, @columns, default_sort: "hits,name")
+  live table = data_table.table(@fights, fight => fight.id, @columns, default_sort: "hits")
 
   <div class="stack">
     <h2>"Matchups today"</h2>

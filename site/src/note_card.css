@@ -21,9 +21,8 @@
 .numbers b { font-size: 1.1rem }
 b { color: var(--foreground); font-weight: 600 }
 
-/* A line through a digit makes it hard to read, so an old number is only dimmed. */
-s { color: var(--muted-foreground); text-decoration: none }
-small { display: inline; color: var(--muted-foreground) }
+.was, s, small { color: var(--muted-foreground) }
+small { display: inline }
 
 .reason { padding-inline-start: 0.75rem; border-inline-start: 2px solid var(--primary); font-style: italic }
 .no-effect { font-size: 0.9rem }

@@ -68,7 +68,7 @@ pub view VerdictBadge(change: Change) {
 pub view ChangedNumbers(change: Change) {
   <ul class="numbers">
     if change.before is some(was) and change.after is some(now) and was.name != now.name {
-      <li>"Name " <s>{was.name}</s> " → " <b>{now.name}</b></li>
+      <li>"Name " <span class="was">{was.name}</span> " → " <b>{now.name}</b></li>
     }
     for stat in change.changed_stats() {
       <li>"{stat.title} " <Number change={change} stat={stat}/></li>
@@ -80,7 +80,7 @@ pub view ChangedNumbers(change: Change) {
 pub view Number(change: Change, stat: Stat) {
   match (change.before?.number(stat), change.after?.number(stat)) {
     (some(was), some(now)) if was != now => {
-      <s>{was.with_commas()}</s>
+      <span class="was">{was.with_commas()}</span>
       " → "
       <b>{now.with_commas()}</b>
       <small>" ({wording.signed(now - was)})"</small>

@@ -1,5 +1,6 @@
 // The released patches, as players read them.
 import icons { Icon }
+import ../../src/account
 import ../../src/patches { ListedPatch, ReleasedPatch }
 import ./layout { Layout }
 import ./patch_view { Part, PatchHeading, PatchParts, Totals }
@@ -7,6 +8,7 @@ import ./wording { day_of }
 
 view Home(edit show: Part = :notes) at "/" in Layout {
   live latest = await Server.patches.latest()
+  live me = await Server.account.me()
   live history = await Server.patches.list()
 
   if @latest is some(released) {
@@ -19,6 +21,9 @@ view Home(edit show: Part = :notes) at "/" in Layout {
         <p>
           "When one is, you'll see every number that it changes, and what that does to each fight."
         </p>
+        if (@me?.allowed else []).has(:edit_drafts) {
+          <a class="button primary" href="/drafts">"Draft the first patch"</a>
+        }
       </div>
     </main>
   }

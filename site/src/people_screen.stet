@@ -81,17 +81,17 @@ view InviteForm() {
       form.reset()
     }
   >
-    <div class="columns">
-      <Field label="Their name" name="name" required autocomplete="off"/>
-      <Field label="Their email" name="email" type="email" required autocomplete="off"/>
-      <label>
-        "Their role"
-        <select name="role" value="designer">
-          for role in Role.all { <option value={role}>{role.name}</option> }
-        </select>
-      </label>
-    </div>
-    <p class="muted">"An admin can do everything, and can demote or disable any other admin."</p>
+    <Field label="Their name" name="name" required autocomplete="off"/>
+    <Field label="Their email" name="email" type="email" required autocomplete="off"/>
+    <label>
+      "Their role"
+      <select name="role" value="designer">
+        for role in Role.all { <option value={role}>{role.name}</option> }
+      </select>
+    </label>
+    <small class="muted">
+      "An admin can do everything, and can demote or disable any other admin."
+    </small>
     <footer><button class="primary">"Invite"</button></footer>
   </form>
 }
