@@ -56,9 +56,18 @@ claim every before: Outcome {
   every after: Outcome { (shift(before, after) is :same) == (before == after) }
 }
 
-pub proof fn outcome_is_the_fight(one: Entry, other: Entry) {
+// The claims about the notes rest on `outcome`, so this says what it is for every pair.
+pub proof fn outcome_is_the_fight(one: Entry?, other: Entry?) {
   claim outcome(one, other) == outcome(other, one)
-  claim if one.stats is :weapon(weapon) and other.stats is :creature(creature) {
-    outcome(one, other) == fight(weapon, creature)
+  claim match (one?.stats, other?.stats) {
+    (some(:weapon(weapon)), some(:creature(creature))) =>
+      outcome(one, other) == fight(weapon, creature)
+    (some(:creature(_)), some(:weapon(_))) => true
+    else => outcome(one, other) is :no_fight
   }
+}
+
+pub proof fn more_damage_never_hurts(weaker: Weapon, stronger: Weapon, creature: Creature) {
+  require weaker.damage <= stronger.damage
+  claim shift(fight(weaker, creature), fight(stronger, creature)) is :same | :easier
 }

@@ -76,7 +76,7 @@ pub fn note_on(change: Change, everything: [Change]) -> Note {
 
   claim every it in result.matchups {
     any opponent in everything {
-      has_moved(change, opponent) and it == matchup(change, opponent)
+      has_moved(change, opponent) and is_cause(change, opponent) and it == matchup(change, opponent)
     }
   }
 
@@ -123,4 +123,14 @@ fn is_cause(own: Change, opponent: Change) -> Bool {
 pub proof fn every_move_has_a_cause(one: Change, other: Change) {
   claim if has_moved(one, other) { is_cause(one, other) or is_cause(other, one) }
   claim if is_cause(one, other) { one.is_edit() }
+}
+
+// Players would stop trusting notes that blamed a stronger weapon for a harder fight.
+pub proof fn a_buff_is_never_blamed(own: Change, opponent: Change) {
+  claim if own.before?.stats is some(:weapon(was))
+      and own.after?.stats is some(:weapon(now))
+      and was.damage <= now.damage
+      and matchup(own, opponent).cause is not :opponents_edit {
+    shift(matchup(own, opponent).before, matchup(own, opponent).after) is :easier
+  }
 }

@@ -31,7 +31,11 @@ pub data PatchDraft {
 
 // What the patch would say if it were released on top of `current`.
 pub fn PatchDraft.contents(self, current: Roster) -> Contents {
-  // A draft changes nothing that it has no edit for.
+  // Every edit is made, and nothing else is changed.
+  claim every id, drafted in @edits {
+    result.roster.get(id) == drafted.proposal.applied_to(current.get(id))
+  }
+
   claim every id: Text {
     if not @edits.has(id) { result.roster.get(id) == current.get(id) }
   }

@@ -1,5 +1,6 @@
 // The patches that have been released, which anyone may read.
 import calls
+import ../share/notes
 import ./patch_draft { Contents, Heading }
 import ./patch_notes { PatchNotes }
 import ./state { State }
@@ -36,6 +37,12 @@ export query since(db: State, number: Int) -> PatchNotes by anyone {
 }
 
 fn released(db: State, number: Int) -> ReleasedPatch? {
+  // A patch's notes compare its own numbers with those of the patch just before it.
+  claim (result is none) == (db.patches.row(number) is none)
+  claim if result is some(shown) and db.patches.row(number) is some(own) {
+    shown.patch.notes == notes.between(db.roster_at(number - 1), own.contents.roster)
+  }
+
   saved = try db.patches.get(number)
   patch = PatchNotes(number, db.roster_at(number - 1), saved.contents)
   ReleasedPatch { patch, released_at: saved.released_at }

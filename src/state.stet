@@ -124,6 +124,12 @@ pub fn State.next_number(self) -> Int { @patches.size() + 1 }
 
 // The game's numbers as that patch left them. There are none before the first.
 pub fn State.roster_at(self, number: Int) -> Roster {
+  claim if @patches.row(number) is some(patch) {
+    result == patch.contents.roster
+  } else {
+    result.is_empty()
+  }
+
   @patches.get(number)?.contents.roster else Map()
 }
 
