@@ -6,7 +6,10 @@ import ./account { joined, signed_in }
 import ./main { play }
 import ./people { invited }
 import ./releases { previewed, publish }
-import ./edits { drafted }
+import ./edits { Plan, drafted, entry_named, set_plan }
+import ./sample
+import ./patches
+import ./follows
 
 // This fails if a player can see or change what's another's, or if anyone can use what isn't for
 // their role. It finds each export by itself.
@@ -45,6 +48,19 @@ test "a player can't tell that there's a draft, or what's in it" with scenarios 
       id = drafted(admin, "Dull blades", [weapon("Sword", 11), creature("Dragon", 900, 9)])
       admin.post_call(Server.releases.take_preview(id))
     })
+
+    expect ann.send(Server.sample.start()) fails e and e.kind is :forbidden
+  })
+}
+
+test "a player can't tell what another follows" with scenarios {
+  set_time_limit(5m)
+  two_worlds.run(play, worlds => {
+    publish("Launch", [weapon("Sword", 12)])
+    (ann, bo) = (joined("ann"), joined("bo"))
+    sword_id = ann.send(Server.patches.one(1)).patch.lineup[0].id
+    following = Server.follows.set(sword_id, true)
+    _ = worlds.secretly(owner: ann, outsiders: [bo, anonymous()], () => ann.post_call(following))
   })
 }
 
@@ -57,7 +73,11 @@ fn set_up_users(name: Str) -> Customer {
   (producer, _) = invited("producer-{name}", :producer)
   (leaver, leaver_id) = invited("left-{name}", :designer)
   publish("Patch of {name}", [weapon("Bow of {name}", 7)])
-  _ = previewed(producer, drafted(leaver, "Draft of {name}", [weapon("Axe of {name}", 9)]))
+  wanted = [weapon("Axe of {name}", 9), creature("Imp of {name}", 9, 1)]
+  draft_id = drafted(leaver, "Draft of {name}", wanted)
+  set_plan(designer, draft_id, "Imp of {name}", Plan { entry: creature("Imp of {name}", 8, 1) })
+  _ = previewed(producer, draft_id)
+  user.send(Server.follows.set(entry_named(designer, draft_id, "Bow of {name}").id, true))
   Customer {
     people: [user],
     staff: [copy admin, copy designer, copy producer, copy leaver],

@@ -6,7 +6,7 @@ import ./edits { drafted }
 import ./main { play }
 import ./patches { note_on }
 import ./people { invited }
-import ./releases { publish, weaker_sword }
+import ./releases { previewed, publish, weaker_sword }
 
 with scenarios
 
@@ -135,5 +135,30 @@ test "a link to a draft shows a player a refusal, and a visitor the sign-in form
     expect tab.is_visible("Only the studio can see drafts.") and not tab.is_visible("Drafts")
     expect not tab.received_text().contains("Dull blades")
     expect open_tab("/drafts/{id}").is_visible("Forgot your password?")
+  })
+}
+
+test "an open draft stops getting edits once its reader is made a player" with test_tabs {
+  play(() => {
+    (dana, _, id) = weaker_sword()
+    (eli, eli_id) = invited("eli", :designer)
+    tab = eli.open_tab("/drafts/{id}")
+    account.signed_in("admin").send(Server.people.set_role(eli_id, :player))
+    retitle(dana, id, "A new secret")
+    scenarios.wait(1m)
+    expect not tab.received_text().contains("A new secret")
+    expect tab.is_visible("Only the studio can see drafts.")
+  })
+}
+
+test "a designer who is still typing when their draft is released is told so" with test_tabs {
+  play(() => {
+    (dana, pat, id) = weaker_sword()
+    tab = dana.open_tab("/drafts/{id}")
+    tab.click("Edit Troll")
+    tab.type("Health", "99")
+    _ = pat.send(previewed(pat, id))
+    scenarios.wait(2s)
+    expect tab.has_text(css("body"), "That draft was released as patch 2.")
   })
 }
