@@ -49,21 +49,36 @@ pub view EntryTable(
       <data_table.Search table={@table} label="Search {kind.name}s"/>
     }
     <data_table.Table table={@table} label={kind.plural} empty="No {kind.name}s yet." cards={false}>
-      view cell(row, field) {
-        if Stat.from_name(field) is some(stat) {
-          <Number change={row.change} stat={stat}/>
-        } else if field == "name" {
-          <span class="entry-name">
-            <EntryName id={row.change.id} name={row.name} is_linked={is_linked}/>
-            if row.change.is_edit() { " " <VerdictBadge change={row.change}/> }
-          </span>
-        } else {
-          actions(row.change)
-        }
+      // A table hands its own `cell` to two slots, and a build refuses that if it calls `actions`.
+      view body() {
+        <data_table.Rows table={@table}>
+          view row(index, row) {
+            <data_table.TableRow table={@table} index={index} row={row}>
+              view cell(shown, field) {
+                if field == "actions" {
+                  actions(shown.change)
+                } else {
+                  <EntryCell change={shown.change} field={field} is_linked={is_linked}/>
+                }
+              }
+            </data_table.TableRow>
+          }
+        </data_table.Rows>
       }
     </data_table.Table>
     if @rows.size > 10 {
       <data_table.Footer table={@table} label="Pages of {kind.name}s"/>
     }
   </div>
+}
+
+view EntryCell(change: Change, field: Str, is_linked: Bool) {
+  if Stat.from_name(field) is some(stat) {
+    <Number change={change} stat={stat}/>
+  } else {
+    <span class="entry-name">
+      <EntryName id={change.id} name={change.name()} is_linked={is_linked}/>
+      if change.is_edit() { " " <VerdictBadge change={change}/> }
+    </span>
+  }
 }
