@@ -177,8 +177,10 @@ test "a designer retires a weapon, and undoes that" with test_tabs {
     tab = dana.open_tab("/drafts/{id}")
     tab.click("Edit Sword")
     tab.click("Retire it from the game")
+    expect tab.texts(css(".what-if .hits")) == ["took 3 hits"]
     tab.click("Save to draft")
     expect note_on(tab, "Sword") == ["Retired", "Damage 12", "vs Troll", "took 3 hits"]
+    expect tab.count(css(".matchup-grid tbody span")) == 0
     tab.click("Undo the edit to Sword")
     tab.click("Undo")
     expect tab.count(css(".note")) == 0 and tab.texts(css(".entries-weapon tbody b")) == ["12"]

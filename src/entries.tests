@@ -47,7 +47,7 @@ test "a retired weapon leaves the list, but keeps its history" {
     admin = signed_in("admin")
     id = drafted(admin, "No axes", [])
     axe = entry_named(admin, id, "Axe")
-    set_plan(admin, id, "Axe", Plan { ..axe.plan, is_retired: true })
+    set_plan(admin, id, "Axe", Plan { ..axe.plan, is_retired: true, reason: "Nobody used it." })
     _ = admin.send(previewed(admin, id))
 
     tab = open_tab("/entries")
@@ -55,6 +55,7 @@ test "a retired weapon leaves the list, but keeps its history" {
     tab.visit("/entries/{axe.id}")
     expect tab.is_visible("Weapon · retired") and not tab.is_visible("Matchups today")
     expect tab.texts(css(".note .badge")) == ["Retired", "Stronger", "New"]
+    expect tab.texts(css("[aria-label='Patch 3'] .reason")) == ["Nobody used it."]
   })
 }
 

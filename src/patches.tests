@@ -198,3 +198,16 @@ test "a player who has been away sees the sum of the patches that they missed" {
     expect tab.is_visible("There's no patch 4.")
   })
 }
+
+test "each patch has the day that it was released, where the reader is" {
+  play(() => {
+    publish("Launch", [weapon("Sword", 12)])
+    scenarios.wait(64h)
+    publish("Spring", [weapon("Sword", 11)])
+    tab = test_tabs.open_blank_tab()
+    tab.set_time_zone("America/Los_Angeles")
+    tab.visit("/")
+    expect tab.texts(css(".eyebrow, .history small"))
+      == ["Patch 2 · Mar 3, 2027", "Patch 2 · Mar 3, 2027", "Patch 1 · Mar 1, 2027"]
+  })
+}

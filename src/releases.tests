@@ -253,3 +253,19 @@ test "a producer whose reply is lost still ends up at the one new patch" with te
     expect tab.address() == "/patches/2" and released_titles() == ["Dull blades", "Launch"]
   })
 }
+
+test "a preview warns of an overtaken edit, and offers nothing for a draft with no changes"
+    with test_tabs {
+  play(() => {
+    (dana, pat, id) = weaker_sword()
+    publish("Hotfix", [weapon("Sword", 8)])
+    tab = pat.open_tab("/drafts/{id}")
+    tab.click("Preview for release")
+    expect tab.has_text(css(".alert"), "Another patch has changed Sword")
+
+    tab.visit("/drafts/{dana.send(Server.drafts.start("Blank"))}")
+    tab.click("Preview for release")
+    expect tab.is_visible("This draft changes nothing, so there's nothing to release.")
+    expect tab.count(css(".release button")) == 0
+  })
+}

@@ -103,3 +103,10 @@ test "only a player can change what they follow" {
   expect broken_rule("bo", :admin, db => db.follows.put(("ann", "sword"), Follow {}))
     == "only a player can change what they follow"
 }
+
+test "a draft's previews go with it, and no others do" {
+  var db = sample_state()
+  db.previews.insert(("springtime", "pat"), preview_of(1, 2))
+  db.remove_draft("spring")
+  expect db.previews.all().keys() == [("springtime", "pat")]
+}
