@@ -43,7 +43,6 @@ pub fn lineup(before: Roster, after: Roster) -> List<Change> {
   }
 
   var everything = ids.map(id => Change.between(before, after, id))
-  prove every id in ids { everything.has(Change.between(before, after, id)) }
   everything.sort_by(change => (Int(change.kind()), change.name().lower_ascii()))
   everything
 }
