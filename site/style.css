@@ -43,6 +43,7 @@ h1, h2, h3 { overflow-wrap: anywhere }
 .shift-harder { --shift: light-dark(#b91c1c, #ff8f87) }
 
 .entry-name .badge { margin-inline: 0.35rem 0 }
+.entries td.wrap { min-width: 0; overflow-wrap: normal }
 
 /* A phone has room for the numbers and the buttons only if the extras go. */
 @media (max-width: 36rem) {

@@ -177,7 +177,7 @@ test "a designer retires a weapon, and undoes that" with test_tabs {
     tab = dana.open_tab("/drafts/{id}")
     tab.click("Edit Sword")
     tab.click("Retire it from the game")
-    expect tab.texts(css(".what-if .hits")) == ["took 3 hits"]
+    expect tab.texts(css(".what-if :is(p, .hits)")) == ["This ends 1 matchup", "took 3 hits"]
     tab.click("Save to draft")
     expect note_on(tab, "Sword") == ["Retired", "Damage 12", "vs Troll", "took 3 hits"]
     expect tab.count(css(".matchup-grid tbody span")) == 0

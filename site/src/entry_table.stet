@@ -24,7 +24,7 @@ pub fn EntryRow.new(change: Change) -> EntryRow {
 
 fn columns_for(kind: Kind, has_actions: Bool) -> List<data_table.Column> {
   var columns = [data_table.column("name", kind.title, cell_class: "wrap")]
-    + kind.stats().map(stat => { data_table.column(stat.name, stat.title) })
+    + kind.stats().map(stat => { data_table.column(stat.name, stat.title, cell_class: "wrap") })
 
   if has_actions {
     columns.push(data_table.actions_column("Actions", width: 80))

@@ -1,8 +1,8 @@
 .note { display: grid; gap: 0.75rem; container-type: inline-size }
 .note > * { margin: 0 }
-.note > header { display: flex; align-items: center; gap: 0.65rem }
+.note > header { display: flex; flex-wrap: nowrap; align-items: center; gap: 0.65rem }
 .note :global(h3) { margin: 0; font-family: var(--font-heading); font-size: 1.3rem }
-.note .badge { margin-inline-start: auto }
+.note .badge { flex: none; margin-inline-start: auto }
 .note > button { justify-self: start; text-align: start; white-space: normal }
 
 .kind {

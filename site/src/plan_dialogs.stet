@@ -127,11 +127,12 @@ view NumberField(label: Str, live_value: Int?, ...input) {
 // The matchups that the notes would list under this edit, given the rest of the draft.
 view WhatIf(before: Entry?, after: Entry?, lineup: [Change]) {
   live matchups = notes.note_on(Change { id: "", before, after }, lineup).matchups
+  live verb = if before is none { "adds" } else if after is none { "ends" } else { "changes" }
 
   if @matchups.is_empty() {
     <p class="muted">"No matchup would change because of this edit."</p>
   } else {
-    <p><b>"This changes {@matchups.size.with_noun("matchup", "matchups")}"</b></p>
+    <p><b>"This {@verb} {@matchups.size.with_noun("matchup", "matchups")}"</b></p>
     <MatchupList matchups={@matchups}/>
   }
 }
