@@ -115,7 +115,7 @@ test "the list says what each draft edits" with test_tabs {
 
 test "a draft's notes start from whatever has been released meanwhile" with test_tabs {
   play(() => {
-    (_, pat, id) = weaker_sword()
+    (dana, pat, id) = weaker_sword()
     tab = pat.open_tab("/drafts/{id}")
     expect note_on(tab, "Sword") == ["Weaker", "Damage 12 → 11 (−1)", "vs Troll", "3 hits → 4 hits"]
     expect not tab.is_visible("Discard draft") and tab.count(css(".alert")) == 0
@@ -125,6 +125,10 @@ test "a draft's notes start from whatever has been released meanwhile" with test
     expect note_on(tab, "Sword")
       == ["Stronger", "Damage 8 → 11 (+3)", "vs Troll", "5 hits → 4 hits"]
     expect tab.has_text(css(".alert"), "Another patch has changed Sword")
+
+    edits.set_plan(dana, id, "Sword", edits.Plan { entry: weapon("Sword", 11) })
+    scenarios.wait(1s)
+    expect tab.count(css(".alert")) == 0
   })
 }
 
