@@ -8,15 +8,16 @@ import ../../src/edits { DraftEntry, Plan }
 import ./layout { Field }
 import ./matchup_list { MatchupList }
 
-fn first_stats(kind: Kind) -> Stats {
+// Keep `set` out of the preset's closure, where it can crash Stet 56 if the build cache is empty.
+fn set_first_stats(edit stats: Draft<Stats>, kind: Kind) {
   match kind {
-    :weapon => :weapon(Weapon { damage: 10 })
-    :creature => :creature(Creature { health: 20, armor: 0 })
+    :weapon => stats.set(:weapon(Weapon { damage: 10 }))
+    :creature => stats.set(:creature(Creature { health: 20, armor: 0 }))
   }
 }
 
 pub view AddDialog(draft_id: Text, kind: Kind, lineup: [Change], on.close) {
-  var plan = Draft<Plan>.blank().preset((edit new) => new.entry.stats.set(first_stats(kind)))
+  var plan = Draft<Plan>.blank().preset((edit new) => set_first_stats(edit new.entry.stats, kind))
 
   <dialog.AlertDialog aria-label="New {kind.name}" class="roomy" on.close={on.close()}>
     <form
