@@ -1,9 +1,7 @@
 # Notes
 
 ## Open questions
-- **When a weapon and a creature are both edited, which edit caused their matchup to change?** The brief doesn't say. Here it's each edit that pushed the hits the way that they went, alone or on top of the other. If both did, the matchup is under both, and says so.
-- **May one person both draft and release?** Here a designer can't release and a producer can't edit, but an admin can do both.
-- **Are released notes public?** Here they are, with no account, since anyone can join as a player anyway.
+None.
 
 ## Rules that always hold
 Who may see and do what:
@@ -18,17 +16,21 @@ Who may see and do what:
 
 1. Armor comes off every hit, and the hits to win are the fewest whole hits that use up a creature's health.
 2. Every number that a patch changes is in its notes.
-3. Every matchup whose hits change is in the notes, under an edit that caused it, even if the other side wasn't edited.
+3. Every matchup whose hits change is in the notes, under an edit that caused it, even if the other side wasn't edited. When both sides were edited, it's under each edit that pushed it the way that it went, alone or on top of the other. If both did, it says so.
 4. A matchup whose hits don't change is never in the notes.
 5. Players never see a draft.
 6. A release is refused if the draft has been edited since that producer's preview, even if the edit was undone.
 7. What's released is what the producer previewed, so a release is also refused if another patch has come out since.
 8. Numbers and notes come out together, and a released patch is never changed or removed.
 9. Only I can change what I follow.
+10. Only an admin may both edit and release.
+11. Released notes are public, and need no account.
+12. On a machine that has never built the app, README.md's start command, `stet build` and `stet test` each work the first time.
 
 ## Other rules
 - A weapon whose damage is no more than a creature's armor can't win. There's no least damage for a hit.
 - Damage and armor are whole numbers from 0 to 9,999,999, and health is from 1.
+- A new weapon's form starts with damage 10, and a new creature's with health 20 and armor 0.
 - Adding, retiring or renaming a weapon or a creature is an edit too. Matchups that begin or end with it are listed under it.
 - A weapon can't become a creature, and no two weapons, or two creatures, are released with the same name.
 - Several drafts can be open, and any designer can edit or discard any of them.

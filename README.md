@@ -7,7 +7,7 @@ A balance notebook for an online game. Shaving one point off a sword can mean th
 - **Players** read the notes, every patch's numbers and each weapon's or creature's history, and can catch up on the patches that they missed. With an account they follow their favorites, and see what a patch did to those even if nobody edited them.
 - **Admins** can do all of that, and invite people and give roles. They can demote or disable each other.
 
-NOTES.md has the rules, and the questions that the brief left open.
+NOTES.md has the rules.
 
 ## Starting it
 It needs Stet, and Node 22.15 or later.
