@@ -14,10 +14,11 @@ It needs Stet, and Node 22.15 or later.
 
     ADMIN_EMAIL=you@example.com ADMIN_PASSWORD=a-long-password stet run --watch
 
-Open http://127.0.0.1:8081 and sign in. Under Drafts, start a draft, or start from the sample game. Mail, such as an invitation or a code to join, is printed and not sent. With no settings the server still starts, but everyone who joins is a player.
+The first build takes a minute or so. Open http://127.0.0.1:8081 and sign in. Under Drafts, start a draft, or start from the sample game. Mail, such as an invitation or a code to join, is printed and not sent. With no settings the server still starts, but everyone who joins is a player.
 
     stet prove            # proves the claims
     stet test --scripts   # runs the tests, and the built server
+    slow/first_try.py     # starts, builds and tests a new clone, in a few minutes
 
 ## What's proved
 For any numbers at all:
@@ -43,6 +44,7 @@ The proofs take the word of Stet's store and accounts.
 - That a player can't tell that a draft exists, or what another player follows. Timing isn't compared.
 - That an up-to-date preview can be released, and that names don't repeat.
 - Races, screens that are out of date, lost replies, crashes and restarts.
+- That it works on a machine that has never built it. test/empty_cache.sh checks the code with no build cache. slow/first_try.py also starts, builds and tests it that way, and is run by hand.
 
 test/large_game.py checks the notes of 100 weapons against 200 creatures on the built server. A patch's notes are sent whole, which for the first patch of such a game is 5 MB before compression.
 
