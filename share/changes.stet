@@ -37,6 +37,10 @@ pub fn lineup(before: Roster, after: Roster) -> List<Change> {
     if before.has(id) or after.has(id) { result.has(Change.between(before, after, id)) }
   }
 
+  // Nothing else is listed, and nothing is listed twice.
+  claim every change in result { before.has(change.id) or after.has(change.id) }
+  claim result.all_distinct(change => change.id)
+
   ids = after.keys() + before.keys().filter(id => not after.has(id))
   prove every id: Text {
     if before.has(id) or after.has(id) { ids.has(id) }

@@ -52,6 +52,10 @@ pub fn between(before: Roster, after: Roster) -> List<Note> {
     }
   }
 
+  // No entry has two notes, and no note lists a matchup twice.
+  claim result.all_distinct(note => note.change.id)
+  claim every note in result { note.matchups.all_distinct(it => it.opponent_id) }
+
   everything = changes.lineup(before, after)
   everything.filter(change => change.is_edit()).map(change => note_on(change, everything))
 }
@@ -80,13 +84,23 @@ pub fn note_on(change: Change, everything: [Change]) -> Note {
     }
   }
 
+  claim if everything.all_distinct(opponent => opponent.id) {
+    result.matchups.all_distinct(it => it.opponent_id)
+  }
+
   caused = changed_matchups(change, everything).filter(it => it.cause is not :opponents_edit)
   Note { change, matchups: caused }
 }
 
 // All of an entry's matchups that have changed, whoever was edited.
 pub fn changed_matchups(own: Change, opponents: [Change]) -> List<Matchup> {
-  opponents.filter(opponent => has_moved(own, opponent)).map(opponent => matchup(own, opponent))
+  claim if opponents.all_distinct(opponent => opponent.id) {
+    result.all_distinct(it => it.opponent_id)
+  }
+
+  moved = opponents.filter(opponent => has_moved(own, opponent))
+  prove if opponents.all_distinct(opponent => opponent.id) { moved.all_distinct(it => it.id) }
+  moved.map(opponent => matchup(own, opponent))
 }
 
 fn has_moved(own: Change, opponent: Change) -> Bool {
