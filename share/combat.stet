@@ -1,5 +1,6 @@
 // How a fight between a weapon and a creature goes.
 import ./roster { Creature, Entry, Health, Points, Weapon }
+import ./rulebook
 
 pub type Outcome =
   | hits(Health)  // At worst each hit does 1 damage, so there are no more hits than health.
@@ -34,6 +35,8 @@ pub fn sides(one: Entry, other: Entry) -> (Weapon, Creature)? {
 
 // The fight between two entries, whichever of them is the weapon.
 pub fn outcome(one: Entry?, other: Entry?) -> Outcome {
+  claim result == rulebook.result_of(one, other)
+
   (some(first), some(second)) = (one, other) else return :no_fight
   (weapon, creature) = sides(first, second) else return :no_fight
   fight(weapon, creature)

@@ -3,6 +3,7 @@
 import ./changes { Change }
 import ./combat { Outcome, outcome, shift }
 import ./roster { Roster }
+import ./rulebook
 
 // Whose edit changed a matchup.
 pub type Cause = own_edit | opponents_edit | both_edits
@@ -52,6 +53,24 @@ pub fn between(before: Roster, after: Roster) -> List<Note> {
     }
   }
 
+  // A matchup is under just the edits that pushed it, with its cause and its opponent's name.
+  claim every note in result {
+    every matchup in note.matchups {
+      opponent = rulebook.change_to(matchup.opponent_id, before, after)
+      rulebook.pushed(note.change, opponent) and rulebook.line(note.change, opponent) == matchup
+    }
+  }
+
+  claim every note in result {
+    every opponent_id: Text {
+      opponent = rulebook.change_to(opponent_id, before, after)
+      if rulebook.pushed(note.change, opponent)
+          and rulebook.line(note.change, opponent) is some(due) {
+        note.matchups.has(due)
+      }
+    }
+  }
+
   // No entry has two notes, and no note lists a matchup twice.
   claim result.all_distinct(note => note.change.id)
   claim every note in result { note.matchups.all_distinct(it => it.opponent_id) }
@@ -94,6 +113,14 @@ pub fn note_on(change: Change, everything: [Change]) -> Note {
 
 // All of an entry's matchups that have changed, whoever was edited.
 pub fn changed_matchups(own: Change, opponents: [Change]) -> List<Matchup> {
+  claim every opponent in opponents {
+    if rulebook.line(own, opponent) is some(due) { result.has(due) }
+  }
+
+  claim every it in result {
+    any opponent in opponents { rulebook.line(own, opponent) == it }
+  }
+
   claim if opponents.all_distinct(opponent => opponent.id) {
     result.all_distinct(it => it.opponent_id)
   }
@@ -108,6 +135,8 @@ fn has_moved(own: Change, opponent: Change) -> Bool {
 }
 
 fn matchup(own: Change, opponent: Change) -> Matchup {
+  claim rulebook.line(own, opponent) == if has_moved(own, opponent) { some(result) } else { none }
+
   Matchup {
     opponent_id: opponent.id,
     opponent_name: opponent.name(),
@@ -124,6 +153,8 @@ fn matchup(own: Change, opponent: Change) -> Matchup {
 // An edit is a cause if it pushes the matchup the way that it went, either alone or on top of the
 // opponent's edit. So a stronger sword is never blamed for a longer fight.
 fn is_cause(own: Change, opponent: Change) -> Bool {
+  claim result == rulebook.pushed(own, opponent)
+
   if own.before?.kind() != own.after?.kind() { return true }
 
   (before, after) = (outcome(own.before, opponent.before), outcome(own.after, opponent.after))
