@@ -74,3 +74,32 @@ pub proof fn more_damage_never_hurts(weaker: Weapon, stronger: Weapon, creature:
   require weaker.damage <= stronger.damage
   claim shift(fight(weaker, creature), fight(stronger, creature)) is :same | :easier
 }
+
+// Whether going from `was` to `now` takes nothing from a player: a weapon does no less damage, or a
+// creature has no more health and no more armor.
+pub spec fn favors_players(was: Entry?, now: Entry?) -> Bool {
+  match (was?.stats, now?.stats) {
+    (some(:weapon(weaker)), some(:weapon(stronger))) => weaker.damage <= stronger.damage
+    (some(:creature(tougher)), some(:creature(softer))) =>
+      softer.health <= tougher.health and softer.armor <= tougher.armor
+    else => false
+  }
+}
+
+proof fn a_softer_creature_never_hurts(weapon: Weapon, tougher: Creature, softer: Creature) {
+  require softer.health <= tougher.health, softer.armor <= tougher.armor
+  claim shift(fight(weapon, tougher), fight(weapon, softer)) is :same | :easier
+}
+
+pub proof fn a_favor_never_hurts(was: Entry?, now: Entry?, opponent: Entry?) {
+  require favors_players(was, now)
+  claim shift(outcome(was, opponent), outcome(now, opponent)) is :same | :easier
+
+  match (was?.stats, now?.stats, opponent?.stats) {
+    (some(:weapon(weaker)), some(:weapon(stronger)), some(:creature(creature))) =>
+      more_damage_never_hurts(weaker, stronger, creature)
+    (some(:creature(tougher)), some(:creature(softer)), some(:weapon(weapon))) =>
+      a_softer_creature_never_hurts(weapon, tougher, softer)
+    else => {}
+  }
+}

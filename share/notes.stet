@@ -179,3 +179,41 @@ pub proof fn a_buff_is_never_blamed(own: Change, opponent: Change) {
     shift(matchup(own, opponent).before, matchup(own, opponent).after) is :easier
   }
 }
+
+// The same goes for a softer creature.
+pub proof fn a_favor_is_never_blamed(own: Change, opponent: Change) {
+  require combat.favors_players(own.before, own.after)
+
+  spec shown = matchup(own, opponent)
+  claim shown.cause is :opponents_edit or shift(shown.before, shown.after) is :easier
+
+  combat.a_favor_never_hurts(own.before, own.after, opponent.before)
+  combat.a_favor_never_hurts(own.before, own.after, opponent.after)
+}
+
+// Nor does a weaker weapon or a tougher creature get the credit for an easier fight.
+pub proof fn a_nerf_is_never_thanked(own: Change, opponent: Change) {
+  require combat.favors_players(own.after, own.before)
+
+  spec shown = matchup(own, opponent)
+  claim shown.cause is :opponents_edit or shift(shown.before, shown.after) is :harder
+
+  combat.a_favor_never_hurts(own.after, own.before, opponent.before)
+  combat.a_favor_never_hurts(own.after, own.before, opponent.after)
+}
+
+// A new name alone is never a cause.
+pub proof fn only_numbers_are_causes(own: Change, opponent: Change) {
+  claim if own.before?.stats == own.after?.stats { not is_cause(own, opponent) }
+}
+
+// A weapon's page and a creature's never tell different stories about the fight between them.
+pub proof fn both_sides_agree(one: Change, other: Change) {
+  spec (ours, theirs) = (matchup(one, other), matchup(other, one))
+  claim ours.before == theirs.before and ours.after == theirs.after
+  claim if has_moved(one, other) {
+    (ours.cause, theirs.cause) is (:own_edit, :opponents_edit)
+      | (:opponents_edit, :own_edit)
+      | (:both_edits, :both_edits)
+  }
+}
