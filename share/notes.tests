@@ -1,3 +1,5 @@
+import codec
+import sha256
 import ./roster { Creature, Entry, Weapon }
 
 pub fn weapon(name: Str, damage: Int) -> Entry { Entry { name, stats: :weapon(Weapon { damage }) } }
@@ -17,16 +19,18 @@ fn brief(result: Outcome) -> Text {
   }
 }
 
-// Writes each note as in "Sword: Troll 3>4", with a * if both edits caused that.
-fn told(before: [Entry], after: [Entry]) -> List<Text> {
-  between(game(before), game(after)).map(note => {
-    lines = note.matchups.map(it => {
-      star = if it.cause is :both_edits { "*" } else { "" }
-      " {it.opponent_name} {brief(it.before)}>{brief(it.after)}{star}"
-    })
-
-    "{note.change.name()}:{lines.join(",")}"
+// Writes a note as in "Sword: Troll 3>4", with a * if both edits caused that.
+pub fn written_out(note: Note) -> Text {
+  lines = note.matchups.map(it => {
+    star = if it.cause is :both_edits { "*" } else { "" }
+    " {it.opponent_name} {brief(it.before)}>{brief(it.after)}{star}"
   })
+
+  "{note.change.name()}:{lines.join(",")}"
+}
+
+fn told(before: [Entry], after: [Entry]) -> List<Text> {
+  between(game(before), game(after)).map(written_out)
 }
 
 // The notes for an edit to the duel between a sword of 12 damage and a troll with 2 armor.
@@ -73,6 +77,61 @@ test "matchups that begin or end are under what was added or retired" {
 
 test "there are no notes if nothing has changed" {
   expect told([], []).is_empty() and duel(12, 30, 30).is_empty()
+}
+
+// ## What released patches say
+// Notes aren't saved, so if one of these fails, patches that are already out would read
+// differently. Don't change the answer to match. The top of rulebook.stet says what to do.
+
+test "a released patch keeps its notes, in their order" {
+  before = [
+    ("axe", weapon("Axe", 8)),
+    ("troll", creature("Troll", 27, 2)),
+    ("sword", weapon("Sword", 12)),
+    ("bat", creature("bat", 8, 0)),
+    ("golem", creature("Golem", 20, 11)),
+  ]
+
+  // Another axe takes the old one's name, and the bat is renamed.
+  after = [
+    ("troll", creature("Troll", 28, 2)),
+    ("sword", weapon("Sword", 11)),
+    ("bat", creature("imp", 8, 0)),
+    ("golem", creature("Golem", 20, 11)),
+    ("new axe", weapon("Axe", 14)),
+  ]
+
+  expect between(Map.of(before, it => it), Map.of(after, it => it)).map(written_out) == [
+    "Axe: Golem ->7, imp ->1, Troll ->3",
+    "Axe: Golem never>-, imp 1>-, Troll 5>-",
+    "Sword: Golem 20>never, Troll 3>4*",
+    "imp:",
+    "Troll: Sword 3>4*",
+  ]
+}
+
+// The fingerprint was worked out from NOTES.md by a separate program. Unlike a proof, it also fails
+// if the code and the rulebook are changed together.
+test "every edit to a small duel keeps its notes" {
+  var swords: List<List<Entry>> = [[]], trolls: List<List<Entry>> = [[]]
+  for damage in 0..=4 { swords.push([weapon("Sword", damage)]) }
+  for health in 1..=5 {
+    for armor in 0..=2 { trolls.push([creature("Troll", health, armor)]) }
+  }
+
+  var everything = ""
+  for (old_sword, new_sword) in pairs(swords) {
+    for (old_troll, new_troll) in pairs(trolls) {
+      everything.add("{told(old_sword + old_troll, new_sword + new_troll).join("; ")}\n")
+    }
+  }
+
+  expect codec.hex(sha256.sha256(everything))
+    == "da72247bbb4cde74bda0513a713ff53f0a05986837cd20581475f4e5123f1359"
+}
+
+fn pairs<T: Copy>(choices: [T]) -> List<(T, T)> {
+  choices.flat_map(first => choices.map(second => (copy first, copy second)))
 }
 
 // ## Against a plain model
