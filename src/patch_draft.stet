@@ -1,6 +1,6 @@
 // A patch that's being written. It holds only its own edits, so that it doesn't undo another patch
 // that's released meanwhile.
-import ../share/roster { Creature, Entry, Roster }
+import ../share/roster { Creature, Entry, Roster, Stat }
 
 pub type Title = Text
   where not it.is_blank() and it.char_count() <= 80, "Enter a title of up to 80 characters."
@@ -40,6 +40,15 @@ pub fn PatchDraft.contents(self, current: Roster) -> Contents {
     if not @edits.has(id) { result.roster.get(id) == current.get(id) }
   }
 
+  // The words are the designers' own, and a reason only goes out with an edit that changes
+  // something.
+  claim result.heading == @heading
+  claim every id: Text {
+    reason = @edits.get(id)?.reason else ""
+    is_shown = result.roster.get(id) != current.get(id) and not reason.is_blank()
+    if is_shown { result.reasons.get(id) == reason } else { not result.reasons.has(id) }
+  }
+
   var roster = copy current, reasons = Map<Text, Text>()
   for id, drafted in @edits {
     edited = drafted.proposal.applied_to(current.get(id))
@@ -52,6 +61,17 @@ pub fn PatchDraft.contents(self, current: Roster) -> Contents {
 }
 
 pub fn Proposal.applied_to(self, current: Entry?) -> Entry? {
+  // An edit to something that has since been retired doesn't bring it back.
+  claim match self {
+    :add(entry) => result == entry
+    :change(was, now) => if current is some(saved) {
+      result is some(entry) and takes_just_the_edit(was, now, saved, entry)
+    } else {
+      result is none
+    }
+    :retire => result is none
+  }
+
   match self {
     :add(entry) => entry
     :change(was, now) => merged(was, now, try current)
@@ -59,10 +79,23 @@ pub fn Proposal.applied_to(self, current: Entry?) -> Entry? {
   }
 }
 
+// Whether `entry` has each part that the designer changed as they typed it, and each other part as
+// it's live. An entry keeps its kind, so the three are always of one.
+spec fn takes_just_the_edit(was: Entry, now: Entry, current: Entry, entry: Entry) -> Bool {
+  entry.name == (if now.name != was.name { now.name } else { current.name })
+    and if was.kind() == now.kind() and was.kind() == current.kind() {
+      every stat: Stat {
+        source = if now.number(stat) != was.number(stat) { now } else { current }
+        entry.number(stat) == source.number(stat)
+      }
+    }
+}
+
 // Takes from `now` just what the designer changed, and the rest from `current`.
 fn merged(was: Entry, now: Entry, current: Entry) -> Entry {
   claim if current == was { result == now }
   claim if now == was { result == current }
+  claim takes_just_the_edit(was, now, current, result)
 
   stats = match (was.stats, now.stats, current.stats) {
     (:creature(seen), :creature(typed), :creature(saved)) => :creature(Creature {
@@ -84,6 +117,17 @@ pub fn PatchDraft.propose(edit self, id: Str, current: Entry?, wanted: Entry?, r
   }
 
   claim @revision == old @revision
+
+  // Whatever is released meanwhile, the draft won't undo a number that the designer left alone.
+  claim if current is some(seen) and wanted is some(typed) and @edits.get(id) is some(drafted) {
+    every later: Entry {
+      drafted.proposal.applied_to(later) is some(entry)
+        and takes_just_the_edit(seen, typed, later, entry)
+    }
+  }
+
+  // Nobody's other edits are lost.
+  claim every other: Text { other == id or @edits.get(other) == (old @edits).get(other) }
 
   if wanted == current {
     _ = @edits.swap_remove(id)
