@@ -49,6 +49,13 @@ export query list(user: User, db: State) -> List<ListedDraft> {
 }
 
 export query one(user: User, db: State, id: Text) -> OpenDraft {
+  // A draft is shown as the next patch, on top of what's live now.
+  claim if succeeds {
+    db.saved_draft(id) is some(saved)
+      and result.patch.shows(db.next_number(), db.live_roster(), saved.contents(db.live_roster()))
+      and result.version == Version { id, revision: saved.revision }
+  }
+
   draft = access.draft(db, user, id)
   current = db.live_roster()
   patch = PatchNotes(db.next_number(), current, draft.contents(current))

@@ -15,6 +15,8 @@ pub data PatchNotes {
 }
 
 pub fn PatchNotes.new(number: Int, previous: Roster, contents: Contents) -> PatchNotes {
+  claim result.shows(number, previous, contents)
+
   PatchNotes {
     number,
     heading: contents.heading,
@@ -22,4 +24,17 @@ pub fn PatchNotes.new(number: Int, previous: Roster, contents: Contents) -> Patc
     lineup: changes.lineup(previous, contents.roster),
     notes: notes.between(previous, contents.roster),
   }
+}
+
+// Whether all that's shown, the numbers as well as the notes, is about these two versions.
+pub spec fn PatchNotes.compares(self, previous: Roster, next: Roster) -> Bool {
+  @lineup == changes.lineup(previous, next) and @notes == notes.between(previous, next)
+}
+
+// Whether this is that patch, with its own number and words, on top of `previous`.
+pub spec fn PatchNotes.shows(self, number: Int, previous: Roster, contents: Contents) -> Bool {
+  @number == number
+    and @heading == contents.heading
+    and @reasons == contents.reasons
+    and @compares(previous, contents.roster)
 }

@@ -71,6 +71,14 @@ export mutation take_preview(user: User, edit db: State, edit tx: Tx, draft_id: 
 
 // Returns none if this producer hasn't previewed the draft.
 export query my_preview(user: User, db: State, draft_id: Text) -> ShownPreview? {
+  // A preview shows the draft as it was, on top of what was live then.
+  spec own = db.saved_preview(draft_id, user.id)
+  claim if succeeds { (result is none) == (own is none) }
+  claim if succeeds and result is some(shown) and own is some(saved) {
+    live_then = db.roster_at(saved.number - 1)
+    shown.patch.shows(saved.number, live_then, saved.draft.contents(live_then))
+  }
+
   draft = access.draft(db, user, draft_id)
   taken = try access.own_preview(db, user, draft_id)
   previous = db.roster_at(taken.number - 1)

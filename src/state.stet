@@ -133,7 +133,24 @@ pub fn State.roster_at(self, number: Int) -> Roster {
   @patches.get(number)?.contents.roster else Map()
 }
 
-pub fn State.live_roster(self) -> Roster { @roster_at(@patches.size()) }
+pub fn State.live_roster(self) -> Roster {
+  claim if @patches.row(@patches.size()) is some(newest) {
+    result == newest.contents.roster
+  } else {
+    result.is_empty()
+  }
+
+  @roster_at(@patches.size())
+}
+
+// These two let a claim say what's in a private row. No code can call them.
+pub spec fn State.saved_draft(self, id: Str) -> PatchDraft? {
+  @drafts.row(id)?.read(private_rows.read_as(studio))
+}
+
+pub spec fn State.saved_preview(self, draft_id: Str, producer_id: Str) -> Preview? {
+  @previews.row((draft_id, producer_id))?.read(private_rows.read_as(studio))
+}
 
 // Saves `edited` as the draft's next revision. Saving it as it was isn't an edit.
 pub fn State.revise_draft(
