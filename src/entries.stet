@@ -2,7 +2,7 @@
 import calls
 import ../share/changes { Change }
 import ../share/notes { Matchup }
-import ../share/roster { Entry, Roster }
+import ../share/roster { Entry }
 import ./state { State }
 
 // A patch that edited the entry or changed its matchups. Those include the ones that an opponent's
@@ -28,6 +28,8 @@ pub data Profile {
 
 // An entry that's only in a draft gets the same answer as one that doesn't exist.
 export query profile(db: State, id: Text) -> Profile by anyone {
+  claim if succeeds { is_history(result.history, db, id) }
+
   history = history_of(db, id)
   entry = history.first()?.change.latest()
     else fail calls.not_found("There's no such weapon or creature.")
@@ -40,24 +42,53 @@ export query profile(db: State, id: Text) -> Profile by anyone {
 }
 
 fn history_of(db: State, id: Str) -> List<Episode> {
-  var history = List<Episode>(), previous: Roster = Map()
-  for row in db.patches.all() {
-    patch = row.value()
-    change = Change.between(previous, patch.contents.roster, id)
-    matchups = notes.changed_matchups(change, changes.lineup(previous, patch.contents.roster))
-    if change.is_edit() or not matchups.is_empty() {
-      history.push(Episode {
-        number: row.key(),
-        title: patch.contents.heading.title,
-        released_at: patch.released_at,
-        change,
-        reason: patch.contents.reasons.get(id),
-        matchups,
-      })
-    }
+  claim is_history(result, db, id)
 
-    previous = patch.contents.roster
+  numbers = db.patches.all().keys()
+  prove every i in 0..numbers.size {
+    every j in 0..i { numbers[j] < numbers[i] }
   }
 
+  history = numbers.filter_map(number => episode_in(db, number, id))
+  prove every i in 1..history.size { history[i - 1].number < history[i].number }
   history.reversed()
+}
+
+// Every patch that did something to the entry, once each and newest first, and no other.
+spec fn is_history(history: [Episode], db: State, id: Str) -> Bool {
+  (every episode in history { episode_in(db, episode.number, id) == episode })
+    and (every number: Int {
+      if episode_in(db, number, id) is some(due) { history.has(due) }
+    })
+    and every i in 1..history.size { history[i - 1].number > history[i].number }
+}
+
+// Returns none if that patch left the entry and its matchups alone.
+fn episode_in(db: State, number: Int, id: Str) -> Episode? {
+  // It compares the same two versions as the patch's own notes do.
+  spec before = db.roster_at(number - 1)
+  spec after = db.roster_at(number)
+  spec moved =
+    notes.changed_matchups(Change.between(before, after, id), changes.lineup(before, after))
+  spec is_touched = before.get(id) != after.get(id) or not moved.is_empty()
+  claim (result is not none) == (db.patches.row(number) is not none and is_touched)
+  claim if result is some(shown) {
+    shown.number == number
+      and shown.change == Change.between(before, after, id)
+      and shown.matchups == moved
+  }
+
+  patch = try db.patches.get(number)
+  previous = db.roster_at(number - 1)
+  change = Change.between(previous, patch.contents.roster, id)
+  matchups = notes.changed_matchups(change, changes.lineup(previous, patch.contents.roster))
+  if not change.is_edit() and matchups.is_empty() { return none }
+  Episode {
+    number,
+    title: patch.contents.heading.title,
+    released_at: patch.released_at,
+    change,
+    reason: patch.contents.reasons.get(id),
+    matchups,
+  }
 }
