@@ -8,6 +8,7 @@ import ./account
 import ./patch_draft { PatchDraft }
 import ./patch_notes { PatchNotes }
 import ./state { Patch, Preview, State }
+import ./roles
 
 // Tells a producer's previews apart, since they may have taken a newer one in another tab.
 pub data Stamp { draft_id: Text, revision: Int, number: Int }
@@ -61,8 +62,20 @@ fn explained(db: State, draft: PatchDraft, found: Obstacle) -> Text {
   }
 }
 
+spec fn is_producer(user: User, tx: Tx) -> Bool {
+  user.role == tx.role and roles.with_rank(user.role) is :producer | :admin
+}
+
 // Takes the place of this producer's last preview of the draft.
 export mutation take_preview(user: User, edit db: State, edit tx: Tx, draft_id: Text) {
+  // A producer can preview any draft, and that preview is up to date.
+  claim if is_producer(user, old tx) and (old db).saved_draft(draft_id) is some(saved) {
+    succeeds
+      and db.saved_preview(draft_id, tx.user_id) is some(own)
+      and own.draft == saved
+      and own.number == db.next_number()
+  }
+
   access.permit(tx, :release)
   draft = access.draft(db, user, draft_id)
   taken = Preview { draft, number: db.next_number(), taken_at: tx.now }
@@ -77,6 +90,16 @@ export query my_preview(user: User, db: State, draft_id: Text) -> ShownPreview? 
   claim if succeeds and result is some(shown) and own is some(saved) {
     live_then = db.roster_at(saved.number - 1)
     shown.patch.shows(saved.number, live_then, saved.draft.contents(live_then))
+  }
+
+  // It says whether a release would be refused, and which numbers a new preview would change.
+  claim if succeeds and result is some(shown) and own is some(saved) {
+    previewed = saved.draft.contents(db.roster_at(saved.number - 1)).roster
+    db.saved_draft(draft_id) is some(current)
+      and (shown.refusal is none) == (obstacle(db, current, saved) is none)
+      and shown.since
+        == changes.lineup(previewed, current.contents(db.live_roster()).roster)
+          .filter(change => change.before != change.after)
   }
 
   draft = access.draft(db, user, draft_id)
@@ -99,6 +122,14 @@ export query my_preview(user: User, db: State, draft_id: Text) -> ShownPreview? 
 
 // Returns the new patch's number.
 export mutation release(user: User, edit db: State, edit tx: Tx, seen: Seen<Stamp>) -> Int {
+  // A producer is refused just when there's an obstacle, or their screen has another preview.
+  spec id = seen.value.draft_id
+  claim if is_producer(user, old tx)
+      and (old db).saved_draft(id) is some(saved)
+      and (old db).saved_preview(id, old tx.user_id) is some(own) {
+    succeeds == (obstacle(old db, saved, own) is none and seen.value == stamp_of(id, own))
+  }
+
   access.permit(tx, :release)
   draft_id = seen.value.draft_id
   draft = access.draft(db, user, draft_id)
