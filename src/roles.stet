@@ -35,3 +35,11 @@ claim every action: Action { not Role.player.may(action) }
 claim every role: Role {
   if role.may(:edit_drafts) and role.may(:release) { role is :admin }
 }
+
+// NOTES.md's table, by column. The rules on saved data call `may` too, so they rest on this.
+claim every role: Role {
+  role.may(:see_drafts) == (role is not :player)
+    and role.may(:edit_drafts) == (role is :designer | :admin)
+    and role.may(:release) == (role is :producer | :admin)
+    and role.may(:manage_people) == (role is :admin)
+}
