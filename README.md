@@ -31,7 +31,7 @@ For every mutation, including any that's added later:
 - A patch is released only from that producer's own preview, of the draft as it still is, with no other patch out in between. Each edit raises the draft's revision, so one that was undone counts too.
 - A released patch is never changed or removed.
 - Only a role that may edit drafts can change one, and only a role that may release can add a patch. A player may do neither, and only an admin may do both.
-- Only a player can change what they follow.
+- Only its owner can add or remove a follow, whatever their role.
 
 A query can look inside a draft or a preview only through one function, which refuses a player.
 

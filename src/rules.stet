@@ -62,3 +62,10 @@ pub fn patches_stay(before: State, after: State) -> Bool {
 pub fn follows_are_own(before: State, after: State, tx: Tx) -> Bool {
   after.follows.all_changes(before.follows, ((player_id, _), _, _) => player_id == tx.user_id)
 }
+
+// A patch's notes start from the one that's numbered just before it, and the last is live.
+pub fn has_no_gaps(before: State, after: State) -> Bool {
+  after.patches.all_changes(before.patches, (number, _, new_row) => {
+    new_row is none or 1 <= number <= after.patches.size()
+  })
+}

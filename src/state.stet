@@ -107,11 +107,17 @@ pub State is saved_state.Stored {
     )
     proved require kept_patches
 
-    kept_follows = tx.keeps_rule(
-      "only a player can change what they follow",
-      rules.follows_are_own(before, after, tx),
-    )
+    kept_follows =
+      tx.keeps_rule("only its owner can change a follow", rules.follows_are_own(before, after, tx))
     proved require kept_follows
+  }
+
+  fn invariants(before: State, after: State, edit checks: saved_state.Checks) {
+    kept_numbers = checks.keeps_rule(
+      "patches are numbered from 1, with no gaps",
+      rules.has_no_gaps(before, after),
+    )
+    proved require kept_numbers
   }
 }
 

@@ -24,6 +24,7 @@ fn sample_state() -> State {
   sample.previews.insert(("spring", "pat"), preview_of(2, 2))
   sample.previews.insert(("spring", "before-the-edit"), preview_of(1, 2))
   sample.previews.insert(("spring", "before-the-launch"), preview_of(2, 1))
+  sample.follows.insert(("cy", "sword"), Follow {})
   sample
 }
 
@@ -46,6 +47,14 @@ test "a released patch is never changed or removed" {
   rule = "a released patch is never changed or removed"
   expect broken_rule("ann", :admin, db => db.patches.remove(1)) == rule
   expect broken_rule("ann", :admin, db => db.patches.put(1, patch_titled("Oops"))) == rule
+}
+
+// A start applies this rule to every saved patch, as if they were all new.
+test "patches are numbered from 1, with no gaps" {
+  (second, is_allowed) = each((2, true), (3, false), (0, false))
+  var saved = sample_state()
+  saved.patches.insert(second, patch_titled("Spring"))
+  expect rules.has_no_gaps(State {}, saved) == is_allowed
 }
 
 test "only a designer can change a draft" {
@@ -98,10 +107,13 @@ test "a patch is what its producer previewed, with no edit since" {
   expect broken_rule("pat", :admin, db => db.patches.put(2, spring)) == rule
 }
 
-test "only a player can change what they follow" {
+test "only its owner can change a follow" {
   expect broken_rule("ann", :player, db => db.follows.put(("ann", "sword"), Follow {})) == ""
   expect broken_rule("bo", :admin, db => db.follows.put(("ann", "sword"), Follow {}))
-    == "only a player can change what they follow"
+    == "only its owner can change a follow"
+  expect broken_rule("cy", :player, db => db.follows.remove(("cy", "sword"))) == ""
+  expect broken_rule("bo", :admin, db => db.follows.remove(("cy", "sword")))
+    == "only its owner can change a follow"
 }
 
 test "a draft's previews go with it, and no others do" {
