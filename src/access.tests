@@ -72,12 +72,17 @@ fn set_up_users(name: Str) -> Customer {
   (designer, _) = invited("designer-{name}", :designer)
   (producer, _) = invited("producer-{name}", :producer)
   (leaver, leaver_id) = invited("left-{name}", :designer)
-  publish("Patch of {name}", [weapon("Bow of {name}", 7)])
   wanted = [weapon("Axe of {name}", 9), creature("Imp of {name}", 9, 1)]
   draft_id = drafted(leaver, "Draft of {name}", wanted)
-  set_plan(designer, draft_id, "Imp of {name}", Plan { entry: creature("Imp of {name}", 8, 1) })
   _ = previewed(producer, draft_id)
-  user.send(Server.follows.set(entry_named(designer, draft_id, "Bow of {name}").id, true))
+
+  // An edit and a release each work once, so the other roles try them just before they're sent.
+  // That only happens if the set-up has nothing more for those roles to do.
+  set_plan(designer, draft_id, "Imp of {name}", Plan { entry: creature("Imp of {name}", 8, 1) })
+  set_plan(designer, draft_id, "Axe of {name}", Plan { entry: weapon("Axe of {name}", 8) })
+  publish("Patch of {name}", [weapon("Bow of {name}", 7)])
+  _ = previewed(admin, draft_id)
+  user.send(Server.follows.set(entry_named(admin, draft_id, "Bow of {name}").id, true))
   Customer {
     people: [user],
     staff: [copy admin, copy designer, copy producer, copy leaver],

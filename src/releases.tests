@@ -11,6 +11,7 @@ import ./main { play }
 import ./patch_draft { Title }
 import ./patches { note_on }
 import ./patches
+import ./people { invited }
 
 with scenarios
 
@@ -103,6 +104,17 @@ test "only a producer can release, and only from their own preview" {
 
     expect producer("quin").send(releasing) fails e
       and e.message == "Preview this draft before you release it."
+  })
+}
+
+// Any other designer has no preview, so they'd be refused even if their role weren't checked.
+test "a producer who is made a designer can't release what they had previewed" {
+  play(() => {
+    ((_, _, id), (quin, quin_id)) = (weaker_sword(), invited("quin", :producer))
+    releasing = previewed(quin, id)
+    signed_in("admin").send(Server.people.set_role(quin_id, :designer))
+    expect quin.send(releasing) fails e and e.kind is :forbidden
+    expect released_titles() == ["Launch"]
   })
 }
 
