@@ -1,8 +1,10 @@
+import calls { Seen }
 import server/access_test { Customer }
-import server/scenarios { anonymous }
+import server/scenarios { Reply, TestClient, anonymous, checkpoint }
 import server/two_worlds
 import ../share/notes { creature, weapon }
-import ./account { joined, signed_in }
+import ./account { joined, mailed_code, signed_in }
+import ./drafts { retitle }
 import ./main { play }
 import ./people { invited }
 import ./releases { previewed, publish }
@@ -10,6 +12,7 @@ import ./edits { Plan, drafted, entry_named, set_plan }
 import ./sample
 import ./patches
 import ./follows
+import ./reset
 
 // This fails if a player can see or change what's another's, or if anyone can use what isn't for
 // their role. It finds each export by itself.
@@ -39,18 +42,53 @@ test "only an admin can tell what a player's email address is" with scenarios {
   })
 }
 
+// How far the studio gets with a draft that is never released.
+type Ending = previewed | discarded | release_refused
+
 test "a player can't tell that there's a draft, or what's in it" with scenarios {
   set_time_limit(5m)
+  ending = each(Ending.all)
   two_worlds.run(play, worlds => {
     publish("Launch", [weapon("Sword", 12), creature("Troll", 30, 2)])
     (admin, ann) = (signed_in("admin"), joined("ann"))
-    _ = worlds.secretly(owner: admin, outsiders: [ann, anonymous()], () => {
-      id = drafted(admin, "Dull blades", [weapon("Sword", 11), creature("Dragon", 900, 9)])
-      admin.post_call(Server.releases.take_preview(id))
-    })
-
+    outsiders = [copy ann, anonymous()]
+    _ = worlds.secretly(owner: admin, outsiders: outsiders, () => work_in_secret(admin, ending))
     expect ann.send(Server.sample.start()) fails e and e.kind is :forbidden
+    set_passwords(outsiders)
+
+    // The next patch mustn't tell either, by its number, its new entry's id or a name that's taken.
+    publish("Dragons", [creature("Dragon", 50, 1), creature("Troll", 31, 2)])
   })
+}
+
+fn work_in_secret(admin: TestClient, ending: Ending) -> Reply {
+  id = drafted(admin, "Dull blades", [weapon("Sword", 11), creature("Dragon", 900, 9)])
+  releasing = previewed(admin, id)
+  match ending {
+    :previewed => admin.post_call(Server.releases.take_preview(id))
+    :discarded => {
+      admin.send(Server.drafts.discard(Seen.of(admin.send(Server.drafts.one(id)).version)))
+
+      // two_worlds wants the owner to be able to tell, and a discarded draft leaves nothing.
+      admin.post_call(Server.drafts.start("Start over"))
+    }
+    :release_refused => {
+      retitle(admin, id, "Duller blades")
+      refusal = admin.post_call(releasing)
+      expect refusal.contains("has edited this draft since your preview")
+      refusal
+    }
+  }
+}
+
+// Setting a password takes a mailed code, so two_worlds can't make up that call by itself.
+fn set_passwords(outsiders: [TestClient]) {
+  admin = signed_in("admin")
+  for i, outsider in outsiders {
+    since = checkpoint()
+    admin.send(Server.people.invite("guest{i}", "guest{i}@example.com", :player))
+    outsider.send(Server.reset.set_password(mailed_code("guest{i}", since), "a-password"))
+  }
 }
 
 test "a player can't tell what another follows" with scenarios {
@@ -60,7 +98,9 @@ test "a player can't tell what another follows" with scenarios {
     (ann, bo) = (joined("ann"), joined("bo"))
     sword_id = ann.send(Server.patches.one(1)).patch.lineup[0].id
     following = Server.follows.set(sword_id, true)
-    _ = worlds.secretly(owner: ann, outsiders: [bo, anonymous()], () => ann.post_call(following))
+    outsiders = [copy bo, anonymous()]
+    _ = worlds.secretly(owner: ann, outsiders: outsiders, () => ann.post_call(following))
+    set_passwords(outsiders)
   })
 }
 
@@ -79,8 +119,8 @@ fn set_up_users(name: Str) -> Customer {
   // An edit and a release each work once, so the other roles try them just before they're sent.
   // That only happens if the set-up has nothing more for those roles to do.
   set_plan(designer, draft_id, "Imp of {name}", Plan { entry: creature("Imp of {name}", 8, 1) })
-  set_plan(designer, draft_id, "Axe of {name}", Plan { entry: weapon("Axe of {name}", 8) })
   publish("Patch of {name}", [weapon("Bow of {name}", 7)])
+  set_plan(admin, draft_id, "Axe of {name}", Plan { entry: weapon("Axe of {name}", 8) })
   _ = previewed(admin, draft_id)
   user.send(Server.follows.set(entry_named(admin, draft_id, "Bow of {name}").id, true))
   Customer {
