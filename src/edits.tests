@@ -6,7 +6,7 @@ import ./drafts { designer, producer }
 import ./main { play }
 import ./patch_draft { Title }
 import ./patches { note_on }
-import ./releases { weaker_sword }
+import ./releases { Delay, weaker_sword }
 
 with scenarios
 
@@ -97,12 +97,15 @@ test "a screen that's behind can't overwrite or undo another designer's edit" {
   })
 }
 
-test "designers who add at the same time all keep their work, but a name goes to only one" {
+test "designers who add at the same time all keep their work, but a name goes to only one" (
+  delays: [Delay; 6],
+) {
   play(() => {
     team = ["dana", "eli", "fay"].map(name => designer(name))
     simulate(only: [], () => {
       id = team[0].send(Server.drafts.start("Launch"))
       _ = tasks.map_index(6, i => {
+        wait(1ms * delays[i])
         entry = weapon(if i < 3 { "Blade {i}" } else { "Sword" }, i)
         team[i % 3].post_call(Server.edits.add(id, Plan { entry }))
       })

@@ -149,13 +149,17 @@ test "a draft that changes nothing, or would repeat a name, isn't released" {
   })
 }
 
-test "when an edit races a release, just one of them goes through" {
+// How many milliseconds late a caller is. A race that takes these runs in a new order for each.
+pub type Delay = Int where 0 <= it <= 15
+
+test "when an edit races a release, just one of them goes through" (delays: [Delay; 2]) {
   play(() => {
     (dana, pat, id) = weaker_sword()
     releasing = previewed(pat, id)
     adding = Server.edits.add(id, Plan { entry: weapon("Axe", 9) })
     simulate(only: [], () => {
       replies = tasks.map_index(2, i => {
+        wait(1ms * delays[i])
         if i == 0 { pat.post_call(releasing) } else { dana.post_call(adding) }
       })
 
@@ -165,13 +169,19 @@ test "when an edit races a release, just one of them goes through" {
   })
 }
 
-test "of two producers who release different drafts at once, one has to preview again" {
+test "of two producers who release different drafts at once, one has to preview again" (
+  delays: [Delay; 2],
+) {
   play(() => {
     (dana, pat, id) = weaker_sword()
     (quin, other_id) = (producer("quin"), drafted(dana, "Hotfix", [creature("Troll", 27, 2)]))
     attempts = [(copy pat, previewed(pat, id)), (copy quin, previewed(quin, other_id))]
     simulate(only: [], () => {
-      replies = tasks.map_index(2, i => attempts[i].0.post_call(attempts[i].1))
+      replies = tasks.map_index(2, i => {
+        wait(1ms * delays[i])
+        attempts[i].0.post_call(attempts[i].1)
+      })
+
       expect replies.count(reply => reply.contains("Another patch has come out")) == 1
       expect released_titles().size == 2
     })
