@@ -34,7 +34,18 @@ fn check_name_is_free(wanted: Roster, id: Str) {
 // Players see an entry's id, so it leaves out the part of a store's id that tells when it was made.
 pub fn new_entry_id(edit tx: Tx) -> Text { tx.new_id()[14..] }
 
+// Whether the saved draft would leave that entry as `wanted`, if it were released now.
+spec fn would_release(db: State, draft_id: Str, id: Str, wanted: Entry?) -> Bool {
+  draft = db.saved_draft(draft_id) else return false
+  current = db.live_roster().get(id)
+  wanted == if draft.edits.get(id) is some(it) { it.proposal.applied_to(current) } else { current }
+}
+
 export mutation add(user: User, edit db: State, edit tx: Tx, draft_id: Text, plan: Plan) {
+  claim if succeeds {
+    any id: Text { would_release(db, draft_id, id, plan.entry) }
+  }
+
   access.permit(tx, :edit_drafts)
   saved = access.draft(db, user, draft_id)
   if plan.is_retired { fail calls.invalid("Something new can't be retired.") }
@@ -44,6 +55,7 @@ export mutation add(user: User, edit db: State, edit tx: Tx, draft_id: Text, pla
   edited.propose(id, none, plan.entry, plan.reason)
   check_name_is_free(edited.contents(db.live_roster()).roster, id)
   db.revise_draft(tx, draft_id, saved, edited)
+  prove would_release(db, draft_id, id, plan.entry)
 }
 
 export mutation change(
@@ -54,6 +66,15 @@ export mutation change(
   id: Text,
   typed: Edit<Plan>,
 ) -> Plan {
+  // The draft then has the numbers and the name that were typed.
+  claim every was: Plan {
+    every now: Plan {
+      if succeeds and identical(typed, Edit.of(was, now)) {
+        would_release(db, draft_id, id, if now.is_retired { none } else { now.entry })
+      }
+    }
+  }
+
   access.permit(tx, :edit_drafts)
   (saved, live_roster) = (access.draft(db, user, draft_id), db.live_roster())
   shown = existing_entry(saved, live_roster, id)
@@ -91,6 +112,10 @@ export mutation undo(
   draft_id: Text,
   seen: Seen<DraftEntry>,
 ) {
+  claim if succeeds {
+    would_release(db, draft_id, seen.value.id, db.live_roster().get(seen.value.id))
+  }
+
   access.permit(tx, :edit_drafts)
   (saved, id) = (access.draft(db, user, draft_id), seen.value.id)
   seen.check_unchanged(existing_entry(saved, db.live_roster(), id))

@@ -166,6 +166,8 @@ pub fn State.revise_draft(
   saved: PatchDraft,
   edited: PatchDraft,
 ) {
+  claim if (old self).saved_draft(id) == saved { @saved_draft(id)?.edits == edited.edits }
+
   if edited == saved { return }
   revised = PatchDraft {
     ..edited,
