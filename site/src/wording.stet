@@ -49,6 +49,13 @@ pub table Verdict | title: Str   | tone: Literal {
 
 // Sums up an edit in a word.
 pub fn verdict(change: Change) -> Verdict {
+  // An edit is only called good or bad news if all of its numbers are.
+  spec has_new_numbers = change.before?.stats != change.after?.stats
+  claim (result is :stronger | :softer)
+    == (has_new_numbers and combat.favors_players(change.before, change.after))
+  claim (result is :weaker | :tougher)
+    == (has_new_numbers and combat.favors_players(change.after, change.before))
+
   if not change.is_edit() { return :untouched }
   if change.before is none { return :added }
   if change.after is none { return :retired }
