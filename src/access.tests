@@ -91,6 +91,15 @@ fn set_passwords(outsiders: [TestClient]) {
   }
 }
 
+// The two worlds above share a clock, so they wouldn't notice an id that tells the time.
+test "a released entry's id doesn't tell when it was drafted" with scenarios {
+  play(() => {
+    publish("Launch", [1, 2, 3, 4, 5, 6, 7, 8, 9].map(n => weapon("Blade {n}", n)))
+    as_drafted = anonymous().send(Server.patches.one(1)).patch.lineup.map(change => change.id)
+    expect as_drafted.size == 9 and as_drafted != as_drafted.sorted()
+  })
+}
+
 test "a player can't tell what another follows" with scenarios {
   set_time_limit(5m)
   two_worlds.run(play, worlds => {
