@@ -1,10 +1,13 @@
 // What has happened to a weapon or a creature between two versions of the game.
 import ./roster { Entry, Kind, Roster, Stat }
+import ./rulebook
 
 // `before` is none for an entry that's new, and `after` for one that's retired.
 pub data Change { key id: Text, before: Entry?, after: Entry? }
 
 pub fn Change.between(before: Roster, after: Roster, id: Str) -> Change {
+  claim result == rulebook.change_to(id, before, after)
+
   Change { id, before: before.get(id), after: after.get(id) }
 }
 

@@ -26,6 +26,9 @@ pub data ShownPreview {
 }
 
 fn stamp_of(draft_id: Str, taken: Preview) -> Stamp {
+  // Without either number, a screen that still has an older preview could release the newer one.
+  claim result.revision == taken.draft.revision and result.number == taken.number
+
   Stamp { draft_id, revision: taken.draft.revision, number: taken.number }
 }
 
