@@ -1,7 +1,8 @@
 # Notes
 
 ## Open questions
-None.
+- Rule 3 says that a matchup is marked if both edits pushed it. If both sides are added, or both retired, it's under each of them, but the page doesn't say “Together with”, which would be on every line of a first patch. Should it?
+- Rule 10 goes by the role that someone has now. So a designer who is made a producer can release a draft that they edited. Should that be refused?
 
 ## Rules that always hold
 Who may see and do what:
@@ -21,7 +22,7 @@ Who may see and do what:
 5. Players never see a draft.
 6. A release is refused if the draft has been edited since that producer's preview, even if the edit was undone.
 7. What's released is what the producer previewed, so a release is also refused if another patch has come out since.
-8. Numbers and notes come out together, and a released patch is never changed or removed.
+8. Numbers and notes come out together, and a released patch is never changed or removed. That includes what its notes say, whatever later versions of the app do.
 9. Only I can change what I follow.
 10. Only an admin may both edit and release.
 11. Released notes are public, and need no account.
@@ -36,7 +37,7 @@ Who may see and do what:
 - Several drafts can be open, and any designer can edit or discard any of them.
 - A draft holds only the numbers that it changes. The rest follow whatever is released meanwhile, and an edit to something that has since been retired is dropped.
 - A draft and its preview warn when another patch has changed an entry since it was edited. Saving that edit again clears the warning.
-- Saving a form just as it was isn't an edit, unless it clears that warning. A new title, summary or reason is one.
+- Saving a form just as it was isn't an edit, unless another patch has changed that entry since it was edited, as when it clears that warning. A new title, summary or reason is one.
 - A draft that changes nothing can't be released.
 - Patches are numbered from 1 in the order of their release. A mistake is put right by another patch.
 - Everyone who joins is a player, until an admin gives them another role.

@@ -21,36 +21,55 @@ The first build takes a minute or so. Open http://127.0.0.1:8081 and sign in. Un
     slow/first_try.py     # starts, builds and tests a new clone, in a few minutes
 
 ## What's proved
-For any numbers at all:
+**The notes,** for any two versions of the game:
 - The hits to win are the fewest that use up a creature's health, with armor off each one.
-- The notes have every weapon or creature that differs, with its true numbers, and no other.
-- They have every matchup whose hits differ, with the true hits, and never one whose hits are the same. Each is under a side that was edited, and a stronger weapon is never blamed for a harder fight.
-- A draft's edits are all applied, and nothing else is changed.
+- The notes have every weapon or creature that differs, with its true numbers, and no other. The numbers beside them have everything that's in either version. Nothing is listed twice.
+- They have every matchup whose hits differ, with the true hits and the opponent's name, and never one whose hits are the same.
+- A matchup is under each edit that pushed it the way that it went, and no other, and is marked if both did. The weapon's side and the creature's agree.
+- A stronger weapon or a softer creature is never blamed for a harder fight, a weaker or a tougher one is never thanked for an easier fight, and a new name is never a cause. An edit's badge is only good or bad news if all of its numbers are.
 
-For every mutation, including any that's added later:
+Notes aren't saved, so the hits, causes and names are proved against share/rulebook.stet, which calls none of the code that writes them. A change to that code which would rewrite a released patch then fails the proof. The order of the notes is only tested.
+
+**What the server sends:**
+- A patch's numbers and notes compare it with the patch just before it, and a catch-up compares the chosen patch with the live one.
+- A draft is compared with what's live, and a preview with what was live when it was taken.
+- An entry's history has just the patches that edited it or changed its matchups, newest first, each compared with the one before.
+- After a release, players get the very numbers, notes and words of the preview that the producer's screen named.
+- A producer can preview any draft. They can release that preview unless the draft has been edited, another patch is out, it changes nothing or it repeats a name. Finding a repeated name is only tested.
+
+**Drafts:**
+- A draft saves the name and numbers that a designer sends, and an undo puts back what's live.
+- Its edits are all applied, and nothing else is changed. An edit keeps whatever the designer left alone as it's live, even if another patch has changed that entry meanwhile. That goes for an entry that keeps its kind, and refusing a change of kind is only tested.
+- Whatever drafts and previews there are, a player or a visitor gets the same answers and refusals. Working on a draft, discarding it or being refused its release changes no other table. This covers the exports that src/privacy.stet lists, which today are all but the ones that sign people in and manage accounts.
+- Any query, even a new one, can look inside a draft or a preview only through one function, which refuses a player. That alone wouldn't stop it from counting them.
+
+**Every mutation,** including any that's added later:
 - A patch is released only from that producer's own preview, of the draft as it still is, with no other patch out in between. Each edit raises the draft's revision, so one that was undone counts too.
-- A released patch is never changed or removed.
-- Only a role that may edit drafts can change one, and only a role that may release can add a patch. A player may do neither, and only an admin may do both.
+- A released patch is never changed or removed, and patches are numbered from 1 with no gaps.
+- Only a designer or an admin can change a draft, apart from closing it by a release. Only a producer or an admin can take a preview or add a patch.
 - Only its owner can add or remove a follow, whatever their role.
 
-A query can look inside a draft or a preview only through one function, which refuses a player.
+The proofs are about calls that return. They stop at the values that an export takes and returns, and take the word of Stet's store and accounts, including who is calling.
 
-The proofs take the word of Stet's store and accounts.
+## What's checked as it runs
+- That only an admin can set someone else's name is checked at every change, and isn't proved.
+- Each start on a new set of rules checks that the saved patches have no gaps.
 
 ## What's only tested
-- Everything that the page shows, and the queries that feed it. Page tests read back its figures, lists and marks against answers that were worked out by hand.
-- That a form's values are what the draft saves, and that an edit keeps the numbers that another patch changed meanwhile.
-- Which side is named as the cause when both were edited.
-- That a player can't tell that a draft exists, or what another player follows. Timing isn't compared.
-- That an up-to-date preview can be released, and that names don't repeat.
-- Races, screens that are out of date, lost replies, crashes and restarts.
+- What the page draws from those values, including its totals and words, and what its forms send. Page tests read back its figures, lists and marks against answers that were worked out by hand.
+- The rest of what the queries return, such as the lists of patches and drafts, an entry's matchups today, and the warning that another patch has changed an entry.
+- That released patches read as they did if the rulebook is changed along with the code. share/notes.tests pins the notes of 9,216 small duels, and one patch's order.
+- That a player can't tell that a draft exists by any other route, or what another player follows. The scenes have a draft that's previewed, discarded or refused its release, and then another patch. Timing isn't compared.
+- That anyone can read released notes, and that only an admin manages people.
+- Races. In src/races.tests, five people act at once in 200 generated runs, and a plain model has to explain every answer. Three smaller races also run in many orders. None of them tries every order.
+- Screens that are out of date, lost replies, crashes and restarts.
 - That it works on a machine that has never built it. test/empty_cache.sh checks the code with no build cache. slow/first_try.py also starts, builds and tests it that way, and is run by hand.
 
 test/large_game.py checks the notes of 100 weapons against 200 creatures on the built server. A patch's notes are sent whole, which for the first patch of such a game is 5 MB before compression.
 
 ## Reading the code
-- share/ has the game's arithmetic, which the server and the page both use. Start at combat.stet and notes.stet.
-- src/ is the server. state.stet has what's saved, rules.stet how it may change, and access.stet the way to a draft. Each feature has a file, with its tests beside it.
+- share/ has the game's arithmetic, which the server and the page both use. Start at combat.stet and notes.stet. rulebook.stet is only for their proofs.
+- src/ is the server. state.stet has what's saved, rules.stet how it may change, and access.stet the way to a draft. Each feature has a file, with its tests beside it. privacy.stet and as_previewed.stet are only proofs.
 - site/src/ is the page, which starts in app.stet.
 
 The page uses Stet's look, data tables, dialogs, tabs, menus, toasts, tooltips and icons. It leaves out three parts that might fit:

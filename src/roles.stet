@@ -29,7 +29,7 @@ pub table Role.may(self, action: Action) -> Bool {
   _         | _                           => false
 }
 
-// A player has no part in the studio's work, and only an admin can release their own edit.
+// A player has no part in the studio's work, and only an admin may both edit and release.
 claim every action: Action { not Role.player.may(action) }
 
 claim every role: Role {
