@@ -178,6 +178,8 @@ pub proof fn a_buff_is_never_blamed(own: Change, opponent: Change) {
       and matchup(own, opponent).cause is not :opponents_edit {
     shift(matchup(own, opponent).before, matchup(own, opponent).after) is :easier
   }
+
+  if combat.favors_players(own.before, own.after) { a_favor_is_never_blamed(own, opponent) }
 }
 
 // The same goes for a softer creature.
