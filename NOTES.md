@@ -37,7 +37,7 @@ Who may see and do what:
 - Several drafts can be open, and any designer can edit or discard any of them.
 - A draft holds only the numbers that it changes. The rest follow whatever is released meanwhile, and an edit to something that has since been retired is dropped.
 - A draft and its preview warn when another patch has changed an entry since it was edited. Saving that edit again clears the warning.
-- Saving a form just as it was isn't an edit, unless another patch has changed that entry since it was edited, as when it clears that warning. A new title, summary or reason is one.
+- Saving a form just as it was isn't an edit, unless it clears that warning, or drops an edit that another patch has since made too. A new title, summary or reason is one.
 - A draft that changes nothing can't be released.
 - Patches are numbered from 1 in the order of their release. A mistake is put right by another patch.
 - Everyone who joins is a player, until an admin gives them another role.

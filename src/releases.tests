@@ -81,6 +81,21 @@ test "saving a form as it was doesn't spoil a preview" {
   })
 }
 
+// Until it's dropped, that edit would take effect again if a third patch put the number back.
+test "saving a form drops an edit that another patch has made too, which spoils a preview" {
+  play(() => {
+    (dana, pat, id) = weaker_sword()
+    set_plan(dana, id, "Troll", Plan { entry: creature("Troll", 31, 2) })
+    publish("Hotfix", [weapon("Sword", 11)])
+    releasing = previewed(pat, id)
+    set_plan(dana, id, "Sword", Plan { entry: weapon("Sword", 11) })
+    expect pat.send(releasing) fails e and e.message.starts_with("dana has edited this draft")
+
+    publish("Second thoughts", [weapon("Sword", 12)])
+    expect dana.send(Server.drafts.list())[0].edited_names == ["Troll"]
+  })
+}
+
 test "a newer preview in another tab doesn't let the older one through" {
   play(() => {
     (dana, pat, id) = weaker_sword()
