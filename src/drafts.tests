@@ -1,8 +1,8 @@
 import test_tabs { css, open_tab }
 import server/scenarios { TestClient, anonymous }
-import ../share/notes { weapon }
+import ../share/notes { creature, weapon }
 import ./account { joined }
-import ./edits { drafted }
+import ./edits { Plan, drafted, set_plan }
 import ./main { play }
 import ./patches { note_on }
 import ./people { invited }
@@ -75,6 +75,26 @@ test "a designer who is made a player can no longer see drafts" {
   })
 }
 
+// ## When another patch overtakes an edit
+
+test "a draft warns if it would retire a creature that another patch has since reworked" {
+  play(() => {
+    (dana, _, id) = weaker_sword()
+    set_plan(dana, id, "Troll", Plan { entry: creature("Troll", 30, 2), is_retired: true })
+    publish("Trolls are fun now", [creature("Troll", 50, 1)])
+    expect dana.send(Server.drafts.one(id)).overtaken == ["Troll"]
+  })
+}
+
+test "a draft warns if it would repeat an edit that other patches have made and taken back" {
+  play(() => {
+    (dana, _, id) = weaker_sword()
+    publish("Hotfix", [weapon("Sword", 11)])
+    publish("Second thoughts", [weapon("Sword", 12)])
+    expect dana.send(Server.drafts.one(id)).overtaken == ["Sword"]
+  })
+}
+
 // ## Through the page
 
 test "a designer starts a draft, describes it, and discards it" with test_tabs {
@@ -126,7 +146,7 @@ test "a draft's notes start from whatever has been released meanwhile" with test
       == ["Stronger", "Damage 8 → 11 (+3)", "vs Troll", "5 hits → 4 hits"]
     expect tab.has_text(css(".alert"), "Another patch has changed Sword")
 
-    edits.set_plan(dana, id, "Sword", edits.Plan { entry: weapon("Sword", 11) })
+    set_plan(dana, id, "Sword", Plan { entry: weapon("Sword", 11) })
     scenarios.wait(1s)
     expect tab.count(css(".alert")) == 0
   })
