@@ -1,8 +1,9 @@
 import test_tabs { css, open_tab }
 import server/scenarios { TestClient, anonymous }
 import ../share/notes { creature, weapon }
+import ../share/roster { Entry }
 import ./account { joined }
-import ./edits { Plan, drafted, set_plan }
+import ./edits { Plan, drafted, entry_named, set_plan }
 import ./main { play }
 import ./patches { note_on }
 import ./people { invited }
@@ -94,6 +95,52 @@ test "a draft warns if it would repeat an edit that other patches have made and 
     expect dana.send(Server.drafts.one(id)).overtaken == ["Sword"]
   })
 }
+
+// There are only four trolls, so patches often repeat each other, or go back.
+data Build { is_large: Bool, is_armored: Bool }
+
+fn troll(build: Build) -> Entry {
+  creature("Troll", if build.is_large { 40 } else { 30 }, if build.is_armored { 5 } else { 2 })
+}
+
+type Event = edited(Build) | retired | saved_as_it_was | patched(Build) | sword_patched
+
+test "a draft and its preview warn of just the edits that a patch has overtaken" (
+  events: [Event; 7],
+) {
+  set_time_limit(5m)
+  play(() => {
+    var live_troll = creature("Troll", 30, 2), is_overtaken = false
+    publish("Launch", [weapon("Sword", 12), copy live_troll])
+    admin = account.signed_in("admin")
+    id = drafted(admin, "Spring", [])
+    for turn, event in events {
+      (shown, version) = (entry_named(admin, id, "Troll").plan, version_of(admin, id))
+      match event {
+        :edited(build) => set_plan(admin, id, "Troll", Plan { entry: troll(build) })
+        :retired => set_plan(admin, id, "Troll", Plan { entry: live_troll, is_retired: true })
+        :saved_as_it_was => {
+          set_plan(admin, id, "Troll", shown)
+          expect is_overtaken or version_of(admin, id) == version
+        }
+        :patched(build) => if troll(build) != live_troll {
+          (live_troll, is_overtaken) = (troll(build), true)
+          publish("Hotfix", [copy live_troll])
+        }
+        :sword_patched => publish("Swords", [weapon("Sword", turn)])
+      }
+
+      if event is :edited(_) | :retired | :saved_as_it_was { is_overtaken = false }
+      draft = admin.send(Server.drafts.one(id))
+      due: List<Text> = if is_overtaken and draft.patch.notes.size > 0 { ["Troll"] } else { [] }
+      expect draft.overtaken == due
+      admin.send(Server.releases.take_preview(id))
+      expect admin.send(Server.releases.my_preview(id))?.overtaken == due
+    }
+  })
+}
+
+fn version_of(member: TestClient, id: Str) -> Version { member.send(Server.drafts.one(id)).version }
 
 // ## Through the page
 
