@@ -5,6 +5,7 @@ import ../share/changes
 import ./access
 import ./account
 import ./edits { DraftEntry }
+import ./overtaking
 import ./patch_draft { Heading, PatchDraft, Title }
 import ./patch_notes { PatchNotes }
 import ./state { State }
@@ -64,7 +65,7 @@ export query one(user: User, db: State, id: Text) -> OpenDraft {
     editor: account.name_of(db, draft.editor_id),
     edited_at: draft.edited_at,
     entries: patch.lineup.filter_map(change => edits.draft_entry(draft, current, change.id)),
-    overtaken: draft.overtaken(current),
+    overtaken: overtaking.warnings(db, draft, db.patches.size()),
     patch,
   }
 }

@@ -3,6 +3,7 @@ import calls { Edit, Seen }
 import server/backend { Tx, User }
 import ../share/roster { Entry, Roster }
 import ./access
+import ./overtaking
 import ./patch_draft { PatchDraft, Reason }
 import ./state { State }
 
@@ -52,7 +53,7 @@ export mutation add(user: User, edit db: State, edit tx: Tx, draft_id: Text, pla
 
   id = new_entry_id(edit tx)
   var edited = copy saved
-  edited.propose(id, none, plan.entry, plan.reason)
+  edited.propose(id, none, plan.entry, plan.reason, db.patches.size())
   check_name_is_free(edited.contents(db.live_roster()).roster, id)
   db.revise_draft(tx, draft_id, saved, edited)
   prove would_release(db, draft_id, id, plan.entry)
@@ -82,9 +83,14 @@ export mutation change(
   check_plan(shown, plan)
 
   var edited = copy saved
-  edited.propose(id, shown.current, if plan.is_retired { none } else { plan.entry }, plan.reason)
+  wanted = if plan.is_retired { none } else { some(plan.entry) }
+  edited.propose(id, shown.current, wanted, plan.reason, db.patches.size())
   check_name_is_free(edited.contents(live_roster).roster, id)
-  db.revise_draft(tx, draft_id, saved, edited)
+
+  // Saving a form as it was only counts as an edit if it answers another patch's change.
+  is_overtaken = saved.edits.get(id) is some(earlier)
+    and overtaking.is_overtaken(db, id, earlier, db.patches.size())
+  if plan != shown.plan or is_overtaken { db.revise_draft(tx, draft_id, saved, edited) }
   existing_entry(edited, live_roster, id).plan
 }
 

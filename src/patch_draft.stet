@@ -18,7 +18,9 @@ pub data Contents { heading: Heading, roster: Roster, reasons: Map<Text, Text> =
 // `was` is the entry as it was live when the designer made the edit.
 pub type Proposal = add(Entry) | change(was: Entry, now: Entry) | retire
 
-pub data DraftEdit { proposal: Proposal, reason: Reason }
+// `made_on` is the number of the patch that was live then. Earlier releases of the app didn't save
+// it.
+pub data DraftEdit { proposal: Proposal, reason: Reason, made_on: Int? = none }
 
 // `edits` goes by the entry's id, and `revision` goes up each time that the draft is edited.
 pub data PatchDraft {
@@ -109,7 +111,15 @@ fn merged(was: Entry, now: Entry, current: Entry) -> Entry {
 }
 
 // Records that the entry should go from `current` to `wanted`, in place of any earlier edit to it.
-pub fn PatchDraft.propose(edit self, id: Str, current: Entry?, wanted: Entry?, reason: Reason) {
+// `current` is from the patch numbered `made_on`.
+pub fn PatchDraft.propose(
+  edit self,
+  id: Str,
+  current: Entry?,
+  wanted: Entry?,
+  reason: Reason,
+  made_on: Int,
+) {
   claim if wanted == current {
     not @edits.has(id)
   } else {
@@ -140,18 +150,5 @@ pub fn PatchDraft.propose(edit self, id: Str, current: Entry?, wanted: Entry?, r
     (_, none) => :retire
   }
 
-  @edits[id] = DraftEdit { proposal, reason }
-}
-
-// The names of the entries that another patch has changed since this draft's edits to them were
-// made.
-pub fn PatchDraft.overtaken(self, current: Roster) -> List<Text> {
-  var names = List<Text>()
-  for id, drafted in @edits {
-    :change(was, _) = drafted.proposal else continue
-    entry = current.get(id) else continue
-    if entry != was and drafted.proposal.applied_to(entry) != entry { names.push(entry.name) }
-  }
-
-  names
+  @edits[id] = DraftEdit { proposal, reason, made_on }
 }

@@ -1,9 +1,9 @@
 import ../share/notes { creature, game, weapon }
 
-fn draft_of(id: Str, current: Entry?, wanted: Entry?) -> PatchDraft {
+pub fn draft_of(id: Str, current: Entry?, wanted: Entry?) -> PatchDraft {
   heading = Heading { title: "Spring" }
   var draft = PatchDraft { heading, editor_id: "dana", edited_at: Moment.epoch() }
-  draft.propose(id, current, wanted, "Because.")
+  draft.propose(id, current, wanted, "Because.", 1)
   draft
 }
 
@@ -25,8 +25,6 @@ test "an edit to a troll's armor keeps the health that another patch gave it" {
   draft = draft_of("Troll", creature("Troll", 30, 2), creature("Troll", 30, 5))
   current = game([creature("Troll", 44, 3)])
   expect draft.contents(current).roster == game([creature("Troll", 44, 5)])
-  expect draft.overtaken(current) == ["Troll"]
-  expect draft.overtaken(game([creature("Troll", 30, 2)])).is_empty()
 }
 
 test "a new name keeps the damage that another patch gave the weapon" {
@@ -39,5 +37,4 @@ test "an edit is dropped, with its reason, if another patch has made it or retir
   current = each(game([]), game([weapon("Sword", 11)]))
   contents = draft.contents(current)
   expect contents.roster == current and contents.reasons.is_empty()
-  expect draft.overtaken(current).is_empty()
 }

@@ -5,6 +5,7 @@ import ../share/changes { Change }
 import ../share/roster
 import ./access
 import ./account
+import ./overtaking
 import ./patch_draft { PatchDraft }
 import ./patch_notes { PatchNotes }
 import ./state { Patch, Preview, State }
@@ -115,7 +116,7 @@ export query my_preview(user: User, db: State, draft_id: Text) -> ShownPreview? 
   ShownPreview {
     stamp: stamp_of(draft_id, taken),
     taken_at: taken.taken_at,
-    overtaken: taken.draft.overtaken(previous),
+    overtaken: overtaking.warnings(db, taken.draft, taken.number - 1),
     refusal: found.map(it => explained(db, draft, it)),
     is_stale: found is some(:edited | :superseded),
     since: since.filter(change => change.is_edit()),

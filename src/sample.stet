@@ -40,7 +40,10 @@ export mutation start(_: User, edit db: State, edit tx: Tx) -> Text {
   }
 
   var draft = PatchDraft { heading, editor_id: tx.user_id, edited_at: tx.now }
-  for entry in sample_entries { draft.propose(edits.new_entry_id(edit tx), none, entry, "") }
+  for entry in sample_entries {
+    draft.propose(edits.new_entry_id(edit tx), none, entry, "", db.patches.size())
+  }
+
   id = tx.new_id()
   db.drafts.insert(id, state.for_studio(draft))
   id

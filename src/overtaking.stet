@@ -1,0 +1,36 @@
+// Finds the edits in a draft that another patch has overtaken, by changing their entries since.
+import ../share/roster { Entry }
+import ./patch_draft { DraftEdit, PatchDraft }
+import ./state { State }
+
+// The names to warn of, when `draft` goes on top of the patch numbered `base`. An edit that no
+// longer changes anything can't undo another patch, so it's left out.
+pub fn warnings(db: State, draft: PatchDraft, base: Int) -> List<Text> {
+  var names = List<Text>()
+  for id, drafted in draft.edits {
+    entry = entry_at(db, base, id) else continue
+    if drafted.proposal.applied_to(entry) != entry and is_overtaken(db, id, drafted, base) {
+      names.push(entry.name)
+    }
+  }
+
+  names
+}
+
+// Whether any patch up to `base` has changed the entry since the edit, even if it was changed back.
+pub fn is_overtaken(db: State, id: Str, drafted: DraftEdit, base: Int) -> Bool {
+  made_on = drafted.made_on
+    else return drafted.proposal is :change(was, _) and entry_at(db, base, id) != was
+
+  seen = entry_at(db, made_on, id)
+  for number in made_on + 1..=base {
+    if entry_at(db, number, id) != seen { return true }
+  }
+
+  false
+}
+
+// Unlike `roster_at`, this doesn't copy the whole game.
+fn entry_at(db: State, number: Int, id: Str) -> Entry? {
+  try db.patches.read(number, patch => copy patch.contents.roster.get(id))
+}
