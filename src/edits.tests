@@ -6,7 +6,7 @@ import ./drafts { designer, producer }
 import ./main { play }
 import ./patch_draft { Title }
 import ./patches { note_on }
-import ./releases { Delay, weaker_sword }
+import ./releases { Delay, publish, weaker_sword }
 
 with scenarios
 
@@ -204,6 +204,19 @@ test "a designer is asked before they overwrite a number that another has just c
     tab.click("Keep mine")
     tab.click("Save to draft")
     expect entry_named(eli, id, "Sword").plan.entry == weapon("Sword", 10)
+  })
+}
+
+test "a form that was open during a hotfix doesn't clear the warning unread" with test_tabs {
+  play(() => {
+    (dana, _, id) = weaker_sword()
+    tab = dana.open_tab("/drafts/{id}")
+    tab.click("Edit Sword")
+    tab.type("Reason, for players to read", "It was too strong.")
+    publish("Hotfix", [weapon("Sword", 8)])
+    wait(2s)
+    tab.click("Save to draft")
+    expect dana.send(Server.drafts.one(id)).overtaken == ["Sword"]
   })
 }
 
