@@ -2,11 +2,12 @@ import tasks
 import test_tabs { css }
 import server/scenarios { TestClient, kill, start, wait }
 import ../share/notes { creature, weapon }
+import ./account { signed_in }
 import ./drafts { designer, producer }
 import ./main { play }
 import ./patch_draft { Title }
 import ./patches { note_on }
-import ./releases { Delay, publish, weaker_sword }
+import ./releases { Delay, previewed, publish, weaker_sword }
 
 with scenarios
 
@@ -217,6 +218,47 @@ test "a form that was open during a hotfix doesn't clear the warning unread" wit
     wait(2s)
     tab.click("Save to draft")
     expect dana.send(Server.drafts.one(id)).overtaken == ["Sword"]
+  })
+}
+
+test "a save that a patch has overtaken is stopped once, and keeps what was typed" with test_tabs {
+  troll = creature("Troll", 30, 2)
+  earlier = each(
+    Plan { entry: troll },
+    Plan { entry: creature("Troll", 40, 2) },
+    Plan { entry: creature("Ogre", 40, 5) },
+    Plan { entry: troll, is_retired: true },
+  )
+
+  hotfix = each(creature("Troll", 35, 2), creature("Troll", 30, 3), creature("Giant", 30, 2))
+  is_on_its_way = each(false, true)
+  set_time_limit(5m)
+  play(() => {
+    ((dana, _, id), admin) = (weaker_sword(), signed_in("admin"))
+    set_plan(dana, id, "Troll", earlier)
+    hotfix_id = drafted(admin, "Hotfix", [])
+    set_plan(admin, hotfix_id, "Troll", Plan { entry: hotfix })
+    releasing = previewed(admin, hotfix_id)
+    version = dana.send(Server.drafts.one(id)).version
+
+    tab = dana.open_tab("/drafts/{id}")
+    tab.click("Edit {earlier.entry.name}")
+    if earlier == Plan { entry: troll } { tab.click("Retire it from the game") }
+    tab.type("Reason, for players to read", "Because.")
+    if is_on_its_way {
+      tab.set_network(:late_request(2s), only: "edits/change")
+      tab.click("Save to draft")
+    }
+
+    _ = admin.send(releasing)
+    wait(5s)
+    tab.set_network(:ok)
+    if not is_on_its_way { tab.click("Save to draft") }
+    expect dana.send(Server.drafts.one(id)).version == version
+
+    wait(1s)
+    tab.click("Save to draft")
+    expect tab.texts(css(".reason")) == ["Because."] and tab.count(css("dialog, .alert")) == 0
   })
 }
 
