@@ -37,6 +37,7 @@ Who may see and do what:
 - Several drafts can be open, and any designer can edit or discard any of them.
 - A draft holds only the numbers that it changes. The rest follow whatever is released meanwhile, and an edit to something that has since been retired is dropped.
 - A draft and its preview warn when another patch has changed an entry since it was edited or retired there, even if a later patch changed it back. Saving that edit again clears the warning. An edit that no longer changes anything gets none.
+- If a patch changes an entry while a designer is typing in its form, their first Save is stopped, and what they typed stays.
 - Saving a form just as it was isn't an edit, unless it clears that warning, or drops an edit that another patch has since made too. A new title, summary or reason is one.
 - A draft that changes nothing can't be released.
 - Patches are numbered from 1 in the order of their release. A mistake is put right by another patch.

@@ -26,9 +26,9 @@ fn existing_entry(draft: PatchDraft, live_roster: Roster, id: Str) -> DraftEntry
   draft_entry(draft, live_roster, id) else fail calls.invalid("That's no longer in this draft.")
 }
 
-fn check_name_is_free(wanted: Roster, id: Str) {
+fn check_name_is_free(wanted: Roster, id: Str, field: Str) {
   if roster.has_namesake(wanted, id) {
-    fail calls.invalid("That name is taken in this draft.", field: "entry.name")
+    fail calls.invalid("That name is taken in this draft.", field: field)
   }
 }
 
@@ -54,24 +54,32 @@ export mutation add(user: User, edit db: State, edit tx: Tx, draft_id: Text, pla
   id = new_entry_id(edit tx)
   var edited = copy saved
   edited.propose(id, none, plan.entry, plan.reason, db.patches.size())
-  check_name_is_free(edited.contents(db.live_roster()).roster, id)
+  check_name_is_free(edited.contents(db.live_roster()).roster, id, "entry.name")
   db.revise_draft(tx, draft_id, saved, edited)
   prove would_release(db, draft_id, id, plan.entry)
 }
 
+// Only the plan is read from what's typed. The rest is there so that a form which doesn't have the
+// live numbers is refused, since a save clears the warning about another patch.
 export mutation change(
   user: User,
   edit db: State,
   edit tx: Tx,
   draft_id: Text,
   id: Text,
-  typed: Edit<Plan>,
-) -> Plan {
-  // The draft then has the numbers and the name that were typed.
-  claim every was: Plan {
-    every now: Plan {
+  typed: Edit<DraftEntry>,
+) -> DraftEntry {
+  // The form had the live numbers, and the draft then has the numbers and the name that were typed.
+  claim every was: DraftEntry {
+    every now: DraftEntry {
       if succeeds and identical(typed, Edit.of(was, now)) {
-        would_release(db, draft_id, id, if now.is_retired { none } else { now.entry })
+        was.current == db.live_roster().get(id)
+          and would_release(
+            db,
+            draft_id,
+            id,
+            if now.plan.is_retired { none } else { now.plan.entry },
+          )
       }
     }
   }
@@ -79,19 +87,19 @@ export mutation change(
   access.permit(tx, :edit_drafts)
   (saved, live_roster) = (access.draft(db, user, draft_id), db.live_roster())
   shown = existing_entry(saved, live_roster, id)
-  plan = typed.over(shown.plan)
+  plan = typed.over(shown).plan
   check_plan(shown, plan)
 
   var edited = copy saved
   wanted = if plan.is_retired { none } else { some(plan.entry) }
   edited.propose(id, shown.current, wanted, plan.reason, db.patches.size())
-  check_name_is_free(edited.contents(live_roster).roster, id)
+  check_name_is_free(edited.contents(live_roster).roster, id, "plan.entry.name")
 
   // Saving a form as it was only counts as an edit if it answers another patch's change.
   is_overtaken = saved.edits.get(id) is some(earlier)
     and overtaking.is_overtaken(db, id, earlier, db.patches.size())
   if plan != shown.plan or is_overtaken { db.revise_draft(tx, draft_id, saved, edited) }
-  existing_entry(edited, live_roster, id).plan
+  existing_entry(edited, live_roster, id)
 }
 
 fn check_plan(shown: DraftEntry, plan: Plan) {

@@ -22,7 +22,10 @@ pub fn entry_named(member: TestClient, draft_id: Str, name: Str) -> DraftEntry {
 
 pub fn set_plan(member: TestClient, draft_id: Str, name: Str, plan: Plan) {
   shown = entry_named(member, draft_id, name)
-  _ = member.send(Server.edits.change(draft_id, shown.id, Edit.of(shown.plan, plan)))
+  _ = member.send(Server.edits.change(draft_id, shown.id, Edit.of(shown, DraftEntry {
+    ..shown,
+    plan,
+  })))
 }
 
 // Starts a draft that adds each entry, or changes the one that has its name. Returns its id.
@@ -90,7 +93,7 @@ test "a screen that's behind can't overwrite or undo another designer's edit" {
     id = drafted(dana, "Launch", [weapon("Sword", 12)])
     seen = entry_named(dana, id, "Sword")
     set_plan(eli, id, "Sword", Plan { entry: weapon("Sword", 20) })
-    late = Edit.of(seen.plan, Plan { entry: weapon("Sword", 11) })
+    late = Edit.of(seen, DraftEntry { ..seen, plan: Plan { entry: weapon("Sword", 11) } })
     expect dana.send(Server.edits.change(id, seen.id, late)) fails e
       and e.code == "changed_elsewhere"
     expect dana.send(Server.edits.undo(id, Seen.of(seen))) fails e and e.code == "changed_elsewhere"
@@ -172,6 +175,18 @@ test "a designer adds a creature, after being told what's wrong with it" with te
     tab.type("Name", "Ogre")
     tab.click("Add to draft")
     expect note_on(tab, "Ogre") == ["New", "Health 23", "Armor 0", "vs Sword", "3 hits"]
+  })
+}
+
+test "a designer who renames an entry is told at that field that the name is taken" with test_tabs {
+  play(() => {
+    (dana, _, id) = weaker_sword()
+    dana.send(Server.edits.add(id, Plan { entry: weapon("Axe", 9) }))
+    tab = dana.open_tab("/drafts/{id}")
+    tab.click("Edit Sword")
+    tab.type("Name", "Axe")
+    tab.click("Save to draft")
+    expect tab.texts(css(".fields .field-error")) == ["That name is taken in this draft."]
   })
 }
 

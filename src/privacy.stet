@@ -25,7 +25,7 @@ pub data Arguments {
   title: Title,
   plan: Plan,
   heading_edit: Edit<Heading>,
-  plan_edit: Edit<Plan>,
+  entry_edit: Edit<DraftEntry>,
   version: Seen<drafts.Version>,
   entry: Seen<DraftEntry>,
   stamp: Seen<releases.Stamp>,
@@ -41,7 +41,7 @@ fn do_work(work: Work, user: User, edit db: State, edit tx: Tx, given: Arguments
     :set_heading => _ = drafts.set_heading(user, edit db, edit tx, given.id, given.heading_edit)
     :discard => drafts.discard(user, edit db, edit tx, given.version)
     :add => edits.add(user, edit db, edit tx, given.id, given.plan)
-    :change => _ = edits.change(user, edit db, edit tx, given.id, given.entry_id, given.plan_edit)
+    :change => _ = edits.change(user, edit db, edit tx, given.id, given.entry_id, given.entry_edit)
     :undo => edits.undo(user, edit db, edit tx, given.id, given.entry)
     :take_preview => releases.take_preview(user, edit db, edit tx, given.id)
   }

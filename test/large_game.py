@@ -65,7 +65,7 @@ def release_second(admin, game):
     for shown in random.sample(admin.call("drafts/one", id=draft_id)["entries"], 60):
         name = shown["plan"]["entry"]["name"]
         game[name] = random_stats(name)
-        typed = {"was": shown["plan"], "now": {"entry": {"name": name, "stats": game[name]}}}
+        typed = {"was": shown, "now": shown | {"plan": {"entry": {"name": name, "stats": game[name]}}}}
         admin.call("edits/change", draft_id=draft_id, id=shown["id"], typed=typed)
     admin.release(draft_id)
     return game

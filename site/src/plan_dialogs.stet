@@ -39,11 +39,11 @@ pub view AddDialog(draft_id: Text, kind: Kind, lineup: [Change], on.close) {
 }
 
 pub view EditDialog(draft_id: Text, shown: DraftEntry, lineup: [Change], on.close) {
-  var plan = Draft.of(shown.plan)
+  var typed = Draft.of(shown)
 
   <dialog.AlertDialog aria-label="Edit {shown.plan.entry.name}" class="roomy" on.close={on.close()}>
     <form
-      edits={edit @plan}
+      edits={edit @typed}
       key={shown.id}
       on.submit={
         await Server.edits.change(draft_id, shown.id, form)
@@ -51,7 +51,7 @@ pub view EditDialog(draft_id: Text, shown: DraftEntry, lineup: [Change], on.clos
       }
     >
       <h2>"Edit {shown.plan.entry.name}"</h2>
-      <PlanFields plan={edit @plan} current={shown.current} lineup={lineup}/>
+      <PlanFields plan={edit @typed.plan} current={shown.current} lineup={lineup}/>
       <footer>
         <button type="button" on.click={on.close()}>"Cancel"</button>
         <button class="primary">"Save to draft"</button>
