@@ -76,6 +76,16 @@ test "a designer's mistakes are explained" {
   })
 }
 
+test "a name is taken if a page would draw it just like another" {
+  name = each("Battle  Axe", "Battle\u{a0}Axe", "Battle Axe\u{200b}", "Bat\u{ad}tle Axe")
+  play(() => {
+    dana = designer("dana")
+    id = drafted(dana, "Launch", [weapon("Battle Axe", 15)])
+    expect dana.send(Server.edits.add(id, Plan { entry: weapon(name, 3) })) fails e
+      and e.message == "That name is taken in this draft."
+  })
+}
+
 test "a producer can't add, change or undo" {
   play(() => {
     (id, pat) = (drafted(designer("dana"), "Launch", [weapon("Sword", 12)]), producer("pat"))
