@@ -1,0 +1,68 @@
+import ./notes { creature, game, weapon }
+
+// ## Names that players can't tell apart
+// A name is drawn as what a player would read, and then typed in any way that a page draws alike.
+
+type Letter = a | b | a_acute
+
+table Gap      | text: Str {
+  space        | " "
+  two_spaces   | "  "
+  no_break     | "\u{a0}"
+  tab          | "\t"
+  line_break   | "\n"
+  hidden_split | " \u{200b} "
+}
+
+table Unseen  | text: Str {
+  nothing     | ""
+  zero_width  | "\u{200b}"
+  soft_hyphen | "\u{ad}"
+  direction   | "\u{200e}"
+  order_mark  | "\u{feff}"
+}
+
+// One way to type a letter, and the gap before it if it has one.
+data Habit { gap: Gap, unseen: Unseen, is_capital: Bool, is_accent_apart: Bool }
+
+// Each letter says whether a gap comes before it.
+type Reading = [(Bool, Letter); 2]
+
+fn typed(reading: Reading, habits: [Habit; 2], ending: Gap?) -> Text {
+  var name = ""
+  for i, (has_gap, letter) in reading {
+    habit = habits[i]
+    if has_gap { name.add(habit.gap.text) }
+    plain = if letter is :b { "b" } else { "a" }
+    spelled: Text = match (letter, habit.is_accent_apart) {
+      (:a_acute, false) => "á{habit.unseen.text}"
+      (:a_acute, true) => "a{habit.unseen.text}\u{301}"
+      else => "{plain}{habit.unseen.text}"
+    }
+
+    name.add(if habit.is_capital { unicode.upper(spelled) } else { spelled })
+  }
+
+  "{name}{ending?.text else ""}"
+}
+
+// Nobody sees a gap before the first letter.
+fn read_alike(one: Reading, other: Reading) -> Bool {
+  one[0].1 == other[0].1 and one[1] == other[1]
+}
+
+test "two names clash just if a player would read them alike, however they were typed" (
+  one: Reading,
+  other: Reading,
+  habits: [[Habit; 2]; 2],
+  ending: Gap?,
+) {
+  for second in [one, other] {
+    (name, second_name) = (typed(one, habits[0], none), typed(second, habits[1], ending))
+    var roster = game([creature(second_name, 1, 0)])
+    roster["first"] = weapon(name, 1)
+    expect not has_namesake(roster, "first")
+    roster["second"] = weapon(second_name, 2)
+    expect has_namesake(roster, "first") == read_alike(one, second)
+  }
+}
