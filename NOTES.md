@@ -33,7 +33,7 @@ Who may see and do what:
 - Damage and armor are whole numbers from 0 to 9,999,999, and health is from 1.
 - A new weapon's form starts with damage 10, and a new creature's with health 20 and armor 0.
 - Adding, retiring or renaming a weapon or a creature is an edit too. Matchups that begin or end with it are listed under it.
-- A weapon can't become a creature, and no two weapons, or two creatures, are released with the same name.
+- A weapon can't become a creature, and no two weapons, or two creatures, are released with the same name. Case, extra spaces and invisible characters don't make a name different.
 - Several drafts can be open, and any designer can edit or discard any of them.
 - A draft holds only the numbers that it changes. The rest follow whatever is released meanwhile, and an edit to something that has since been retired is dropped.
 - A draft and its preview warn when another patch has changed an entry since it was edited or retired there, even if a later patch changed it back. Saving that edit again clears the warning. An edit that no longer changes anything gets none.

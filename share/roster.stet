@@ -51,8 +51,18 @@ pub fn Entry.number(self, stat: Stat) -> Int? {
 // apart in the notes.
 pub fn has_namesake(roster: Roster, id: Str) -> Bool {
   entry = roster.get(id) else return false
-  name = unicode.name_key(entry.name)
+  name = as_read(entry.name)
   roster.any((other_id, other) => {
-    other_id != id and other.kind() == entry.kind() and unicode.name_key(other.name) == name
+    other_id != id and other.kind() == entry.kind() and as_read(other.name) == name
   })
+}
+
+// A page leaves out invisible characters, and draws any run of spaces as one.
+fn as_read(name: Str) -> Text {
+  var visible = ""
+  for char in name.chars {
+    if not unicode.is_default_ignorable(char) { visible.push_char(char) }
+  }
+
+  unicode.name_key(unicode.words(visible).join(" "))
 }
