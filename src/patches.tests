@@ -1,8 +1,9 @@
 import test_tabs { BrowserTab, css, open_tab }
 import server/scenarios { anonymous, becomes_true }
 import ../share/notes { creature, weapon }
+import ../share/roster { Entry }
 import ./account { signed_in }
-import ./edits { Plan, drafted, set_plan }
+import ./edits { Plan, drafted, entry_named, set_plan }
 import ./main { play }
 import ./releases { previewed, publish, weaker_sword }
 
@@ -147,6 +148,29 @@ test "the grid has every matchup's hits, and marks those that changed" {
       == ["Axe | never | 1 | 5 → 4", "Bow | never | 1 → 2 | 7", "Sword | 20 → never | 1 | 3 → 4"]
     expect tab.texts(css("mark.shift-easier")) == ["5 → 4"]
     expect tab.address() == "/patches/2?show=matchups"
+  })
+}
+
+// The fewest entries that get a table its search box.
+fn eleven(make: fn(Int) -> Entry) -> List<Entry> { List.filled_by(11, n => make(n)) }
+
+fn retire(name: Str) {
+  admin = signed_in("admin")
+  id = drafted(admin, "One fewer", [])
+  set_plan(admin, id, name, Plan { ..entry_named(admin, id, name).plan, is_retired: true })
+  _ = admin.send(previewed(admin, id))
+}
+
+test "a search of the grid can be cleared after a patch has retired a weapon" {
+  play(() => {
+    publish("Launch", eleven(n => weapon("Blade {n}", n)))
+    tab = open_tab("/?show=matchups")
+    tab.type("Search weapons", "Blade 3")
+    retire("Blade 5")
+    scenarios.wait(2s)
+    tab.type("Search weapons", "")
+    scenarios.wait(1s)
+    expect tab.count(css("tbody tr")) == 10
   })
 }
 
