@@ -174,6 +174,27 @@ test "a search of the grid can be cleared after a patch has retired a weapon" {
   })
 }
 
+test "a table that shrinks either shows all its rows, or shows the search that hides some" {
+  part = each(".entries-weapon", ".entries-creature", ".matchup-grid")
+  (search, retired) = (each("", "3", "nothing"), each("3", "5"))
+  set_time_limit(5m)
+  play(() => {
+    publish("Launch", eleven(n => weapon("Blade {n}", n)) + eleven(n => creature("Orc {n}", 9, 0)))
+    tab = open_tab("/entries")
+    box = css("{part} input[type=search]")
+    tab.type(box, search)
+    retire(if part == ".entries-creature" { "Orc {retired}" } else { "Blade {retired}" })
+    scenarios.wait(2s)
+    if not search.is_empty() {
+      expect tab.count(box) == 1 and tab.value(box) == search
+      tab.type(box, "")
+      scenarios.wait(1s)
+    }
+
+    expect tab.count(css("{part} tbody tr")) == 10
+  })
+}
+
 test "each patch has all of the numbers as they were then" {
   play(() => {
     two_patches()
