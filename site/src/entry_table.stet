@@ -45,9 +45,7 @@ pub view EntryTable(
   live table = data_table.table(@rows, row => row.change.id, @columns, default_sort: "name")
 
   <div class="stack entries entries-{kind.name}">
-    if @rows.size > 10 {
-      <data_table.Search table={@table} label="Search {kind.name}s"/>
-    }
+    <EntrySearch table={@table} label="Search {kind.name}s"/>
     <data_table.Table table={@table} label={kind.plural} empty="No {kind.name}s yet." cards={false}>
       // A table hands its own `cell` to two slots, and a build refuses that if it calls `actions`.
       view body() {
@@ -70,6 +68,13 @@ pub view EntryTable(
       <data_table.Footer table={@table} label="Pages of {kind.name}s"/>
     }
   </div>
+}
+
+// A short table needs no search box, unless it has shrunk while a search is hiding rows.
+pub view EntrySearch(table: data_table.table<EntryRow>, label: Str) {
+  if table.records.size > 10 or not table.shown_query.search.is_empty() {
+    <data_table.Search table={table} label={label}/>
+  }
 }
 
 view EntryCell(change: Change, field: Str, is_linked: Bool) {

@@ -2,7 +2,7 @@
 import extra/data_table
 import ../../share/changes { Change }
 import ../../share/combat { Outcome, outcome, shift }
-import ./entry_table { EntryRow }
+import ./entry_table { EntryRow, EntrySearch }
 
 pub view MatchupGrid(lineup: [Change]) {
   live in_game = lineup.filter(change => change.after is not none)
@@ -17,7 +17,7 @@ pub view MatchupGrid(lineup: [Change]) {
 
   <div class="stack matchup-grid">
     <p class="muted">"Whole hits to win. Armor comes off every hit."</p>
-    if @weapons.size > 10 { <data_table.Search table={@table} label="Search weapons"/> }
+    <EntrySearch table={@table} label="Search weapons"/>
     <data_table.Table
       table={@table}
       label="Hits to win"
