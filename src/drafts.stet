@@ -86,6 +86,11 @@ export mutation set_heading(
   id: Text,
   change: Edit<Heading>,
 ) -> Heading {
+  claim if succeeds {
+    db.saved_draft(id)?.edits == (old db).saved_draft(id)?.edits
+      and db.keeps_other_drafts(old db, id)
+  }
+
   access.permit(tx, :edit_drafts)
   saved = access.draft(db, user, id)
   heading = change.over(saved.heading)
@@ -94,6 +99,12 @@ export mutation set_heading(
 }
 
 export mutation discard(user: User, edit db: State, edit tx: Tx, seen: Seen<Version>) {
+  // Nobody's work is discarded unseen.
+  claim if succeeds {
+    (old db).saved_draft(seen.value.id)?.revision == seen.value.revision
+      and db.keeps_other_drafts(old db, seen.value.id)
+  }
+
   access.permit(tx, :edit_drafts)
   id = seen.value.id
   saved = access.draft(db, user, id)

@@ -42,9 +42,28 @@ spec fn would_release(db: State, draft_id: Str, id: Str, wanted: Entry?) -> Bool
   wanted == if draft.edits.get(id) is some(it) { it.proposal.applied_to(current) } else { current }
 }
 
+// Whether everyone's other work is as it was: this draft's words and other edits, and other drafts.
+spec fn keeps_the_rest(before: State, after: State, draft_id: Str, id: Str) -> Bool {
+  (some(was), some(now)) =
+    (before.saved_draft(draft_id), after.saved_draft(draft_id)) else return false
+  now.heading == was.heading
+    and (every other: Text { other == id or now.edits.get(other) == was.edits.get(other) })
+    and after.keeps_other_drafts(before, draft_id)
+}
+
+// Whether the entry's edit has that reason, if it has an edit.
+spec fn has_reason(db: State, draft_id: Str, id: Str, reason: Str) -> Bool {
+  db.saved_draft(draft_id) is some(draft)
+    and if draft.edits.get(id) is some(it) { it.reason == reason }
+}
+
 export mutation add(user: User, edit db: State, edit tx: Tx, draft_id: Text, plan: Plan) {
   claim if succeeds {
-    any id: Text { would_release(db, draft_id, id, plan.entry) }
+    any id: Text {
+      would_release(db, draft_id, id, plan.entry)
+        and has_reason(db, draft_id, id, plan.reason)
+        and keeps_the_rest(old db, db, draft_id, id)
+    }
   }
 
   access.permit(tx, :edit_drafts)
@@ -57,6 +76,8 @@ export mutation add(user: User, edit db: State, edit tx: Tx, draft_id: Text, pla
   check_name_is_free(edited.contents(db.live_roster()).roster, id, "entry.name")
   db.revise_draft(tx, draft_id, saved, edited)
   prove would_release(db, draft_id, id, plan.entry)
+    and has_reason(db, draft_id, id, plan.reason)
+    and keeps_the_rest(old db, db, draft_id, id)
 }
 
 // Only the plan is read from what's typed. The rest is there so that a form which doesn't have the
@@ -69,17 +90,16 @@ export mutation change(
   id: Text,
   typed: Edit<DraftEntry>,
 ) -> DraftEntry {
-  // The form had the live numbers, and the draft then has the numbers and the name that were typed.
+  claim if succeeds { keeps_the_rest(old db, db, draft_id, id) }
+
+  // The form had the live numbers, and the draft then has what was typed.
   claim every was: DraftEntry {
     every now: DraftEntry {
       if succeeds and identical(typed, Edit.of(was, now)) {
+        typed_entry = if now.plan.is_retired { none } else { some(now.plan.entry) }
         was.current == db.live_roster().get(id)
-          and would_release(
-            db,
-            draft_id,
-            id,
-            if now.plan.is_retired { none } else { now.plan.entry },
-          )
+          and would_release(db, draft_id, id, typed_entry)
+          and has_reason(db, draft_id, id, now.plan.reason)
       }
     }
   }
@@ -128,6 +148,7 @@ export mutation undo(
 ) {
   claim if succeeds {
     would_release(db, draft_id, seen.value.id, db.live_roster().get(seen.value.id))
+      and keeps_the_rest(old db, db, draft_id, seen.value.id)
   }
 
   access.permit(tx, :edit_drafts)

@@ -134,6 +134,8 @@ export mutation release(user: User, edit db: State, edit tx: Tx, seen: Seen<Stam
     succeeds == (obstacle(old db, saved, own) is none and seen.value == stamp_of(id, own))
   }
 
+  claim if succeeds { db.keeps_other_drafts(old db, id) }
+
   access.permit(tx, :release)
   draft_id = seen.value.draft_id
   draft = access.draft(db, user, draft_id)

@@ -158,6 +158,12 @@ pub spec fn State.saved_preview(self, draft_id: Str, producer_id: Str) -> Previe
   @previews.row((draft_id, producer_id))?.read(private_rows.read_as(studio))
 }
 
+pub spec fn State.keeps_other_drafts(self, before: State, id: Str) -> Bool {
+  every other: Text {
+    other == id or @saved_draft(other) == before.saved_draft(other)
+  }
+}
+
 // Saves `edited` as the draft's next revision. Saving it as it was isn't an edit.
 pub fn State.revise_draft(
   edit self,
@@ -166,7 +172,9 @@ pub fn State.revise_draft(
   saved: PatchDraft,
   edited: PatchDraft,
 ) {
-  claim if (old self).saved_draft(id) == saved { @saved_draft(id)?.edits == edited.edits }
+  claim if (old self).saved_draft(id) == saved {
+    @saved_draft(id)?.edits == edited.edits and @saved_draft(id)?.heading == edited.heading
+  }
 
   if edited == saved { return }
   revised = PatchDraft {
