@@ -1,8 +1,10 @@
 # Notes
 
 ## Open questions
-- Rule 3 says that a matchup is marked if both edits pushed it. If both sides are added, or both retired, it's under each of them, but the page doesn't say “Together with”, which would be on every line of a first patch. Should it?
-- Rule 10 goes by the role that someone has now. So a designer who is made a producer can release a draft that they edited. Should that be refused?
+- Rule 3 says that a matchup is marked if both edits pushed it. If both sides are added, or both retired, it's under each of them, but the page doesn't mark it. So a player sees one fight twice, while the totals count it once. A mark such as “Ogre is new too” would be on every line of a first patch, and would change how released patches read, against rule 8. Should it be added?
+- Rule 10 goes by the role that someone has now. So a designer whom an admin makes a producer can release a draft that they edited, with nobody else reading it. To refuse that, a draft would record everyone who edited it, and a studio whose only producer had done so would need an admin to release it. Should it be refused?
+- How large can a game be? A patch's notes are sent whole. Adding 500 weapons and 1,000 creatures in one patch makes 128 MB of them, which any visitor can ask for again and again. At 700 and 1,000, the draft is too large to open, and so to discard from the page. If a producer released it by a script, nobody could ever read that patch. Should there be a limit on a game's size, or should a note's matchups be fetched as it's opened?
+- Escape closes a form just as Cancel does, and drops what was typed, even a long summary. Should it ask first?
 
 ## Rules that always hold
 Who may see and do what:

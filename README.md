@@ -3,7 +3,7 @@
 A balance notebook for an online game. Shaving one point off a sword can mean that a troll takes four hits instead of three, so this publishes each changed number together with the fights that it changes.
 
 - **Designers** draft edits to weapons and creatures, and see each matchup move as they type.
-- **Producers** preview a draft, and release its numbers and notes together. If it has been edited since, they're shown what's different and have to preview again.
+- **Producers** preview a draft, and release its numbers and notes together. If it has been edited since, they're shown which names and numbers are different, and have to preview again.
 - **Players** read the notes, every patch's numbers and each weapon's or creature's history, and can catch up on the patches that they missed. With an account they follow their favorites, and see what a patch did to those even if nobody edited them.
 - **Admins** can do all of that, and invite people and give roles. They can demote or disable each other.
 
@@ -38,7 +38,8 @@ Notes aren't saved, so the hits, causes and names are proved against share/ruleb
 - A producer can preview any draft. They can release that preview unless the draft has been edited, another patch is out, it changes nothing or it repeats a name. Finding a repeated name is only tested.
 
 **Drafts:**
-- A draft saves the name and numbers that a designer sends, and an undo puts back what's live.
+- If a save goes through, the draft has the name and numbers that the designer sent, with the reason if they make an edit. A change only goes through from a form that had the live numbers, and an undo puts back what's live. That a valid save isn't refused, and that a new entry gets an unused id, are only tested.
+- Adding, changing or undoing an entry leaves the draft's words and its other edits alone, and a new title or summary leaves its edits alone. None of those, nor a discard or a release, changes another draft. A draft is only discarded at the revision that the designer's screen sent.
 - Its edits are all applied, and nothing else is changed. An edit keeps whatever the designer left alone as it's live, even if another patch has changed that entry meanwhile. That goes for an entry that keeps its kind, and refusing a change of kind is only tested.
 - Whatever drafts and previews there are, a player or a visitor gets the same answers and refusals. Working on a draft, discarding it or being refused its release changes no other table. This covers the exports that src/privacy.stet lists, which today are all but the ones that sign people in and manage accounts.
 - Any query, even a new one, can look inside a draft or a preview only through one function, which refuses a player. That alone wouldn't stop it from counting them.
@@ -57,7 +58,9 @@ The proofs are about calls that return. They stop at the values that an export t
 
 ## What's only tested
 - What the page draws from those values, including its totals and words, and what its forms send. Page tests read back its figures, lists and marks against answers that were worked out by hand.
-- The rest of what the queries return, such as the lists of patches and drafts, an entry's matchups today, and the warning that another patch has changed an entry.
+- The rest of what the queries return, such as the lists of patches and drafts, an entry's matchups today, and the titles and reasons in its history.
+- The warning that another patch has changed an entry, on generated runs of edits and patches.
+- Which names count as the same, on generated ways of typing one. Letters of different alphabets that look alike count as different.
 - That released patches read as they did if the rulebook is changed along with the code. share/notes.tests pins the notes of 9,216 small duels, and one patch's order.
 - That a player can't tell that a draft exists by any other route, or what another player follows. The scenes have a draft that's previewed, discarded or refused its release, and then another patch. Timing isn't compared.
 - That anyone can read released notes, and that only an admin manages people.
