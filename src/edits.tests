@@ -28,6 +28,11 @@ pub fn set_plan(member: TestClient, draft_id: Str, name: Str, plan: Plan) {
   })))
 }
 
+pub fn retire(member: TestClient, draft_id: Str, name: Str) {
+  plan = Plan { ..entry_named(member, draft_id, name).plan, is_retired: true }
+  set_plan(member, draft_id, name, plan)
+}
+
 // Starts a draft that adds each entry, or changes the one that has its name. Returns its id.
 pub fn drafted(member: TestClient, title: Title, wanted: [Entry]) -> Text {
   id = member.send(Server.drafts.start(title))

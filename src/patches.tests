@@ -157,7 +157,7 @@ fn eleven(make: fn(Int) -> Entry) -> List<Entry> { List.filled_by(11, n => make(
 fn retire(name: Str) {
   admin = signed_in("admin")
   id = drafted(admin, "One fewer", [])
-  set_plan(admin, id, name, Plan { ..entry_named(admin, id, name).plan, is_retired: true })
+  edits.retire(admin, id, name)
   _ = admin.send(previewed(admin, id))
 }
 
