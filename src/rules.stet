@@ -2,6 +2,7 @@
 // change with the State after it, and `State.rules` applies them all.
 import server/private_rows { Reader }
 import server/saved_state { Tx }
+import ../share/roster { Kind, Roster }
 import ./roles { Action }
 import ./state { Patch, State }
 
@@ -53,6 +54,22 @@ fn matches_preview(before: State, tx: Tx, reader: Reader, number: Int, patch: Pa
     and number == preview.number
     and number == before.next_number()
     and patch.contents == preview.draft.contents(before.live_roster())
+}
+
+// This is about a release, since a game that was saved before there were limits may be over them.
+pub fn released_within_limits(before: State, after: State) -> Bool {
+  after.patches.all_changes(before.patches, (_, old_row, new_row) => {
+    (none, some(patch)) = (old_row, new_row) else return true
+    (current, next) = (before.live_roster(), patch.contents.roster)
+    is_within_limit(:weapon, current, next) and is_within_limit(:creature, current, next)
+  })
+}
+
+// This has its own numbers, since it judges the code that counts and refuses.
+pub fn is_within_limit(kind: Kind, current: Roster, next: Roster) -> Bool {
+  wanted = next.count((_, entry) => entry.kind() == kind)
+  wanted <= (if kind is :weapon { 200 } else { 400 })
+    or wanted <= current.count((_, entry) => entry.kind() == kind)
 }
 
 pub fn patches_stay(before: State, after: State) -> Bool {

@@ -101,6 +101,12 @@ pub State is saved_state.Stored {
     )
     proved require kept_as_previewed
 
+    kept_limits = tx.keeps_rule(
+      "no release takes the game over its limits",
+      rules.released_within_limits(before, after),
+    )
+    proved require kept_limits
+
     kept_patches = tx.keeps_rule(
       "a released patch is never changed or removed",
       rules.patches_stay(before, after),

@@ -1,6 +1,8 @@
 // These tests break each rule in `State.rules` on purpose. The mutations never do, so nothing else
 // would notice if a rule were weakened or removed.
+import ../share/changes
 import ../share/notes
+import ./limits { game_of }
 import ./patch_draft { Heading, Title }
 
 fn patch_titled(title: Title) -> Patch {
@@ -30,7 +32,10 @@ fn sample_state() -> State {
 
 // Returns the name of the rule that this edit breaks, or "" if it's allowed.
 fn broken_rule(user_id: Str, role: Role, make_edit: fn(edit State)) -> Text {
-  before = sample_state()
+  broken_from(sample_state(), user_id, role, make_edit)
+}
+
+fn broken_from(before: State, user_id: Str, role: Role, make_edit: fn(edit State)) -> Text {
   var after = copy before, tx = saved_state.fake_tx(user_id, Moment.epoch(), role.rank())
   make_edit(edit after)
   saved_state.run_rules(before, after, edit tx)
@@ -105,6 +110,34 @@ test "a patch is what its producer previewed, with no edit since" {
   expect broken_rule("pat", :admin, db => force_release(edit db, 2, doctored)) == rule
   expect broken_rule("pat", :admin, db => force_release(edit db, 3, spring)) == rule
   expect broken_rule("pat", :admin, db => db.patches.put(2, spring)) == rule
+}
+
+test "no release takes the game over its limits, or further over them" {
+  (live_size, next_size, is_allowed) = each(
+    ((0, 0), (200, 400), true),
+    ((0, 0), (201, 0), false),
+    ((0, 0), (0, 401), false),
+    ((203, 1), (203, 400), true),
+    ((203, 1), (204, 1), false),
+    ((203, 1), (1, 401), false),
+    ((1, 403), (200, 402), true),
+    ((1, 403), (1, 404), false),
+  )
+
+  var launch = patch_titled("Launch"), draft = draft_titled("Spring", 2), before = sample_state()
+  launch.contents.roster = notes.game(game_of(live_size.0, live_size.1))
+  next = notes.game(game_of(next_size.0, next_size.1))
+  for change in changes.lineup(launch.contents.roster, next) {
+    draft.propose(change.id, change.before, change.after, "", 1)
+  }
+
+  spring = Patch { ..patch_titled("Spring"), contents: draft.contents(launch.contents.roster) }
+  taken = Preview { draft, number: 2, taken_at: Moment.epoch() }
+  before.patches.put(1, launch)
+  before.drafts.put("spring", for_studio(draft))
+  before.previews.put(("spring", "pat"), for_studio(taken))
+  expect broken_from(before, "pat", :producer, db => force_release(edit db, 2, spring))
+    == if is_allowed { "" } else { "no release takes the game over its limits" }
 }
 
 test "only its owner can change a follow" {
