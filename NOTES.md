@@ -3,7 +3,6 @@
 ## Open questions
 - Rule 3 says that a matchup is marked if both edits pushed it. If both sides are added, or both retired, it's under each of them, but the page doesn't mark it. So a player sees one fight twice, while the totals count it once. A mark such as “Ogre is new too” would be on every line of a first patch, and would change how released patches read, against rule 8. Should it be added?
 - Rule 10 goes by the role that someone has now. So a designer whom an admin makes a producer can release a draft that they edited, with nobody else reading it. To refuse that, a draft would record everyone who edited it, and a studio whose only producer had done so would need an admin to release it. Should it be refused?
-- How large can a game be? A patch's notes are sent whole. Adding 500 weapons and 1,000 creatures in one patch makes 128 MB of them, which any visitor can ask for again and again. At 700 and 1,000, the draft is too large to open, and so to discard from the page. If a producer released it by a script, nobody could ever read that patch. Should there be a limit on a game's size, or should a note's matchups be fetched as it's opened?
 - Escape closes a form just as Cancel does, and drops what was typed, even a long summary. Should it ask first?
 
 ## Rules that always hold
@@ -29,6 +28,7 @@ Who may see and do what:
 10. Only an admin may both edit and release.
 11. Released notes are public, and need no account.
 12. On a machine that has never built the app, README.md's start command, `stet build` and `stet test` each work the first time.
+13. No release takes the game over its limits, which are 200 weapons and 400 creatures, not counting retired ones. Within them every draft, preview, patch and catch-up opens. Where the live game is already over a limit, its live count is the limit for that kind.
 
 ## Other rules
 - A weapon whose damage is no more than a creature's armor can't win. There's no least damage for a hit.
@@ -41,6 +41,8 @@ Who may see and do what:
 - A draft and its preview warn when another patch has changed an entry since it was edited or retired there, even if a later patch changed it back. Saving that edit again clears the warning. An edit that no longer changes anything gets none.
 - If a patch changes an entry while a designer is typing in its form, their first Save is stopped, and what they typed stays.
 - Saving a form just as it was isn't an edit, unless it clears that warning, or drops an edit that another patch has since made too. A new title, summary or reason is one.
+- An add is refused if it would leave the draft's game over the limit for that kind. The message gives the limit, and the typing stays.
+- A draft can still go over, by another patch's release or by undoing a retirement. It can then be opened, changed, previewed and discarded, but not released. It and its preview say which kind is over, and by how many.
 - A draft that changes nothing can't be released.
 - Patches are numbered from 1 in the order of their release. A mistake is put right by another patch.
 - Everyone who joins is a player, until an admin gives them another role.

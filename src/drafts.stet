@@ -5,6 +5,7 @@ import ../share/changes
 import ./access
 import ./account
 import ./edits { DraftEntry }
+import ./limits
 import ./overtaking
 import ./patch_draft { Heading, PatchDraft, Title }
 import ./patch_notes { PatchNotes }
@@ -14,7 +15,8 @@ import ./state { State }
 pub data Version { id: Text, revision: Int }
 
 // `patch` is what the draft would say if it were the next to be released. `overtaken` names the
-// entries that another patch has changed since they were edited here.
+// entries that another patch has changed since they were edited here. `over_limits` says if the
+// game would be too large to release.
 pub data OpenDraft {
   version: Version,
   editor: Text,
@@ -22,6 +24,7 @@ pub data OpenDraft {
   patch: PatchNotes,
   entries: List<DraftEntry>,
   overtaken: List<Text>,
+  over_limits: Text?,
 }
 
 pub data ListedDraft {
@@ -59,13 +62,15 @@ export query one(user: User, db: State, id: Text) -> OpenDraft {
 
   draft = access.draft(db, user, id)
   current = db.live_roster()
-  patch = PatchNotes(db.next_number(), current, draft.contents(current))
+  contents = draft.contents(current)
+  patch = PatchNotes(db.next_number(), current, contents)
   OpenDraft {
     version: Version { id, revision: draft.revision },
     editor: account.name_of(db, draft.editor_id),
     edited_at: draft.edited_at,
     entries: patch.lineup.filter_map(change => edits.draft_entry(draft, current, change.id)),
     overtaken: overtaking.warnings(db, draft, db.patches.size()),
+    over_limits: limits.warning(current, contents.roster),
     patch,
   }
 }

@@ -3,6 +3,7 @@ import calls { Edit, Seen }
 import server/backend { Tx, User }
 import ../share/roster { Entry, Roster }
 import ./access
+import ./limits
 import ./overtaking
 import ./patch_draft { PatchDraft, Reason }
 import ./state { State }
@@ -67,13 +68,15 @@ export mutation add(user: User, edit db: State, edit tx: Tx, draft_id: Text, pla
   }
 
   access.permit(tx, :edit_drafts)
-  saved = access.draft(db, user, draft_id)
+  (saved, live_roster) = (access.draft(db, user, draft_id), db.live_roster())
   if plan.is_retired { fail calls.invalid("Something new can't be retired.") }
 
   id = new_entry_id(edit tx)
   var edited = copy saved
   edited.propose(id, none, plan.entry, plan.reason, db.patches.size())
-  check_name_is_free(edited.contents(db.live_roster()).roster, id, "entry.name")
+  next = edited.contents(live_roster).roster
+  limits.check_room(plan.entry.kind(), live_roster, next)
+  check_name_is_free(next, id, "entry.name")
   db.revise_draft(tx, draft_id, saved, edited)
   prove would_release(db, draft_id, id, plan.entry)
     and has_reason(db, draft_id, id, plan.reason)

@@ -1,10 +1,11 @@
 import calls { Seen }
+import tasks
 import test_tabs { css }
 import server/scenarios { anonymous }
-import ../share/notes { creature, weapon }
+import ../share/notes { creature, game, weapon }
 import ../share/roster { Entry }
 import ./drafts { designer, producer }
-import ./edits { Plan, drafted, entry_named, retire }
+import ./edits { Plan, drafted, entry_named, retire, set_plan }
 import ./main { play }
 import ./patches
 import ./releases { previewed, publish }
@@ -14,6 +15,18 @@ with scenarios
 pub fn game_of(weapons: Int, creatures: Int) -> List<Entry> {
   List.filled_by(weapons, n => weapon("Blade {n}", 12))
     + List.filled_by(creatures, n => creature("Orc {n}", 30, 2))
+}
+
+test "a draft is told how far over it is in each kind, and a larger live game sets the limit" {
+  (small, large) = (game(game_of(1, 1)), game(game_of(203, 1_000)))
+  expect warning(small, game(game_of(200, 400))) is none and warning(large, large) is none
+  expect warning(small, game(game_of(202, 401)))
+    == "This draft is 2 weapons over the limit of 200 and 1 creature over the limit of 400, so it can't be released."
+  expect warning(large, game(game_of(204, 999)))
+    == "This draft is 1 weapon over the limit of 203, so it can't be released."
+  expect check_room(:creature, large, game(game_of(204, 1_000))) succeeds
+  expect check_room(:creature, large, game(game_of(1, 1_001))) fails e
+    and e.message.contains("at most 1,000 creatures")
 }
 
 test "a full game takes a new weapon only in place of a retired one" with test_tabs {
@@ -41,6 +54,13 @@ test "a full game takes a new weapon only in place of a retired one" with test_t
     over = "This draft is 1 weapon over the limit of 200, so it can't be released."
     expect tab.texts(css(".alert")) == [over]
     expect pat.send(previewed(pat, id)) fails e and e.message == over
+
+    // Only another weapon is refused.
+    set_plan(dana, id, "Pike", Plan { entry: weapon("Long Pike", 11) })
+    dana.send(Server.edits.add(id, Plan { entry: creature("Imp", 5, 0) }))
+    expect dana.send(Server.edits.add(id, Plan { entry: weapon("Bow", 5) })) fails e
+      and e.message.contains("at most 200 weapons")
+    dana.send(Server.drafts.discard(Seen.of(dana.send(Server.drafts.one(id)).version)))
   })
 }
 
@@ -65,5 +85,19 @@ test "a draft that another patch takes over the limit isn't released until it ma
     expect pat.send(previewed(pat, ogres)) == 3
     lineup = anonymous().send(Server.patches.one(3)).patch.lineup
     expect lineup.count(change => change.after?.kind() is some(:creature)) == 400
+  })
+}
+
+test "of designers who add at the same time, only one gets the last place" {
+  set_time_limit(5m)
+  play(() => {
+    team = ["dana", "eli", "fay"].map(name => designer(name))
+    id = drafted(team[0], "Launch", game_of(199, 0))
+    replies = tasks.map_index(3, i => {
+      team[i].post_call(Server.edits.add(id, Plan { entry: weapon("Pike {i}", 9) }))
+    })
+
+    expect replies.count(reply => reply.contains("at most 200 weapons")) == 2
+    expect edits.entries(team[0], id).size == 200
   })
 }

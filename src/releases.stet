@@ -2,14 +2,16 @@
 import calls { Seen }
 import server/backend { Tx, User }
 import ../share/changes { Change }
-import ../share/roster
+import ../share/roster { Kind }
 import ./access
 import ./account
+import ./limits
 import ./overtaking
 import ./patch_draft { PatchDraft }
 import ./patch_notes { PatchNotes }
 import ./state { Patch, Preview, State }
 import ./roles
+import ./rules
 
 // Tells a producer's previews apart, since they may have taken a newer one in another tab.
 pub data Stamp { draft_id: Text, revision: Int, number: Int }
@@ -33,22 +35,24 @@ fn stamp_of(draft_id: Str, taken: Preview) -> Stamp {
   Stamp { draft_id, revision: taken.draft.revision, number: taken.number }
 }
 
-type Obstacle = edited | superseded | no_changes | same_name(Text)
+type Obstacle = edited | superseded | no_changes | over_limits(warning: Text) | same_name(Text)
 
 fn obstacle(db: State, draft: PatchDraft, taken: Preview) -> Obstacle? {
   // The rules would all hold if every release were refused, so this says exactly when one isn't.
-  spec wanted = draft.contents(db.live_roster()).roster
+  spec wanted = taken.draft.contents(db.live_roster()).roster
   claim (result is none)
     == (taken.draft == draft
       and taken.number == db.next_number()
       and wanted != db.live_roster()
+      and (every kind: Kind { rules.is_within_limit(kind, db.live_roster(), wanted) })
       and every id, _ in wanted { not roster.has_namesake(wanted, id) })
 
   if taken.draft != draft { return :edited }
   if taken.number != db.next_number() { return :superseded }
 
-  next = draft.contents(db.live_roster()).roster
+  next = taken.draft.contents(db.live_roster()).roster
   if next == db.live_roster() { return :no_changes }
+  if limits.warning(db.live_roster(), next) is some(warning) { return :over_limits(warning) }
   for id, entry in next {
     if roster.has_namesake(next, id) { return :same_name(entry.name) }
   }
@@ -62,6 +66,7 @@ fn explained(db: State, draft: PatchDraft, found: Obstacle) -> Text {
     :edited => "{editor} has edited this draft since your preview. Preview it again to release it."
     :superseded => "Another patch has come out since your preview. Preview this one again."
     :no_changes => "This draft changes nothing, so there's nothing to release."
+    :over_limits(warning) => warning
     :same_name(name) => "Two entries would be named {name}. A designer has to rename one."
   }
 }
