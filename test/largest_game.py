@@ -10,6 +10,8 @@ ENTRIES, FIGHTS = WEAPONS + CREATURES, WEAPONS * CREATURES
 # Each fight takes millions of hits, so that its numbers are as long as they can be.
 WEAPON = {"weapon": {"damage": 9_999_998}}
 CREATURE = {"creature": {"health": 9_999_999, "armor": 9_999_997}}
+STRONGER_WEAPON = {"weapon": {"damage": 9_999_999}}
+SOFTER_CREATURE = {"creature": {"health": 9_999_998, "armor": 9_999_997}}
 
 FOUR_BYTES = "\U00020000"
 SIX_BYTES = "\x01"  # JSON has to escape this.
@@ -19,6 +21,12 @@ def add_full_game(admin, draft_id, filler, first):
     for n in range(ENTRIES):
         name = chr(ord(FOUR_BYTES) + first + n) + filler * 39
         admin.add(draft_id, name, WEAPON if n < WEAPONS else CREATURE, reason=filler * 500)
+
+
+def release_full_game(admin, filler):
+    draft_id = admin.call("drafts/start", title="Launch")
+    add_full_game(admin, draft_id, filler, first=0)
+    admin.release(draft_id)
 
 
 def draft_replacement(admin, filler):
@@ -39,10 +47,7 @@ def check(patch, edits, lines, new_fights):
 
 
 def replace_a_full_game(admin, visitor, filler):
-    launch = admin.call("drafts/start", title="Launch")
-    add_full_game(admin, launch, filler, first=0)
-    admin.release(launch)
-
+    release_full_game(admin, filler)
     draft_id, due = draft_replacement(admin, filler), (2 * ENTRIES, 4 * FIGHTS, FIGHTS)
     check(admin.call("drafts/one", id=draft_id)["patch"], *due)
     preview = admin.preview(draft_id)
@@ -54,7 +59,29 @@ def replace_a_full_game(admin, visitor, filler):
     check(visitor.call("patches/since", number=1), *due)
 
 
+# No draft gets further over the limits than this. It adds as much as it may, takes back every
+# retirement, and then changes every old fight from both sides.
+def overfill_a_draft(admin, filler):
+    release_full_game(admin, filler)
+    draft_id = draft_replacement(admin, filler)
+    for shown in admin.call("drafts/one", id=draft_id)["entries"]:
+        if current := shown.get("current"):
+            stats = STRONGER_WEAPON if "weapon" in current["stats"] else SOFTER_CREATURE
+            plan = {"entry": current | {"stats": stats}, "reason": filler * 500}
+            admin.change(draft_id, shown, plan)
+
+    over = "200 weapons over the limit of 200 and 400 creatures over the limit of 400"
+    draft, preview = admin.call("drafts/one", id=draft_id), admin.preview(draft_id)
+    assert over in draft["over_limits"] and over in preview["refusal"]
+    for patch in [draft["patch"], preview["patch"]]:
+        check(patch, 2 * ENTRIES, 6 * FIGHTS, 3 * FIGHTS)
+    admin.call("drafts/discard", seen=draft["version"])
+
+
 gc.disable()  # Searching these replies for cycles would take longer than all the rest.
 for filler in [FOUR_BYTES, SIX_BYTES]:
     with admin_and_visitor() as (admin, visitor):
         replace_a_full_game(admin, visitor, filler)
+
+with admin_and_visitor() as (admin, _):
+    overfill_a_draft(admin, SIX_BYTES)
