@@ -21,16 +21,19 @@ pub fn config() -> http.Config {
   }
 }
 
+// A draft can hold twice the game that the limits allow, and still has to open.
+const whole_drafts = http.Options { memory: 512 << 20 }
+
 // A file's add_routes serves its queries and mutations.
 pub fn add(edit router: backend.Router) {
   account.add_routes(edit router)
-  drafts.add_routes(edit router)
+  router.with(whole_drafts, group => drafts.add_routes(edit group))
   edits.add_routes(edit router)
   entries.add_routes(edit router)
   follows.add_routes(edit router)
   patches.add_routes(edit router)
   people.add_routes(edit router)
-  releases.add_routes(edit router)
+  router.with(whole_drafts, group => releases.add_routes(edit group))
   reset.add_routes(edit router)
   sample.add_routes(edit router)
   backend.add_sign_out(edit router, database)
