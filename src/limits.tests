@@ -1,11 +1,12 @@
-import calls { Seen }
+import calls { Edit, Seen }
 import tasks
-import test_tabs { css }
-import server/scenarios { anonymous }
+import test_tabs { css, open_tab }
+import server/scenarios { TestClient, anonymous }
 import ../share/notes { creature, game, weapon }
 import ../share/roster { Entry }
+import ./account { signed_in }
 import ./drafts { designer, producer }
-import ./edits { Plan, drafted, entry_named, retire, set_plan }
+import ./edits { DraftEntry, Plan, drafted, entry_named, retire, set_plan }
 import ./main { play }
 import ./patches
 import ./releases { previewed, publish }
@@ -99,5 +100,41 @@ test "of designers who add at the same time, only one gets the last place" {
 
     expect replies.count(reply => reply.contains("at most 200 weapons")) == 2
     expect edits.entries(team[0], id).size == 200
+  })
+}
+
+// ## Notes that are too long to draw at once
+// A browser takes seconds over 10,000 lines of hits, and the limits allow 160,000.
+
+// Releases 71 weapons and 71 creatures, and drafts an edit to each. Every fight is then under both
+// of its sides, which makes 10,082 lines.
+fn draft_a_rebalance(admin: TestClient) -> Text {
+  publish("Launch", game_of(71, 71))
+  id = drafted(admin, "Rebalance", [])
+  for shown in edits.entries(admin, id) {
+    name = shown.plan.entry.name
+    entry = if shown.plan.entry.kind() is :weapon {
+      weapon(name, 11)
+    } else {
+      creature(name, 31, 2)
+    }
+
+    typed = DraftEntry { ..shown, plan: Plan { entry } }
+    _ = admin.send(Server.edits.change(id, shown.id, Edit.of(shown, typed)))
+  }
+
+  id
+}
+
+test "a patch that changes every fight opens with its lists folded" with test_tabs {
+  set_time_limit(5m)
+  play(() => {
+    admin = signed_in("admin")
+    _ = admin.send(previewed(admin, draft_a_rebalance(admin)))
+    tab = open_tab("/")
+    expect tab.count(css(".hits")) == 0
+    expect tab.texts(css(".totals dd")) == ["142", "5,041", "0", "0"]
+    tab.click("Show Orc 7's 71 matchups")
+    expect tab.texts(css(".hits")) == List.filled(71, Text("3 hits → 4 hits"))
   })
 }
