@@ -10,6 +10,7 @@ import ./edits { DraftEntry, Plan, drafted, entry_named, retire, set_plan }
 import ./main { play }
 import ./patches
 import ./releases { previewed, publish }
+import ./follows
 
 with scenarios
 
@@ -136,5 +137,36 @@ test "a patch that changes every fight opens with its lists folded" with test_ta
     expect tab.texts(css(".totals dd")) == ["142", "5,041", "0", "0"]
     tab.click("Show Orc 7's 71 matchups")
     expect tab.texts(css(".hits")) == List.filled(71, Text("3 hits → 4 hits"))
+  })
+}
+
+test "no screen starts with over 10,000 lines of hits, and each still has every note"
+    with test_tabs {
+  set_time_limit(5m)
+  play(() => {
+    admin = signed_in("admin")
+    id = draft_a_rebalance(admin)
+    for shown in edits.entries(admin, id) { admin.send(Server.follows.set(shown.id, true)) }
+    (releasing, tab) = (previewed(admin, id), admin.open_tab("/drafts"))
+    for address in ["/drafts/{id}", "/drafts/{id}/preview", "/patches/1/since", "/?show=yours"] {
+      if address == "/patches/1/since" { _ = admin.send(releasing) }
+      tab.visit(address)
+      expect tab.count(css(".hits")) == 0 and tab.count(css(".note > button")) == 142
+    }
+  })
+}
+
+test "a history is folded once it has over 10,000 lines, and not before" with test_tabs {
+  set_time_limit(5m)
+  play(() => {
+    publish("Launch", game_of(1, 400))
+    for turn in 0..25 { publish("Again", [weapon("Blade 0", 11 + turn % 2)]) }
+    blade = anonymous().send(Server.patches.one(2)).patch.notes[0].change
+    tab = open_tab("/entries/{blade.id}")
+    expect tab.count(css(".hits")) == 10_000
+
+    publish("Once more", [weapon("Blade 0", 12)])
+    tab.reload()
+    expect tab.count(css(".hits")) == 0 and tab.count(css(".note > button")) == 27
   })
 }
