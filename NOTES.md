@@ -48,4 +48,5 @@ Who may see and do what:
 - Everyone who joins is a player, until an admin gives them another role.
 - Until the first patch is out, a designer can start a draft that holds a sample game.
 - A player can follow whatever is in the game now. “For you” shows a patch's effects on those, whoever was edited.
+- A screen that would start with over 10,000 changed matchups folds every list of more than four, as a new or retired entry's always is.
 - An older patch links to the sum of all those since. That compares the two ends, so a change that was later reversed isn't in it.

@@ -2,6 +2,7 @@
 import fields
 import extra/data_table
 import ../../share/combat
+import ../../share/notes { Note }
 import ../../share/roster { Entry, Kind }
 import ../../src/entries { Episode, Opponent }
 import ../../src/follows
@@ -53,6 +54,10 @@ view EntryScreen(id: Text) at "/entries/{id}" in Layout {
   live profile = await Server.entries.profile(id)
   live followed = await Server.follows.mine()
   live entry = @profile.entry
+  live is_crowded = note_card.would_crowd(@profile.history.map(it => Note {
+    change: it.change,
+    matchups: it.matchups,
+  }))
 
   <title>{@entry.name}</title>
   <main class="flow">
@@ -79,18 +84,21 @@ view EntryScreen(id: Text) at "/entries/{id}" in Layout {
       </div>
       <div class="stack">
         <h2>"History"</h2>
-        for episode in @profile.history { <EpisodeCard episode={episode}/> }
+        for episode in @profile.history {
+          <EpisodeCard episode={episode} is_crowded={@is_crowded}/>
+        }
       </div>
     </div>
   </main>
 }
 
-view EpisodeCard(episode: Episode) {
+view EpisodeCard(episode: Episode, is_crowded: Bool) {
   <EditCard
     change={episode.change}
     matchups={episode.matchups}
     reason={episode.reason}
     is_linked={true}
+    is_crowded={is_crowded}
     aria-label="Patch {episode.number}"
   >
     <div>

@@ -1,7 +1,7 @@
 // One edit in the notes, with the matchups that it changed.
 import icons { Icon }
 import ../../share/changes { Change }
-import ../../share/notes { Matchup }
+import ../../share/notes { Matchup, Note }
 import ../../share/roster { Kind, Stat }
 import ./matchup_list { EntryName, MatchupList }
 import ./wording
@@ -9,13 +9,31 @@ import ./wording
 // A new or retired entry has a matchup with everything, which would bury the rest of the notes.
 const most_unfolded = 4
 
+// A browser takes seconds to draw this many matchups, and a patch can change far more.
+const most_on_a_screen = 10_000
+
+fn is_new_or_retired(change: Change) -> Bool { change.before is none or change.after is none }
+
+// Whether a screen with a card for each of these has to fold all of its long lists.
+pub fn would_crowd(cards: [Note]) -> Bool {
+  cards.sum(it => if is_new_or_retired(it.change) { 0 } else { it.matchups.size })
+    > most_on_a_screen
+}
+
 // Names are links only in a released patch, since what a draft adds has no screen yet.
-pub view NoteCard(change: Change, matchups: [Matchup], reason: Text?, is_linked: Bool) {
+pub view NoteCard(
+  change: Change,
+  matchups: [Matchup],
+  reason: Text?,
+  is_linked: Bool,
+  is_crowded: Bool,
+) {
   <EditCard
     change={change}
     matchups={matchups}
     reason={reason}
     is_linked={is_linked}
+    is_crowded={is_crowded}
     aria-label={change.name()}
   >
     <KindIcon kind={change.kind()}/>
@@ -29,11 +47,12 @@ pub view EditCard(
   matchups: [Matchup],
   reason: Text?,
   is_linked: Bool,
+  is_crowded: Bool,
   children: view(),
   ...article,
 ) {
   live count = matchups.size
-  live is_folded = (change.before is none or change.after is none) and @count > most_unfolded
+  live is_folded = (is_crowded or is_new_or_retired(change)) and @count > most_unfolded
   var is_open = false
 
   <article class="card note" ...>

@@ -41,6 +41,8 @@ view Total(label: Str, count: Int, ...div) {
 }
 
 pub view NoteList(patch: PatchNotes, is_linked: Bool = false) {
+  live is_crowded = note_card.would_crowd(patch.notes)
+
   <div class="stack spaced">
     if patch.notes.is_empty() { <p class="empty">"No number or matchup is different."</p> }
     for kind in Kind.all {
@@ -54,6 +56,7 @@ pub view NoteList(patch: PatchNotes, is_linked: Bool = false) {
             matchups={note.matchups}
             reason={patch.reasons.get(note.change.id)}
             is_linked={is_linked}
+            is_crowded={@is_crowded}
           />
         }
       </div>
