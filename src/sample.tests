@@ -1,5 +1,5 @@
 import test_tabs { BrowserTab, css }
-import server/scenarios { anonymous }
+import server/scenarios { TestClient, anonymous }
 import ./drafts { designer, producer }
 import ./main { play }
 import ./releases { previewed }
@@ -20,13 +20,19 @@ test "a designer can start from the sample game, but only before the first patch
   })
 }
 
-// ## Through the page
-
-// The sample game is patch 1, and a designer is looking at a new draft.
-fn open_draft_of_sample() -> BrowserTab {
+// The sample game is patch 1, and Dana has started an empty draft. Pat is a producer.
+pub fn draft_of_sample() -> (TestClient, TestClient, Text) {
   (dana, pat) = (designer("dana"), producer("pat"))
   _ = pat.send(previewed(pat, dana.send(Server.sample.start())))
-  dana.open_tab("/drafts/{dana.send(Server.drafts.start("Next"))}")
+  id = dana.send(Server.drafts.start("Next"))
+  (dana, pat, id)
+}
+
+// ## Through the page
+
+fn open_draft_of_sample() -> BrowserTab {
+  (dana, _, id) = draft_of_sample()
+  dana.open_tab("/drafts/{id}")
 }
 
 fn what_if(tab: BrowserTab) -> List<Text> { tab.texts(css(".what-if :is(p, .opponent, .hits)")) }
