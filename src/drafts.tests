@@ -140,7 +140,9 @@ test "a draft and its preview warn of just the edits that a patch has overtaken"
   })
 }
 
-pub fn version_of(member: TestClient, id: Str) -> Version { member.send(Server.drafts.one(id)).version }
+pub fn version_of(member: TestClient, id: Str) -> Version {
+  member.send(Server.drafts.one(id)).version
+}
 
 // ## Through the page
 

@@ -1,7 +1,9 @@
 // What becomes of a designer's typing in a draft's forms.
-import test_tabs { css }
+import test_tabs { BrowserTab, css }
 import server/scenarios
-import ./drafts { version_of }
+import ../share/notes { weapon }
+import ./drafts { designer, version_of }
+import ./edits { Plan, set_plan }
 import ./main { play }
 import ./sample { draft_of_sample }
 
@@ -29,5 +31,107 @@ test "Escape closes an untouched form, and asks before it drops a summary" {
     tab.press("escape")
     tab.click("Discard")
     expect tab.count(css("dialog")) == 0 and version_of(dana, id) == version
+  })
+}
+
+const reason = "Reason, for players to read"
+const retire = "Retire it from the game"
+
+// Each form's button, with each of its fields.
+const fields: List<(Str, Str)> = [
+  ("Title and summary", "Title"),
+  ("Title and summary", "Summary"),
+  ("Add a weapon", "Name"),
+  ("Add a weapon", "Damage"),
+  ("Add a creature", "Health"),
+  ("Add a creature", "Armor"),
+  ("Add a creature", reason),
+  ("Edit Sword", "Name"),
+  ("Edit Sword", "Damage"),
+  ("Edit Troll", "Health"),
+  ("Edit Troll", "Armor"),
+  ("Edit Troll", reason),
+]
+
+fn is_closed(tab: BrowserTab) -> Bool { tab.count(css("dialog")) == 0 }
+
+test "in every form, Escape asks just if something is different, and Cancel never does" {
+  set_time_limit(5m)
+  play(() => {
+    (dana, _, id) = draft_of_sample()
+    (version, tab) = (version_of(dana, id), dana.open_tab("/drafts/{id}"))
+    for (form, field) in fields {
+      tab.click(form)
+      first = tab.value(field)
+      tab.press("escape")
+      expect is_closed(tab)
+
+      // Clearing a field is a change too, even where that can't be saved.
+      for typed in ["7", ""] {
+        if typed == first { continue }
+        for is_canceled in [false, true] {
+          tab.click(form)
+          expect tab.value(field) == first
+          tab.type(field, typed)
+          tab.press("escape")
+          expect tab.is_visible(question)
+          tab.press("escape")
+          expect not tab.is_visible(question) and tab.value(field) == typed
+          if not is_canceled { tab.press("escape") }
+          tab.click(if is_canceled { "Cancel" } else { "Discard" })
+          expect is_closed(tab)
+        }
+      }
+
+      tab.click(form)
+      tab.type(field, "7")
+      tab.type(field, first)
+      tab.press("escape")
+      expect is_closed(tab)
+    }
+
+    expect version_of(dana, id) == version
+  })
+}
+
+test "Escape asks about a tick or a refused save, but not about another designer's change" {
+  play(() => {
+    (dana, _, id) = draft_of_sample()
+    tab = dana.open_tab("/drafts/{id}")
+    tab.click("Edit Sword")
+    happening = each("tick", "refusal", "another's change")
+    match happening {
+      "tick" => tab.click(retire)
+      "refusal" => {
+        tab.type("Name", "Dagger")
+        tab.click("Save to draft")
+      }
+      else => set_plan(designer("eli"), id, "Sword", Plan { entry: weapon("Sword", 20) })
+    }
+
+    scenarios.wait(2s)
+    tab.press("escape")
+    expect if happening == "another's change" { is_closed(tab) } else { tab.is_visible(question) }
+  })
+}
+
+// After a few Escapes in a row, Chromium sends the next to every open dialog, which the simulated
+// browser doesn't. test/real_browser.sh runs this.
+test "each Escape either asks or goes back to the form, in a real browser" {
+  test_tabs.browser_only()
+  play(() => {
+    (dana, _, id) = draft_of_sample()
+    tab = dana.open_tab("/drafts/{id}")
+    tab.click("Title and summary")
+    tab.type("Summary", "Swords hit softer")
+    for _ in 0..4 {
+      tab.press("escape")
+      expect tab.is_visible(question)
+      tab.press("escape")
+      expect not tab.is_visible(question) and tab.value("Summary") == "Swords hit softer"
+    }
+
+    tab.click("Save")
+    expect tab.texts(css(".prose")) == ["Swords hit softer"]
   })
 }
