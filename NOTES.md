@@ -3,7 +3,6 @@
 ## Open questions
 - Rule 3 says that a matchup is marked if both edits pushed it. If both sides are added, or both retired, it's under each of them, but the page doesn't mark it. So a player sees one fight twice, while the totals count it once. A mark such as “Ogre is new too” would be on every line of a first patch, and would change how released patches read, against rule 8. Should it be added?
 - Rule 10 goes by the role that someone has now. So a designer whom an admin makes a producer can release a draft that they edited, with nobody else reading it. To refuse that, a draft would record everyone who edited it, and a studio whose only producer had done so would need an admin to release it. Should it be refused?
-- Escape closes a form just as Cancel does, and drops what was typed, even a long summary. Should it ask first?
 
 ## Rules that always hold
 Who may see and do what:
@@ -40,6 +39,7 @@ Who may see and do what:
 - A draft holds only the numbers that it changes. The rest follow whatever is released meanwhile, and an edit to something that has since been retired is dropped.
 - A draft and its preview warn when another patch has changed an entry since it was edited or retired there, even if a later patch changed it back. Saving that edit again clears the warning. An edit that no longer changes anything gets none.
 - If a patch changes an entry while a designer is typing in its form, their first Save is stopped, and what they typed stays.
+- In the forms that add an entry, edit one, or set the title and summary, Escape asks before dropping anything that has been changed. Declining, or Escape again, goes back to the form with all its typing. An untouched form closes at once, and Cancel never asks.
 - Saving a form just as it was isn't an edit, unless it clears that warning, or drops an edit that another patch has since made too. A new title, summary or reason is one.
 - An add is refused if it would leave the draft's game over the limit for that kind. The message gives the limit, and the typing stays.
 - A draft can still go over, by another patch's release or by undoing a retirement. It can then be opened, changed, previewed and discarded, but not released. It and its preview say which kind is over, and by how many.

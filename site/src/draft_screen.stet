@@ -10,6 +10,7 @@ import ../../src/account
 import ../../src/drafts { OpenDraft, Version }
 import ../../src/patch_draft { Heading }
 import ./draft_numbers { DraftNumbers }
+import ./form_dialog { FormDialog }
 import ./layout { Field, Layout }
 import ./matchup_grid { MatchupGrid }
 import ./patch_view { NoteList, Overtaken, PatchHeading, Totals }
@@ -91,8 +92,9 @@ view DesignerButtons(draft: OpenDraft) {
 view HeadingDialog(id: Text, heading: Heading, on.close) {
   var typed = Draft.of(heading)
 
-  <dialog.AlertDialog aria-label="Title and summary" class="roomy" on.close={on.close()}>
+  <FormDialog label="Title and summary" form_id="heading" on.close={on.close()}>
     <form
+      id="heading"
       edits={edit @typed}
       key={id}
       on.submit={
@@ -108,5 +110,5 @@ view HeadingDialog(id: Text, heading: Heading, on.close) {
         <button class="primary">"Save"</button>
       </footer>
     </form>
-  </dialog.AlertDialog>
+  </FormDialog>
 }

@@ -1,10 +1,10 @@
 // The forms that add an entry to a draft and edit one. Each shows what it would do as it's typed.
 import editing { Draft }
-import widgets/dialog
 import ../../share/changes { Change }
 import ../../share/notes
 import ../../share/roster { Creature, Entry, Kind, Stats, Weapon }
 import ../../src/edits { DraftEntry, Plan }
+import ./form_dialog { FormDialog }
 import ./layout { Field }
 import ./matchup_list { MatchupList }
 
@@ -19,8 +19,9 @@ fn set_first_stats(edit stats: Draft<Stats>, kind: Kind) {
 pub view AddDialog(draft_id: Text, kind: Kind, lineup: [Change], on.close) {
   var plan = Draft<Plan>.blank().preset((edit new) => set_first_stats(edit new.entry.stats, kind))
 
-  <dialog.AlertDialog aria-label="New {kind.name}" class="roomy" on.close={on.close()}>
+  <FormDialog label="New {kind.name}" form_id="new-entry" on.close={on.close()}>
     <form
+      id="new-entry"
       edits={edit @plan}
       key={kind}
       on.submit={
@@ -35,14 +36,15 @@ pub view AddDialog(draft_id: Text, kind: Kind, lineup: [Change], on.close) {
         <button class="primary">"Add to draft"</button>
       </footer>
     </form>
-  </dialog.AlertDialog>
+  </FormDialog>
 }
 
 pub view EditDialog(draft_id: Text, shown: DraftEntry, lineup: [Change], on.close) {
   var typed = Draft.of(shown)
 
-  <dialog.AlertDialog aria-label="Edit {shown.plan.entry.name}" class="roomy" on.close={on.close()}>
+  <FormDialog label="Edit {shown.plan.entry.name}" form_id="entry" on.close={on.close()}>
     <form
+      id="entry"
       edits={edit @typed}
       key={shown.id}
       on.submit={
@@ -57,7 +59,7 @@ pub view EditDialog(draft_id: Text, shown: DraftEntry, lineup: [Change], on.clos
         <button class="primary">"Save to draft"</button>
       </footer>
     </form>
-  </dialog.AlertDialog>
+  </FormDialog>
 }
 
 // `current` is the entry as it's live, if it is.
