@@ -5,7 +5,7 @@ import ./notes { creature, game, weapon }
 
 type Letter = a | b | a_acute
 
-table Gap      | text: Str {
+pub table Gap      | text: Str {
   space        | " "
   two_spaces   | "  "
   no_break     | "\u{a0}"
@@ -14,7 +14,7 @@ table Gap      | text: Str {
   hidden_split | " \u{200b} "
 }
 
-table Unseen  | text: Str {
+pub table Unseen  | text: Str {
   nothing     | ""
   zero_width  | "\u{200b}"
   soft_hyphen | "\u{ad}"

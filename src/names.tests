@@ -1,9 +1,11 @@
 // What becomes of the name that a designer types for a weapon or a creature.
 import test_tabs { css }
-import server/scenarios
+import server/scenarios { TestClient }
 import ../share/notes { weapon }
+import ../share/roster { Gap, Unseen }
+import ./account { signed_in }
 import ./drafts { version_of }
-import ./edits { Plan, set_plan }
+import ./edits { Plan, drafted, entries, set_plan }
 import ./main { play }
 import ./patches { note_on }
 import ./releases { previewed, publish }
@@ -45,5 +47,95 @@ test "a change of case, or a space that's taken out, is a rename" with test_tabs
     tab = dana.open_tab("/drafts/{id}")
     expect note_on(tab, "SWORD") == ["Renamed", "Name Sword → SWORD"]
     expect note_on(tab, "BattleAxe") == ["Renamed", "Name Battle Axe → BattleAxe"]
+  })
+}
+
+// What a player reads, apart from how it's typed.
+table Reading | first: Str | second: Str | has_gap: Bool {
+  plain       | "War"      | "Axe"       | true
+  shouted     | "WAR"      | "AXE"       | true
+  joined      | "War"      | "Axe"       | false
+  other       | "Old"      | "Axe"       | true
+}
+
+data Typing { reading: Reading, gap: Gap, unseen: Unseen, before: Gap?, after: Gap? }
+
+fn Typing.name(self) -> Text {
+  gap = if @reading.has_gap { @gap.text } else { "" }
+  "{@before?.text else ""}{@reading.first}{@unseen.text}{gap}{@reading.second}{@after?.text else ""}"
+}
+
+fn rename(member: TestClient, id: Str, name: Str, damage: Int) {
+  set_plan(member, id, entries(member, id)[0].plan.entry.name, Plan { entry: weapon(name, damage) })
+}
+
+test "a release renames an entry just if a player would read its name differently" (
+  launched: Typing,
+  typed: Typing,
+  hotfix: Typing?,
+) {
+  set_time_limit(5m)
+  play(() => {
+    publish("Launch", [weapon(launched.name(), 12)])
+    admin = signed_in("admin")
+    id = drafted(admin, "Spring", [])
+    rename(admin, id, typed.name(), 11)
+
+    // Another patch may get to the same name first, and type it in its own way.
+    var live_name = copy launched
+    if hotfix is some(other) {
+      hotfix_id = drafted(admin, "Hotfix", [])
+      rename(admin, hotfix_id, other.name(), 13)
+      _ = admin.send(previewed(admin, hotfix_id))
+      if other.reading != launched.reading { live_name = other }
+    }
+
+    is_rename = typed.reading != launched.reading and typed.reading != live_name.reading
+    due = if is_rename { typed.name() } else { live_name.name() }
+    released = admin.send(Server.patches.one(admin.send(previewed(admin, id))))
+    expect released.patch.notes.map(note => note.change.after) == [some(weapon(due, 11))]
+  })
+}
+
+test "a rename that another patch has made without the stray space is dropped" {
+  play(() => {
+    publish("Launch", [weapon("Sword", 12)])
+    admin = signed_in("admin")
+    (id, hotfix_id) = (drafted(admin, "Spring", []), drafted(admin, "Hotfix", []))
+    rename(admin, id, "Saber ", 12)
+    rename(admin, hotfix_id, "Saber", 12)
+    _ = admin.send(previewed(admin, hotfix_id))
+    draft = admin.send(Server.drafts.one(id))
+    expect draft.patch.notes.is_empty() and draft.overtaken.is_empty()
+  })
+}
+
+test "the rest of a form with a stray space is saved as if it had the live name" {
+  play(() => {
+    (dana, _, id) = draft_of_sample()
+    expect set_plan(dana, id, "Sword", Plan { entry: weapon("Sword ", 12), reason: "Why" }) fails e
+      and e.message.contains("nothing to explain")
+    set_plan(dana, id, "Sword", Plan { entry: weapon("Saber", 11) })
+    set_plan(dana, id, "Saber", Plan { entry: weapon(" Sword", 11) })
+    version = version_of(dana, id)
+    set_plan(dana, id, "Sword", Plan { entry: weapon("Sword\u{200b}", 11) })
+    expect version_of(dana, id) == version
+  })
+}
+
+test "a stray space doesn't make the longest name too long" with test_tabs {
+  play(() => {
+    longest = "W".repeat(40)
+    publish("Launch", [weapon(longest, 12)])
+    admin = signed_in("admin")
+    tab = admin.open_tab("/drafts/{drafted(admin, "Spring", [])}")
+    tab.click("Edit {longest}")
+    tab.type("Damage", "11")
+    tab.type("Name", "{longest}s")
+    tab.click("Save to draft")
+    expect tab.texts(css(".fields .field-error")) == ["Enter a name of up to 40 characters."]
+    tab.type("Name", "{longest} ")
+    tab.click("Save to draft")
+    expect note_on(tab, longest) == ["Weaker", "Damage 12 → 11 (−1)"]
   })
 }
