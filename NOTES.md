@@ -28,6 +28,7 @@ Who may see and do what:
 11. Released notes are public, and need no account.
 12. On a machine that has never built the app, README.md's start command, `stet build` and `stet test` each work the first time.
 13. No release takes the game over its limits, which are 200 weapons and 400 creatures, not counting retired ones. Within them every draft, preview, patch and catch-up opens. Where the live game is already over a limit, its live count is the limit for that kind.
+14. A stray space or invisible character never becomes a new rename.
 
 ## Other rules
 - A weapon whose damage is no more than a creature's armor can't win. There's no least damage for a hit.
@@ -35,12 +36,13 @@ Who may see and do what:
 - A new weapon's form starts with damage 10, and a new creature's with health 20 and armor 0.
 - Adding, retiring or renaming a weapon or a creature is an edit too. Matchups that begin or end with it are listed under it.
 - A weapon can't become a creature, and no two weapons, or two creatures, are released with the same name. Case, extra spaces and invisible characters don't make a name different.
+- If a typed name differs from the entry's live name only by extra spaces, the kind of space or invisible characters, the entry keeps its live name, and the rest of the form is saved as if that had been typed. So it does if another patch has since given it a name that differs from the draft's only in those ways. A change of case is a rename.
 - Several drafts can be open, and any designer can edit or discard any of them.
 - A draft holds only the numbers that it changes. The rest follow whatever is released meanwhile, and an edit to something that has since been retired is dropped.
 - A draft and its preview warn when another patch has changed an entry since it was edited or retired there, even if a later patch changed it back. Saving that edit again clears the warning. An edit that no longer changes anything gets none.
 - If a patch changes an entry while a designer is typing in its form, their first Save is stopped, and what they typed stays.
 - In the forms that add an entry, edit one, or set the title and summary, Escape asks before dropping anything that has been changed. Declining, or Escape again, goes back to the form with all its typing. An untouched form closes at once, and Cancel never asks.
-- Saving a form just as it was isn't an edit, unless it clears that warning, or drops an edit that another patch has since made too. A new title, summary or reason is one.
+- Saving a form just as it was isn't an edit, unless it clears that warning, or drops an edit that another patch has since made too, or a rename by a stray space that an older build saved. A new title, summary or reason is one.
 - An add is refused if it would leave the draft's game over the limit for that kind. The message gives the limit, and the typing stays.
 - A draft can still go over, by another patch's release or by undoing a retirement. It can then be opened, changed, previewed and discarded, but not released. It and its preview say which kind is over, and by how many.
 - A draft that changes nothing can't be released.

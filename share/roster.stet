@@ -57,12 +57,17 @@ pub fn has_namesake(roster: Roster, id: Str) -> Bool {
   })
 }
 
+fn as_read(name: Str) -> Text { unicode.name_key(as_drawn(name)) }
+
+// Whether two names differ only by extra spaces, the kind of space or invisible characters.
+pub fn look_alike(one: Str, other: Str) -> Bool { as_drawn(one) == as_drawn(other) }
+
 // A page leaves out invisible characters, and draws any run of spaces as one.
-fn as_read(name: Str) -> Text {
+fn as_drawn(name: Str) -> Text {
   var visible = ""
   for char in name.chars {
     if not unicode.is_default_ignorable(char) { visible.push_char(char) }
   }
 
-  unicode.name_key(unicode.words(visible).join(" "))
+  unicode.words(visible).join(" ")
 }

@@ -5,7 +5,7 @@ import ./notes { creature, game, weapon }
 
 type Letter = a | b | a_acute
 
-pub table Gap      | text: Str {
+pub table Gap  | text: Str {
   space        | " "
   two_spaces   | "  "
   no_break     | "\u{a0}"
@@ -14,12 +14,12 @@ pub table Gap      | text: Str {
   hidden_split | " \u{200b} "
 }
 
-pub table Unseen  | text: Str {
-  nothing     | ""
-  zero_width  | "\u{200b}"
-  soft_hyphen | "\u{ad}"
-  direction   | "\u{200e}"
-  order_mark  | "\u{feff}"
+pub table Unseen | text: Str {
+  nothing        | ""
+  zero_width     | "\u{200b}"
+  soft_hyphen    | "\u{ad}"
+  direction      | "\u{200e}"
+  order_mark     | "\u{feff}"
 }
 
 // One way to type a letter, and the gap before it if it has one.

@@ -95,11 +95,22 @@ export mutation change(
 ) -> DraftEntry {
   claim if succeeds { keeps_the_rest(old db, db, draft_id, id) }
 
-  // The form had the live numbers, and the draft then has what was typed.
+  // The form had the live numbers, and the draft then has what was typed, apart from a name that
+  // only looks like the live one.
   claim every was: DraftEntry {
     every now: DraftEntry {
       if succeeds and identical(typed, Edit.of(was, now)) {
-        typed_entry = if now.plan.is_retired { none } else { some(now.plan.entry) }
+        name = match was.current {
+          some(current) if roster.look_alike(now.plan.entry.name, current.name) => current.name
+          else => now.plan.entry.name
+        }
+
+        typed_entry = if now.plan.is_retired {
+          none
+        } else {
+          some(Entry { ..now.plan.entry, name })
+        }
+
         was.current == db.live_roster().get(id)
           and would_release(db, draft_id, id, typed_entry)
           and has_reason(db, draft_id, id, now.plan.reason)
@@ -110,7 +121,7 @@ export mutation change(
   access.permit(tx, :edit_drafts)
   (saved, live_roster) = (access.draft(db, user, draft_id), db.live_roster())
   shown = existing_entry(saved, live_roster, id)
-  plan = typed.over(shown).plan
+  plan = as_meant(shown, typed.over(shown).plan)
   check_plan(shown, plan)
 
   var edited = copy saved
@@ -123,6 +134,16 @@ export mutation change(
     and overtaking.is_overtaken(db, id, earlier, db.patches.size())
   if plan != shown.plan or is_overtaken { db.revise_draft(tx, draft_id, saved, edited) }
   existing_entry(edited, live_roster, id)
+}
+
+// Nobody means a stray space or an invisible character as a new name.
+fn as_meant(shown: DraftEntry, typed: Plan) -> Plan {
+  var plan = copy typed
+  if shown.current is some(current) and roster.look_alike(plan.entry.name, current.name) {
+    plan.entry.name = current.name
+  }
+
+  plan
 }
 
 fn check_plan(shown: DraftEntry, plan: Plan) {

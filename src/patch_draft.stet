@@ -82,9 +82,12 @@ pub fn Proposal.applied_to(self, current: Entry?) -> Entry? {
 }
 
 // Whether `entry` has each part that the designer changed as they typed it, and each other part as
-// it's live. An entry keeps its kind, so the three are always of one.
+// it's live. A name that another patch has given it is kept too, if the designer's looks just like
+// it. An entry keeps its kind, so the three are always of one.
 spec fn takes_just_the_edit(was: Entry, now: Entry, current: Entry, entry: Entry) -> Bool {
-  entry.name == (if now.name != was.name { now.name } else { current.name })
+  is_named_already = current.name != was.name and roster.look_alike(now.name, current.name)
+  entry.name
+      == (if now.name != was.name and not is_named_already { now.name } else { current.name })
     and if was.kind() == now.kind() and was.kind() == current.kind() {
       every stat: Stat {
         source = if now.number(stat) != was.number(stat) { now } else { current }
@@ -107,7 +110,10 @@ fn merged(was: Entry, now: Entry, current: Entry) -> Entry {
     else => if now.stats == was.stats { copy current.stats } else { copy now.stats }
   }
 
-  Entry { name: if now.name == was.name { current.name } else { now.name }, stats }
+  // Another patch may have made the same rename, give or take a stray space.
+  keeps_name =
+    now.name == was.name or (current.name != was.name and roster.look_alike(now.name, current.name))
+  Entry { name: if keeps_name { current.name } else { now.name }, stats }
 }
 
 // Records that the entry should go from `current` to `wanted`, in place of any earlier edit to it.

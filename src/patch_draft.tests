@@ -38,3 +38,8 @@ test "an edit is dropped, with its reason, if another patch has made it or retir
   contents = draft.contents(current)
   expect contents.roster == current and contents.reasons.is_empty()
 }
+
+test "a rename by a stray space that an older build saved still opens as it did" {
+  draft = draft_of("Sword", weapon("Sword", 12), weapon("Sword ", 12))
+  expect draft.contents(game([weapon("Sword", 9)])).roster.get("Sword") == weapon("Sword ", 9)
+}

@@ -42,12 +42,22 @@ pub view AddDialog(draft_id: Text, kind: Kind, lineup: [Change], on.close) {
 pub view EditDialog(draft_id: Text, shown: DraftEntry, lineup: [Change], on.close) {
   var typed = Draft.of(shown)
 
+  // The server ignores a stray space, but never gets a name that one has made too long.
+  fn drop_strays() {
+    current = shown.current else return
+    name = @typed.plan.entry.name
+    if name.value() is none and roster.look_alike(name.text(), current.name) {
+      @typed.plan.entry.name.set(current.name)
+    }
+  }
+
   <FormDialog label="Edit {shown.plan.entry.name}" form_id="entry" on.close={on.close()}>
     <form
       id="entry"
       edits={edit @typed}
       key={shown.id}
       on.submit={
+        drop_strays()
         await Server.edits.change(draft_id, shown.id, form)
         on.close()
       }
