@@ -139,3 +139,31 @@ test "a stray space doesn't make the longest name too long" with test_tabs {
     expect note_on(tab, longest) == ["Weaker", "Damage 12 → 11 (−1)"]
   })
 }
+
+// ## Names that can't be read
+
+const nothing_to_read = "Enter a name that players can see."
+const reordered = "Retype this name. It has a hidden character that changes its direction."
+
+test "a name that's invisible or drawn backwards is refused, and an Arabic one isn't"
+    with test_tabs {
+  play(() => {
+    (dana, _, id) = draft_of_sample()
+    (version, tab) = (version_of(dana, id), dana.open_tab("/drafts/{id}"))
+    tab.click("Edit Troll")
+    tab.type("Name", "\u{202e}Troll")
+    tab.click("Save to draft")
+    expect tab.texts(css(".fields .field-error")) == [reordered]
+    tab.click("Cancel")
+
+    tab.click("Add a weapon")
+    tab.type("Name", "\u{200e}")
+    tab.click("Add to draft")
+    expect tab.texts(css(".fields .field-error")) == [nothing_to_read]
+    expect version_of(dana, id) == version
+
+    tab.type("Name", "سيف")
+    tab.click("Add to draft")
+    expect tab.texts(css(".note h3")) == ["سيف"]
+  })
+}
