@@ -1,4 +1,5 @@
 // What becomes of the name that a designer types for a weapon or a creature.
+import calls { Seen }
 import test_tabs { css }
 import server/scenarios { TestClient }
 import ../share/notes { weapon }
@@ -165,5 +166,71 @@ test "a name that's invisible or drawn backwards is refused, and an Arabic one i
     tab.type("Name", "سيف")
     tab.click("Add to draft")
     expect tab.texts(css(".note h3")) == ["سيف"]
+  })
+}
+
+// Returns the message for each of an add and a rename that's refused. Whatever is saved is undone.
+fn refusals(dana: TestClient, id: Str, name: Str) -> List<Text> {
+  var messages = List<Text>()
+  plan = Plan { entry: weapon(name, 3) }
+  dana.send(Server.edits.add(id, plan)) catch e { messages.push(e.message) }
+  for shown in entries(dana, id) {
+    if shown.current is none { dana.send(Server.edits.undo(id, Seen.of(shown))) }
+  }
+
+  set_plan(dana, id, "Sword", plan) catch e { messages.push(e.message) }
+  for shown in entries(dana, id) {
+    if shown.plan.entry != shown.current { dana.send(Server.edits.undo(id, Seen.of(shown))) }
+  }
+
+  messages
+}
+
+test "each character that reorders a name is refused wherever it is, and its neighbors aren't" {
+  set_time_limit(5m)
+  play(() => {
+    (dana, _, id) = draft_of_sample()
+    for code in [0x202a, 0x202b, 0x202c, 0x202d, 0x202e, 0x2066, 0x2067, 0x2068, 0x2069] {
+      mark = Char.of(code) else panic("it's a character")
+      for name in ["{mark}Sword", "Pi{mark}ke", "חרב{mark}"] {
+        expect refusals(dana, id, name) == [reordered, reordered]
+      }
+    }
+
+    for mark in ['\u{2029}', '\u{202f}', '\u{2065}', '\u{206a}', '\u{200f}', '\u{61c}'] {
+      for name in ["Pi{mark}ke", "חרב{mark}", "{mark}سيف"] {
+        expect refusals(dana, id, name).is_empty()
+      }
+    }
+  })
+}
+
+// Each of these draws nothing, and none is whitespace to `is_blank`.
+table Blank      | text: Str {
+  left_to_right  | "\u{200e}"
+  arabic_mark    | "\u{61c}"
+  soft_hyphen    | "\u{ad}"
+  variation      | "\u{fe0f}"
+  hangul_filler  | "\u{3164}"
+  tag            | "\u{e0041}"
+  braille_space  | "\u{2800}"
+  missing_object | "\u{fffc}"
+}
+
+test "a name of spaces and invisible characters is refused until it has a letter" (
+  gap: Gap?,
+  unseen: Unseen,
+) {
+  set_time_limit(5m)
+  play(() => {
+    (dana, _, id) = draft_of_sample()
+    for blank in Blank.all {
+      name = "{unseen.text}{blank.text}{gap?.text else ""}{blank.text}"
+      expect refusals(dana, id, name) == [nothing_to_read, nothing_to_read]
+      expect refusals(dana, id, "{name}x").is_empty()
+      set_plan(dana, id, "Dagger", Plan { entry: weapon("Dagger{name}", 6) })
+    }
+
+    expect dana.send(Server.drafts.one(id)).patch.notes.is_empty()
   })
 }
