@@ -57,13 +57,33 @@ pub fn has_namesake(roster: Roster, id: Str) -> Bool {
   })
 }
 
-fn as_read(name: Str) -> Text { unicode.name_key(as_drawn(name)) }
+fn as_read(name: Str) -> Text { unicode.name_key(tidied(name)) }
 
 // Whether two names differ only by extra spaces, the kind of space or invisible characters.
 pub fn look_alike(one: Str, other: Str) -> Bool { as_drawn(one) == as_drawn(other) }
 
-// A page leaves out invisible characters, and draws any run of spaces as one.
+// Says why players couldn't read a name, or returns none if they could. This isn't in Name's
+// `where`, since a name that's already saved has to stay as it is.
+pub fn name_problem(name: Str) -> Text? {
+  if as_drawn(name).is_empty() { return "Enter a name that players can see." }
+  for char in name.chars {
+    if char is '\u{202a}'..='\u{202e}' | '\u{2066}'..='\u{2069}' {
+      return "Retype this name. It has a hidden character that changes its direction."
+    }
+  }
+
+  none
+}
+
+// Unicode doesn't list the Braille blank or the stand-in for a pasted object as invisible, but they
+// draw nothing. `as_read` counts them, so that two names which are already saved don't come to
+// clash.
 fn as_drawn(name: Str) -> Text {
+  tidied(name.replace("\u{2800}", " ").replace("\u{fffc}", ""))
+}
+
+// A page leaves out invisible characters, and draws any run of spaces as one.
+fn tidied(name: Str) -> Text {
   var visible = ""
   for char in name.chars {
     if not unicode.is_default_ignorable(char) { visible.push_char(char) }

@@ -27,6 +27,10 @@ fn existing_entry(draft: PatchDraft, live_roster: Roster, id: Str) -> DraftEntry
   draft_entry(draft, live_roster, id) else fail calls.invalid("That's no longer in this draft.")
 }
 
+fn check_name_is_readable(name: Str, field: Str) {
+  if roster.name_problem(name) is some(problem) { fail calls.invalid(problem, field: field) }
+}
+
 fn check_name_is_free(wanted: Roster, id: Str, field: Str) {
   if roster.has_namesake(wanted, id) {
     fail calls.invalid("That name is taken in this draft.", field: field)
@@ -70,6 +74,7 @@ export mutation add(user: User, edit db: State, edit tx: Tx, draft_id: Text, pla
   access.permit(tx, :edit_drafts)
   (saved, live_roster) = (access.draft(db, user, draft_id), db.live_roster())
   if plan.is_retired { fail calls.invalid("Something new can't be retired.") }
+  check_name_is_readable(plan.entry.name, "entry.name")
 
   id = new_entry_id(edit tx)
   var edited = copy saved
@@ -136,10 +141,15 @@ export mutation change(
   existing_entry(edited, live_roster, id)
 }
 
-// Nobody means a stray space or an invisible character as a new name.
+// The plan to save for a form that began as `shown`.
 fn as_meant(shown: DraftEntry, typed: Plan) -> Plan {
+  name = typed.entry.name
+  is_saved_already = name == shown.plan.entry.name or name == shown.current?.name
+  if not is_saved_already { check_name_is_readable(name, "plan.entry.name") }
+
+  // Nobody means a stray space or an invisible character as a new name.
   var plan = copy typed
-  if shown.current is some(current) and roster.look_alike(plan.entry.name, current.name) {
+  if shown.current is some(current) and roster.look_alike(name, current.name) {
     plan.entry.name = current.name
   }
 

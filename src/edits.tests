@@ -91,6 +91,21 @@ test "a name is taken if a page would draw it just like another" {
   })
 }
 
+// A scene can't save such a name any more.
+test "an unreadable name that's already saved doesn't stop its entry from being edited" {
+  saved = each("\u{200e}", "\u{202e}Sword")
+  (is_live, drafted_name) = each((true, saved), (false, saved), (true, "Saber"))
+  shown = DraftEntry {
+    id: "sword",
+    current: if is_live { weapon(saved, 12) } else { none },
+    plan: Plan { entry: weapon(drafted_name, 12) },
+  }
+
+  typed = Plan { entry: weapon(saved, 11) }
+  expect as_meant(shown, typed) == typed
+  expect as_meant(shown, Plan { entry: weapon("{saved}\u{200f}", 11) }) fails _
+}
+
 test "a producer can't add, change or undo" {
   play(() => {
     (id, pat) = (drafted(designer("dana"), "Launch", [weapon("Sword", 12)]), producer("pat"))

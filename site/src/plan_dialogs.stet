@@ -46,9 +46,8 @@ pub view EditDialog(draft_id: Text, shown: DraftEntry, lineup: [Change], on.clos
   fn drop_strays() {
     current = shown.current else return
     name = @typed.plan.entry.name
-    if name.value() is none and roster.look_alike(name.text(), current.name) {
-      @typed.plan.entry.name.set(current.name)
-    }
+    if name.value() is not none or roster.name_problem(name.text()) is not none { return }
+    if roster.look_alike(name.text(), current.name) { @typed.plan.entry.name.set(current.name) }
   }
 
   <FormDialog label="Edit {shown.plan.entry.name}" form_id="entry" on.close={on.close()}>
