@@ -5,6 +5,7 @@ import ../share/notes { weapon }
 import ./drafts { designer, version_of }
 import ./edits { Plan, set_plan }
 import ./main { play }
+import ./patches { note_on }
 import ./sample { draft_of_sample }
 
 with scenarios, test_tabs
@@ -133,5 +134,30 @@ test "each Escape either asks or goes back to the form, in a real browser" {
 
     tab.click("Save")
     expect tab.texts(css(".prose")) == ["Swords hit softer"]
+  })
+}
+
+// ## Retiring
+
+test "a weapon can be retired after its damage has been cleared" {
+  play(() => {
+    (dana, _, id) = draft_of_sample()
+    tab = dana.open_tab("/drafts/{id}")
+    tab.click("Edit Sword")
+    tab.type("Damage", "")
+    tab.click(retire)
+    tab.type(reason, "Too plain")
+    tab.click("Save to draft")
+    expect is_closed(tab) and tab.texts(css(".reason")) == ["Too plain"]
+    tab.click("Show Sword's 6 matchups")
+    expect note_on(tab, "Sword") == [
+      "Retired", "Damage 12",
+      "vs Cave Rat", "took 1 hit",
+      "vs Dire Wolf", "took 2 hits",
+      "vs Ember Drake", "took 18 hits",
+      "vs Goblin", "took 2 hits",
+      "vs Stone Golem", "took 12 hits",
+      "vs Troll", "took 3 hits",
+    ]
   })
 }
