@@ -1,11 +1,12 @@
 // What becomes of a designer's typing in a draft's forms.
 import test_tabs { BrowserTab, css }
 import server/scenarios
-import ../share/notes { weapon }
+import ../share/notes { creature, weapon }
 import ./drafts { designer, version_of }
-import ./edits { Plan, set_plan }
+import ./edits { Plan, entry_named, set_plan }
 import ./main { play }
 import ./patches { note_on }
+import ./releases { publish }
 import ./sample { draft_of_sample }
 
 with scenarios, test_tabs
@@ -159,5 +160,72 @@ test "a weapon can be retired after its damage has been cleared" {
       "vs Stone Golem", "took 12 hits",
       "vs Troll", "took 3 hits",
     ]
+  })
+}
+
+// Each entry and field, with something that can't be saved there.
+const mistakes: List<(Str, Str, Str)> = [
+  ("Sword", "Name", ""),
+  ("Sword", "Name", "The longest sword that anyone has ever made"),
+  ("Sword", "Name", "Dagger"),
+  ("Sword", "Name", "\u{200e}"),
+  ("Sword", "Name", "\u{202e}Sword"),
+  ("Sword", "Damage", "-1"),
+  ("Sword", "Damage", "1.5"),
+  ("Troll", "Health", ""),
+  ("Troll", "Health", "0"),
+  ("Troll", "Armor", ""),
+  ("Troll", "Armor", "10000000"),
+]
+
+test "whatever is wrong with a name or a number stops a save just while Retire is unticked" {
+  set_time_limit(5m)
+  (name, field, typed) = each(mistakes)
+  play(() => {
+    (dana, _, id) = draft_of_sample()
+    (shown, tab) = (entry_named(dana, id, name), dana.open_tab("/drafts/{id}"))
+    tab.click("Edit {name}")
+    tab.type(field, typed)
+    for _ in 0..2 { tab.click(retire) }
+    tab.click("Save to draft")
+    expect tab.count(css(".fields .field-error")) == 1 and tab.value(field) == typed
+
+    tab.click(retire)
+    tab.type(reason, "Too plain")
+    tab.click("Save to draft")
+    expect is_closed(tab)
+    expect entry_named(dana, id, name).plan
+      == Plan { ..shown.plan, is_retired: true, reason: "Too plain" }
+  })
+}
+
+test "a retirement that another's change stops keeps the typing that fits, and then goes through" {
+  play(() => {
+    (dana, _, id) = draft_of_sample()
+    tab = dana.open_tab("/drafts/{id}")
+    tab.click("Edit Troll")
+    tab.type("Name", "Ogre")
+    tab.type("Health", "44")
+    tab.type("Armor", "")
+    tab.click(retire)
+    publish("Hotfix", [creature("Troll", 30, 3)])
+    scenarios.wait(2s)
+    tab.click("Save to draft")
+    expect tab.value("Name") == "Ogre" and tab.value("Health") == "44"
+
+    scenarios.wait(1s)
+    tab.click("Save to draft")
+    expect is_closed(tab) and note_on(tab, "Troll") == ["Retired", "Health 30", "Armor 3"]
+  })
+}
+
+test "retiring an entry again with another name and number isn't an edit" {
+  play(() => {
+    (dana, _, id) = draft_of_sample()
+    edits.retire(dana, id, "Sword")
+    publish("Hotfix", [weapon("Dagger", 7)])
+    version = version_of(dana, id)
+    set_plan(dana, id, "Sword", Plan { entry: weapon("Saber", 1), is_retired: true })
+    expect version_of(dana, id) == version
   })
 }
