@@ -35,6 +35,7 @@ Who may see and do what:
 - Damage and armor are whole numbers from 0 to 9,999,999, and health is from 1.
 - A new weapon's form starts with damage 10, and a new creature's with health 20 and armor 0.
 - Adding, retiring or renaming a weapon or a creature is an edit too. Matchups that begin or end with it are listed under it.
+- With Retire ticked, the name and numbers in the form don't matter, and the retirement is saved with its reason.
 - A weapon can't become a creature, and no two weapons, or two creatures, are released with the same name. Case, extra spaces and invisible characters don't make a name different.
 - A new or changed name is refused at its field if it has nothing but spaces and invisible characters, or has any of U+202A to U+202E or U+2066 to U+2069. That comes before the next rule. Names that are already saved stay, and their entries can still be edited or retired.
 - If a typed name differs from the entry's live name only by extra spaces, the kind of space or invisible characters, the entry keeps its live name, and the rest of the form is saved as if that had been typed. So it does if another patch has since given it a name that differs from the draft's only in those ways. A change of case is a rename.

@@ -141,8 +141,11 @@ export mutation change(
   existing_entry(edited, live_roster, id)
 }
 
-// The plan to save for a form that began as `shown`.
+// The plan to save for a form that began as `shown`. A retirement has no use for the name and
+// numbers.
 fn as_meant(shown: DraftEntry, typed: Plan) -> Plan {
+  if typed.is_retired { return Plan { ..typed, entry: shown.plan.entry } }
+
   name = typed.entry.name
   is_saved_already = name == shown.plan.entry.name or name == shown.current?.name
   if not is_saved_already { check_name_is_readable(name, "plan.entry.name") }

@@ -39,6 +39,19 @@ pub view AddDialog(draft_id: Text, kind: Kind, lineup: [Change], on.close) {
   </FormDialog>
 }
 
+// A retirement doesn't use the name or the numbers, but a form isn't sent until they all fit.
+fn fill_unfit(edit typed: Draft<Entry>, saved: Entry) {
+  if typed.name.value() is none { typed.name.set(saved.name) }
+  match saved.stats {
+    :weapon(weapon) => if typed.stats.value() is none { typed.stats.weapon.set(weapon) }
+    :creature(creature) => {
+      edit fields = typed.stats.creature
+      if fields.health.value() is none { fields.health.set(creature.health) }
+      if fields.armor.value() is none { fields.armor.set(creature.armor) }
+    }
+  }
+}
+
 pub view EditDialog(draft_id: Text, shown: DraftEntry, lineup: [Change], on.close) {
   var typed = Draft.of(shown)
 
@@ -56,7 +69,12 @@ pub view EditDialog(draft_id: Text, shown: DraftEntry, lineup: [Change], on.clos
       edits={edit @typed}
       key={shown.id}
       on.submit={
-        drop_strays()
+        if @typed.plan.is_retired.value() == true {
+          fill_unfit(edit @typed.plan.entry, shown.plan.entry)
+        } else {
+          drop_strays()
+        }
+
         await Server.edits.change(draft_id, shown.id, form)
         on.close()
       }
