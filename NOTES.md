@@ -1,8 +1,8 @@
 # Notes
 
 ## Open questions
-- Rule 3 says that a matchup is marked if both edits pushed it. If both sides are added, or both retired, it's under each of them, but the page doesn't mark it. So a player sees one fight twice, while the totals count it once. A mark such as “Ogre is new too” would be on every line of a first patch, and would change how released patches read, against rule 8. Should it be added?
-- Rule 10 goes by the role that someone has now. So a designer whom an admin makes a producer can release a draft that they edited, with nobody else reading it. To refuse that, a draft would record everyone who edited it, and a studio whose only producer had done so would need an admin to release it. Should it be refused?
+- A live name that has U+202E in it can't be mended by just taking that out, since the entry then keeps its live name. It takes another change too, such as of case. Should taking out one of those characters count as a rename?
+- Three things can still read as “Sword → Sword”: a stray rename that a draft held before rule 14, until its form is saved again; a catch-up across a rename and a rename back that has a stray space; and an accent that's typed as two characters in place of one. The first two are kept so that what's saved reads as it did. Should any of them be dropped?
 
 ## Rules that always hold
 Who may see and do what:
@@ -17,14 +17,14 @@ Who may see and do what:
 
 1. Armor comes off every hit, and the hits to win are the fewest whole hits that use up a creature's health.
 2. Every number that a patch changes is in its notes.
-3. Every matchup whose hits change is in the notes, under an edit that caused it, even if the other side wasn't edited. When both sides were edited, it's under each edit that pushed it the way that it went, alone or on top of the other. If both did, it says so.
+3. Every matchup whose hits change is in the notes, under an edit that caused it, even if the other side wasn't edited. When both sides were edited, it's under each edit that pushed it the way that it went, alone or on top of the other. If both did, it says so. But a matchup whose sides are both added, or both retired, is under each of them with no mark. It counts once in the totals.
 4. A matchup whose hits don't change is never in the notes.
 5. Players never see a draft.
 6. A release is refused if the draft has been edited since that producer's preview, even if the edit was undone.
 7. What's released is what the producer previewed, so a release is also refused if another patch has come out since.
 8. Numbers and notes come out together, and a released patch is never changed or removed. That includes what its notes say, whatever later versions of the app do.
 9. Only I can change what I follow.
-10. Only an admin may both edit and release.
+10. Only an admin may both edit and release. That goes by the role that someone has now, so a designer whom an admin makes a producer may release a draft that they edited.
 11. Released notes are public, and need no account.
 12. On a machine that has never built the app, README.md's start command, `stet build` and `stet test` each work the first time.
 13. No release takes the game over its limits, which are 200 weapons and 400 creatures, not counting retired ones. Within them every draft, preview, patch and catch-up opens. Where the live game is already over a limit, its live count is the limit for that kind.

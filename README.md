@@ -5,7 +5,7 @@ A balance notebook for an online game. Shaving one point off a sword can mean th
 - **Designers** draft edits to weapons and creatures, and see each matchup move as they type.
 - **Producers** preview a draft, and release its numbers and notes together. If it has been edited since, they're shown which names and numbers are different, and have to preview again.
 - **Players** read the notes, every patch's numbers and each weapon's or creature's history, and can catch up on the patches that they missed. With an account they follow their favorites, and see what a patch did to those even if nobody edited them.
-- **Admins** can do all of that, and invite people and give roles. They can demote or disable each other.
+- **Admins** can do all of that, and invite people and give roles. They can demote or disable each other. A role applies from the moment it's given, so if you make a designer a producer, they can release a draft that they edited, with nobody else reading it.
 
 NOTES.md has the rules.
 

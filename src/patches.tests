@@ -109,6 +109,21 @@ test "the notes tell of what's renamed, reworked, softened or retired" {
   })
 }
 
+test "a fight whose sides are both new or both retired is under each, unmarked, and counts once" {
+  play(() => {
+    publish("Launch", [weapon("Sword", 12), creature("Troll", 30, 2)])
+    admin = signed_in("admin")
+    id = drafted(admin, "All new", [weapon("Pike", 9), creature("Ogre", 40, 1)])
+    for name in ["Sword", "Troll"] { edits.retire(admin, id, name) }
+    _ = admin.send(previewed(admin, id))
+
+    tab = open_tab("/")
+    expect tab.texts(css(".note :is(h3, .opponent, .cause)"))
+      == ["Pike", "vs Ogre", "Sword", "vs Troll", "Ogre", "vs Pike", "Troll", "vs Sword"]
+    expect tab.texts(css(".totals dd")) == ["4", "0", "0", "1"]
+  })
+}
+
 test "a newcomer's long list of matchups is folded until it's asked for" {
   play(() => {
     publish(

@@ -133,6 +133,15 @@ test "a producer who is made a designer can't release what they had previewed" {
   })
 }
 
+test "a designer who is made a producer can release a draft that they edited" {
+  play(() => {
+    (eli, eli_id) = invited("eli", :designer)
+    id = drafted(eli, "Launch", [weapon("Sword", 12)])
+    signed_in("admin").send(Server.people.set_role(eli_id, :producer))
+    expect eli.send(previewed(eli, id)) == 1
+  })
+}
+
 test "a release is refused if another patch has changed what its notes would say" {
   play(() => {
     (_, pat, id) = weaker_sword()
