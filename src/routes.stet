@@ -21,19 +21,20 @@ pub fn config() -> http.Config {
   }
 }
 
-// A draft can hold twice the game that the limits allow, and still has to open.
-const whole_drafts = http.Options { memory: 512 << 20 }
+// For the routes that send notes. A draft can hold twice the game that the limits allow, and a
+// patch from before there were limits can be as large, and they still have to open.
+const whole_notes = http.Options { memory: 512 << 20 }
 
 // A file's add_routes serves its queries and mutations.
 pub fn add(edit router: backend.Router) {
   account.add_routes(edit router)
-  router.with(whole_drafts, group => drafts.add_routes(edit group))
+  router.with(whole_notes, group => drafts.add_routes(edit group))
   edits.add_routes(edit router)
   entries.add_routes(edit router)
   follows.add_routes(edit router)
-  patches.add_routes(edit router)
+  router.with(whole_notes, group => patches.add_routes(edit group))
   people.add_routes(edit router)
-  router.with(whole_drafts, group => releases.add_routes(edit group))
+  router.with(whole_notes, group => releases.add_routes(edit group))
   reset.add_routes(edit router)
   sample.add_routes(edit router)
   backend.add_sign_out(edit router, database)
