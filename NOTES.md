@@ -27,7 +27,7 @@ Who may see and do what:
 10. Only an admin may both edit and release. That goes by the role that someone has now, so a designer whom an admin makes a producer may release a draft that they edited.
 11. Released notes are public, and need no account.
 12. On a machine that has never built the app, README.md's start command, `stet build` and `stet test` each work the first time.
-13. No release takes the game over its limits, which are 200 weapons and 400 creatures, not counting retired ones. Within them every draft, preview, patch and catch-up opens. Where the live game is already over a limit, its live count is the limit for that kind.
+13. No release takes the game over its limits, which are 200 weapons and 400 creatures, not counting retired ones. Within them every draft, preview, patch and catch-up opens. Where the live game is already over a limit, its live count is the limit for that kind, so that it can still be patched.
 14. A stray space or invisible character never becomes a new rename.
 
 ## Other rules

@@ -20,12 +20,24 @@ The first build takes a minute or so. Open http://127.0.0.1:8081 and sign in. Un
     stet test --scripts   # runs the tests, and the built server
     slow/first_try.py     # starts, builds and tests a new clone, in a few minutes
 
+## Limits
+A game has at most 200 weapons and 400 creatures, not counting retired ones. If it was larger before there were limits, it can stay at its live count.
+
+A patch's notes are sent whole. The largest are for a patch that retires a full game and adds another, which is 1,200 edits and 320,000 lines of hits. These were measured on the built server, before compression:
+
+| With names and reasons at their longest, in | That patch | Its draft | A draft at twice the limits |
+|-|-|-|-|
+| four-byte characters | 93 MB | 96 MB | |
+| control characters, which JSON writes in six bytes | 120 MB | 124 MB | 183 MB |
+
+The server sends such a patch in under a second, and Chromium shows it in about four. A request for notes may use 512 MiB. That's also enough for a first patch of 700 weapons and 1,000 creatures with short names, but a game that's over the limits can have notes that are too large to open.
+
 ## What's proved
 **The notes,** for any two versions of the game:
 - The hits to win are the fewest that use up a creature's health, with armor off each one.
 - The notes have every weapon or creature that differs, with its true numbers, and no other. The numbers beside them have everything that's in either version. Nothing is listed twice.
 - They have every matchup whose hits differ, with the true hits and the opponent's name, and never one whose hits are the same.
-- A matchup is under each edit that pushed it the way that it went, and no other, and is marked if both did. The weapon's side and the creature's agree.
+- A matchup is under each edit that pushed it the way that it went, and no other, and the server says if both did. The weapon's side and the creature's agree.
 - A stronger weapon or a softer creature is never blamed for a harder fight, a weaker or a tougher one is never thanked for an easier fight, and a new name is never a cause. An edit's badge is only good or bad news if all of its numbers are.
 
 Notes aren't saved, so the hits, causes and names are proved against share/rulebook.stet, which calls none of the code that writes them. A change to that code which would rewrite a released patch then fails the proof. The order of the notes is only tested.
@@ -35,17 +47,18 @@ Notes aren't saved, so the hits, causes and names are proved against share/ruleb
 - A draft is compared with what's live, and a preview with what was live when it was taken.
 - An entry's history has just the patches that edited it or changed its matchups, newest first, each compared with the one before.
 - After a release, players get the very numbers, notes and words of the preview that the producer's screen named.
-- A producer can preview any draft. They can release that preview unless the draft has been edited, another patch is out, it changes nothing or it repeats a name. Finding a repeated name is only tested.
+- A producer can preview any draft. They can release that preview unless the draft has been edited, another patch is out, it changes nothing, it's over a limit or it repeats a name. Finding a repeated name is only tested.
 
 **Drafts:**
-- If a save goes through, the draft has the name and numbers that the designer sent, with the reason if they make an edit. A change only goes through from a form that had the live numbers, and an undo puts back what's live. That a valid save isn't refused, and that a new entry gets an unused id, are only tested.
+- If a save goes through, the draft has the name and numbers that the designer sent, with the reason if they make an edit. But a name that looks like the entry's live one leaves that as it is, and a retirement uses neither. Which names look alike is only tested. A change only goes through from a form that had the live numbers, and an undo puts back what's live. That a valid save isn't refused, and that a new entry gets an unused id, are only tested.
 - Adding, changing or undoing an entry leaves the draft's words and its other edits alone, and a new title or summary leaves its edits alone. None of those, nor a discard or a release, changes another draft. A draft is only discarded at the revision that the designer's screen sent.
-- Its edits are all applied, and nothing else is changed. An edit keeps whatever the designer left alone as it's live, even if another patch has changed that entry meanwhile. That goes for an entry that keeps its kind, and refusing a change of kind is only tested.
+- Its edits are all applied, and nothing else is changed. An edit keeps whatever the designer left alone as it's live, even if another patch has changed that entry meanwhile. It also keeps a name that another patch has given the entry, if its own looks like that. That goes for an entry that keeps its kind, and refusing a change of kind is only tested.
 - Whatever drafts and previews there are, a player or a visitor gets the same answers and refusals. Working on a draft, discarding it or being refused its release changes no other table. This covers the exports that src/privacy.stet lists, which today are all but the ones that sign people in and manage accounts.
 - Any query, even a new one, can look inside a draft or a preview only through one function, which refuses a player. That alone wouldn't stop it from counting them.
 
 **Every mutation,** including any that's added later:
 - A patch is released only from that producer's own preview, of the draft as it still is, with no other patch out in between. Each edit raises the draft's revision, so one that was undone counts too.
+- No release leaves the game with over 200 weapons or over 400 creatures, unless the patch before had at least as many.
 - A released patch is never changed or removed, and patches are numbered from 1 with no gaps.
 - Only a designer or an admin can change a draft, apart from closing it by a release. Only a producer or an admin can take a preview or add a patch.
 - Only its owner can add or remove a follow, whatever their role.
@@ -60,7 +73,10 @@ The proofs are about calls that return. They stop at the values that an export t
 - What the page draws from those values, including its totals and words, and what its forms send. Page tests read back its figures, lists and marks against answers that were worked out by hand.
 - The rest of what the queries return, such as the lists of patches and drafts, an entry's matchups today, and the titles and reasons in its history.
 - The warning that another patch has changed an entry, on generated runs of edits and patches.
-- Which names count as the same, on generated ways of typing one. Letters of different alphabets that look alike count as different.
+- Which names count as the same, which are a rename and which can't be read, on generated ways of typing one. Letters of different alphabets that look alike count as different.
+- That an add is refused at a limit, and what a draft says about being over one.
+- What Escape and Retire do with a form's typing. test/real_browser.sh also presses Escape in Chromium, if there is one.
+- That the largest notes open. test/largest_game.py fetches them from the built server, and page tests check that a screen folds its lists past 10,000 lines. Opening them in Chromium was tried by hand.
 - That released patches read as they did if the rulebook is changed along with the code. share/notes.tests pins the notes of 9,216 small duels, and one patch's order.
 - That a player can't tell that a draft exists by any other route, or what another player follows. The scenes have a draft that's previewed, discarded or refused its release, and then another patch. Timing isn't compared.
 - That anyone can read released notes, and that only an admin manages people.
@@ -68,11 +84,11 @@ The proofs are about calls that return. They stop at the values that an export t
 - Screens that are out of date, lost replies, crashes and restarts.
 - That it works on a machine that has never built it. test/empty_cache.sh checks the code with no build cache. slow/first_try.py also starts, builds and tests it that way, and is run by hand.
 
-test/large_game.py checks the notes of 100 weapons against 200 creatures on the built server. A patch's notes are sent whole, which for the first patch of such a game is 5 MB before compression.
+test/large_game.py checks the notes of 100 weapons against 200 creatures on the built server.
 
 ## Reading the code
 - share/ has the game's arithmetic, which the server and the page both use. Start at combat.stet and notes.stet. rulebook.stet is only for their proofs.
-- src/ is the server. state.stet has what's saved, rules.stet how it may change, and access.stet the way to a draft. Each feature has a file, with its tests beside it. privacy.stet and as_previewed.stet are only proofs.
+- src/ is the server. state.stet has what's saved, rules.stet how it may change, limits.stet how large a game can be, and access.stet the way to a draft. Each feature has a file, with its tests beside it. privacy.stet and as_previewed.stet are only proofs.
 - site/src/ is the page, which starts in app.stet.
 
 The page uses Stet's look, data tables, dialogs, tabs, menus, toasts, tooltips and icons. It leaves out three parts that might fit:
@@ -87,5 +103,6 @@ For a hosting service, run `stet release --verify --target x86_64-linux-gnu` and
 - HOST=0.0.0.0 serves other machines, and PORT is 8080 by default. HOSTS lists the names that people call it by, separated by commas, such as notes.example.com or a router's nas.lan or nas.fritz.box. The server refuses any other, apart from an address or a local name such as localhost.
 - STET_BEHIND_PROXY=https says that a proxy in front of it handles TLS. With no proxy, as on a local network, set it to `none`. Passwords and cookies then travel unencrypted.
 - DATA is the folder that it saves in, which has to be on a disk that lasts. After the first start, set DATA_THERE=1, so that it won't start empty if that disk is missing. Back it up with `out/backup --from FOLDER --to NEW_FOLDER`, and never with cp.
+- For a game that's near the limits, give the server at least 1 GB of memory. STET_MEMORY=1G tells it how much it has.
 - ADMIN_EMAIL and ADMIN_PASSWORD add an admin. Use an address that's yours, since its mail can reset the password. If no admin can sign in, a new address adds another.
 - SMTP is the mail relay's HOST:PORT, and SMTP_LOGIN is user:password@HOST if it needs a login. MAIL_FROM is the sender's address, and SITE_URL is where a mail's links lead.
