@@ -3,8 +3,8 @@ import contextlib, json, os, subprocess, tempfile, time, urllib.request, uuid
 
 
 class Client:
-    def __init__(self):
-        self.url = os.environ["URL"]
+    def __init__(self, port):
+        self.url = f"http://127.0.0.1:{port}"
         self.opener = urllib.request.build_opener(
             urllib.request.ProxyHandler({}), urllib.request.HTTPCookieProcessor())
 
@@ -43,13 +43,14 @@ class Client:
 
 
 @contextlib.contextmanager
-def admin_and_visitor():
+def admin_and_visitor(port_offset=0):
+    port = int(os.environ["PORT"]) + port_offset
     with tempfile.TemporaryDirectory() as folder:
-        settings = {"DATA": f"{folder}/data",
+        settings = {"PORT": str(port), "DATA": f"{folder}/data",
                     "ADMIN_EMAIL": "admin@example.com", "ADMIN_PASSWORD": "a-long-password"}
         server = subprocess.Popen([os.environ["PROGRAM"]], env=os.environ | settings)
         try:
-            admin, visitor = Client(), Client()
+            admin, visitor = Client(port), Client(port)
             admin.wait_until_up()
             admin.call("account/sign_in", email="admin@example.com", password="a-long-password")
             yield admin, visitor

@@ -1,7 +1,7 @@
 #!/usr/bin/env python3
 """Opens the largest notes that the limits allow, on the built server. Those are for a patch that
 retires a full game and adds another, since each fight is then under both of its sides."""
-import gc
+import concurrent.futures, gc
 from built_server import admin_and_visitor
 
 WEAPONS, CREATURES = 200, 400
@@ -61,7 +61,7 @@ def replace_a_full_game(admin, visitor, filler):
 
 # No draft gets further over the limits than this. It adds as much as it may, takes back every
 # retirement, and then changes every old fight from both sides.
-def overfill_a_draft(admin, filler):
+def overfill_a_draft(admin, _visitor, filler):
     release_full_game(admin, filler)
     draft_id = draft_replacement(admin, filler)
     for shown in admin.call("drafts/one", id=draft_id)["entries"]:
@@ -78,10 +78,17 @@ def overfill_a_draft(admin, filler):
     admin.call("drafts/discard", seen=draft["version"])
 
 
-gc.disable()  # Searching these replies for cycles would take longer than all the rest.
-for filler in [FOUR_BYTES, SIX_BYTES]:
-    with admin_and_visitor() as (admin, visitor):
-        replace_a_full_game(admin, visitor, filler)
+TRIALS = [(replace_a_full_game, FOUR_BYTES), (replace_a_full_game, SIX_BYTES),
+          (overfill_a_draft, SIX_BYTES)]
 
-with admin_and_visitor() as (admin, _):
-    overfill_a_draft(admin, SIX_BYTES)
+
+def run_trial(n):
+    gc.disable()  # Searching these replies for cycles would take longer than all the rest.
+    trial, filler = TRIALS[n]
+    with admin_and_visitor(port_offset=n) as (admin, visitor):
+        trial(admin, visitor, filler)
+
+
+if __name__ == "__main__":
+    with concurrent.futures.ProcessPoolExecutor(len(TRIALS)) as pool:
+        list(pool.map(run_trial, range(len(TRIALS))))
