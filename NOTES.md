@@ -1,8 +1,7 @@
 # Notes
 
 ## Open questions
-- A live name that has U+202E in it can't be mended by just taking that out, since the entry then keeps its live name. It takes another change too, such as of case. Should taking out one of those characters count as a rename?
-- Three things can still read as “Sword → Sword”: a stray rename that a draft held before rule 14, until its form is saved again; a catch-up across a rename and a rename back that has a stray space; and an accent that's typed as two characters in place of one. The first two are kept so that what's saved reads as it did. Should any of them be dropped?
+None.
 
 ## Rules that always hold
 Who may see and do what:
@@ -19,7 +18,7 @@ Who may see and do what:
 2. Every number that a patch changes is in its notes.
 3. Every matchup whose hits change is in the notes, under an edit that caused it, even if the other side wasn't edited. When both sides were edited, it's under each edit that pushed it the way that it went, alone or on top of the other. If both did, it says so. But a matchup whose sides are both added, or both retired, is under each of them with no mark. It counts once in the totals.
 4. A matchup whose hits don't change is never in the notes.
-5. Players never see a draft.
+5. Players never see a draft, as a sheet or otherwise.
 6. A release is refused if the draft has been edited since that producer's preview, even if the edit was undone.
 7. What's released is what the producer previewed, so a release is also refused if another patch has come out since.
 8. Numbers and notes come out together, and a released patch is never changed or removed. That includes what its notes say, whatever later versions of the app do.
@@ -28,7 +27,9 @@ Who may see and do what:
 11. Released notes are public, and need no account.
 12. On a machine that has never built the app, README.md's start command, `stet build` and `stet test` each work the first time.
 13. No release takes the game over its limits, which are 200 weapons and 400 creatures, not counting retired ones. Within them every draft, preview, patch and catch-up opens. Where the live game is already over a limit, its live count is the limit for that kind, so that it can still be patched.
-14. A stray space or invisible character never becomes a new rename.
+14. A stray space, an invisible character or an accent that's typed as two characters in place of one never becomes a new rename.
+15. An import makes exactly the changes that its review showed, all of them or none.
+16. A sheet that's downloaded and imported untouched changes nothing, whatever has happened in between.
 
 ## Other rules
 - A weapon whose damage is no more than a creature's armor can't win. There's no least damage for a hit.
@@ -38,7 +39,9 @@ Who may see and do what:
 - With Retire ticked, the name and numbers in the form don't matter, and the retirement is saved with its reason.
 - A weapon can't become a creature, and no two weapons, or two creatures, are released with the same name. Case, extra spaces and invisible characters don't make a name different.
 - A new or changed name is refused at its field if it has nothing but spaces and invisible characters, or has any of U+202A to U+202E or U+2066 to U+2069. That comes before the next rule. Names that are already saved stay, and their entries can still be edited or retired.
-- If a typed name differs from the entry's live name only by extra spaces, the kind of space or invisible characters, the entry keeps its live name, and the rest of the form is saved as if that had been typed. So it does if another patch has since given it a name that differs from the draft's only in those ways. A change of case is a rename.
+- If a typed name differs from the entry's live name only by extra spaces, the kind of space, invisible characters or how an accent is typed, the entry keeps its live name, and the rest of the form is saved as if that had been typed. So it does if another patch has since given it a name that differs from the draft's only in those ways. A change of case is a rename.
+- So taking U+202E out of a live name isn't a rename. Mending it takes another change too, such as of case.
+- Two things can still read as “Sword → Sword”, so that what's saved reads as it did: a stray rename that a draft held before rule 14, until its form is saved again, and a catch-up across a rename and a rename back that has a stray space.
 - Several drafts can be open, and any designer can edit or discard any of them.
 - A draft holds only the numbers that it changes. The rest follow whatever is released meanwhile, and an edit to something that has since been retired is dropped.
 - A draft and its preview warn when another patch has changed an entry since it was edited or retired there, even if a later patch changed it back. Saving that edit again clears the warning. An edit that no longer changes anything gets none.
@@ -54,3 +57,24 @@ Who may see and do what:
 - A player can follow whatever is in the game now. “For you” shows a patch's effects on those, whoever was edited.
 - A screen that would start with over 10,000 changed matchups folds every list of more than four, as a new or retired entry's always is.
 - An older patch links to the sum of all those since. That compares the two ends, so a change that was later reversed isn't in it.
+
+### Downloading a sheet
+- Anyone can download a released patch's numbers as CSV, and whoever may see a draft can download its sheet. The columns are kind, name, damage, health, armor, retire, reason and ref. Weapons come first, then creatures, each by name as in the notes.
+- A draft's sheet has its retirements and reasons, and a patch's has neither.
+- Excel shows its accents, and runs no cell as a formula. A cell that it would run or convert gets a ' before it, which an import takes off.
+- A ref ties a row to its entry as downloaded. It never expires, and works in any draft.
+
+### Importing a sheet
+- Whoever may edit a draft can choose a UTF-8 file or paste cells, separated by commas, semicolons or tabs. A sheet has up to 5,000,000 bytes, and 5,000 rows besides its header and blank rows.
+- The header comes first, in any order and case, and needs only kind and name. Unknown columns are ignored, and so is a row with nothing in the known ones. Spaces around a cell don't count, and nor does the case of a kind, a yes or a no.
+- In a row with a ref, only the cells changed since the download apply, and a changed name is a rename. A name that only looks like the downloaded one isn't changed, and nor is a reason whose line breaks are written another way. If the entry is neither live nor in this draft, the row is skipped if it's untouched, and otherwise is a problem.
+- A row without a ref goes to the entry that has that kind and name in the draft before the import, or failing that to one that the draft retires. It never renames it, and it's a problem if two entries fit. With no match it's an add, and needs all its numbers.
+- An empty cell, a missing column or a missing row leaves that part alone. Retire “no” takes back a retirement.
+- A row that changes something follows the rules of that entry's form. So the name and numbers of an entry that ends up retired don't apply, and a reason goes when its edit does. A row that changes nothing clears no warning.
+- Repeated names and the limits are judged on the result as a whole. A repeated name is a problem for each row that changes an entry with that name. Only an import that adds a kind is refused for that kind's limit, and taking back a retirement isn't an add.
+- Besides what a form refuses, these are problems: text that can't be read as a sheet, a known column that's there twice, a row with more cells than the header, a damaged ref, a number that isn't plain digits or is in the other kind's column (even in a retirement), and two rows for one entry. With any problem, nothing can be imported.
+- Nothing is saved until a review is confirmed. It shows how many entries are added, changed and retired, each change from the draft's value to the new one, the ignored columns, and the first 100 problems with how many more.
+- The review warns of each change to a cell whose value in the draft is no longer the downloaded one, and confirming takes the sheet's. It lists each untouched cell that differs from the draft as kept.
+- If the draft is edited or a patch comes out after a review, confirming is refused, and the same sheet is reviewed again.
+- An import is one edit of the draft. One that changes nothing says so, and is no edit.
+- Escape asks before dropping a sheet, and Cancel doesn't.
