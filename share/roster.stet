@@ -59,7 +59,8 @@ pub fn has_namesake(roster: Roster, id: Str) -> Bool {
 
 fn as_read(name: Str) -> Text { unicode.name_key(tidied(name)) }
 
-// Whether two names differ only by extra spaces, the kind of space or invisible characters.
+// Whether two names differ only by extra spaces, the kind of space, invisible characters or how an
+// accent is typed.
 pub fn look_alike(one: Str, other: Str) -> Bool { as_drawn(one) == as_drawn(other) }
 
 // Says why players couldn't read a name, or returns none if they could. This isn't in Name's
@@ -79,7 +80,7 @@ pub fn name_problem(name: Str) -> Text? {
 // draw nothing. `as_read` counts them, so that two names which are already saved don't come to
 // clash.
 fn as_drawn(name: Str) -> Text {
-  tidied(name.replace("\u{2800}", " ").replace("\u{fffc}", ""))
+  unicode.nfc(tidied(name.replace("\u{2800}", " ").replace("\u{fffc}", "")))
 }
 
 // A page leaves out invisible characters, and draws any run of spaces as one.

@@ -66,3 +66,16 @@ test "two names clash just if a player would read them alike, however they were 
     expect has_namesake(roster, "first") == read_alike(one, second)
   }
 }
+
+test "two names look alike just if they read alike and have the same capitals" (
+  one: Reading,
+  other: Reading,
+  habits: [[Habit; 2]; 2],
+  ending: Gap?,
+) {
+  same_capitals = [0, 1].all(i => habits[0][i].is_capital == habits[1][i].is_capital)
+  for second in [one, other] {
+    expect look_alike(typed(one, habits[0], none), typed(second, habits[1], ending))
+      == (read_alike(one, second) and same_capitals)
+  }
+}

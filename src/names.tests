@@ -51,6 +51,21 @@ test "a change of case, or a space that's taken out, is a rename" with test_tabs
   })
 }
 
+test "an accent that's typed another way is no edit, but one that's left out is a rename" {
+  (whole, apart) = ("Épée", "E\u{301}pe\u{301}e")
+  (launched, typed) = each((whole, apart), (apart, whole))
+  play(() => {
+    publish("Launch", [weapon(launched, 12)])
+    admin = signed_in("admin")
+    id = drafted(admin, "Spring", [])
+    version = version_of(admin, id)
+    rename(admin, id, typed, 12)
+    expect version_of(admin, id) == version
+    rename(admin, id, "Epée", 12)
+    expect entries(admin, id)[0].plan.entry.name == "Epée"
+  })
+}
+
 // What a player reads, apart from how it's typed.
 table Reading | first: Str | second: Str | has_gap: Bool {
   plain       | "War"      | "Axe"       | true
