@@ -79,7 +79,7 @@ pub fn name_problem(name: Str) -> Text? {
 // Unicode doesn't list the Braille blank or the stand-in for a pasted object as invisible, but they
 // draw nothing. `as_read` counts them, so that two names which are already saved don't come to
 // clash.
-fn as_drawn(name: Str) -> Text {
+pub fn as_drawn(name: Str) -> Text {
   unicode.nfc(tidied(name.replace("\u{2800}", " ").replace("\u{fffc}", "")))
 }
 

@@ -144,7 +144,7 @@ fn set_up_users(name: Str) -> Customer {
       (designer, "/_calls/people/* /_calls/releases/*"),
       (
         producer,
-        "/_calls/people/* /_calls/drafts/* /_calls/edits/* /_calls/sample/* except /_calls/drafts/list /_calls/drafts/one",
+        "/_calls/people/* /_calls/drafts/* /_calls/edits/* /_calls/sample/* except /_calls/drafts/list /_calls/drafts/one /_calls/drafts/sheet",
       ),
     ],
     leavers: [(leaver, admin.new_call(Server.people.set_disabled(leaver_id, true)))],

@@ -9,6 +9,7 @@ import ./limits
 import ./overtaking
 import ./patch_draft { Heading, PatchDraft, Title }
 import ./patch_notes { PatchNotes }
+import ./sheet_writer
 import ./state { State }
 
 // One state of a draft. A decision about the draft passes this back, to say what it was about.
@@ -73,6 +74,11 @@ export query one(user: User, db: State, id: Text) -> OpenDraft {
     over_limits: limits.warning(current, contents.roster),
     patch,
   }
+}
+
+// The draft's numbers, retirements and reasons, as CSV.
+export query sheet(user: User, db: State, id: Text) -> Text {
+  sheet_writer.of_draft(access.draft(db, user, id), db.live_roster())
 }
 
 // Returns the new draft's id.

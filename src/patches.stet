@@ -2,6 +2,7 @@
 import calls
 import ./patch_draft { Contents, Heading }
 import ./patch_notes { PatchNotes }
+import ./sheet_writer
 import ./state { State }
 
 pub data ListedPatch { key number: Int, title: Text, released_at: Moment }
@@ -51,6 +52,12 @@ export query since(db: State, number: Int) -> PatchNotes by anyone {
     heading,
     roster: db.live_roster(),
   })
+}
+
+// The game's numbers as that patch left them, as CSV.
+export query sheet(db: State, number: Int) -> Text by anyone {
+  if not db.patches.has(number) { fail calls.not_found("There's no patch {number}.") }
+  sheet_writer.of_patch(db.roster_at(number))
 }
 
 fn released(db: State, number: Int) -> ReleasedPatch? {

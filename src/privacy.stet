@@ -62,10 +62,11 @@ pub fn public_queries_ignore_drafts(
   one = reads_alike(db, other, it => patches.one(it, given.number))
   latest = reads_alike(db, other, it => patches.latest(it))
   since = reads_alike(db, other, it => patches.since(it, given.number))
+  sheet = reads_alike(db, other, it => patches.sheet(it, given.number))
   profile = reads_alike(db, other, it => entries.profile(it, given.id))
   followed = reads_alike(db, other, it => follows.mine(user, it))
   me = reads_alike(db, other, it => account.me(user, it))
-  proof_only(list and one and latest and since and profile and followed and me)
+  proof_only(list and one and latest and since and sheet and profile and followed and me)
 }
 
 pub fn players_queries_ignore_drafts(
@@ -80,8 +81,9 @@ pub fn players_queries_ignore_drafts(
   name = reads_alike(db, other, it => account.my_name(user, it))
   list = reads_alike(db, other, it => drafts.list(user, it))
   one = reads_alike(db, other, it => drafts.one(user, it, given.id))
+  sheet = reads_alike(db, other, it => drafts.sheet(user, it, given.id))
   preview = reads_alike(db, other, it => releases.my_preview(user, it, given.id))
-  proof_only(name and list and one and preview)
+  proof_only(name and list and one and sheet and preview)
 }
 
 pub fn players_mutations_ignore_drafts(

@@ -9,6 +9,7 @@ import ../../share/roster { Kind }
 import ../../src/account
 import ../../src/drafts { OpenDraft, Version }
 import ../../src/patch_draft { Heading }
+import ./download_button { DownloadButton, save_sheet }
 import ./draft_numbers { DraftNumbers }
 import ./form_dialog { FormDialog }
 import ./layout { Field, Layout }
@@ -33,6 +34,12 @@ view DraftScreen(id: Text) at "/drafts/{id}" in Layout {
         </small>
       </PatchHeading>
       <div class="row end">
+        <DownloadButton
+          on.click={
+            text = await Server.drafts.sheet(id)
+            save_sheet("draft-{@patch.heading.title}", text)
+          }
+        />
         if @may_edit { <DesignerButtons draft={@draft}/> }
         if @allowed.has(:release) { <PreviewButton draft_id={id} label="Preview for release"/> }
       </div>

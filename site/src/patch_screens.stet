@@ -2,6 +2,7 @@
 import icons { Icon }
 import ../../src/account
 import ../../src/patches { ListedPatch, ReleasedPatch }
+import ./download_button { DownloadButton, save_sheet }
 import ./layout { Layout }
 import ./patch_view { Part, PatchHeading, PatchParts, Totals }
 import ./wording { day_of }
@@ -66,6 +67,15 @@ view PatchPage(released: ReleasedPatch, history: [ListedPatch], edit part: Part)
           patch={@patch}
           eyebrow="Patch {@patch.number} · {day_of(released.released_at)}"
         />
+        <div class="row">
+          <DownloadButton
+            class="small"
+            on.click={
+              number = @patch.number
+              save_sheet("patch-{number}", await Server.patches.sheet(number))
+            }
+          />
+        </div>
         if history.first()?.number != @patch.number {
           <p class="alert">
             <span>

@@ -1,0 +1,74 @@
+// An entry's cells in a sheet, and the ref that remembers what they were when it was downloaded.
+import codec
+import sha256
+import ../share/roster
+import ../share/sheet { Column }
+import ./edits { Plan }
+
+// Every column but the ref, in order.
+pub const parts: List<Column> = [:kind, :name, :damage, :health, :armor, :retire, :reason]
+
+pub fn cell(plan: Plan, column: Column) -> Text {
+  match column {
+    :kind => plan.entry.kind().name
+    :name => plan.entry.name
+    :retire => if plan.is_retired { "yes" } else { "no" }
+    :reason => plan.reason
+    else => if column.stat() is some(stat) and plan.entry.number(stat) is some(number) {
+      "{number}"
+    } else {
+      ""
+    }
+  }
+}
+
+// Two cells of a column say the same just if they have the same mark. It's short, and leaves out
+// what a spreadsheet or a paste may change by itself.
+pub fn mark(column: Column, text: Str) -> Text {
+  match column {
+    // A character that reorders a name is invisible, but has to be noticed so that it's refused.
+    :name => digest("{roster.name_problem(text) is none} {roster.as_drawn(text)}", 6)
+    :reason => if text.is_blank() { "" } else { digest(as_typed(text), 6) }
+    :kind | :retire | :ref => text.trim().lower_ascii()
+    :damage | :health | :armor => if text.trim().parse_digits(10) is some(number) {
+      "{number}"
+    } else {
+      text.trim()
+    }
+  }
+}
+
+// A cell's text with no spaces around it, and with line breaks as a form sends them.
+pub fn as_typed(text: Str) -> Text { text.trim().replace("\r\n", "\n").replace("\r", "\n") }
+
+// Hex digits for that many bytes of a hash.
+pub fn digest(text: Str, bytes: u8) -> Text { codec.hex(sha256.sha256(text)[..bytes]) }
+
+// A ref holds all that an import needs, so a download saves nothing, and a sheet never expires.
+// `marks` has one for each of `parts`.
+pub data Ref { id: Text, marks: List<Text> }
+
+pub fn Ref.new(id: Str, plan: Plan) -> Ref {
+  Ref { id, marks: parts.map(column => mark(column, cell(plan, column))) }
+}
+
+// Whether that's what the column said at the download.
+pub fn Ref.had(self, column: Column, text: Str) -> Bool {
+  @marks.get(Int(column)) == mark(column, text)
+}
+
+// It starts with a word, so that no spreadsheet takes it for a number. The last part shows damage,
+// and isn't a signature: whoever may import can make any edit anyway.
+pub fn Ref.text(self) -> Text {
+  body = "{@marks.join("_")}_{@id}"
+  "{body}_{digest(body, 4)}"
+}
+
+// Returns none if it's damaged.
+pub fn Ref.read(text: Str) -> Ref? {
+  (body, check) = text.trim().cut_last('_')
+  if check != digest(body, 4) { return none }
+  pieces = body.split('_').list().map(piece => Text(piece))
+  if pieces.size != parts.size + 1 { return none }
+  Ref { id: pieces[parts.size], marks: pieces[..parts.size] }
+}
