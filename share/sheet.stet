@@ -19,3 +19,9 @@ pub table Column.stat(self) -> Stat? {
   :armor  => :armor
   else    => none
 }
+
+pub const most_bytes = 5_000_000
+pub const too_large = "A sheet can be at most 5 MB."
+
+// Something that stops an import. Rows are numbered as a spreadsheet does it.
+pub data Problem { row: Int? = none, column: Column? = none, message: Text }

@@ -1,0 +1,146 @@
+// Splits a sheet's text into rows, and finds the columns that the app knows.
+import csv
+import ../share/sheet { Column, Problem }
+import ./sheet_cells { Ref }
+
+// Not counting the header or blank rows.
+const most_rows = 5_000
+
+// `cells` has every known column that the header has, even if this row's is empty.
+pub data Row { number: Int, cells: Map<Column, Text>, ref: Ref? = none }
+
+// Returns none if the cell is empty or its column is missing.
+pub fn Row.filled(self, column: Column) -> Text? {
+  text = try @cells.get(column)
+  if text.is_blank() { none } else { text }
+}
+
+// `ignored` names the unknown columns. A row that has one of the `problems` isn't in `rows`.
+pub data Sheet { rows: List<Row> = [], ignored: List<Text> = [], problems: List<Problem> = [] }
+
+pub fn read(text: Str) -> Sheet {
+  if text.size > sheet.most_bytes {
+    return Sheet { problems: [Problem { message: sheet.too_large }] }
+  }
+
+  unmarked = text.strip_prefix("\u{feff}") else text
+  read_with(unmarked, separator_of(unmarked)) catch problem { Sheet { problems: [problem] } }
+}
+
+// ## The text
+
+// Excel leaves a cell's own quotes as they are when it's copied.
+fn repaired(text: Str, separator: csv.Separator) -> Text {
+  quotes: csv.QuoteMode = if separator == '\t' { :allow_stray } else { :allow_bare }
+  csv.repair(text, separator, csv.Leniency { quotes })
+}
+
+// Moves to the next row that isn't blank. `number` is kept here, since a reader's failure only
+// gives a line, and a row can have several.
+fn next_row(edit reader: csv.Reader, edit number: Int) -> Bool {
+  loop {
+    number += 1
+    has_row = reader.next() catch e {
+      fail Problem { row: number, message: "This can't be read as a sheet: {e.kind.message()}." }
+    }
+
+    if not has_row or reader.row.any(cell => not cell.is_blank()) { return has_row }
+  }
+}
+
+// The one that gives the header the most known columns.
+fn separator_of(text: Str) -> csv.Separator {
+  separators: [csv.Separator; 3] = [',', ';', '\t']
+  separators.max_by(separator => {
+    strict = repaired(text, separator)
+    var reader = csv.reader_with_blank_lines(strict, separator), number = 0
+    has_header = next_row(edit reader, edit number) catch _ { false }
+    if has_header {
+      reader.row.count(heading => column_named(heading) is not none)
+    } else {
+      0
+    }
+  }) else panic("there are three")
+}
+
+// ## The columns
+
+fn column_named(heading: Str) -> Column? { Column.from_name(heading.trim().lower_ascii()) }
+
+// `places` has the position of each known column, and `unnamed` of each that has no heading.
+data Header { width: Int, places: Map<Column, Int> = Map(), unnamed: Set<Int> = Set() }
+
+fn read_header(headings: [Text], row: Int, edit found: Sheet) -> Header {
+  var header = Header { width: headings.size }, repeated = Set<Column>()
+  for place, heading in headings {
+    match column_named(heading) {
+      some(column) if header.places.has(column) => _ = repeated.add(column)
+      some(column) => header.places[column] = place
+      none if heading.is_blank() => _ = header.unnamed.add(place)
+      none => found.ignored.push(heading.trim())
+    }
+  }
+
+  for column in Column.all {
+    if repeated.has(column) {
+      found.problems.push(Problem { row, column, message: "The header has this column twice." })
+    } else if column is :kind | :name and not header.places.has(column) {
+      found.problems.push(Problem { row, column, message: "The header needs this column." })
+    }
+  }
+
+  header
+}
+
+// ## The rows
+
+fn read_with(text: Str, separator: csv.Separator) -> Sheet {
+  strict = repaired(text, separator)
+  var reader = csv.reader_with_blank_lines(strict, separator), number = 0
+  if not next_row(edit reader, edit number) { fail Problem { message: "This sheet is empty." } }
+
+  var found = Sheet {}
+  var header = read_header(reader.row, number, edit found)
+  if not found.problems.is_empty() { return found }
+
+  while next_row(edit reader, edit number) {
+    // A column with no heading is only worth a mention once it has something in it.
+    for place, cell in reader.row {
+      if not cell.is_blank() and header.unnamed.swap_remove(place) {
+        found.ignored.push("column {place + 1}")
+      }
+    }
+
+    add_row(reader.row, number, header, edit found)
+    if found.rows.size + found.problems.size > most_rows {
+      fail Problem { message: "A sheet can have at most {most_rows.with_commas()} rows." }
+    }
+  }
+
+  found
+}
+
+fn add_row(cells: [Text], number: Int, header: Header, edit found: Sheet) {
+  // The likeliest cause is a separator in a cell, which has moved the rest to the wrong columns.
+  if cells.size > header.width and cells[header.width..].any(cell => not cell.is_blank()) {
+    message = "This row has more cells than the header. Put quotes around one that has a separator."
+    found.problems.push(Problem { row: number, message })
+    return
+  }
+
+  var row = Row { number, cells: Map() }
+  for column, place in header.places {
+    row.cells[column] = csv.unescape_formula(cells.get(place) else "")
+  }
+
+  if row.cells.all((_, cell) => cell.is_blank()) { return }
+  if row.filled(:ref) is some(text) {
+    row.ref = Ref.read(text) else {
+      message = "This ref is damaged. Download the sheet again, or empty the ref to go by name."
+      found.problems.push(Problem { row: number, column: :ref, message })
+      return
+    }
+  }
+
+  found.rows.push(row)
+}
