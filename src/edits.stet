@@ -27,7 +27,7 @@ fn existing_entry(draft: PatchDraft, live_roster: Roster, id: Str) -> DraftEntry
   draft_entry(draft, live_roster, id) else fail calls.invalid("That's no longer in this draft.")
 }
 
-fn check_name_is_readable(name: Str, field: Str) {
+pub fn check_name_is_readable(name: Str, field: Str) {
   if roster.name_problem(name) is some(problem) { fail calls.invalid(problem, field: field) }
 }
 
@@ -143,7 +143,7 @@ export mutation change(
 
 // The plan to save for a form that began as `shown`. A retirement has no use for the name and
 // numbers.
-fn as_meant(shown: DraftEntry, typed: Plan) -> Plan {
+pub fn as_meant(shown: DraftEntry, typed: Plan) -> Plan {
   if typed.is_retired { return Plan { ..typed, entry: shown.plan.entry } }
 
   name = typed.entry.name
@@ -159,10 +159,10 @@ fn as_meant(shown: DraftEntry, typed: Plan) -> Plan {
   plan
 }
 
-fn check_plan(shown: DraftEntry, plan: Plan) {
-  if plan.entry.kind() != shown.plan.entry.kind() {
-    fail calls.invalid("A weapon can't become a creature, or a creature a weapon.")
-  }
+pub const kind_is_fixed = "A weapon can't become a creature, or a creature a weapon."
+
+pub fn check_plan(shown: DraftEntry, plan: Plan) {
+  if plan.entry.kind() != shown.plan.entry.kind() { fail calls.invalid(kind_is_fixed) }
 
   if plan.is_retired and shown.current is none {
     fail calls.invalid("That hasn't been released, so undo it instead.")
