@@ -57,7 +57,7 @@ pub fn has_namesake(roster: Roster, id: Str) -> Bool {
   })
 }
 
-fn as_read(name: Str) -> Text { unicode.name_key(tidied(name)) }
+pub fn as_read(name: Str) -> Text { unicode.name_key(tidied(name)) }
 
 // Whether two names differ only by extra spaces, the kind of space, invisible characters or how an
 // accent is typed.

@@ -47,6 +47,12 @@ pub fn draft(db: State, user: User, id: Str) -> PatchDraft {
   fail calls.not_found("That draft has been discarded.")
 }
 
+// For a query that's only for those who may edit.
+pub fn draft_to_edit(db: State, user: User, id: Str) -> PatchDraft {
+  check_rank(user.role, :edit_drafts)
+  draft(db, user, id)
+}
+
 // Returns none if the user hasn't previewed this draft.
 pub fn own_preview(db: State, user: User, draft_id: Str) -> Preview? {
   check_rank(user.role, :release)

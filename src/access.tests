@@ -137,14 +137,14 @@ fn set_up_users(name: Str) -> Customer {
     staff: [copy admin, copy designer, copy producer, copy leaver],
     staff_only: [
       "/_calls/people/*", "/_calls/drafts/*", "/_calls/edits/*", "/_calls/releases/*",
-      "/_calls/sample/*",
+      "/_calls/sample/*", "/_calls/imports/*",
     ],
     refused: [
       (signed_out, "/_calls/account/my_name"),
       (designer, "/_calls/people/* /_calls/releases/*"),
       (
         producer,
-        "/_calls/people/* /_calls/drafts/* /_calls/edits/* /_calls/sample/* except /_calls/drafts/list /_calls/drafts/one /_calls/drafts/sheet",
+        "/_calls/people/* /_calls/drafts/* /_calls/edits/* /_calls/imports/* /_calls/sample/* except /_calls/drafts/list /_calls/drafts/one /_calls/drafts/sheet",
       ),
     ],
     leavers: [(leaver, admin.new_call(Server.people.set_disabled(leaver_id, true)))],

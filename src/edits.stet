@@ -31,10 +31,10 @@ pub fn check_name_is_readable(name: Str, field: Str) {
   if roster.name_problem(name) is some(problem) { fail calls.invalid(problem, field: field) }
 }
 
+pub const name_is_taken = "That name is taken in this draft."
+
 fn check_name_is_free(wanted: Roster, id: Str, field: Str) {
-  if roster.has_namesake(wanted, id) {
-    fail calls.invalid("That name is taken in this draft.", field: field)
-  }
+  if roster.has_namesake(wanted, id) { fail calls.invalid(name_is_taken, field: field) }
 }
 
 // Players see an entry's id, so it leaves out the part of a store's id that tells when it was made.

@@ -7,6 +7,7 @@ import ./drafts
 import ./edits { DraftEntry, Plan }
 import ./entries
 import ./follows
+import ./imports
 import ./patch_draft { Heading, Title }
 import ./patches
 import ./releases
@@ -23,16 +24,18 @@ pub data Arguments {
   number: Int,
   is_followed: Bool,
   title: Title,
+  sheet: Text,
   plan: Plan,
   heading_edit: Edit<Heading>,
   entry_edit: Edit<DraftEntry>,
   version: Seen<drafts.Version>,
   entry: Seen<DraftEntry>,
   stamp: Seen<releases.Stamp>,
+  basis: Seen<imports.Basis>,
 }
 
 // Every mutation of drafts and previews, apart from a release.
-pub type Work = start | start_sample | set_heading | discard | add | change | undo | take_preview
+pub type Work = start | start_sample | set_heading | discard | add | change | undo | import_sheet | take_preview
 
 fn do_work(work: Work, user: User, edit db: State, edit tx: Tx, given: Arguments) {
   match work {
@@ -43,6 +46,7 @@ fn do_work(work: Work, user: User, edit db: State, edit tx: Tx, given: Arguments
     :add => edits.add(user, edit db, edit tx, given.id, given.plan)
     :change => _ = edits.change(user, edit db, edit tx, given.id, given.entry_id, given.entry_edit)
     :undo => edits.undo(user, edit db, edit tx, given.id, given.entry)
+    :import_sheet => imports.confirm(user, edit db, edit tx, given.basis, given.sheet)
     :take_preview => releases.take_preview(user, edit db, edit tx, given.id)
   }
 }
@@ -82,8 +86,9 @@ pub fn players_queries_ignore_drafts(
   list = reads_alike(db, other, it => drafts.list(user, it))
   one = reads_alike(db, other, it => drafts.one(user, it, given.id))
   sheet = reads_alike(db, other, it => drafts.sheet(user, it, given.id))
+  review = reads_alike(db, other, it => imports.review(user, it, given.id, given.sheet))
   preview = reads_alike(db, other, it => releases.my_preview(user, it, given.id))
-  proof_only(name and list and one and sheet and preview)
+  proof_only(name and list and one and sheet and review and preview)
 }
 
 pub fn players_mutations_ignore_drafts(

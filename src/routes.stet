@@ -7,6 +7,7 @@ import ./drafts
 import ./edits
 import ./entries
 import ./follows
+import ./imports
 import ./patches
 import ./people
 import ./releases
@@ -25,6 +26,10 @@ pub fn config() -> http.Config {
 // patch from before there were limits can be as large, and they still have to open.
 const whole_notes = http.Options { memory: 512 << 20 }
 
+// For the routes that take a sheet. JSON can take six bytes for each of its 5 MB, and a cell can
+// take 45 bytes of memory for one of text.
+const whole_sheets = http.Options { max_body: 31_000_000, memory: 512 << 20 }
+
 // A file's add_routes serves its queries and mutations.
 pub fn add(edit router: backend.Router) {
   account.add_routes(edit router)
@@ -32,6 +37,7 @@ pub fn add(edit router: backend.Router) {
   edits.add_routes(edit router)
   entries.add_routes(edit router)
   follows.add_routes(edit router)
+  router.with(whole_sheets, group => imports.add_routes(edit group))
   router.with(whole_notes, group => patches.add_routes(edit group))
   people.add_routes(edit router)
   router.with(whole_notes, group => releases.add_routes(edit group))

@@ -118,14 +118,19 @@ pub fn add(row: Row, kind: Kind, edit problems: List<Problem>) -> Effect? {
 
 // ## One cell
 
-pub fn kind_in(text: Str) -> Kind {
-  Kind.from_name(mark(:kind, text)) else fail calls.invalid("Enter weapon or creature.")
-}
+pub const unknown_kind = "Enter weapon or creature."
+
+pub fn kind_of(row: Row) -> Kind? { kind_in(try row.filled(:kind)) }
+
+fn kind_in(text: Str) -> Kind? { Kind.from_name(mark(:kind, text)) }
 
 // Does what typing `text` in that field of a form would. `current` is the entry as it's live.
 fn enter(edit plan: Plan, column: Column, text: Str, current: Entry?) {
   match column {
-    :kind => if kind_in(text) != plan.entry.kind() { fail calls.invalid(edits.kind_is_fixed) }
+    :kind => {
+      kind = kind_in(text) else fail calls.invalid(unknown_kind)
+      if kind != plan.entry.kind() { fail calls.invalid(edits.kind_is_fixed) }
+    }
     :name => if not plan.is_retired { plan.entry.name = name_in(as_typed(text), current) }
     :damage => enter_number(edit plan, :damage, text.trim())
     :health => enter_number(edit plan, :health, text.trim())

@@ -1,0 +1,227 @@
+// The ticket's cases, through the exports.
+import csv
+import server/scenarios { TestClient, anonymous }
+import ../share/notes { creature, weapon, written_out }
+import ../share/sheet
+import ./account { joined }
+import ./drafts { designer, version_of }
+import ./edits { Plan, entries, entry_named, retire, set_plan }
+import ./main { play }
+import ./patches
+import ./releases { previewed, publish }
+import ./sample { draft_of_sample }
+import ./sheet_cells { cell, parts }
+import ./sheet_reader { place_of }
+
+with scenarios
+
+pub fn reviewed(member: TestClient, id: Str, text: Str) -> Review {
+  member.send(Server.imports.review(id, text))
+}
+
+pub fn confirmed(member: TestClient, shown: Review, text: Str) {
+  member.send(Server.imports.confirm(Seen.of(shown.basis), text))
+}
+
+// Imports a sheet, and returns what its review said.
+pub fn imported(member: TestClient, id: Str, text: Str) -> List<Text> {
+  shown = reviewed(member, id, text)
+  confirmed(member, shown, text)
+  told(shown)
+}
+
+// A line for each cell that's changed or kept, with a ! for a warning.
+pub fn told(shown: Review) -> List<Text> {
+  shown.effects.values().flat_map(effect => parts.filter_map(column => {
+    (was, now) = (effect.before.map(it => cell(it, column)), cell(effect.after, column))
+    start = "{effect.before?.entry.name else effect.after.entry.name} {column.name}"
+    if effect.kept.has(column) { return "{start} {now} kept" }
+    if was == now or (was is none and (column.stat() is none or now.is_empty())) { return none }
+    "{start} {was else ""}>{now}{if effect.clashes.has(column) { "!" } else { "" }}"
+  }))
+}
+
+pub fn places(shown: Review) -> List<Text> { shown.problems.map(place_of) }
+
+pub fn notes_of(member: TestClient, id: Str) -> List<Text> {
+  member.send(Server.drafts.one(id)).patch.notes.map(written_out)
+}
+
+// A sheet as a spreadsheet has it.
+pub data Grid { rows: List<List<Text>> }
+
+pub fn Grid.new(text: Str) -> Grid { Grid { rows: csv.rows(text, ',') } }
+
+pub fn downloaded(member: TestClient, id: Str) -> Grid {
+  Grid(member.send(Server.drafts.sheet(id)))
+}
+
+pub fn Grid.place(self, name: Str) -> Int {
+  @rows.find_where(row => row[1] == name) else panic("there's no {name}")
+}
+
+pub fn Grid.set(edit self, name: Str, column: sheet.Column, text: Str) {
+  place = @place(name)
+  @rows[place][Int(column)] = text
+}
+
+pub fn Grid.text(self) -> Text {
+  var out = csv.Writer.for_programs(',')
+  for row in @rows { out.write_row(row) }
+  out.take_text()
+}
+
+test "only whoever may edit a draft can review a sheet or import one" {
+  play(() => {
+    (dana, pat, id) = draft_of_sample()
+    text = "kind,name,damage\nweapon,Sword,11"
+    shown = reviewed(dana, id, text)
+    for member in [copy pat, joined("ann"), anonymous()] {
+      expect reviewed(member, id, text) fails e and e.kind is :forbidden | :signed_out
+      expect confirmed(member, shown, text) fails e and e.kind is :forbidden | :signed_out
+    }
+
+    expect notes_of(dana, id).is_empty()
+  })
+}
+
+// Each | stands for a separator.
+pub const spring = """
+  Name|Kind|Damage|Health|Armor|Retire|Reason|Owner
+  sword|weapon|11||||"Too safe, too cheap"|combat
+  Imp|creature||10|3|||
+  Dagger|weapon||||yes||
+  """
+
+test "a sheet without refs adds, changes and retires in one edit, and does nothing a second time" {
+  text = spring.replace("|", each(",", ";", "\t"))
+  play(() => {
+    (dana, _, id) = draft_of_sample()
+    (version, shown) = (version_of(dana, id), reviewed(dana, id, text))
+    expect told(shown) == [
+      "Sword damage 12>11", "Sword reason >Too safe, too cheap",
+      "Imp health >10", "Imp armor >3",
+      "Dagger retire no>yes",
+    ]
+    expect shown.ignored == ["Owner"] and version_of(dana, id) == version
+
+    confirmed(dana, shown, text)
+    expect entry_named(dana, id, "Sword").plan
+      == Plan { entry: weapon("Sword", 11), reason: "Too safe, too cheap" }
+    expect notes_of(dana, id)[1..] == [
+      "Sword: Dire Wolf 2>3, Ember Drake 18>20, Stone Golem 12>16, Troll 3>4",
+      "Imp: Battle Axe ->1, Longbow ->2, Sword ->2, Warhammer ->1",
+    ]
+    expect imported(dana, id, text).is_empty()
+    expect version_of(dana, id).revision == version.revision + 1
+  })
+}
+
+test "an old sheet keeps a hotfix and a colleague's work, and warns where it overwrites that" {
+  play(() => {
+    ((dana, _, id), eli) = (draft_of_sample(), designer("eli"))
+    var grid = downloaded(dana, id)
+    publish("Hotfix", [creature("Troll", 30, 3)])
+    set_plan(eli, id, "Longbow", Plan { entry: weapon("Longbow", 10) })
+    set_plan(eli, id, "Sword", Plan { entry: weapon("Sword", 13) })
+    grid.set("Troll", :health, "36")
+    grid.set("Sword", :damage, "11")
+    grid.rows[1..].reverse()
+    expect imported(dana, id, grid.text()) == [
+      "Troll health 30>36",
+      "Troll armor 3 kept",
+      "Sword damage 13>11!",
+      "Longbow damage 10 kept",
+    ]
+    expect ["Troll", "Longbow", "Sword"].map(name => entry_named(dana, id, name).plan.entry)
+      == [creature("Troll", 36, 3), weapon("Longbow", 10), weapon("Sword", 11)]
+    expect notes_of(dana, id)[1].ends_with("Troll 4>5*")
+  })
+}
+
+pub const flawed = """
+  kind,name,damage,health,armor
+  weapon,Sword,11,,
+  weapon,Dagger,6.5,,
+  weapon,Longbow,9,40,
+  creature,Imp,,10,
+  weapon,SWORD,10,,
+  shield,Buckler,,,2
+  """
+
+test "a sheet's problems are shown together, and none of it is imported" {
+  play(() => {
+    (dana, _, id) = draft_of_sample()
+    shown = reviewed(dana, id, flawed)
+    expect places(shown) == ["3 damage", "4 health", "5 armor", "6 -", "7 kind"]
+    expect confirmed(dana, shown, flawed) fails e and e.message.contains("has problems")
+    expect notes_of(dana, id).is_empty()
+  })
+}
+
+test "awkward names go out and come back untouched, and leave a preview up to date" {
+  play(() => {
+    (dana, pat, id) = draft_of_sample()
+    epee = `Épée, "the Thin"`
+    for name in ["=1+1", "007", "'Tis", epee] {
+      reason = if name == "007" { "One line,\n=another" } else { "" }
+      dana.send(Server.edits.add(id, Plan { entry: weapon(name, 5), reason }))
+    }
+
+    retire(dana, id, "Goblin")
+    (releasing, text) = (previewed(pat, id), pat.send(Server.drafts.sheet(id)))
+    expect Grid(text).rows.all(row => not row.any(it => it.starts_with("=")))
+    expect imported(dana, id, text).is_empty()
+    expect imported(dana, id, text.replace(",\n", ",\r\n")).is_empty()
+    expect imported(dana, id, Grid { rows: Grid(text).rows.map(row => row[..7]) }.text()).is_empty()
+    expect imported(dana, id, dana.send(Server.patches.sheet(1))) == ["Goblin retire yes kept"]
+    expect pat.send(releasing) == 2
+
+    next_id = dana.send(Server.drafts.start("Later"))
+    set_plan(dana, next_id, epee, Plan { entry: weapon("E\u{301}pe\u{301}e, \"the Thin\"", 5) })
+    expect version_of(dana, next_id).revision == 1
+  })
+}
+
+test "a review is only good for its own sheet, until the draft is edited or a patch comes out" {
+  happening = each("edit", "title", "patch", "sheet")
+  play(() => {
+    (dana, _, id) = draft_of_sample()
+    var text = "kind,name,damage\nweapon,Sword,11"
+    shown = reviewed(dana, id, text)
+    match happening {
+      "edit" => for damage in [7, 6] {
+        set_plan(dana, id, "Dagger", Plan { entry: weapon("Dagger", damage) })
+      }
+      "title" => drafts.retitle(dana, id, "Thaw")
+      "patch" => publish("Hotfix", [creature("Troll", 30, 3)])
+      else => text.add("0")
+    }
+
+    expect confirmed(dana, shown, text) fails e and e.code == "changed_elsewhere"
+    expect notes_of(dana, id).is_empty()
+  })
+}
+
+test "two rows can swap names, and a copied row is an add once its ref is emptied" {
+  play(() => {
+    (dana, _, id) = draft_of_sample()
+    var grid = downloaded(dana, id)
+    dagger = grid.place("Dagger")
+    grid.set("Sword", :name, "Dagger")
+    expect places(reviewed(dana, id, grid.text())) == ["5 name"]
+    grid.rows[dagger][1] = "Sword"
+    expect imported(dana, id, grid.text())
+      == ["Dagger name Dagger>Sword", "Sword name Sword>Dagger"]
+    expect notes_of(dana, id) == ["Dagger:", "Sword:"]
+
+    grid = downloaded(dana, id)
+    grid.rows.push(copy grid.rows[grid.place("Longbow")])
+    grid.rows[12][1] = "Crossbow"
+    expect reviewed(dana, id, grid.text()).problems
+      == [Problem { row: 13, message: "This is a second row for the entry in row 4." }]
+    grid.set("Crossbow", :ref, "")
+    expect imported(dana, id, grid.text()) == ["Crossbow damage >9"]
+    expect entries(dana, id).size == 12
+  })
+}

@@ -1,0 +1,142 @@
+// What a whole sheet does to a draft. It finds each row's entry, and judges the result.
+import ../share/roster { Kind, Roster }
+import ../share/sheet { Problem }
+import ./edits
+import ./limits
+import ./patch_draft { PatchDraft }
+import ./sheet_cells
+import ./sheet_reader { Row }
+import ./sheet_rows { Effect }
+
+// By the entry's id, in the order of the rows.
+pub type Effects = Map<Text, Effect>
+
+// A new entry's id is made from `seed` and its name, so that a review can give the very draft that
+// its import will save. Nobody should be able to guess `seed`, and no other import should have it.
+pub fn of_rows(
+  rows: [Row],
+  draft: PatchDraft,
+  current: Roster,
+  seed: Str,
+  edit problems: List<Problem>,
+) -> Effects {
+  names = ids_by_name(draft, current)
+  var effects: Effects = Map(), first_rows = Map<Text, Int>()
+  for row in rows {
+    id = id_for(row, names, seed, edit problems) else continue
+    effect = effect_on(id, row, draft, current, edit problems)
+    if first_rows.get(id) is some(first) {
+      message = "This is a second row for the entry in row {first}."
+      problems.push(Problem { row: row.number, message })
+      continue
+    }
+
+    first_rows[id] = row.number
+    if effect is some(it) and (it.is_change() or not it.kept.is_empty()) { effects[id] = it }
+  }
+
+  effects
+}
+
+fn effect_on(
+  id: Str,
+  row: Row,
+  draft: PatchDraft,
+  current: Roster,
+  edit problems: List<Problem>,
+) -> Effect? {
+  if edits.draft_entry(draft, current, id) is some(shown) {
+    return sheet_rows.change(row, shown, edit problems)
+  }
+
+  if row.ref is none { return sheet_rows.add(row, try sheet_rows.kind_of(row), edit problems) }
+  if not sheet_rows.is_untouched(row) {
+    message = "This entry is neither live nor in this draft. To add it, empty the ref."
+    problems.push(Problem { row: row.number, column: :ref, message })
+  }
+
+  none
+}
+
+// `made_on` is the number of the live patch.
+pub fn applied(effects: Effects, draft: PatchDraft, current: Roster, made_on: Int) -> PatchDraft {
+  var edited = copy draft
+  for id, effect in effects {
+    if not effect.is_change() { continue }
+    wanted = if effect.after.is_retired { none } else { some(effect.after.entry) }
+    edited.propose(id, current.get(id), wanted, effect.after.reason, made_on)
+  }
+
+  edited
+}
+
+// ## Finding a row's entry
+
+// A name can have several entries, if another patch has released one that this draft also uses.
+type Names = Map<(Kind, Text), List<Text>>
+
+fn names_in(game: Roster) -> Names {
+  var names: Names = Map()
+  for id, entry in game {
+    names.get_or_insert((entry.kind(), roster.as_read(entry.name)), []).push(id)
+  }
+
+  names
+}
+
+// An entry that the draft retires only has its name if no other does.
+fn ids_by_name(draft: PatchDraft, current: Roster) -> Names {
+  next = draft.contents(current).roster
+  var retired = copy current
+  retired.retain((id, _) => not next.has(id))
+  var names = names_in(retired)
+  for name, ids in names_in(next) { names[name] = ids }
+  names
+}
+
+// Returns none if the row doesn't say which entry it's for.
+fn id_for(row: Row, names: Names, seed: Str, edit problems: List<Problem>) -> Text? {
+  if row.ref is some(ref) { return ref.id }
+
+  (kind, name) = (sheet_rows.kind_of(row), row.filled(:name))
+  if kind is none {
+    problems.push(Problem { row: row.number, column: :kind, message: sheet_rows.unknown_kind })
+  }
+
+  if name is none {
+    problems.push(Problem { row: row.number, column: :name, message: "Enter a name." })
+  }
+
+  wanted = (try kind, roster.as_read(try name))
+  ids = names.get(wanted) else return sheet_cells.digest("{seed} {wanted.0.name} {wanted.1}", 9)
+  if ids is [id] { return id }
+  message = "More than one entry in this draft has this name. Use a downloaded row, with its ref."
+  problems.push(Problem { row: row.number, column: :name, message })
+  none
+}
+
+// ## Judging the result
+
+// `next` is the draft's game once the effects are applied. As in the forms, a repeated name only
+// stops the entries that have it from changing, and a limit only stops an add.
+pub fn problems_with(effects: Effects, current: Roster, next: Roster) -> List<Problem> {
+  var problems = List<Problem>()
+  for kind in Kind.all {
+    if effects.any((_, it) => it.before is none and it.after.entry.kind() == kind) {
+      limits.check_room(kind, current, next) catch e {
+        problems.push(Problem { message: e.message })
+      }
+    }
+  }
+
+  for _, ids in names_in(next) {
+    if ids.size == 1 { continue }
+    for id in ids {
+      if effects.get(id) is some(effect) and effect.is_change() {
+        problems.push(Problem { row: effect.row, column: :name, message: edits.name_is_taken })
+      }
+    }
+  }
+
+  problems
+}
