@@ -35,7 +35,16 @@ pub data Arguments {
 }
 
 // Every mutation of drafts and previews, apart from a release.
-pub type Work = start | start_sample | set_heading | discard | add | change | undo | import_sheet | take_preview
+pub type Work =
+  | start
+  | start_sample
+  | set_heading
+  | discard
+  | add
+  | change
+  | undo
+  | import_sheet
+  | take_preview
 
 fn do_work(work: Work, user: User, edit db: State, edit tx: Tx, given: Arguments) {
   match work {

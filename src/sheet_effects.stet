@@ -49,7 +49,10 @@ fn effect_on(
     return sheet_rows.change(row, shown, edit problems)
   }
 
-  if row.ref is none { return sheet_rows.add(row, try sheet_rows.kind_of(row), edit problems) }
+  if row.ref is none {
+    return sheet_rows.add(row, try sheet_rows.kind_of(row), edit problems)
+  }
+
   if not sheet_rows.is_untouched(row) {
     message = "This entry is neither live nor in this draft. To add it, empty the ref."
     problems.push(Problem { row: row.number, column: :ref, message })

@@ -12,6 +12,7 @@ import ../../src/patch_draft { Heading }
 import ./download_button { DownloadButton, save_sheet }
 import ./draft_numbers { DraftNumbers }
 import ./form_dialog { FormDialog }
+import ./import_dialog { ImportDialog }
 import ./layout { Field, Layout }
 import ./matchup_grid { MatchupGrid }
 import ./patch_view { NoteList, Overtaken, PatchHeading, Totals }
@@ -69,6 +70,7 @@ view DraftScreen(id: Text) at "/drafts/{id}" in Layout {
 view DesignerButtons(draft: OpenDraft) {
   live decision = calls.deciding_on(draft.version)
   var is_retitling = false
+  var is_importing = false
 
   action discard() {
     skip if running
@@ -85,8 +87,12 @@ view DesignerButtons(draft: OpenDraft) {
     router.replace("/drafts")
   }
 
+  <button on.click={@is_importing = true}><Icon name={icons.upload}/>"Import a sheet"</button>
   <button on.click={@is_retitling = true}><Icon name={icons.pencil}/>"Title and summary"</button>
   <button class="ghost" on.click={discard()}><Icon name={icons.trash}/>"Discard draft"</button>
+  if @is_importing {
+    <ImportDialog draft_id={draft.version.id} on.close={@is_importing = false}/>
+  }
   if @is_retitling {
     <HeadingDialog
       id={draft.version.id}

@@ -2,16 +2,24 @@
 import form_state
 import widgets/dialog
 
-// `form_id` is the id of the form that's in `children`.
-pub view FormDialog(label: Str, form_id: Str, on.close, children: view()) {
-  live is_changed = form_state.is_dirty(form_id)
+// `form_id` is the id of the form that's in `children`. `has_other_work` says that closing would
+// lose something that isn't in that form's fields.
+pub view FormDialog(
+  label: Str,
+  form_id: Str,
+  on.close,
+  children: view(),
+  question: Str = "Discard what you typed?",
+  has_other_work: Bool = false,
+) {
+  live is_changed = has_other_work or form_state.is_dirty(form_id)
 
   action escape() {
     skip if running
 
     may_close = not @is_changed
       or await dialog.confirm(
-        "Discard what you typed?",
+        question,
         accept: "Discard",
         decline: "Keep editing",
         is_destructive: true,
