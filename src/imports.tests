@@ -1,5 +1,6 @@
 // The ticket's cases, through the exports.
 import csv
+import tasks
 import server/scenarios { TestClient, anonymous }
 import ../share/notes { creature, weapon, written_out }
 import ../share/sheet
@@ -223,5 +224,115 @@ test "two rows can swap names, and a copied row is an add once its ref is emptie
     grid.set("Crossbow", :ref, "")
     expect imported(dana, id, grid.text()) == ["Crossbow damage >9"]
     expect entries(dana, id).size == 12
+  })
+}
+
+// ## Beyond the ticket's cases
+
+const header = "kind,name,damage,health,armor,retire"
+
+test "a row whose entry has gone is skipped if it's untouched, and is otherwise a problem" {
+  play(() => {
+    (dana, pat, id) = draft_of_sample()
+    other_id = edits.drafted(dana, "Other", [weapon("Pike", 8)])
+    var grid = downloaded(dana, other_id)
+    retire(dana, id, "Dagger")
+    _ = pat.send(previewed(pat, id))
+
+    next_id = dana.send(Server.drafts.start("Later"))
+    expect imported(dana, next_id, grid.text()).is_empty()
+    grid.set("Dagger", :damage, "7")
+    grid.set("Pike", :reason, "Long")
+    expect places(reviewed(dana, next_id, grid.text())) == ["3 ref", "5 ref"]
+  })
+}
+
+test "a row without a ref goes to the draft's name, and to a retired entry only failing that" {
+  play(() => {
+    (dana, _, id) = draft_of_sample()
+    set_plan(dana, id, "Sword", Plan { entry: weapon("Saber", 12) })
+    for name in ["Dagger", "Longbow"] { retire(dana, id, name) }
+    dana.send(Server.edits.add(id, Plan { entry: weapon("dagger", 3) }))
+    rows = "weapon,SABER,1\nweapon,Sword,2\nweapon,Dagger,4\nweapon,Long\u{ad}bow,,,,no"
+    expect imported(dana, id, "{header}\n{rows}\ncreature,Saber,,5,6") == [
+      "Saber damage 12>1", "Sword damage >2", "dagger damage 3>4", "Longbow retire yes>no",
+      "Saber health >5", "Saber armor >6",
+    ]
+
+    expect places(reviewed(dana, id, "{header}\nweapon,Pike,1\nweapon,PIKE ,1\n,,1"))
+      == ["3 -", "4 kind", "4 name"]
+  })
+}
+
+test "a name that another patch has repeated only stops the rows that change its entries" {
+  play(() => {
+    (dana, _, id) = draft_of_sample()
+    dana.send(Server.edits.add(id, Plan { entry: weapon("pike", 8) }))
+    publish("Hotfix", [weapon("Pike", 9)])
+    expect places(reviewed(dana, id, "{header}\nweapon,Pike,7")) == ["2 name"]
+
+    var grid = downloaded(dana, id)
+    grid.set("Sword", :damage, "11")
+    expect imported(dana, id, grid.text()) == ["Sword damage 12>11"]
+    grid.set("pike", :damage, "7")
+    expect reviewed(dana, id, grid.text()).problems.map(it => it.message) == [edits.name_is_taken]
+    grid.set("pike", :name, "Spear")
+    expect imported(dana, id, grid.text()) == ["pike name pike>Spear", "pike damage 8>7"]
+  })
+}
+
+test "only a row that changes something clears the warning about another patch" {
+  play(() => {
+    (dana, _, id) = draft_of_sample()
+    _ = imported(dana, id, "{header}\nweapon,Sword,11\nweapon,Dagger,5")
+    publish("Hotfix", [weapon("Sword", 13), weapon("Dagger", 7)])
+    _ = imported(dana, id, "{header}\nweapon,Sword,11\nweapon,Dagger,4")
+    expect dana.send(Server.drafts.one(id)).overtaken == ["Sword"]
+  })
+}
+
+test "a limit is judged on the result, and only for a kind that the import adds" {
+  set_time_limit(5m)
+  play(() => {
+    (dana, pat) = (designer("dana"), drafts.producer("pat"))
+    launch = dana.send(Server.drafts.start("Launch"))
+    blades = List.filled_by(200, n => "weapon,Blade {n},12")
+    _ = imported(dana, launch, "{header}\n{blades.join("\n")}")
+    _ = pat.send(previewed(pat, launch))
+
+    id = dana.send(Server.drafts.start("Pikes"))
+    expect reviewed(dana, id, "{header}\nweapon,Pike,8").problems
+      == [Problem { message: "This game can have at most 200 weapons, not counting retired ones." }]
+    _ = imported(dana, id, "{header}\nweapon,Pike,8\nweapon,Blade 0,,,,yes")
+    _ = imported(dana, id, "{header}\nweapon,Blade 0,,,,no\nweapon,Pike,9\ncreature,Imp,,5,0")
+    expect dana.send(Server.drafts.one(id)).over_limits is not none
+    expect imported(dana, id, dana.send(Server.drafts.sheet(id))).is_empty()
+    expect places(reviewed(dana, id, "{header}\nweapon,Bow,8\nweapon,Blade 1,,,,yes")) == ["- -"]
+  })
+}
+
+test "of designers who confirm at once, one gets all of their sheet in and the others none" (
+  delays: [releases.Delay; 3],
+) {
+  play(() => {
+    team = ["dana", "eli", "fay"].map(name => designer(name))
+    texts = List.filled_by(3, i => "{header}\nweapon,Blade {i},1\ncreature,Orc {i},,1,0")
+    simulate(only: [], () => {
+      id = team[0].send(Server.drafts.start("Launch"))
+      reviews = List.filled_by(3, i => reviewed(team[i], id, texts[i]))
+      went_through = tasks.map_index(3, i => {
+        scenarios.wait(1ms * delays[i])
+        confirmed(team[i], reviews[i], texts[i]) catch e {
+          expect e.code == "changed_elsewhere"
+          return false
+        }
+
+        true
+      })
+
+      [winner] = [0, 1, 2].filter(i => went_through[i]) else panic("just one goes through")
+      expect entries(team[0], id).map(it => Text(it.plan.entry.name))
+        == ["Blade {winner}", "Orc {winner}"]
+    })
   })
 }
