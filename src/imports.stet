@@ -1,12 +1,14 @@
 // A designer reviews what a sheet would do to a draft, and then imports just that.
 import calls { Seen }
 import server/backend { Tx, User }
+import ../share/roster { Roster }
 import ../share/sheet { Problem }
 import ./access
 import ./patch_draft { PatchDraft }
 import ./sheet_cells
-import ./sheet_effects { Effects }
+import ./sheet_effects { Effects, fits, plan_in }
 import ./sheet_reader
+import ./sheet_rows
 import ./state { State }
 
 const most_problems = 100
@@ -29,6 +31,14 @@ fn basis_of(db: State, draft_id: Str, draft: PatchDraft, text: Str) -> Basis {
 }
 
 fn review_of(db: State, draft_id: Str, draft: PatchDraft, text: Str) -> Review {
+  claim result.basis == basis_of(db, draft_id, draft, text)
+  claim every id, effect in result.effects { fits(effect, id, draft, db.live_roster()) }
+
+  // Rule 16, for any draft and any patches.
+  claim if sheet_reader.read(text).rows.all(row => sheet_rows.is_untouched(row)) {
+    every _, effect in result.effects { not effect.is_change() }
+  }
+
   (basis, current) = (basis_of(db, draft_id, draft, text), db.live_roster())
   found = sheet_reader.read(text)
   var problems = copy found.problems
@@ -46,10 +56,47 @@ fn review_of(db: State, draft_id: Str, draft: PatchDraft, text: Str) -> Review {
 
 // This saves nothing, so the page keeps the sheet, and sends it again to confirm.
 export query review(user: User, db: State, draft_id: Text, text: Text) -> Review {
+  claim if succeeds {
+    db.saved_draft(draft_id) is some(saved) and result == review_of(db, draft_id, saved, text)
+  }
+
   review_of(db, draft_id, access.draft_to_edit(db, user, draft_id), text)
 }
 
+// Whether going from `was` to `now` makes each change that the review shows, and no other. Any
+// other entry's edit is just as it was, so it keeps its warning too.
+spec fn Review.is_carried_out(self, was: PatchDraft, now: PatchDraft, current: Roster) -> Bool {
+  now.heading == was.heading and every id: Text {
+    if @effects.get(id) is some(effect) and effect.is_change() {
+      plan_in(was, current, id) == effect.before and plan_in(now, current, id) == effect.after
+    } else {
+      now.edits.get(id) == was.edits.get(id)
+    }
+  }
+}
+
 export mutation confirm(user: User, edit db: State, edit tx: Tx, seen: Seen<Basis>, text: Text) {
+  // Rule 15. The draft and the live patch are as they were at the review, which had no problems.
+  spec id = seen.value.draft_id
+  claim if succeeds {
+    (old db).saved_draft(id) is some(was)
+      and db.saved_draft(id) is some(now)
+      and seen.value.revision == was.revision
+      and seen.value.patch == db.patches.size()
+      and review_of(old db, id, was, text).problems.is_empty()
+      and review_of(old db, id, was, text).is_carried_out(was, now, db.live_roster())
+      and db.keeps_other_drafts(old db, id)
+  }
+
+  // It's one edit, or none if it changes nothing.
+  claim if succeeds and (old db).saved_draft(id) is some(was) {
+    if every _, effect in review_of(old db, id, was, text).effects { not effect.is_change() } {
+      db.saved_draft(id) == was
+    } else {
+      db.saved_draft(id)?.revision == was.revision + 1
+    }
+  }
+
   access.permit(tx, :edit_drafts)
   draft_id = seen.value.draft_id
   saved = access.draft(db, user, draft_id)
@@ -64,5 +111,14 @@ export mutation confirm(user: User, edit db: State, edit tx: Tx, seen: Seen<Basi
   }
 
   edited = sheet_effects.applied(shown.effects, saved, db.live_roster(), db.patches.size())
+  spec current = db.live_roster()
+  prove (old db).saved_draft(id) is some(was) and identical(was, saved)
+  prove shown.is_carried_out(saved, edited, current)
+  prove if edited == saved {
+    every _, effect in shown.effects { not effect.is_change() }
+  }
+
   db.revise_draft(tx, draft_id, saved, edited)
+  prove identical(db.live_roster(), current)
+  prove db.saved_draft(id) is some(now) and shown.is_carried_out(saved, now, current)
 }

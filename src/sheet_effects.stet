@@ -1,15 +1,26 @@
 // What a whole sheet does to a draft. It finds each row's entry, and judges the result.
 import ../share/roster { Kind, Roster }
 import ../share/sheet { Problem }
-import ./edits
+import ./edits { Plan }
 import ./limits
 import ./patch_draft { PatchDraft }
 import ./sheet_cells
 import ./sheet_reader { Row }
-import ./sheet_rows { Effect }
+import ./sheet_rows { Effect, is_savable }
 
 // By the entry's id, in the order of the rows.
 pub type Effects = Map<Text, Effect>
+
+// What the draft's screen and its sheet have for that entry.
+pub spec fn plan_in(draft: PatchDraft, current: Roster, id: Str) -> Plan? {
+  edits.draft_entry(draft, current, id)?.plan
+}
+
+// Whether the effect starts from what the draft has, and ends at something that it can hold.
+pub spec fn fits(effect: Effect, id: Str, draft: PatchDraft, current: Roster) -> Bool {
+  effect.before == plan_in(draft, current, id)
+    and if effect.is_change() { is_savable(effect.after, current.get(id)) }
+}
 
 // A new entry's id is made from `seed` and its name, so that a review can give the very draft that
 // its import will save. Nobody should be able to guess `seed`, and no other import should have it.
@@ -20,6 +31,11 @@ pub fn of_rows(
   seed: Str,
   edit problems: List<Problem>,
 ) -> Effects {
+  claim every id, effect in result { fits(effect, id, draft, current) }
+  claim if rows.all(row => sheet_rows.is_untouched(row)) {
+    every _, effect in result { not effect.is_change() }
+  }
+
   names = ids_by_name(draft, current)
   var effects: Effects = Map(), first_rows = Map<Text, Int>()
   for row in rows {
@@ -63,6 +79,17 @@ fn effect_on(
 
 // `made_on` is the number of the live patch.
 pub fn applied(effects: Effects, draft: PatchDraft, current: Roster, made_on: Int) -> PatchDraft {
+  claim result.heading == draft.heading and result.revision == draft.revision
+  claim every id: Text {
+    if effects.get(id) is some(effect) and effect.is_change() {
+      if is_savable(effect.after, current.get(id)) { plan_in(result, current, id) == effect.after }
+    } else {
+      result.edits.get(id) == draft.edits.get(id)
+    }
+  }
+
+  claim if every _, effect in effects { not effect.is_change() } { result == draft }
+
   var edited = copy draft
   for id, effect in effects {
     if not effect.is_change() { continue }

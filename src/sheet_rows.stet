@@ -5,7 +5,7 @@ import ../share/roster { Creature, Entry, Health, Kind, Name, Points, Stat, Stat
 import ../share/sheet { Column, Problem }
 import ./edits { DraftEntry, Plan }
 import ./patch_draft { Reason }
-import ./sheet_cells { as_typed, cell, mark, parts }
+import ./sheet_cells { Ref, as_typed, cell, mark, parts }
 import ./sheet_reader { Row }
 
 // `before` is none for an add. `clashes` has the cells that are changed here, and have also changed
@@ -20,6 +20,11 @@ pub data Effect {
 
 pub fn Effect.is_change(self) -> Bool { @before != @after }
 
+// Whether a draft would hold that plan just as it is, for an entry that's live as `current`.
+pub spec fn is_savable(plan: Plan, current: Entry?) -> Bool {
+  if plan.is_retired { current == plan.entry } else { current != plan.entry or plan.reason == "" }
+}
+
 // Returns none unless the cell asks for something. Without a ref, the name only finds the entry.
 fn request(row: Row, column: Column) -> Text? {
   text = try row.filled(column)
@@ -28,12 +33,37 @@ fn request(row: Row, column: Column) -> Text? {
 }
 
 pub fn is_untouched(row: Row) -> Bool {
+  // A row is untouched if it has the cells and the ref that a download gives any entry.
+  claim every id: Text {
+    every plan: Plan {
+      if row.ref == Ref(id, plan)
+          and every column in parts { row.cells.get(column) == cell(plan, column) } {
+        result
+      }
+    }
+  }
+
   row.ref is not none and parts.all(column => request(row, column) is none)
 }
 
 // ## An entry that's in the draft
 
+// Whether each number that the row leaves empty, or as it was downloaded, is the same in both.
+spec fn keeps_idle_numbers(row: Row, was: Plan, now: Plan) -> Bool {
+  (request(row, :damage) is not none or now.entry.number(:damage) == was.entry.number(:damage))
+    and (request(row, :health) is not none
+      or now.entry.number(:health) == was.entry.number(:health))
+    and (request(row, :armor) is not none or now.entry.number(:armor) == was.entry.number(:armor))
+}
+
 pub fn change(row: Row, shown: DraftEntry, edit problems: List<Problem>) -> Effect {
+  claim result.before == shown.plan
+  claim not result.is_change() or is_savable(result.after, shown.current)
+  claim if is_untouched(row) { not result.is_change() and problems == old problems }
+
+  // An old sheet can't undo a hotfix or a colleague's work, short of retiring the entry.
+  claim result.after.is_retired or keeps_idle_numbers(row, shown.plan, result.after)
+
   (before, after) = (shown.plan, plan_for(row, shown, edit problems))
   var effect = Effect { row: row.number, before, after }
   ref = row.ref else return effect
@@ -56,6 +86,8 @@ fn plan_for(row: Row, shown: DraftEntry, edit problems: List<Problem>) -> Plan {
   var typed = copy shown.plan
   earlier = problems.size
   for column in in_order {
+    invariant keeps_idle_numbers(row, shown.plan, typed)
+
     text = request(row, column) else continue
     if mark(column, text) == mark(column, cell(shown.plan, column)) { continue }
     enter(edit typed, column, text, shown.current) catch e {
@@ -89,6 +121,8 @@ fn as_saved(plan: Plan, current: Entry?) -> Plan {
 
 // Returns none if the row has a problem.
 pub fn add(row: Row, kind: Kind, edit problems: List<Problem>) -> Effect? {
+  claim if result is some(effect) { effect.before is none and not effect.after.is_retired }
+
   // Each part of this is either replaced, or reported as missing.
   stats: Stats = match kind {
     :weapon => :weapon(Weapon { damage: 0 })
@@ -126,6 +160,10 @@ fn kind_in(text: Str) -> Kind? { Kind.from_name(mark(:kind, text)) }
 
 // Does what typing `text` in that field of a form would. `current` is the entry as it's live.
 fn enter(edit plan: Plan, column: Column, text: Str, current: Entry?) {
+  claim every stat: Stat {
+    column.stat() == stat or plan.entry.number(stat) == old plan.entry.number(stat)
+  }
+
   match column {
     :kind => {
       kind = kind_in(text) else fail calls.invalid(unknown_kind)

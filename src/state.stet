@@ -182,6 +182,16 @@ pub fn State.revise_draft(
     @saved_draft(id)?.edits == edited.edits and @saved_draft(id)?.heading == edited.heading
   }
 
+  claim @keeps_other_drafts(old self, id) and identical(@patches, old @patches)
+  claim if edited == saved {
+    identical(self, old self)
+  } else {
+    @saved_draft(id) is some(now)
+      and identical(now.edits, edited.edits)
+      and now.heading == edited.heading
+      and now.revision == saved.revision + 1
+  }
+
   if edited == saved { return }
   revised = PatchDraft {
     ..edited,
