@@ -2,9 +2,9 @@
 
 A balance notebook for an online game. Shaving one point off a sword can mean that a troll takes four hits instead of three, so this publishes each changed number together with the fights that it changes.
 
-- **Designers** draft edits to weapons and creatures, and see each matchup move as they type.
+- **Designers** draft edits to weapons and creatures, and see each matchup move as they type. They can also download a draft as a sheet, and import one after reviewing what it would change.
 - **Producers** preview a draft, and release its numbers and notes together. If it has been edited since, they're shown which names and numbers are different, and have to preview again.
-- **Players** read the notes, every patch's numbers and each weapon's or creature's history, and can catch up on the patches that they missed. With an account they follow their favorites, and see what a patch did to those even if nobody edited them.
+- **Players** read the notes, every patch's numbers and each weapon's or creature's history, and can catch up on the patches that they missed. Anyone can download a patch's numbers as CSV. With an account they follow their favorites, and see what a patch did to those even if nobody edited them.
 - **Admins** can do all of that, and invite people and give roles. They can demote or disable each other. A role applies from the moment it's given, so if you make a designer a producer, they can release a draft that they edited, with nobody else reading it.
 
 NOTES.md has the rules.
@@ -20,8 +20,20 @@ The first build takes a minute or so. Open http://127.0.0.1:8081 and sign in. Un
     stet test --scripts   # runs the tests, and the built server
     slow/first_try.py     # starts, builds and tests a new clone, in a few minutes
 
+## Spreadsheets
+**Download CSV** is on each patch and each draft. Edit that file and leave its ref column alone, and **Import a sheet** then applies only the cells that you changed, however old the file is. To add an entry by copying a row, empty the copy's ref. You can also start from nothing, and rows then go by kind and name:
+
+    kind,name,damage,health,armor,retire,reason
+    weapon,Sword,11,,,,"Too safe, too cheap"
+    creature,Imp,,10,3,,
+    weapon,Dagger,,,,yes,
+
+Save it as CSV in UTF-8, or paste the cells. Excel shows a ' before a name such as =1+1 or 007, and an import takes that off again.
+
 ## Limits
 A game has at most 200 weapons and 400 creatures, not counting retired ones. If it was larger before there were limits, it can stay at its live count.
+
+A sheet has at most 5,000 rows and 5 MB. The largest download within the game's limits is about 2.6 MB. The built server reviews that in a twentieth of a second, and took under a second for each of the 5 MB sheets that were tried.
 
 A patch's notes are sent whole. The largest are for a patch that retires a full game and adds another, which is 1,200 edits and 320,000 lines of hits. These were measured on the built server, before compression:
 
@@ -56,6 +68,12 @@ Notes aren't saved, so the hits, causes and names are proved against share/ruleb
 - Whatever drafts and previews there are, a player or a visitor gets the same answers and refusals. Working on a draft, discarding it or being refused its release changes no other table. This covers the exports that src/privacy.stet lists, which today are all but the ones that sign people in and manage accounts.
 - Any query, even a new one, can look inside a draft or a preview only through one function, which refuses a player. That alone wouldn't stop it from counting them.
 
+**Imports:**
+- An import only goes through if the draft and the live patch are those of its review, and the sheet has no problem. Each entry that the review changes then goes from just the values that it showed to just those that it promised. The draft's other edits, its words and other drafts stay as they were. That a good sheet isn't refused, and that a review can't confirm a different sheet, are only tested.
+- It's one edit of the draft, or none if the review had no change.
+- Rows that have the cells and refs of a download change nothing, whatever the draft and the live game are by then. That they're written as CSV and read back the same, and that they raise no problem, are only tested.
+- A row changes no number that it leaves empty or as it was downloaded, unless its entry ends up retired. Telling whether a cell has been changed is only tested.
+
 **Every mutation,** including any that's added later:
 - A patch is released only from that producer's own preview, of the draft as it still is, with no other patch out in between. Each edit raises the draft's revision, so one that was undone counts too.
 - No release leaves the game with over 200 weapons or over 400 creatures, unless the patch before had at least as many.
@@ -75,12 +93,14 @@ The proofs are about calls that return. They stop at the values that an export t
 - The warning that another patch has changed an entry, on generated runs of edits and patches.
 - Which names count as the same, which are a rename and which can't be read, on generated ways of typing one. Letters of different alphabets that look alike count as different.
 - That an add is refused at a limit, and what a draft says about being over one.
-- What Escape and Retire do with a form's typing. test/real_browser.sh also presses Escape in Chromium, if there is one.
+- What a download has, and that none of its cells is a formula. No spreadsheet program was tried.
+- What a sheet asks for, and its review's problems, warnings and kept cells. src/sheet_effects.tests compares downloaded sheets with a plain model, on generated edits and hotfixes. Rows without refs, repeated names and the limits have tests that were worked out by hand, and test/sheets.py sends the largest sheets to the built server.
+- What Escape and Retire do with a form's typing, and Escape with a sheet. test/real_browser.sh also presses Escape in Chromium, if there is one, and checks that a review fits a phone.
 - That the largest notes open. test/largest_game.py fetches them from the built server, and page tests check that a screen folds its lists past 10,000 lines. Opening them in Chromium was tried by hand.
 - That released patches read as they did if the rulebook is changed along with the code. share/notes.tests pins the notes of 9,216 small duels, and one patch's order.
 - That a player can't tell that a draft exists by any other route, or what another player follows. The scenes have a draft that's previewed, discarded or refused its release, and then another patch. Timing isn't compared.
 - That anyone can read released notes, and that only an admin manages people.
-- Races. In src/races.tests, five people act at once in 200 generated runs, and a plain model has to explain every answer. Three smaller races also run in many orders. None of them tries every order.
+- Races. In src/races.tests, five people act at once in 200 generated runs, and a plain model has to explain every answer. Four smaller races also run in many orders. None of them tries every order.
 - Screens that are out of date, lost replies, crashes and restarts.
 - That it works on a machine that has never built it. test/empty_cache.sh checks the code with no build cache. slow/first_try.py also starts, builds and tests it that way, and is run by hand.
 
@@ -88,11 +108,13 @@ test/large_game.py checks the notes of 100 weapons against 200 creatures on the 
 
 ## Reading the code
 - share/ has the game's arithmetic, which the server and the page both use. Start at combat.stet and notes.stet. rulebook.stet is only for their proofs.
-- src/ is the server. state.stet has what's saved, rules.stet how it may change, limits.stet how large a game can be, and access.stet the way to a draft. Each feature has a file, with its tests beside it. privacy.stet and as_previewed.stet are only proofs.
+- src/ is the server. state.stet has what's saved, rules.stet how it may change, limits.stet how large a game can be, and access.stet the way to a draft. Each feature has a file, with its tests beside it. An import starts in imports.stet, and goes through sheet_reader.stet, sheet_effects.stet and sheet_rows.stet. sheet_cells.stet has the refs. privacy.stet and as_previewed.stet are only proofs.
 - site/src/ is the page, which starts in app.stet.
 
-The page uses Stet's look, data tables, dialogs, tabs, menus, toasts, tooltips and icons. It leaves out three parts that might fit:
+The page uses Stet's look, data tables, dialogs, tabs, menus, toasts, tooltips, icons, and the file button and drop zone of uploads. It leaves out these parts that might fit:
 - The data table's `grid`, since an edit here is more than a cell. It has a reason, and shows its matchups before it's saved.
+- The data table for an import's review, which is a list by entry. Pages or a search could hide a change from someone who is about to confirm it.
+- The queue of uploads, since a sheet is read in the page, and kept there until it's confirmed.
 - extra/panes, since a draft's two columns scroll with the page, and stack on a phone.
 - extra/diff_view, which compares text and not numbers.
 
@@ -104,5 +126,6 @@ For a hosting service, run `stet release --verify --target x86_64-linux-gnu` and
 - STET_BEHIND_PROXY=https says that a proxy in front of it handles TLS. With no proxy, as on a local network, set it to `none`. Passwords and cookies then travel unencrypted.
 - DATA is the folder that it saves in, which has to be on a disk that lasts. After the first start, set DATA_THERE=1, so that it won't start empty if that disk is missing. Back it up with `out/backup --from FOLDER --to NEW_FOLDER`, and never with cp.
 - For a game that's near the limits, give the server at least 1 GB of memory. STET_MEMORY=1G tells it how much it has.
+- A sheet is sent in one request, so let a proxy pass bodies of up to 31 MB to /_calls/imports/. That's for the worst 5 MB, and most take little more than their own size.
 - ADMIN_EMAIL and ADMIN_PASSWORD add an admin. Use an address that's yours, since its mail can reset the password. If no admin can sign in, a new address adds another.
 - SMTP is the mail relay's HOST:PORT, and SMTP_LOGIN is user:password@HOST if it needs a login. MAIL_FROM is the sender's address, and SITE_URL is where a mail's links lead.
