@@ -21,7 +21,7 @@ Who may see and do what:
 5. Players never see a draft, as a sheet or otherwise.
 6. A release is refused if the draft has been edited since that producer's preview, even if the edit was undone.
 7. What's released is what the producer previewed, so a release is also refused if another patch has come out since.
-8. Numbers and notes come out together, and a released patch is never changed or removed. That includes what its notes say, whatever later versions of the app do.
+8. Numbers and notes come out together, and a released patch is never changed or removed. That includes what its notes say, whatever later versions of the app do, but not the order of an entry's matchups or how many show at first.
 9. Only I can change what I follow.
 10. Only an admin may both edit and release. That goes by the role that someone has now, so a designer whom an admin makes a producer may release a draft that they edited.
 11. Released notes are public, and need no account.
@@ -30,6 +30,8 @@ Who may see and do what:
 14. A stray space, an invisible character or an accent that's typed as two characters in place of one never becomes a new rename.
 15. An import makes exactly the changes that its review showed, all of them or none.
 16. A sheet that's downloaded and imported untouched changes nothing, whatever has happened in between.
+17. No matchup is listed above a bigger one.
+18. A draft, its preview and the patch that's released from it list an edit's matchups in the same order.
 
 ## Other rules
 - A weapon whose damage is no more than a creature's armor can't win. There's no least damage for a hit.
@@ -55,8 +57,13 @@ Who may see and do what:
 - Everyone who joins is a player, until an admin gives them another role.
 - Until the first patch is out, a designer can start a draft that holds a sample game.
 - A player can follow whatever is in the game now. “For you” shows a patch's effects on those, whoever was edited.
-- A screen that would start with over 10,000 changed matchups folds every list of more than four, as a new or retired entry's always is.
 - An older patch links to the sum of all those since. That compares the two ends, so a change that was later reversed isn't in it.
+
+### Lists of changed matchups
+These go for a patch's notes, old or new, “For you”, a catch-up, a history, a draft, a preview and the edit form.
+- The biggest changes are those to or from “can't win”. Next are those from one number of hits to another, by the larger number divided by the smaller, with no rounding. Last are fights that begin or end, even if they can't be won. Ties go by the opponent's name.
+- A list comes up with just its five biggest, however many edits the screen has. The rest are still in the notes, by rule 3, and a button under the five shows them.
+- An entry that's itself being added or retired lists all of its matchups by name. Outside its form, they're all folded if there are more than four.
 
 ### Downloading a sheet
 - Anyone can download a released patch's numbers as CSV, and whoever may see a draft can download its sheet. The columns are kind, name, damage, health, armor, retire, reason and ref. Weapons come first, then creatures, each by name as in the notes.
