@@ -2,7 +2,7 @@
 // game.
 import ./changes { Change }
 import ./combat { Outcome, outcome, shift }
-import ./roster { Roster }
+import ./roster { Points, Roster }
 import ./rulebook
 
 // Whose edit changed a matchup.
@@ -111,7 +111,8 @@ pub fn note_on(change: Change, everything: [Change]) -> Note {
   Note { change, matchups: caused }
 }
 
-// All of an entry's matchups that have changed, whoever was edited.
+// All of an entry's matchups that have changed, whoever was edited, from the biggest change down.
+// Ties stay in the order of `opponents`, which a lineup has by name.
 pub fn changed_matchups(own: Change, opponents: [Change]) -> List<Matchup> {
   claim every opponent in opponents {
     if rulebook.line(own, opponent) is some(due) { result.has(due) }
@@ -127,7 +128,26 @@ pub fn changed_matchups(own: Change, opponents: [Change]) -> List<Matchup> {
 
   moved = opponents.filter(opponent => has_moved(own, opponent))
   prove if opponents.all_distinct(opponent => opponent.id) { moved.all_distinct(it => it.id) }
-  moved.map(opponent => matchup(own, opponent))
+  var listed = moved.map(opponent => matchup(own, opponent))
+  listed.sort_with(is_bigger)
+  listed
+}
+
+fn is_bigger(one: Matchup, other: Matchup) -> Bool {
+  (ours, theirs) = (one.size(), other.size())
+  ours.top * theirs.bottom > theirs.top * ours.bottom
+}
+
+// These are compared by cross-multiplying, so that nothing is rounded.
+data Fraction { top: Points, bottom: Points }
+
+// A fight that begins or ends counts as zero, and a change to or from "can't win" as infinite.
+fn Matchup.size(self) -> Fraction {
+  match (@before, @after) {
+    (:no_fight, _) | (_, :no_fight) => Fraction { top: 0, bottom: 1 }
+    (:cannot_win, _) | (_, :cannot_win) => Fraction { top: 1, bottom: 0 }
+    (:hits(was), :hits(now)) => Fraction { top: max(was, now), bottom: min(was, now) }
+  }
 }
 
 fn has_moved(own: Change, opponent: Change) -> Bool {

@@ -79,6 +79,41 @@ test "there are no notes if nothing has changed" {
   expect told([], []).is_empty() and duel(12, 30, 30).is_empty()
 }
 
+// ## The biggest change first
+
+// The notes for an edit to a pin's damage.
+fn pin(damage: Int, new_damage: Int, creatures: [Entry]) -> List<Text> {
+  told([weapon("Pin", damage)] + creatures, [weapon("Pin", new_damage)] + creatures)
+}
+
+test "sizes aren't rounded, however close they are" {
+  expect pin(2, 1, [creature("Alpha", 9_999_999, 0), creature("Beta", 2, 0)])
+    == ["Pin: Beta 1>2, Alpha 5000000>9999999"]
+  expect pin(2, 1, [creature("Alpha", 9_999_997, 0), creature("Beta", 9_999_999, 0)])
+    == ["Pin: Beta 5000000>9999999, Alpha 4999999>9999997"]
+}
+
+test "no number of hits is as big a change as one to or from can't win" {
+  creatures = [creature("Alpha", 9_999_999, 0), creature("Beta", 1, 1)]
+  expect pin(9_999_999, 1, creatures) == ["Pin: Beta 1>never, Alpha 1>9999999"]
+  expect pin(1, 9_999_999, creatures) == ["Pin: Beta never>1, Alpha 9999999>1"]
+}
+
+test "fights that begin or end come last and by name, even those that can't be won" {
+  before = game([weapon("Pin", 2), creature("bat", 1, 9), creature("Yak", 99, 0)])
+  after = game([
+    weapon("Pin", 2),
+    creature("Yak", 101, 0),
+    creature("Cat", 1, 0),
+    creature("Ant", 1, 9),
+  ])
+
+  change = Change.between(before, after, "Pin")
+  matchups = changed_matchups(change, changes.lineup(before, after))
+  expect written_out(Note { change, matchups })
+    == "Pin: Yak 50>51, Ant ->never, bat never>-, Cat ->1"
+}
+
 // ## What released patches say
 // Notes aren't saved, so if one of these fails, patches that are already out would read
 // differently. Don't change the answer to match. The top of rulebook.stet says what to do.
@@ -182,4 +217,21 @@ test "the notes list just the fights that play out differently, once for each ca
 fn listed(written: [Note], id: Str, opponent_id: Str) -> List<Matchup> {
   under = written.filter(note => note.change.id == id).flat_map(note => note.matchups)
   under.filter(it => it.opponent_id == opponent_id)
+}
+
+// Sorts from the biggest change down. Every number of hits here divides 840, so no size is rounded.
+fn place(was: Text, now: Text) -> (Int, Int) {
+  if was == "-" or now == "-" { return (3, 0) }
+  (some(one), some(other)) = (was.to_int(), now.to_int()) else return (1, 0)
+  (2, -840 * max(one, other) / min(one, other))
+}
+
+test "every list goes from the biggest change down, and then by name" (slots: List<(Slot, Slot)>) {
+  (before, after) = (game_of(slots.map(pair => pair.0)), game_of(slots.map(pair => pair.1)))
+  everything = changes.lineup(before, after)
+  whoever_was_edited = everything.map(change => changed_matchups(change, everything))
+  for matchups in between(before, after).map(note => note.matchups) + whoever_was_edited {
+    places = matchups.map(it => (place(brief(it.before), brief(it.after)), it.opponent_name))
+    expect places == places.sorted()
+  }
 }

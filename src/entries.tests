@@ -35,8 +35,8 @@ test "a name in the notes leads to that creature" {
     expect tab.texts(css(".stats dd")) == ["28", "2"]
     expect fights(tab, 3) == ["Axe | 7 | 4", "Sword | 9 | 4", "Bow | 4 | 7"]
     expect note_on(tab, "Patch 2") == [
-      "Tougher", "Health 27 → 28 (+1)", "vs Axe", "Caused by the edit to Axe", "5 hits → 4 hits",
-      "vs Sword", "Together with the edit to Sword", "3 hits → 4 hits",
+      "Tougher", "Health 27 → 28 (+1)", "vs Sword", "Together with the edit to Sword",
+      "3 hits → 4 hits", "vs Axe", "Caused by the edit to Axe", "5 hits → 4 hits",
     ]
   })
 }

@@ -110,7 +110,7 @@ test "a sheet without refs adds, changes and retires in one edit, and does nothi
     expect entry_named(dana, id, "Sword").plan
       == Plan { entry: weapon("Sword", 11), reason: "Too safe, too cheap" }
     expect notes_of(dana, id)[1..] == [
-      "Sword: Dire Wolf 2>3, Ember Drake 18>20, Stone Golem 12>16, Troll 3>4",
+      "Sword: Dire Wolf 2>3, Stone Golem 12>16, Troll 3>4, Ember Drake 18>20",
       "Imp: Battle Axe ->1, Longbow ->2, Sword ->2, Warhammer ->1",
     ]
     expect imported(dana, id, text).is_empty()
@@ -136,7 +136,8 @@ test "an old sheet keeps a hotfix and a colleague's work, and warns where it ove
     ]
     expect ["Troll", "Longbow", "Sword"].map(name => entry_named(dana, id, name).plan.entry)
       == [creature("Troll", 36, 3), weapon("Longbow", 10), weapon("Sword", 11)]
-    expect notes_of(dana, id)[1].ends_with("Troll 4>5*")
+    expect notes_of(dana, id)[1]
+      == "Sword: Dire Wolf 2>3, Stone Golem 12>16, Troll 4>5*, Ember Drake 18>20"
   })
 }
 

@@ -27,9 +27,9 @@ test "a stray space is neither a rename nor an edit" with test_tabs {
     expect tab.texts(css(".note :is(.badge, .numbers li, .opponent, .hits)")) == [
       "Weaker", "Damage 12 → 11 (−1)",
       "vs Dire Wolf", "2 hits → 3 hits",
-      "vs Ember Drake", "18 hits → 20 hits",
       "vs Stone Golem", "12 hits → 16 hits",
       "vs Troll", "3 hits → 4 hits",
+      "vs Ember Drake", "18 hits → 20 hits",
     ]
 
     releasing = previewed(pat, id)

@@ -80,9 +80,9 @@ test "a point off the sample's sword changes four matchups" with test_tabs {
     expect what_if(tab) == [
       "This changes 4 matchups",
       "vs Dire Wolf", "2 hits → 3 hits",
-      "vs Ember Drake", "18 hits → 20 hits",
       "vs Stone Golem", "12 hits → 16 hits",
       "vs Troll", "3 hits → 4 hits",
+      "vs Ember Drake", "18 hits → 20 hits",
     ]
   })
 }

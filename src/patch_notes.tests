@@ -1,0 +1,125 @@
+// The order of an entry's changed matchups, on every screen that lists them.
+import test_tabs { BrowserTab, css, open_tab }
+import server/scenarios
+import ../share/notes { creature, weapon }
+import ./account { joined }
+import ./drafts { designer }
+import ./edits { Plan, drafted, entry_named, set_plan }
+import ./main { play }
+import ./releases { previewed, publish }
+import ./sample { draft_of_sample }
+import ./follows
+
+with scenarios, test_tabs
+
+const in_form = ".what-if"
+
+fn card(label: Str) -> Text { "article[aria-label='{label}']" }
+
+// Reads back the matchups that show in one part of the screen.
+fn listed(tab: BrowserTab, part: Str) -> List<Text> {
+  tab.texts(css("{part} :is(.opponent, .hits)")).chunks(2).map(pair => pair.join(": "))
+}
+
+test "an edit's matchups are in one order, from its form to its history" {
+  play(() => {
+    due: List<Text> = [
+      "vs Dire Wolf: 2 hits → 3 hits",
+      "vs Stone Golem: 12 hits → 16 hits",
+      "vs Troll: 3 hits → 4 hits",
+      "vs Ember Drake: 18 hits → 20 hits",
+    ]
+
+    (dana, pat, id) = draft_of_sample()
+    sword = entry_named(dana, id, "Sword")
+    draft = dana.open_tab("/drafts/{id}")
+    draft.click("Edit Sword")
+    draft.type("Damage", "11")
+    expect listed(draft, in_form) == due
+    draft.click("Save to draft")
+    expect listed(draft, card("Sword")) == due
+
+    releasing = previewed(pat, id)
+    expect listed(pat.open_tab("/drafts/{id}/preview"), card("Sword")) == due
+    _ = pat.send(releasing)
+    expect listed(open_tab("/patches/2"), card("Sword")) == due
+    expect listed(open_tab("/patches/1/since"), card("Sword")) == due
+    expect listed(open_tab("/entries/{sword.id}"), card("Patch 2")) == due
+  })
+}
+
+test "a fight that can now be won comes first, and five matchups need no click" {
+  play(() => {
+    (dana, _, id) = draft_of_sample()
+    set_plan(dana, id, "Dagger", Plan { entry: weapon("Dagger", 9) })
+    tab = dana.open_tab("/drafts/{id}")
+    expect tab.count(css(".note button")) == 0
+    expect listed(tab, card("Dagger")) == [
+      "vs Stone Golem: can't win → 48 hits",
+      "vs Ember Drake: 120 hits → 30 hits",
+      "vs Goblin: 4 hits → 2 hits",
+      "vs Troll: 8 hits → 5 hits",
+      "vs Dire Wolf: 4 hits → 3 hits",
+    ]
+  })
+}
+
+test "easier and harder fights are ranked together" {
+  play(() => {
+    (dana, _, id) = draft_of_sample()
+    set_plan(dana, id, "Ember Drake", Plan { entry: creature("Ember Drake", 100, 6) })
+    expect listed(dana.open_tab("/drafts/{id}"), card("Ember Drake")) == [
+      "vs Dagger: 120 hits → can't win",
+      "vs Warhammer: 8 hits → 7 hits",
+      "vs Longbow: 30 hits → 34 hits",
+      "vs Sword: 18 hits → 17 hits",
+    ]
+  })
+}
+
+test "a shared cause is still marked, a newcomer's list is by name, and a new fight comes last" {
+  play(() => {
+    (dana, _, id) = draft_of_sample()
+    ann = joined("ann")
+    ann.send(Server.follows.set(entry_named(dana, id, "Sword").id, true))
+    publish("Imps", [weapon("Sword", 11), creature("Stone Golem", 48, 11), creature("Imp", 10, 3)])
+
+    tab = ann.open_tab("/")
+    expect listed(tab, card("Stone Golem")) == [
+      "vs Longbow: 48 hits → can't win",
+      "vs Sword: 12 hits → can't win",
+      "vs Battle Axe: 7 hits → 12 hits",
+      "vs Warhammer: 4 hits → 5 hits",
+    ]
+    expect tab.texts(css("{card("Stone Golem")} li:nth-child(2) .cause"))
+      == ["Together with the edit to Sword"]
+
+    expect listed(tab, card("Imp")).is_empty()
+    tab.click("Show Imp's 5 matchups")
+    expect tab.texts(css("{card("Imp")} .opponent"))
+      == ["vs Battle Axe", "vs Dagger", "vs Longbow", "vs Sword", "vs Warhammer"]
+
+    tab.click("For you")
+    expect listed(tab, card("Sword")) == [
+      "vs Stone Golem: 12 hits → can't win",
+      "vs Dire Wolf: 2 hits → 3 hits",
+      "vs Troll: 3 hits → 4 hits",
+      "vs Ember Drake: 18 hits → 20 hits",
+      "vs Imp: 2 hits",
+    ]
+  })
+}
+
+test "the page tells apart two sizes that are nearly the same, as the server does" {
+  play(() => {
+    publish("Launch", [weapon("Pin", 2), creature("Alpha", 9_999_999, 0), creature("Beta", 2, 0)])
+    dana = designer("dana")
+    tab = dana.open_tab("/drafts/{drafted(dana, "Blunt", [])}")
+    due: List<Text> = ["vs Beta: 1 hit → 2 hits", "vs Alpha: 5,000,000 hits → 9,999,999 hits"]
+    tab.click("Edit Pin")
+    tab.type("Damage", "1")
+    expect listed(tab, in_form) == due
+    tab.click("Save to draft")
+    expect listed(tab, card("Pin")) == due
+  })
+}
