@@ -13,6 +13,8 @@ pub fn Change.between(before: Roster, after: Roster, id: Str) -> Change {
 
 pub fn Change.is_edit(self) -> Bool { @before != @after }
 
+pub fn Change.is_new_or_retired(self) -> Bool { @before is none or @after is none }
+
 // The entry as it is, or as it last was if it's retired.
 pub fn Change.latest(self) -> Entry? {
   if @after is none { @before } else { @after }

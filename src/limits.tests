@@ -127,21 +127,21 @@ fn draft_a_rebalance(admin: TestClient) -> Text {
   id
 }
 
-test "a patch that changes every fight opens with its lists folded" with test_tabs {
+test "a patch that changes every fight opens with five of them under each edit" with test_tabs {
   set_time_limit(5m)
   play(() => {
     admin = signed_in("admin")
     _ = admin.send(previewed(admin, draft_a_rebalance(admin)))
     tab = open_tab("/")
-    expect tab.count(css(".hits")) == 0
+    expect tab.count(css(".hits")) == 142 * 5
     expect tab.texts(css(".totals dd")) == ["142", "5,041", "0", "0"]
-    tab.click("Show Orc 7's 71 matchups")
-    expect tab.texts(css(".hits")) == List.filled(71, Text("3 hits → 4 hits"))
+    tab.click("Show Orc 7's 66 other matchups")
+    expect tab.texts(css("[aria-label='Orc 7'] .hits")) == List.filled(71, Text("3 hits → 4 hits"))
+    expect tab.count(css(".hits")) == 141 * 5 + 71
   })
 }
 
-test "no screen starts with over 10,000 lines of hits, and each still has every note"
-    with test_tabs {
+test "a screen with over 10,000 lines of hits starts with five for every note" with test_tabs {
   set_time_limit(5m)
   play(() => {
     admin = signed_in("admin")
@@ -151,22 +151,22 @@ test "no screen starts with over 10,000 lines of hits, and each still has every 
     for address in ["/drafts/{id}", "/drafts/{id}/preview", "/patches/1/since", "/?show=yours"] {
       if address == "/patches/1/since" { _ = admin.send(releasing) }
       tab.visit(address)
-      expect tab.count(css(".hits")) == 0 and tab.count(css(".note > button")) == 142
+      expect tab.count(css(".hits")) == 142 * 5 and tab.count(css(".note button")) == 142
     }
   })
 }
 
-test "a history is folded once it has over 10,000 lines, and not before" with test_tabs {
+test "a history starts with five lines for each patch, however long it is" with test_tabs {
   set_time_limit(5m)
   play(() => {
     publish("Launch", game_of(1, 400))
     for turn in 0..25 { publish("Again", [weapon("Blade 0", 11 + turn % 2)]) }
     blade = anonymous().send(Server.patches.one(2)).patch.notes[0].change
     tab = open_tab("/entries/{blade.id}")
-    expect tab.count(css(".hits")) == 10_000
+    expect tab.count(css(".hits")) == 25 * 5
 
     publish("Once more", [weapon("Blade 0", 12)])
     tab.reload()
-    expect tab.count(css(".hits")) == 0 and tab.count(css(".note > button")) == 27
+    expect tab.count(css(".hits")) == 26 * 5 and tab.count(css(".note button")) == 27
   })
 }

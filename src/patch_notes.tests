@@ -1,4 +1,4 @@
-// The order of an entry's changed matchups, on every screen that lists them.
+// The order of an entry's changed matchups and how many show, on every screen that lists them.
 import test_tabs { BrowserTab, css, open_tab }
 import server/scenarios
 import ../share/notes { creature, weapon }
@@ -20,6 +20,8 @@ fn card(label: Str) -> Text { "article[aria-label='{label}']" }
 fn listed(tab: BrowserTab, part: Str) -> List<Text> {
   tab.texts(css("{part} :is(.opponent, .hits)")).chunks(2).map(pair => pair.join(": "))
 }
+
+// ## Order
 
 test "an edit's matchups are in one order, from its form to its history" {
   play(() => {
@@ -121,5 +123,88 @@ test "the page tells apart two sizes that are nearly the same, as the server doe
     expect listed(tab, in_form) == due
     tab.click("Save to draft")
     expect listed(tab, card("Pin")) == due
+  })
+}
+
+// ## Length
+
+// A sword that goes from 12 damage to 4 changes all six of the sample's fights. The one that's left
+// out here is the first by name.
+const biggest_five: List<Text> = [
+  "vs Ember Drake: 18 hits → can't win",
+  "vs Stone Golem: 12 hits → can't win",
+  "vs Troll: 3 hits → 15 hits",
+  "vs Dire Wolf: 2 hits → 6 hits",
+  "vs Goblin: 2 hits → 6 hits",
+]
+
+fn expect_five_and_one_more(tab: BrowserTab, part: Str) {
+  expect listed(tab, part) == biggest_five
+  tab.click(css("{part} button[aria-expanded=false]", text: "Show Sword's 1 other matchup"))
+  expect listed(tab, part) == biggest_five + ["vs Cave Rat: 1 hit → 2 hits"]
+  tab.click(css("{part} button[aria-expanded=true]", text: "Hide Sword's 1 other matchup"))
+  expect listed(tab, part) == biggest_five
+}
+
+test "every list comes up with its five biggest, and the rest are a click away" {
+  play(() => {
+    (dana, pat, id) = draft_of_sample()
+    sword = entry_named(dana, id, "Sword")
+    pat.send(Server.follows.set(sword.id, true))
+    draft = dana.open_tab("/drafts/{id}")
+    draft.click("Edit Sword")
+    draft.type("Damage", "4")
+    expect_five_and_one_more(draft, in_form)
+    expect draft.is_visible("This changes 6 matchups")
+    expect entry_named(dana, id, "Sword") == sword  // The button didn't send the form.
+    draft.click("Save to draft")
+    expect_five_and_one_more(draft, card("Sword"))
+
+    releasing = previewed(pat, id)
+    tab = pat.open_tab("/drafts/{id}/preview")
+    expect_five_and_one_more(tab, card("Sword"))
+    _ = pat.send(releasing)
+    for address in ["/", "/?show=yours", "/patches/1/since"] {
+      tab.visit(address)
+      expect_five_and_one_more(tab, card("Sword"))
+      expect tab.texts(css(".totals dd")) == ["1", "6", "0", "0"]
+    }
+
+    publish("Later", [weapon("Dagger", 7)])
+    tab.visit("/patches/2")
+    expect_five_and_one_more(tab, card("Sword"))
+    tab.visit("/entries/{sword.id}")
+    expect_five_and_one_more(tab, card("Patch 2"))
+  })
+}
+
+test "a form's list follows the typing while it's open, and is whole for a retirement" {
+  play(() => {
+    (dana, _, id) = draft_of_sample()
+    tab = dana.open_tab("/drafts/{id}")
+    tab.click("Edit Sword")
+    tab.type("Damage", "4")
+    tab.click("Show Sword's 1 other matchup")
+    tab.type("Damage", "11")
+    expect listed(tab, in_form).size == 4 and tab.count(css("{in_form} button")) == 0
+
+    tab.click("Retire it from the game")
+    expect tab.count(css("{in_form} button")) == 0
+    expect tab.texts(css("{in_form} .opponent")) == [
+      "vs Cave Rat", "vs Dire Wolf", "vs Ember Drake", "vs Goblin", "vs Stone Golem", "vs Troll",
+    ]
+  })
+}
+
+test "a patch that comes out while a list is open still comes up with five" {
+  play(() => {
+    (dana, _, id) = draft_of_sample()
+    dana.send(Server.follows.set(entry_named(dana, id, "Sword").id, true))
+    publish("Dull", [weapon("Sword", 4)])
+    tab = dana.open_tab(each("/", "/?show=yours"))
+    tab.click("Show Sword's 1 other matchup")
+    publish("Sharp", [weapon("Sword", 12)])
+    scenarios.wait(5s)
+    expect tab.title() == "Patch 3: Sharp" and listed(tab, card("Sword")).size == 5
   })
 }

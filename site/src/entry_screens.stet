@@ -2,7 +2,6 @@
 import fields
 import extra/data_table
 import ../../share/combat
-import ../../share/notes { Note }
 import ../../share/roster { Entry, Kind }
 import ../../src/entries { Episode, Opponent }
 import ../../src/follows
@@ -54,10 +53,6 @@ view EntryScreen(id: Text) at "/entries/{id}" in Layout {
   live profile = await Server.entries.profile(id)
   live followed = await Server.follows.mine()
   live entry = @profile.entry
-  live is_crowded = note_card.would_crowd(@profile.history.map(it => Note {
-    change: it.change,
-    matchups: it.matchups,
-  }))
 
   <title>{@entry.name}</title>
   <main class="flow">
@@ -84,21 +79,18 @@ view EntryScreen(id: Text) at "/entries/{id}" in Layout {
       </div>
       <div class="stack">
         <h2>"History"</h2>
-        for episode in @profile.history {
-          <EpisodeCard episode={episode} is_crowded={@is_crowded}/>
-        }
+        for episode in @profile.history { <EpisodeCard episode={episode}/> }
       </div>
     </div>
   </main>
 }
 
-view EpisodeCard(episode: Episode, is_crowded: Bool) {
+view EpisodeCard(episode: Episode) {
   <EditCard
     change={episode.change}
     matchups={episode.matchups}
     reason={episode.reason}
     is_linked={true}
-    is_crowded={is_crowded}
     aria-label="Patch {episode.number}"
   >
     <div>

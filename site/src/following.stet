@@ -1,7 +1,7 @@
 // Following a weapon or a creature, and what a patch means for those that a player follows.
 import icons { Icon }
 import ../../share/changes { Change }
-import ../../share/notes { Note }
+import ../../share/notes
 import ../../src/follows
 import ../../src/patch_notes { PatchNotes }
 import ./note_card { NoteCard }
@@ -53,8 +53,6 @@ view Followed(patch: PatchNotes, followed: [Change]) {
   live affected =
     @effects.filter(((change, matchups)) => change.is_edit() or not matchups.is_empty())
   live spared = @effects.filter(effect => not @affected.has(effect)).map(effect => effect.0.name())
-  live is_crowded =
-    note_card.would_crowd(@affected.map(((change, matchups)) => Note { change, matchups }))
 
   <div class="stack">
     for (change, matchups) in @affected key change.id {
@@ -63,7 +61,6 @@ view Followed(patch: PatchNotes, followed: [Change]) {
         matchups={matchups}
         reason={patch.reasons.get(change.id)}
         is_linked={true}
-        is_crowded={@is_crowded}
       />
     }
     if not @spared.is_empty() {

@@ -1,5 +1,8 @@
 .matchups { margin: 0; padding: 0; list-style: none }
 
+.biggest { display: grid; gap: 0.5rem }
+.biggest > button { justify-self: start; margin: 0; text-align: start; white-space: normal; overflow-wrap: anywhere }
+
 li {
   display: grid;
   grid-template-columns: minmax(0, 1fr) auto minmax(9.5rem, auto);

@@ -9,6 +9,31 @@ pub view MatchupList(matchups: [Matchup], is_linked: Bool = false) {
   </ul>
 }
 
+const most_at_first = 5
+
+// `matchups` has the biggest first, and `name` is whose they are. The button stays above the rest,
+// so that hiding hundreds of them doesn't lose the reader's place.
+pub view BiggestMatchups(name: Str, matchups: [Matchup], is_linked: Bool = false) {
+  live others = matchups.size - most_at_first
+  var is_open = false
+
+  <div class="biggest">
+    <MatchupList matchups={matchups[..min(matchups.size, most_at_first)]} is_linked={is_linked}/>
+    if @others > 0 {
+      counted = @others.with_noun("other matchup", "other matchups")
+      <button
+        type="button"
+        class="link"
+        aria-expanded={@is_open}
+        on.click={@is_open = not @is_open}
+      >
+        "{if @is_open { "Hide" } else { "Show" }} {name}'s {counted}"
+      </button>
+      if @is_open { <MatchupList matchups={matchups[most_at_first..]} is_linked={is_linked}/> }
+    }
+  </div>
+}
+
 pub view EntryName(id: Str, name: Str, is_linked: Bool) {
   if is_linked { <a class="quiet" href="/entries/{id}">{name}</a> } else { {name} }
 }

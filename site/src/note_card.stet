@@ -1,39 +1,21 @@
 // One edit in the notes, with the matchups that it changed.
 import icons { Icon }
 import ../../share/changes { Change }
-import ../../share/notes { Matchup, Note }
+import ../../share/notes { Matchup }
 import ../../share/roster { Kind, Stat }
-import ./matchup_list { EntryName, MatchupList }
+import ./matchup_list { BiggestMatchups, EntryName, MatchupList }
 import ./wording
 
 // A new or retired entry has a matchup with everything, which would bury the rest of the notes.
 const most_unfolded = 4
 
-// A browser takes seconds to draw this many matchups, and a patch can change far more.
-const most_on_a_screen = 10_000
-
-fn is_new_or_retired(change: Change) -> Bool { change.before is none or change.after is none }
-
-// Whether a screen with a card for each of these has to fold all of its long lists.
-pub fn would_crowd(cards: [Note]) -> Bool {
-  cards.sum(it => if is_new_or_retired(it.change) { 0 } else { it.matchups.size })
-    > most_on_a_screen
-}
-
 // Names are links only in a released patch, since what a draft adds has no screen yet.
-pub view NoteCard(
-  change: Change,
-  matchups: [Matchup],
-  reason: Text?,
-  is_linked: Bool,
-  is_crowded: Bool,
-) {
+pub view NoteCard(change: Change, matchups: [Matchup], reason: Text?, is_linked: Bool) {
   <EditCard
     change={change}
     matchups={matchups}
     reason={reason}
     is_linked={is_linked}
-    is_crowded={is_crowded}
     aria-label={change.name()}
   >
     <KindIcon kind={change.kind()}/>
@@ -47,12 +29,10 @@ pub view EditCard(
   matchups: [Matchup],
   reason: Text?,
   is_linked: Bool,
-  is_crowded: Bool,
   children: view(),
   ...article,
 ) {
   live count = matchups.size
-  live is_folded = (is_crowded or is_new_or_retired(change)) and @count > most_unfolded
   var is_open = false
 
   <article class="card note" ...>
@@ -61,13 +41,16 @@ pub view EditCard(
     if reason is some(text) { <p class="prose reason">{text}</p> }
     if @count == 0 {
       <p class="muted no-effect">"No matchup changes because of this edit."</p>
-    } else if @is_folded {
-      <button class="link" aria-expanded={@is_open} on.click={@is_open = not @is_open}>
-        "{if @is_open { "Hide" } else { "Show" }} {change.name()}'s {@count} matchups"
-      </button>
-    }
-    if @count > 0 and (@is_open or not @is_folded) {
-      <MatchupList matchups={matchups} is_linked={is_linked}/>
+    } else if not change.is_new_or_retired() {
+      <BiggestMatchups name={change.name()} matchups={matchups} is_linked={is_linked}/>
+    } else {
+      is_folded = @count > most_unfolded
+      if is_folded {
+        <button class="link" aria-expanded={@is_open} on.click={@is_open = not @is_open}>
+          "{if @is_open { "Hide" } else { "Show" }} {change.name()}'s {@count} matchups"
+        </button>
+      }
+      if @is_open or not is_folded { <MatchupList matchups={matchups} is_linked={is_linked}/> }
     }
   </article>
 }

@@ -41,8 +41,6 @@ view Total(label: Str, count: Int, ...div) {
 }
 
 pub view NoteList(patch: PatchNotes, is_linked: Bool = false) {
-  live is_crowded = note_card.would_crowd(patch.notes)
-
   <div class="stack spaced">
     if patch.notes.is_empty() { <p class="empty">"No number or matchup is different."</p> }
     for kind in Kind.all {
@@ -56,7 +54,6 @@ pub view NoteList(patch: PatchNotes, is_linked: Bool = false) {
             matchups={note.matchups}
             reason={patch.reasons.get(note.change.id)}
             is_linked={is_linked}
-            is_crowded={@is_crowded}
           />
         }
       </div>
@@ -83,8 +80,9 @@ pub view PatchParts(patch: PatchNotes, edit part: Part, is_released: Bool = fals
   </tabs.Tabs>
   <tabs.Panel id="parts">
     match @part {
-      :notes => <NoteList patch={patch} is_linked={is_released}/>
-      :yours => <ForYou patch={patch}/>
+      // A list that was opened is short again when the next patch takes this one's place.
+      :notes => <NoteList key={patch.number} patch={patch} is_linked={is_released}/>
+      :yours => <ForYou key={patch.number} patch={patch}/>
       :matchups => <MatchupGrid lineup={patch.lineup}/>
       :numbers => <div class="stack spaced">
         for kind in Kind.all {

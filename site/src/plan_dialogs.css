@@ -2,9 +2,10 @@
 .fields > :global(*) { flex: 1 1 6.5rem; min-width: 0 }
 .fields > :global(:first-child) { flex: 3 1 12rem }
 
-/* Its height is fixed, so that the buttons stay put as the numbers are typed. */
+/* Its height is fixed, so that the buttons stay put as the numbers are typed. It fits five
+   matchups and the button for the rest. */
 .what-if {
-  height: 14rem;
+  height: 16.25rem;
   padding: 0.75rem 1rem;
   overflow-y: auto;
   border-radius: var(--radius);

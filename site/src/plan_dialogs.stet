@@ -6,7 +6,7 @@ import ../../share/roster { Creature, Entry, Kind, Stats, Weapon }
 import ../../src/edits { DraftEntry, Plan }
 import ./form_dialog { FormDialog }
 import ./layout { Field }
-import ./matchup_list { MatchupList }
+import ./matchup_list { BiggestMatchups, MatchupList }
 
 // Keep `set` out of the preset's closure, where it can crash Stet 56 if the build cache is empty.
 fn set_first_stats(edit stats: Draft<Stats>, kind: Kind) {
@@ -156,13 +156,18 @@ view NumberField(label: Str, live_value: Int?, ...input) {
 
 // The matchups that the notes would list under this edit, given the rest of the draft.
 view WhatIf(before: Entry?, after: Entry?, lineup: [Change]) {
-  live matchups = notes.note_on(Change { id: "", before, after }, lineup).matchups
+  live change = Change { id: "", before, after }
+  live matchups = notes.note_on(@change, lineup).matchups
   live verb = if before is none { "adds" } else if after is none { "ends" } else { "changes" }
 
   if @matchups.is_empty() {
     <p class="muted">"No matchup would change because of this edit."</p>
   } else {
     <p><b>"This {@verb} {@matchups.size.with_noun("matchup", "matchups")}"</b></p>
-    <MatchupList matchups={@matchups}/>
+    if @change.is_new_or_retired() {
+      <MatchupList matchups={@matchups}/>
+    } else {
+      <BiggestMatchups name={@change.name()} matchups={@matchups}/>
+    }
   }
 }
