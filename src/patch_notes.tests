@@ -126,6 +126,27 @@ test "the page tells apart two sizes that are nearly the same, as the server doe
   })
 }
 
+// The page and the server sort in different ways once a list has over 20 items.
+test "a long list's ties go by name, whether the page sorts it or the server" {
+  play(() => {
+    names = List.filled_by(30, n => "{if n % 2 == 0 { "Orc" } else { "orc" }} {n + 10}")
+    orcs = List.filled_by(30, n => creature(names[n], [3, 2, 5][n % 3], 0))
+    publish("Launch", [weapon("Pin", 2)] + orcs.reversed())
+
+    // Those go from 2 to 3 hits, from 1 to 2 and from 3 to 5.
+    due = [1, 2, 0].flat_map(first => List.filled_by(10, n => "vs {names[first + 3 * n]}"))
+    dana = designer("dana")
+    tab = dana.open_tab("/drafts/{drafted(dana, "Blunt", [])}")
+    tab.click("Edit Pin")
+    tab.type("Damage", "1")
+    tab.click("Show Pin's 25 other matchups")
+    expect tab.texts(css("{in_form} .opponent")) == due
+    tab.click("Save to draft")
+    tab.click("Show Pin's 25 other matchups")
+    expect tab.texts(css("{card("Pin")} .opponent")) == due
+  })
+}
+
 // ## Length
 
 // A sword that goes from 12 damage to 4 changes all six of the sample's fights. The one that's left

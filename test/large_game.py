@@ -1,7 +1,8 @@
 #!/usr/bin/env python3
 """Releases two patches of a large game on the built server, and checks the second's notes against
-fights that are worked out here."""
+fights and an order that are worked out here."""
 import random
+from fractions import Fraction
 from built_server import admin_and_visitor
 
 WEAPONS, CREATURES = 100, 200
@@ -44,12 +45,21 @@ def release_second(admin, game):
     return game
 
 
+def place(matchup):
+    ends, name = [matchup["before"], matchup["after"]], matchup["opponent_name"]
+    if "cannot_win" in ends:
+        return (1, 0, name)
+    hits = [end["hits"] for end in ends]
+    return (2, -Fraction(max(hits), min(hits)), name)
+
+
 def check_notes(notes, before, after):
     edited = {note["change"]["after"]["name"] for note in notes}
     assert edited == {name for name in after if after[name] != before[name]}
 
     listed = {}
     for note in notes:
+        assert note["matchups"] == sorted(note["matchups"], key=place)
         for matchup in note["matchups"]:
             pair = frozenset([note["change"]["after"]["name"], matchup["opponent_name"]])
             listed[pair] = (matchup["before"], matchup["after"])

@@ -29,7 +29,9 @@ pub view BiggestMatchups(name: Str, matchups: [Matchup], is_linked: Bool = false
       >
         "{if @is_open { "Hide" } else { "Show" }} {name}'s {counted}"
       </button>
-      if @is_open { <MatchupList matchups={matchups[most_at_first..]} is_linked={is_linked}/> }
+      if @is_open {
+        <MatchupList matchups={matchups[most_at_first..]} is_linked={is_linked}/>
+      }
     }
   </div>
 }
