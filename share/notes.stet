@@ -75,6 +75,8 @@ pub fn between(before: Roster, after: Roster) -> List<Note> {
   claim result.all_distinct(note => note.change.id)
   claim every note in result { note.matchups.all_distinct(it => it.opponent_id) }
 
+  claim every note in result { rulebook.is_ranked(note.matchups) }
+
   everything = changes.lineup(before, after)
   everything.filter(change => change.is_edit()).map(change => note_on(change, everything))
 }
@@ -90,7 +92,7 @@ spec fn lists(notes: [Note], id: Str, opponent_id: Str) -> Bool {
 }
 
 pub fn note_on(change: Change, everything: [Change]) -> Note {
-  claim result.change == change
+  claim result.change == change and rulebook.is_ranked(result.matchups)
   claim every opponent in everything {
     if has_moved(change, opponent) and is_cause(change, opponent) {
       any it in result.matchups { it.opponent_id == opponent.id }
@@ -126,6 +128,8 @@ pub fn changed_matchups(own: Change, opponents: [Change]) -> List<Matchup> {
     result.all_distinct(it => it.opponent_id)
   }
 
+  claim rulebook.is_ranked(result)
+
   moved = opponents.filter(opponent => has_moved(own, opponent))
   prove if opponents.all_distinct(opponent => opponent.id) { moved.all_distinct(it => it.id) }
   var listed = moved.map(opponent => matchup(own, opponent))
@@ -134,6 +138,8 @@ pub fn changed_matchups(own: Change, opponents: [Change]) -> List<Matchup> {
 }
 
 fn is_bigger(one: Matchup, other: Matchup) -> Bool {
+  claim result == rulebook.outranks(one, other)
+
   (ours, theirs) = (one.size(), other.size())
   ours.top * theirs.bottom > theirs.top * ours.bottom
 }
@@ -227,6 +233,19 @@ pub proof fn a_nerf_is_never_thanked(own: Change, opponent: Change) {
 // A new name alone is never a cause.
 pub proof fn only_numbers_are_causes(own: Change, opponent: Change) {
   claim if own.before?.stats == own.after?.stats { not is_cause(own, opponent) }
+}
+
+// Players come to find out which fights they can't win any more, so no change in a number of hits,
+// and no new fight, pushes one of those down the list.
+pub proof fn a_lost_fight_is_never_buried(own: Change, opponents: [Change]) {
+  spec listed = changed_matchups(own, opponents)
+  claim every at, lost in listed {
+    if lost.before is :hits(_) and lost.after is :cannot_win {
+      every above in listed[..at] {
+        (above.before, above.after) is (:hits(_), :cannot_win) | (:cannot_win, :hits(_))
+      }
+    }
+  }
 }
 
 // A weapon's page and a creature's never tell different stories about the fight between them.

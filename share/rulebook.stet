@@ -1,5 +1,5 @@
-// What the notes have to say about two versions of the game, from NOTES.md's rules 1 to 4. This is
-// only for proofs, and calls none of the code that it judges.
+// What the notes have to say about two versions of the game, from NOTES.md's rules 1 to 4 and 17.
+// This is only for proofs, and calls none of the code that it judges.
 //
 // Notes aren't saved, so this is also all that keeps a released patch saying what it said. If a
 // change to the arithmetic or the causes is refused, don't edit this to match. Save with each patch
@@ -71,4 +71,30 @@ pub spec fn line(own: Change, opponent: Change) -> Matchup? {
 
 pub spec fn change_to(id: Str, before: Roster, after: Roster) -> Change {
   Change { id, before: before.get(id), after: after.get(id) }
+}
+
+// ## The order of a list
+
+// 1 is for a change to or from "can't win", 2 for one between numbers of hits, and 3 for a fight
+// that begins or ends.
+spec fn group(matchup: Matchup) -> Int {
+  match (matchup.before, matchup.after) {
+    (:hits(_), :hits(_)) => 2
+    (:cannot_win, :hits(_) | :cannot_win) | (:hits(_), :cannot_win) => 1
+    else => 3
+  }
+}
+
+pub spec fn outranks(one: Matchup, other: Matchup) -> Bool {
+  match (one.before, one.after, other.before, other.after) {
+    (:hits(a), :hits(b), :hits(c), :hits(d)) => max(a, b) * min(c, d) > max(c, d) * min(a, b)
+    else => group(one) < group(other)
+  }
+}
+
+// No matchup is listed above a bigger one.
+pub spec fn is_ranked(matchups: [Matchup]) -> Bool {
+  every lower in 0..matchups.size {
+    every upper in 0..lower { not outranks(matchups[lower], matchups[upper]) }
+  }
 }

@@ -85,6 +85,15 @@ export mutation take_preview(user: User, edit db: State, edit tx: Tx, draft_id: 
       and own.number == db.next_number()
   }
 
+  // The copy keeps even the order of the draft's edits, which `==` ignores.
+  claim if succeeds {
+    (old db).saved_draft(draft_id) is some(saved)
+      and db.saved_preview(draft_id, old tx.user_id) is some(own)
+      and identical(own.draft, saved)
+      and own.number == (old db).next_number()
+      and identical(db.patches, old db.patches)
+  }
+
   access.permit(tx, :release)
   draft = access.draft(db, user, draft_id)
   taken = Preview { draft, number: db.next_number(), taken_at: tx.now }
