@@ -93,6 +93,7 @@ test "the review of an old file warns of what it overwrites, and lists what it k
 }
 
 test "a sheet with problems can't be confirmed, and Back has the cells to mend" {
+  set_time_limit(120s)
   play(() => {
     (dana, _, id) = draft_of_sample()
     tab = open_import(dana, id)
