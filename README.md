@@ -1,6 +1,6 @@
 # Patch Notes Players Can Trust
 
-A balance notebook for an online game. Shaving one point off a sword can mean that a troll takes four hits instead of three, so this publishes each changed number together with the fights that it changes.
+A balance notebook for an online game. Shaving one point off a sword can mean that a troll takes four hits instead of three, so this publishes each changed number together with the fights that it changes. Each edit shows its five biggest changes, starting with fights that go to or from “can't win”, and the rest are a click away.
 
 - **Designers** draft edits to weapons and creatures, and see each matchup move as they type. They can also download a draft as a sheet, and import one after reviewing what it would change.
 - **Producers** preview a draft, and release its numbers and notes together. If it has been edited since, they're shown which names and numbers are different, and have to preview again.
@@ -42,7 +42,7 @@ A patch's notes are sent whole. The largest are for a patch that retires a full 
 | four-byte characters | 93 MB | 96 MB | |
 | control characters, which JSON writes in six bytes | 120 MB | 124 MB | 183 MB |
 
-The server sends such a patch in under a second, and Chromium shows it in about four. A request for notes may use 512 MiB. That's also enough for a first patch of 700 weapons and 1,000 creatures with short names, but a game that's over the limits can have notes that are too large to open.
+The server sends such a patch in under a second, and Chromium shows it in about four. A patch that edits every entry of a full game starts with 3,000 lines, and shows in about two. A request for notes may use 512 MiB. That's also enough for a first patch of 700 weapons and 1,000 creatures with short names, but a game that's over the limits can have notes that are too large to open.
 
 ## What's proved
 **The notes,** for any two versions of the game:
@@ -51,14 +51,15 @@ The server sends such a patch in under a second, and Chromium shows it in about 
 - They have every matchup whose hits differ, with the true hits and the opponent's name, and never one whose hits are the same.
 - A matchup is under each edit that pushed it the way that it went, and no other, and the server says if both did. The weapon's side and the creature's agree.
 - A stronger weapon or a softer creature is never blamed for a harder fight, a weaker or a tougher one is never thanked for an easier fight, and a new name is never a cause. An edit's badge is only good or bad news if all of its numbers are.
+- No matchup is listed above a bigger one, with sizes compared exactly. So a fight that can't be won any more is never below a change in the number of hits, or a fight that begins or ends.
 
-Notes aren't saved, so the hits, causes and names are proved against share/rulebook.stet, which calls none of the code that writes them. A change to that code which would rewrite a released patch then fails the proof. The order of the notes is only tested.
+Notes aren't saved, so the hits, causes and names are proved against share/rulebook.stet, which calls none of the code that writes them. A change to that code which would rewrite a released patch then fails the proof. The order of the entries, and that matchups of the same size go by name, are only tested.
 
 **What the server sends:**
 - A patch's numbers and notes compare it with the patch just before it, and a catch-up compares the chosen patch with the live one.
 - A draft is compared with what's live, and a preview with what was live when it was taken.
 - An entry's history has just the patches that edited it or changed its matchups, newest first, each compared with the one before.
-- After a release, players get the very numbers, notes and words of the preview that the producer's screen named.
+- A new preview has the very notes that its draft had. After a release, players get the very numbers, notes and words of the preview that the producer's screen named. So all three list their matchups in the same order.
 - A producer can preview any draft. They can release that preview unless the draft has been edited, another patch is out, it changes nothing, it's over a limit or it repeats a name. Finding a repeated name is only tested.
 
 **Drafts:**
@@ -89,6 +90,7 @@ The proofs are about calls that return. They stop at the values that an export t
 
 ## What's only tested
 - What the page draws from those values, including its totals and words, and what its forms send. Page tests read back its figures, lists and marks against answers that were worked out by hand.
+- That each list comes up with its five biggest, and that the rest open. src/patch_notes.tests reads that back from every screen that has one.
 - The rest of what the queries return, such as the lists of patches and drafts, an entry's matchups today, and the titles and reasons in its history.
 - The warning that another patch has changed an entry, on generated runs of edits and patches.
 - Which names count as the same, which are a rename and which can't be read, on generated ways of typing one. Letters of different alphabets that look alike count as different.
@@ -96,7 +98,7 @@ The proofs are about calls that return. They stop at the values that an export t
 - What a download has, and that none of its cells is a formula. No spreadsheet program was tried.
 - What a sheet asks for, and its review's problems, warnings and kept cells. src/sheet_effects.tests compares downloaded sheets with a plain model, on generated edits and hotfixes. Rows without refs, repeated names and the limits have tests that were worked out by hand, and test/sheets.py sends the largest sheets to the built server.
 - What Escape and Retire do with a form's typing, and Escape with a sheet. test/real_browser.sh also presses Escape in Chromium, if there is one, and checks that a review fits a phone.
-- That the largest notes open. test/largest_game.py fetches them from the built server, and page tests check that a screen folds its lists past 10,000 lines. Opening them in Chromium was tried by hand.
+- That the largest notes open. test/largest_game.py fetches them from the built server, and page tests check that a screen with over 10,000 lines starts with five for each edit. Opening them in Chromium was tried by hand.
 - That released patches read as they did if the rulebook is changed along with the code. share/notes.tests pins the notes of 9,216 small duels, and one patch's order.
 - That a player can't tell that a draft exists by any other route, or what another player follows. The scenes have a draft that's previewed, discarded or refused its release, and then another patch. Timing isn't compared.
 - That anyone can read released notes, and that only an admin manages people.
@@ -104,7 +106,7 @@ The proofs are about calls that return. They stop at the values that an export t
 - Screens that are out of date, lost replies, crashes and restarts.
 - That it works on a machine that has never built it. test/empty_cache.sh checks the code with no build cache. slow/first_try.py also starts, builds and tests it that way, and is run by hand.
 
-test/large_game.py checks the notes of 100 weapons against 200 creatures on the built server.
+test/large_game.py checks the notes, and their matchups' order, for 100 weapons against 200 creatures on the built server.
 
 ## Reading the code
 - share/ has the game's arithmetic, which the server and the page both use. Start at combat.stet and notes.stet. rulebook.stet is only for their proofs.
