@@ -59,21 +59,25 @@ Notes aren't saved, so the hits, causes and names are proved against share/ruleb
 - A patch's numbers and notes compare it with the patch just before it, and a catch-up compares the chosen patch with the live one.
 - A draft is compared with what's live, and a preview with what was live when it was taken.
 - An entry's history has just the patches that edited it or changed its matchups, newest first, each compared with the one before.
-- A new preview has the very notes that its draft had. After a release, players get the very numbers, notes and words of the preview that the producer's screen named. So all three list their matchups in the same order.
-- A producer can preview any draft. They can release that preview unless the draft has been edited, another patch is out, it changes nothing, it's over a limit or it repeats a name. Finding a repeated name is only tested.
+- A new preview has the very notes that its draft had. After a release, players get the very numbers, notes and words of the preview that the producer chose to release. So a draft, its preview and its patch list their matchups in the same order.
+- A producer can preview any draft. They can release that preview unless the draft has been edited, another patch is out, it changes nothing, it's over a limit or it repeats a name.
 
 **Drafts:**
-- If a save goes through, the draft has the name and numbers that the designer sent, with the reason if they make an edit. But a name that looks like the entry's live one leaves that as it is, and a retirement uses neither. Which names look alike is only tested. A change only goes through from a form that had the live numbers, and an undo puts back what's live. That a valid save isn't refused, and that a new entry gets an unused id, are only tested.
-- Adding, changing or undoing an entry leaves the draft's words and its other edits alone, and a new title or summary leaves its edits alone. None of those, nor a discard or a release, changes another draft. A draft is only discarded at the revision that the designer's screen sent.
-- Its edits are all applied, and nothing else is changed. An edit keeps whatever the designer left alone as it's live, even if another patch has changed that entry meanwhile. It also keeps a name that another patch has given the entry, if its own looks like that. That goes for an entry that keeps its kind, and refusing a change of kind is only tested.
+- If a save goes through, the draft has the name and numbers that the designer sent, and their reason if it's an edit. There are two exceptions: a name that looks like the entry's live one leaves that as it is, and a retirement ignores the name and numbers. That a valid save isn't refused, and that a new entry doesn't take another's id, are only tested.
+- A change only goes through from a form that had the live numbers, and an undo puts back what's live. That a form can't overwrite a colleague's newer edit of the same entry is only tested.
+- Adding, changing or undoing an entry leaves the draft's words and its other edits alone, and a new title or summary leaves its edits alone. None of those, nor a discard or a release, changes another draft. A draft isn't discarded if it has been edited since the version on the designer's screen.
+- A draft's edits are all applied, except that one to an entry which another patch has since retired is dropped. Nothing else is changed.
+- Whatever part of an entry the designer left alone follows the live game, even if another patch changes it meanwhile. If that patch gives the entry a name that looks like the draft's, the patch's name stays. All this assumes that a weapon never becomes a creature or the reverse, and refusing that is only tested.
 - Whatever drafts and previews there are, a player or a visitor gets the same answers and refusals. Working on a draft, discarding it or being refused its release changes no other table. This covers the exports that src/privacy.stet lists, which today are all but the ones that sign people in and manage accounts.
 - Any query, even a new one, can look inside a draft or a preview only through one function, which refuses a player. That alone wouldn't stop it from counting them.
 
 **Imports:**
-- An import only goes through if the draft and the live patch are those of its review, and the sheet has no problem. Each entry that the review changes then goes from just the values that it showed to just those that it promised. The draft's other edits, its words and other drafts stay as they were. That a good sheet isn't refused, and that a review can't confirm a different sheet, are only tested.
+- An import only goes through if neither the draft nor the live game has changed since its review, and the review found no problem. It then makes exactly the changes that the review showed. The draft's other edits, its words and other drafts stay as they were. That a good sheet isn't refused, and that one sheet's review can't confirm another, are only tested.
 - It's one edit of the draft, or none if the review had no change.
-- Rows that have the cells and refs of a download change nothing, whatever the draft and the live game are by then. That they're written as CSV and read back the same, and that they raise no problem, are only tested.
-- A row changes no number that it leaves empty or as it was downloaded, unless its entry ends up retired. Telling whether a cell has been changed is only tested.
+- Rows that are read just as they were downloaded change nothing, whatever the draft and the live game are by then.
+- A row changes no number that it leaves empty or as it was downloaded, unless its entry ends up retired.
+
+Those start from rows that have already been read. Writing a sheet, reading a file or a paste, finding each row's entry, telling which of its cells are empty or changed, and finding problems are only tested.
 
 **Every mutation,** including any that's added later:
 - A patch is released only from that producer's own preview, of the draft as it still is, with no other patch out in between. Each edit raises the draft's revision, so one that was undone counts too.
@@ -82,7 +86,9 @@ Notes aren't saved, so the hits, causes and names are proved against share/ruleb
 - Only a designer or an admin can change a draft, apart from closing it by a release. Only a producer or an admin can take a preview or add a patch.
 - Only its owner can add or remove a follow, whatever their role.
 
-The proofs are about calls that return. They stop at the values that an export takes and returns, and take the word of Stet's store and accounts, including who is calling.
+Wherever a rule speaks of names that are repeated or look alike, telling which ones are is only tested.
+
+The proofs don't rule out a call that crashes or runs out of memory. They cover what the server is sent and what it answers, and not what the page sends or how it draws the answer. They trust Stet's store and accounts, including who is calling.
 
 ## What's checked as it runs
 - That only an admin can set someone else's name is checked at every change, and isn't proved.
