@@ -228,6 +228,36 @@ test "two rows can swap names, and a copied row is an add once its ref is emptie
   })
 }
 
+// The names that the draft warns of, which a new preview has to warn of too.
+fn warned(dana: TestClient, pat: TestClient, id: Str) -> List<Text> {
+  names = dana.send(Server.drafts.one(id)).overtaken
+  pat.send(Server.releases.take_preview(id))
+  expect pat.send(Server.releases.my_preview(id))?.overtaken == names
+  names
+}
+
+test "the warning about a hotfix outlasts imports, until the form is saved or there's no edit" {
+  damage = each(13, 20)
+  play(() => {
+    (dana, pat, id) = draft_of_sample()
+    set_plan(dana, id, "Sword", Plan { entry: weapon("Sword", 11) })
+    publish("Hotfix", [weapon("Sword", 20)])
+    _ = imported(dana, id, "kind,name,reason\nweapon,Sword,Too safe")
+    expect warned(dana, pat, id) == ["Sword"]
+    sword = entry_named(dana, id, "Sword")
+    expect sword.current == weapon("Sword", 20)
+      and sword.plan == Plan { entry: weapon("Sword", 11), reason: "Too safe" }
+
+    _ = imported(dana, id, "kind,name,damage\nweapon,Sword,{damage}")
+    if damage == 13 {
+      expect warned(dana, pat, id) == ["Sword"]
+      set_plan(dana, id, "Sword", entry_named(dana, id, "Sword").plan)
+    }
+
+    expect warned(dana, pat, id).is_empty() and notes_of(dana, id).is_empty() == (damage == 20)
+  })
+}
+
 // ## Beyond the ticket's cases
 
 const header = "kind,name,damage,health,armor,retire"
