@@ -32,6 +32,7 @@ Who may see and do what:
 16. A sheet that's downloaded and imported untouched changes nothing, whatever has happened in between.
 17. No matchup is listed above a bigger one.
 18. A draft, its preview and the patch that's released from it list an edit's matchups in the same order.
+19. An import never clears the warning about another patch from an edit that's still in the draft.
 
 ## Other rules
 - A weapon whose damage is no more than a creature's armor can't win. There's no least damage for a hit.

@@ -1,9 +1,10 @@
 import test_tabs { css, open_tab }
 import server/scenarios { TestClient, anonymous }
 import ../share/notes { creature, weapon }
-import ../share/roster { Entry }
+import ../share/roster { Entry, Stat }
 import ./account { joined }
 import ./edits { Plan, drafted, entry_named, set_plan }
+import ./imports { imported }
 import ./main { play }
 import ./patches { note_on }
 import ./people { invited }
@@ -103,18 +104,38 @@ fn troll(build: Build) -> Entry {
   creature("Troll", if build.is_large { 40 } else { 30 }, if build.is_armored { 5 } else { 2 })
 }
 
-type Event = edited(Build) | retired | saved_as_it_was | patched(Build) | sword_patched
+// What a sheet's row has for the troll. With no build, it leaves the numbers empty.
+data Cells { build: Build?, is_retired: Bool }
+
+fn sheet_of(cells: Cells, reason: Str) -> Text {
+  entry = cells.build.map(build => troll(build))
+  numbers = [Stat.health, Stat.armor].map(stat => entry?.number(stat).map(n => "{n}") else "")
+  retire = if cells.is_retired { "yes" } else { "no" }
+  "kind,name,health,armor,retire,reason\ncreature,Troll,{numbers.join(",")},{retire},{reason}"
+}
+
+type Event =
+  | edited(Build)
+  | retired
+  | saved_as_it_was
+  | imported(Cells)
+  | patched(Build)
+  | sword_patched
 
 test "a draft and its preview warn of just the edits that a patch has overtaken" (
   events: [Event; 7],
+  endings: [(Build, Cells); 3],
 ) {
   set_time_limit(5m)
+
+  // Left to chance, an import would seldom meet a warning.
+  ending = endings.flat_map(((build, cells)) => [Event.patched(build), Event.imported(cells)])
   play(() => {
     var live_troll = creature("Troll", 30, 2), is_overtaken = false
     publish("Launch", [weapon("Sword", 12), copy live_troll])
     admin = account.signed_in("admin")
     id = drafted(admin, "Spring", [])
-    for turn, event in events {
+    for turn, event in events + ending {
       (shown, version) = (entry_named(admin, id, "Troll").plan, version_of(admin, id))
       match event {
         :edited(build) => set_plan(admin, id, "Troll", Plan { entry: troll(build) })
@@ -122,6 +143,14 @@ test "a draft and its preview warn of just the edits that a patch has overtaken"
         :saved_as_it_was => {
           set_plan(admin, id, "Troll", shown)
           expect is_overtaken or version_of(admin, id) == version
+        }
+        :imported(cells) => {
+          // Only a warning that's showing carries over to what the import makes.
+          was_warned = not admin.send(Server.drafts.one(id)).overtaken.is_empty()
+          wanted = cells.build.map(build => troll(build)) else shown.entry
+          is_edit = cells.is_retired or wanted != live_troll
+          _ = imported(admin, id, sheet_of(cells, if is_edit { "Turn {turn}" } else { "" }))
+          if version_of(admin, id) != version { is_overtaken = was_warned }
         }
         :patched(build) => if troll(build) != live_troll {
           (live_troll, is_overtaken) = (troll(build), true)

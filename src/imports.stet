@@ -4,6 +4,7 @@ import server/backend { Tx, User }
 import ../share/roster { Roster }
 import ../share/sheet { Problem }
 import ./access
+import ./overtaking { warns_of }
 import ./patch_draft { PatchDraft }
 import ./sheet_cells
 import ./sheet_effects { Effects, fits, plan_in }
@@ -94,6 +95,15 @@ export mutation confirm(user: User, edit db: State, edit tx: Tx, seen: Seen<Basi
       db.saved_draft(id) == was
     } else {
       db.saved_draft(id)?.revision == was.revision + 1
+    }
+  }
+
+  // Rule 19. Whatever was warned of still is, unless its edit has gone.
+  claim if succeeds and (old db).saved_draft(id) is some(was) and db.saved_draft(id) is some(now) {
+    every entry_id: Text {
+      if warns_of(old db, was, entry_id, db.patches.size()) and now.edits.has(entry_id) {
+        warns_of(db, now, entry_id, db.patches.size())
+      }
     }
   }
 

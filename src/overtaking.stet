@@ -3,18 +3,16 @@ import ../share/roster { Entry }
 import ./patch_draft { DraftEdit, PatchDraft }
 import ./state { State }
 
-// The names to warn of, when `draft` goes on top of the patch numbered `base`. An edit that no
-// longer changes anything can't undo another patch, so it's left out.
+// The names to warn of, when `draft` goes on top of the patch numbered `base`.
 pub fn warnings(db: State, draft: PatchDraft, base: Int) -> List<Text> {
-  var names = List<Text>()
-  for id, drafted in draft.edits {
-    entry = entry_at(db, base, id) else continue
-    if drafted.proposal.applied_to(entry) != entry and is_overtaken(db, id, drafted, base) {
-      names.push(entry.name)
-    }
-  }
+  warned = draft.edits.keys().filter(id => warns_of(db, draft, id, base))
+  warned.filter_map(id => entry_at(db, base, id)?.name)
+}
 
-  names
+// An edit that no longer changes anything can't undo another patch, so it has no warning.
+pub fn warns_of(db: State, draft: PatchDraft, id: Str, base: Int) -> Bool {
+  (some(drafted), some(entry)) = (draft.edits.get(id), entry_at(db, base, id)) else return false
+  drafted.proposal.applied_to(entry) != entry and is_overtaken(db, id, drafted, base)
 }
 
 // Whether any patch up to `base` has changed the entry since the edit, even if it was changed back.
