@@ -47,7 +47,7 @@ Who may see and do what:
 - Two things can still read as “Sword → Sword”, so that what's saved reads as it did: a stray rename that a draft held before rule 14, until its form is saved again, and a catch-up across a rename and a rename back that has a stray space.
 - Several drafts can be open, and any designer can edit or discard any of them.
 - A draft holds only the numbers that it changes. The rest follow whatever is released meanwhile, and an edit to something that has since been retired is dropped.
-- A draft and its preview warn when another patch has changed an entry since it was edited or retired there, even if a later patch changed it back. Saving that edit again clears the warning. An edit that no longer changes anything gets none.
+- A draft and its preview warn when another patch has changed an entry since it was edited or retired there, even if a later patch changed it back. Saving its form again, or undoing the edit, clears the warning. An edit that no longer changes anything gets none.
 - If a patch changes an entry while a designer is typing in its form, their first Save is stopped, and what they typed stays.
 - In the forms that add an entry, edit one, or set the title and summary, Escape asks before dropping anything that has been changed. Declining, or Escape again, goes back to the form with all its typing. An untouched form closes at once, and Cancel never asks.
 - Saving a form just as it was isn't an edit, unless it clears that warning, or drops an edit that another patch has since made too, or a rename by a stray space that an older build saved. A new title, summary or reason is one.
@@ -78,7 +78,7 @@ These go for a patch's notes, old or new, “For you”, a catch-up, a history, 
 - In a row with a ref, only the cells changed since the download apply, and a changed name is a rename. A name that only looks like the downloaded one isn't changed, and nor is a reason whose line breaks are written another way. If the entry is neither live nor in this draft, the row is skipped if it's untouched, and otherwise is a problem.
 - A row without a ref goes to the entry that has that kind and name in the draft before the import, or failing that to one that the draft retires. It never renames it, and it's a problem if two entries fit. With no match it's an add, and needs all its numbers.
 - An empty cell, a missing column or a missing row leaves that part alone. Retire “no” takes back a retirement.
-- A row that changes something follows the rules of that entry's form. So the name and numbers of an entry that ends up retired don't apply, and a reason goes when its edit does. A row that changes nothing clears no warning.
+- A row that changes something follows the rules of that entry's form. So the name and numbers of an entry that ends up retired don't apply, and a reason goes when its edit does. But by rule 19 it clears the warning about another patch only if it leaves the entry with no edit.
 - Repeated names and the limits are judged on the result as a whole. A repeated name is a problem for each row that changes an entry with that name. Only an import that adds a kind is refused for that kind's limit, and taking back a retirement isn't an add.
 - Besides what a form refuses, these are problems: text that can't be read as a sheet, a known column that's there twice, a row with more cells than the header, a damaged ref, a number that isn't plain digits or is in the other kind's column (even in a retirement), and two rows for one entry. With any problem, nothing can be imported.
 - Nothing is saved until a review is confirmed. It shows how many entries are added, changed and retired, each change from the draft's value to the new one, the ignored columns, and the first 100 problems with how many more.

@@ -74,6 +74,7 @@ Notes aren't saved, so the hits, causes and names are proved against share/ruleb
 **Imports:**
 - An import only goes through if neither the draft nor the live game has changed since its review, and the review found no problem. It then makes exactly the changes that the review showed. The draft's other edits, its words and other drafts stay as they were. That a good sheet isn't refused, and that one sheet's review can't confirm another, are only tested.
 - It's one edit of the draft, or none if the review had no change.
+- An edit that had the warning about another patch still has it afterward, unless the edit has gone.
 - Rows that are read just as they were downloaded change nothing, whatever the draft and the live game are by then.
 - A row changes no number that it leaves empty or as it was downloaded, unless its entry ends up retired.
 
@@ -98,7 +99,7 @@ The proofs don't rule out a call that crashes or runs out of memory. They cover 
 - What the page draws from those values, including its totals and words, and what its forms send. Page tests read back its figures, lists and marks against answers that were worked out by hand.
 - That each list comes up with its five biggest, and that the rest open. src/patch_notes.tests reads that back from every screen that has one.
 - The rest of what the queries return, such as the lists of patches and drafts, an entry's matchups today, and the titles and reasons in its history.
-- The warning that another patch has changed an entry, on generated runs of edits and patches.
+- When the warning that another patch has changed an entry first comes up, and that a draft and its preview show it, on generated runs of edits, imports and patches.
 - Which names count as the same, which are a rename and which can't be read, on generated ways of typing one. Letters of different alphabets that look alike count as different.
 - That an add is refused at a limit, and what a draft says about being over one.
 - What a download has, and that none of its cells is a formula. No spreadsheet program was tried.

@@ -76,6 +76,20 @@ spec fn Review.is_carried_out(self, was: PatchDraft, now: PatchDraft, current: R
   }
 }
 
+// Whether each edit that `now` has is still warned of, if it was in `was`.
+spec fn keeps_warnings(db: State, was: PatchDraft, now: PatchDraft) -> Bool {
+  every id, _ in now.edits {
+    if warns_of(db, was, id, db.patches.size()) { warns_of(db, now, id, db.patches.size()) }
+  }
+}
+
+fn with_effects(db: State, draft: PatchDraft, effects: Effects) -> PatchDraft {
+  claim keeps_warnings(db, draft, result)
+
+  warned = overtaking.warned_ids(db, draft, db.patches.size())
+  sheet_effects.applied(effects, draft, db.live_roster(), db.patches.size(), warned)
+}
+
 export mutation confirm(user: User, edit db: State, edit tx: Tx, seen: Seen<Basis>, text: Text) {
   // Rule 15. The draft and the live patch are as they were at the review, which had no problems.
   spec id = seen.value.draft_id
@@ -100,11 +114,7 @@ export mutation confirm(user: User, edit db: State, edit tx: Tx, seen: Seen<Basi
 
   // Rule 19. Whatever was warned of still is, unless its edit has gone.
   claim if succeeds and (old db).saved_draft(id) is some(was) and db.saved_draft(id) is some(now) {
-    every entry_id: Text {
-      if warns_of(old db, was, entry_id, db.patches.size()) and now.edits.has(entry_id) {
-        warns_of(db, now, entry_id, db.patches.size())
-      }
-    }
+    keeps_warnings(db, was, now)
   }
 
   access.permit(tx, :edit_drafts)
@@ -120,10 +130,14 @@ export mutation confirm(user: User, edit db: State, edit tx: Tx, seen: Seen<Basi
     fail calls.invalid("This sheet has problems, so nothing was imported.")
   }
 
-  edited = sheet_effects.applied(shown.effects, saved, db.live_roster(), db.patches.size())
+  edited = with_effects(db, saved, shown.effects)
   spec current = db.live_roster()
   prove (old db).saved_draft(id) is some(was) and identical(was, saved)
   prove shown.is_carried_out(saved, edited, current)
+  prove every entry_id, effect in shown.effects {
+    if effect.is_change() { edited.edits.get(entry_id) != saved.edits.get(entry_id) }
+  }
+
   prove if edited == saved {
     every _, effect in shown.effects { not effect.is_change() }
   }

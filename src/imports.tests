@@ -312,14 +312,25 @@ test "a name that another patch has repeated only stops the rows that change its
   })
 }
 
-test "only a row that changes something clears the warning about another patch" {
+test "only a row that leaves no edit clears the warning about another patch" {
   play(() => {
     (dana, _, id) = draft_of_sample()
     _ = imported(dana, id, "{header}\nweapon,Sword,11\nweapon,Dagger,5")
     publish("Hotfix", [weapon("Sword", 13), weapon("Dagger", 7)])
     _ = imported(dana, id, "{header}\nweapon,Sword,11\nweapon,Dagger,4")
+    expect dana.send(Server.drafts.one(id)).overtaken == ["Sword", "Dagger"]
+    _ = imported(dana, id, "{header}\nweapon,Sword,11\nweapon,Dagger,7")
     expect dana.send(Server.drafts.one(id)).overtaken == ["Sword"]
   })
+}
+
+test "an import keeps the warning of an edit that an older build saved, and doesn't make one up" {
+  var draft = patch_draft.draft_of("Sword", weapon("Sword", 12), weapon("Sword", 11))
+  draft.edits["Sword"].made_on = none
+  (damage, is_warned) = each((20, true), (12, false), (11, false))
+  db = overtaking.released([[weapon("Sword", 12)], [weapon("Sword", damage)]])
+  edited = with_effects(db, draft, review_of(db, "1", draft, "{header}\nweapon,Sword,13").effects)
+  expect edited.edits != draft.edits and warns_of(db, edited, "Sword", 2) == is_warned
 }
 
 test "a limit is judged on the result, and only for a kind that the import adds" {

@@ -3,7 +3,7 @@ import ./patch_draft { Contents, Heading, draft_of }
 import ./state { Patch }
 
 // Each list has the whole game after a patch. `draft_of` makes its edit on the first.
-fn released(games: [List<Entry>]) -> State {
+pub fn released(games: [List<Entry>]) -> State {
   var db = State {}
   for i, entries in games {
     contents = Contents { heading: Heading { title: "Patch" }, roster: game(entries) }

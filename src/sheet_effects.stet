@@ -77,8 +77,15 @@ fn effect_on(
   none
 }
 
-// `made_on` is the number of the live patch.
-pub fn applied(effects: Effects, draft: PatchDraft, current: Roster, made_on: Int) -> PatchDraft {
+// `newest` is the number of the live patch, and `warned` has the ids whose edits another patch has
+// overtaken. A review doesn't show what that patch did, so those edits stay as old as they were.
+pub fn applied(
+  effects: Effects,
+  draft: PatchDraft,
+  current: Roster,
+  newest: Int,
+  warned: [Text] = [],
+) -> PatchDraft {
   claim result.heading == draft.heading and result.revision == draft.revision
   claim every id: Text {
     if effects.get(id) is some(effect) and effect.is_change() {
@@ -88,12 +95,22 @@ pub fn applied(effects: Effects, draft: PatchDraft, current: Roster, made_on: In
     }
   }
 
+  claim every id, drafted in result.edits {
+    if warned.has(id) and drafted != draft.edits.get(id) {
+      drafted.made_on == (draft.edits.get(id)?.made_on else 0)
+        and drafted.proposal.applied_to(current.get(id)) != current.get(id)
+    }
+  }
+
   claim if every _, effect in effects { not effect.is_change() } { result == draft }
 
   var edited = copy draft
   for id, effect in effects {
     if not effect.is_change() { continue }
     wanted = if effect.after.is_retired { none } else { some(effect.after.entry) }
+
+    // One that was saved without a number counts as older than the first patch.
+    made_on = if warned.has(id) { draft.edits.get(id)?.made_on else 0 } else { newest }
     edited.propose(id, current.get(id), wanted, effect.after.reason, made_on)
   }
 
