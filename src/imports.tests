@@ -72,6 +72,9 @@ pub fn Grid.text(self) -> Text {
   out.take_text()
 }
 
+// With tabs between the cells, and no quotes but their own.
+pub fn Grid.pasted(self) -> Text { @rows.map(row => row.join("\t")).join("\n") }
+
 test "only whoever may edit a draft can review a sheet or import one" {
   play(() => {
     (dana, pat, id) = draft_of_sample()
@@ -255,6 +258,46 @@ test "the warning about a hotfix outlasts imports, until the form is saved or th
     }
 
     expect warned(dana, pat, id).is_empty() and notes_of(dana, id).is_empty() == (damage == 20)
+  })
+}
+
+test "a pasted download keeps the quotes of each name and reason that's untouched" {
+  play(() => {
+    (dana, _, id) = draft_of_sample()
+    publish("Luck", [weapon(`"Lucky"`, 5)])
+    set_plan(dana, id, "Sword", Plan { entry: weapon("Sword", 11), reason: `"Too safe."` })
+    var grid = downloaded(dana, id)
+    expect imported(dana, id, grid.pasted()).is_empty()
+    expect imported(dana, id, dana.send(Server.drafts.sheet(id))).is_empty()
+    grid.set(`"Lucky"`, :damage, "6")
+    expect imported(dana, id, grid.pasted()) == [`"Lucky" damage 5>6`]
+  })
+}
+
+test "unmatched quotes in two pasted reasons don't run their rows together" {
+  play(() => {
+    (dana, _, id) = draft_of_sample()
+    retiring = Plan { entry: weapon("Dagger", 6), is_retired: true, reason: `"Too weak` }
+    set_plan(dana, id, "Dagger", retiring)
+    set_plan(dana, id, "Longbow", Plan { entry: weapon("Longbow", 11), reason: `Draw is now 28"` })
+    expect imported(dana, id, downloaded(dana, id).pasted()).is_empty()
+    expect imported(dana, id, dana.send(Server.drafts.sheet(id))).is_empty()
+  })
+}
+
+test "a typed apostrophe comes off only where a download would have added it" {
+  play(() => {
+    (dana, _, id) = draft_of_sample()
+    publish("Guns", [weapon("'45 Colt", 10), weapon("007", 3)])
+    sheet_of_patch = dana.send(Server.patches.sheet(2))
+    expect sheet_of_patch.contains("''45 Colt") and imported(dana, id, sheet_of_patch).is_empty()
+    rows = "weapon,'45 Colt,11,'90s feel\nweapon,'007,4,\nweapon,'Tis 14,8,"
+    expect imported(dana, id, "kind,name,damage,reason\n{rows}") == [
+      "'45 Colt damage 10>11",
+      "'45 Colt reason >'90s feel",
+      "007 damage 3>4",
+      "'Tis 14 damage >8",
+    ]
   })
 }
 
