@@ -1,6 +1,8 @@
+import ../share/notes { weapon }
 import ./edits { Plan }
-import ./patch_draft { draft_of }
+import ./patch_draft { PatchDraft, draft_of }
 import ./sheet_cells { cell, parts }
+import ./sheet_effects
 import ./sheet_writer
 
 // As in "3 damage", with a dash for whichever the problem doesn't have.
@@ -101,6 +103,126 @@ test "a download reads back cell for cell" (plan: Plan, picks: [Pick; 5], is_awk
   [row] = found.rows else panic("there's one entry")
   due = Plan { entry, reason }
   expect row.ref == Ref("1", due) and parts.all(it => row.cells.get(it) == cell(due, it))
+}
+
+// ## Pastes
+
+// A cell that often has quotes at its ends, where they can be taken for CSV's.
+data Wording { is_opened: Bool, picks: [Pick?; 3], is_closed: Bool }
+
+fn Wording.text(self) -> Text {
+  middle = @picks.filter_map(pick => awkward[try pick]).join("")
+  "{if @is_opened { "\"" } else { "" }}{middle}x{if @is_closed { "\"" } else { "" }}"
+}
+
+// Which cells get quotes around them. Excel copies the second way, and saves text the third.
+type Quoting = no_cell | breaks_and_tabs | quotes_too | every_cell
+
+fn pasted(rows: [List<Text>], quoting: Quoting, line_end: Str) -> Text {
+  rows
+    .map(
+      row => row
+        .map(text => {
+          has_break = text.bytes.any(byte => byte is '\t' | '\r' | '\n')
+          is_quoted = match quoting {
+            :no_cell => false
+            :breaks_and_tabs => has_break
+            :quotes_too => has_break or text.has('"')
+            :every_cell => true
+          }
+
+          if is_quoted { "\"{text.replace("\"", "\"\"")}\"" } else { Text(text) }
+        })
+        .join("\t")
+    )
+    .join(line_end)
+}
+
+// Each pair has a new weapon's name and reason.
+fn draft_with(wordings: [(Wording, Wording)]) -> PatchDraft {
+  var draft = draft_of("", none, none)
+  for i, (name, reason) in wordings {
+    draft.propose("{i}", none, weapon(name.text(), 5), reason.text(), 1)
+  }
+
+  draft
+}
+
+fn cells_of(draft: PatchDraft) -> List<List<Text>> {
+  csv.rows(sheet_writer.of_draft(draft, Map()), ',')
+}
+
+// Whether the row has what the draft has for its ref's entry, apart from a 6 in the `changed` cell.
+fn reads_back(row: Row, draft: PatchDraft, changed: Column? = none) -> Bool {
+  plan = edits.draft_entry(draft, Map(), row.ref?.id else "")?.plan else return false
+  parts.all(it => row.cells.get(it) == if it == changed { "6" } else { cell(plan, it) })
+}
+
+test "a pasted download reads back cell for cell, whatever else in a row has changed" (
+  wordings: [(Wording, Wording); 3],
+  changed: Column?,
+) {
+  (draft, quoting, line_end) = (draft_with(wordings), each(Quoting.all), each("\n", "\r\n"))
+  var rows = cells_of(draft)
+  if changed is some(column) and column is not :ref {
+    for edit row in rows[1..] { row[Int(column)] = "6" }
+  }
+
+  found = read(pasted(rows, quoting, line_end))
+
+  // Without quotes, a cell's own tab makes it two cells, and that has to be refused.
+  if quoting is :no_cell and rows.any(row => row.any(it => it.has('\t'))) {
+    var problems = copy found.problems
+    _ = sheet_effects.of_rows(found.rows, draft, Map(), "seed", edit problems)
+    expect not problems.is_empty()
+  } else {
+    expect found.problems.is_empty() and found.rows.map(row => row.number) == [2, 3, 4]
+    expect found.rows.all(row => reads_back(row, draft, changed: changed))
+  }
+}
+
+test "Excel's copy of a download reads back with its columns in any order" (
+  wordings: [(Wording, Wording); 3],
+  ranks: [u8; 8],
+) {
+  (draft, order) = (draft_with(wordings), Column.all.sorted_by(column => ranks[Int(column)]))
+  rows = cells_of(draft).map(row => order.map(it => row[Int(it)]))
+  found = read(pasted(rows, :breaks_and_tabs, "\r\n"))
+  expect found.rows.size == 3 and found.rows.all(row => reads_back(row, draft))
+}
+
+test "quotes that are typed in a paste's reasons never give one row's cells to another" (
+  wordings: [(Wording, Wording); 3],
+  typed: [Wording?; 3],
+) {
+  var rows = cells_of(draft_with(wordings))
+  for i, wording in typed {
+    rows[i + 1][Int(Column.damage)] = "{i}"
+    if wording is some(reason) { rows[i + 1][Int(Column.reason)] = reason.text() }
+  }
+
+  // Without refs, the names' quotes would be in doubt too.
+  if each(false, true) {
+    for edit row in rows[1..] { (row[Int(Column.name)], row[Int(Column.ref)]) = ("Axe", "") }
+  }
+
+  found = read(pasted(rows, :breaks_and_tabs, "\n"))
+  expect found.problems.any(it => it.message.contains("choose the file"))
+    or found.rows.map(row => "{row.filled(:damage) else ""} {row.ref?.text() else ""}")
+      == rows[1..].map(row => "{row[2]} {row[7]}")
+}
+
+// ## Apostrophes
+
+const starts: List<Str> = ["'", "45", "007", "true", "=", "-", " ", "Colt"]
+
+test "a leading apostrophe comes off a typed cell just if a download would have added it" {
+  typed = "'{each(starts)}{each(starts)}{each("", " Colt", "7")}".trim()
+  var draft = draft_of("1", none, weapon("Axe", 1))
+  draft.edits["1"].reason = typed[1..]
+  is_added = cells_of(draft)[1][6] == typed
+  due = if is_added { typed[1..] } else { typed }
+  expect names("kind,name,reason\nweapon,{typed},{typed}") == ["2 {due}/{due}"]
 }
 
 test "any text is read or refused" (text: Text) {
