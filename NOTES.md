@@ -69,13 +69,14 @@ These go for a patch's notes, old or new, “For you”, a catch-up, a history, 
 ### Downloading a sheet
 - Anyone can download a released patch's numbers as CSV, and whoever may see a draft can download its sheet. The columns are kind, name, damage, health, armor, retire, reason and ref. Weapons come first, then creatures, each by name as in the notes.
 - A draft's sheet has its retirements and reasons, and a patch's has neither.
-- Excel shows its accents, and runs no cell as a formula. A cell that it would run or convert gets a ' before it, which an import takes off.
+- Excel shows its accents, and runs no cell as a formula. A cell that it would run or convert gets a ' before it, which an import takes off. A leading ' that a download wouldn't have added stays.
 - A ref ties a row to its entry as downloaded. It never expires, and works in any draft.
 
 ### Importing a sheet
 - Whoever may edit a draft can choose a UTF-8 file or paste cells, separated by commas, semicolons or tabs. A sheet has up to 5,000,000 bytes, and 5,000 rows besides its header and blank rows.
 - The header comes first, in any order and case, and needs only kind and name. Unknown columns are ignored, and so is a row with nothing in the known ones. Spaces around a cell don't count, and nor does the case of a kind, a yes or a no.
 - In a row with a ref, only the cells changed since the download apply, and a changed name is a rename. A name that only looks like the downloaded one isn't changed, and nor is a reason whose line breaks are written another way. If the entry is neither live nor in this draft, the row is skipped if it's untouched, and otherwise is a problem.
+- An untouched name or reason keeps its own quotes in a paste, even unmatched ones. README.md has the rule for a changed one. With tabs between the cells, a cell that has both a tab and a line break is a problem unless it was downloaded so, since unmatched quotes may have run two rows together.
 - A row without a ref goes to the entry that has that kind and name in the draft before the import, or failing that to one that the draft retires. It never renames it, and it's a problem if two entries fit. With no match it's an add, and needs all its numbers.
 - An empty cell, a missing column or a missing row leaves that part alone. Retire “no” takes back a retirement.
 - A row that changes something follows the rules of that entry's form. So the name and numbers of an entry that ends up retired don't apply, and a reason goes when its edit does. But by rule 19 it clears the warning about another patch only if it leaves the entry with no edit.

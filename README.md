@@ -28,12 +28,14 @@ The first build takes a minute or so. Open http://127.0.0.1:8081 and sign in. Un
     creature,Imp,,10,3,,
     weapon,Dagger,,,,yes,
 
-Save it as CSV in UTF-8, or paste the cells. Excel shows a ' before a name such as =1+1 or 007, and an import takes that off again.
+Save it as CSV in UTF-8, or paste the cells. Excel shows a ' before a name such as =1+1 or 007, and an import takes that off again. It takes one off only where a download would have added it, so `'45 Colt` keeps its own.
+
+In a paste, a name or a reason that you haven't touched keeps its quotes, as long as its row has its ref. **In a cell that you've changed or typed, quotes around the whole cell come off,** as they do in CSV, and `""` between them is one quote. So `"Lucky"` gives Lucky, `"""Lucky"""` gives "Lucky", and `"Old" Axe` stays as it is. If a changed cell opens a quote and doesn't close it, the paste may be refused, so choose the file instead.
 
 ## Limits
 A game has at most 200 weapons and 400 creatures, not counting retired ones. If it was larger before there were limits, it can stay at its live count.
 
-A sheet has at most 5,000 rows and 5 MB. The largest download within the game's limits is about 2.6 MB. The built server reviews that in a twentieth of a second, and took under a second for each of the 5 MB sheets that were tried.
+A sheet has at most 5,000 rows and 5 MB. The largest download within the game's limits is about 2.6 MB. The built server reviews that in a twentieth of a second, and took under two seconds for each of the 5 MB sheets that were tried.
 
 A patch's notes are sent whole. The largest are for a patch that retires a full game and adds another, which is 1,200 edits and 320,000 lines of hits. These were measured on the built server, before compression:
 
@@ -103,6 +105,7 @@ The proofs don't rule out a call that crashes or runs out of memory. They cover 
 - Which names count as the same, which are a rename and which can't be read, on generated ways of typing one. Letters of different alphabets that look alike count as different.
 - That an add is refused at a limit, and what a draft says about being over one.
 - What a download has, and that none of its cells is a formula. No spreadsheet program was tried.
+- That a pasted download reads back as it was. src/sheet_reader.tests pastes generated names and reasons, full of quotes, tabs and line breaks, with and without CSV's quotes around them.
 - What a sheet asks for, and its review's problems, warnings and kept cells. src/sheet_effects.tests compares downloaded sheets with a plain model, on generated edits and hotfixes. Rows without refs, repeated names and the limits have tests that were worked out by hand, and test/sheets.py sends the largest sheets to the built server.
 - What Escape and Retire do with a form's typing, and Escape with a sheet. test/real_browser.sh also presses Escape in Chromium, if there is one, and checks that a review fits a phone.
 - That the largest notes open. test/largest_game.py fetches them from the built server, and page tests check that a screen with over 10,000 lines starts with five for each edit. Opening them in Chromium was tried by hand.

@@ -1,5 +1,6 @@
 // An entry's cells in a sheet, and the ref that remembers what they were when it was downloaded.
 import codec
+import csv
 import sha256
 import ../share/roster
 import ../share/sheet { Column }
@@ -21,6 +22,32 @@ pub fn cell(plan: Plan, column: Column) -> Text {
     }
   }
 }
+
+// Says which of a column's cells a download puts a ' before, so that no spreadsheet changes them.
+pub fn format_of(column: Column) -> csv.ColumnFormat {
+  if column is :name | :reason { :words } else { :general }
+}
+
+// Takes out each ' that a download would have added. Some spreadsheets hide the first themselves,
+// so a cell that's already as its ref remembers it is left alone.
+pub fn unescaped(column: Column, text: Str, ref: Ref?) -> Text {
+  bare = csv.unescape_formula(text)
+  if bare == text or ref?.had(column, text) == true { return text }
+  if apostrophes(bare) == apostrophes(text) { return bare }
+
+  // The library also takes one off what only a column of codes would have marked, such as '45 Colt.
+  var out = csv.Writer.for_people(',', [format_of(column)])
+  out.write_cell(bare)
+  written = out.take_text()
+  if apostrophes(written.strip_prefix("\"") else written) > apostrophes(bare) {
+    bare
+  } else {
+    "'{bare}"
+  }
+}
+
+// How many it starts with.
+fn apostrophes(text: Str) -> Int { text.bytes.find_where(byte => byte != '\'') else text.size }
 
 // Two cells of a column say the same just if they have the same mark. It's short, and leaves out
 // what a spreadsheet or a paste may change by itself.
@@ -66,7 +93,7 @@ pub fn Ref.text(self) -> Text {
 
 // Returns none if it's damaged.
 pub fn Ref.read(text: Str) -> Ref? {
-  (body, check) = text.trim().cut_last('_')
+  (body, some(check)) = text.trim().cut_last('_') else return none
   if check != digest(body, 4) { return none }
   pieces = body.split('_').list().map(piece => Text(piece))
   if pieces.size != parts.size + 1 { return none }

@@ -1,7 +1,8 @@
 // Splits a sheet's text into rows, and finds the columns that the app knows.
 import csv
 import ../share/sheet { Column, Problem }
-import ./sheet_cells { Ref }
+import ./sheet_cells { Ref, unescaped }
+import ./sheet_paste
 
 // Not counting the header or blank rows.
 const most_rows = 5_000
@@ -35,32 +36,39 @@ fn repaired(text: Str, separator: csv.Separator) -> Text {
   csv.repair(text, separator, csv.Leniency { quotes })
 }
 
+// A file that's saved as CSV leaves no doubt about where a cell ends.
+fn with_advice(message: Str, separator: csv.Separator) -> Text {
+  if separator != '\t' { return message }
+  "{message} If it was pasted, save it as CSV and choose the file instead."
+}
+
 // Moves to the next row that isn't blank. `number` is kept here, since a reader's failure only
 // gives a line, and a row can have several.
-fn next_row(edit reader: csv.Reader, edit number: Int) -> Bool {
+fn next_row(edit reader: csv.Reader, edit number: Int, separator: csv.Separator) -> Bool {
   loop {
     number += 1
     has_row = reader.next() catch e {
-      fail Problem { row: number, message: "This can't be read as a sheet: {e.kind.message()}." }
+      message = "This can't be read as a sheet: {e.kind.message()}."
+      fail Problem { row: number, message: with_advice(message, separator) }
     }
 
     if not has_row or reader.row.any(cell => not cell.is_blank()) { return has_row }
   }
 }
 
+// What each of the header's cells names. There are none if it can't be read with that separator.
+fn columns_in(text: Str, separator: csv.Separator) -> List<Column?> {
+  strict = repaired(text, separator)
+  var reader = csv.reader_with_blank_lines(strict, separator), number = 0
+  has_header = next_row(edit reader, edit number, separator) catch _ { false }
+  if has_header { reader.row.map(heading => column_named(heading)) } else { [] }
+}
+
 // The one that gives the header the most known columns.
 fn separator_of(text: Str) -> csv.Separator {
   separators: [csv.Separator; 3] = [',', ';', '\t']
-  separators.max_by(separator => {
-    strict = repaired(text, separator)
-    var reader = csv.reader_with_blank_lines(strict, separator), number = 0
-    has_header = next_row(edit reader, edit number) catch _ { false }
-    if has_header {
-      reader.row.count(heading => column_named(heading) is not none)
-    } else {
-      0
-    }
-  }) else panic("there are three")
+  separators.max_by(separator => columns_in(text, separator).count(column => column is not none))
+    else panic("there are three")
 }
 
 // ## The columns
@@ -95,15 +103,22 @@ fn read_header(headings: [Text], row: Int, edit found: Sheet) -> Header {
 // ## The rows
 
 fn read_with(text: Str, separator: csv.Separator) -> Sheet {
-  strict = repaired(text, separator)
+  strict = if separator == '\t' {
+    repaired(sheet_paste.requoted(text, columns_in(text, separator)), separator)
+  } else {
+    repaired(text, separator)
+  }
+
   var reader = csv.reader_with_blank_lines(strict, separator), number = 0
-  if not next_row(edit reader, edit number) { fail Problem { message: "This sheet is empty." } }
+  if not next_row(edit reader, edit number, separator) {
+    fail Problem { message: "This sheet is empty." }
+  }
 
   var found = Sheet {}
   var header = read_header(reader.row, number, edit found)
   if not found.problems.is_empty() { return found }
 
-  while next_row(edit reader, edit number) {
+  while next_row(edit reader, edit number, separator) {
     // A column with no heading is only worth a mention once it has something in it.
     for place, cell in reader.row {
       if not cell.is_blank() and header.unnamed.swap_remove(place) {
@@ -111,7 +126,7 @@ fn read_with(text: Str, separator: csv.Separator) -> Sheet {
       }
     }
 
-    add_row(reader.row, number, header, edit found)
+    add_row(reader.row, number, header, separator, edit found)
     if found.rows.size + found.problems.size > most_rows {
       fail Problem { message: "A sheet can have at most {most_rows.with_commas()} rows." }
     }
@@ -120,27 +135,42 @@ fn read_with(text: Str, separator: csv.Separator) -> Sheet {
   found
 }
 
-fn add_row(cells: [Text], number: Int, header: Header, edit found: Sheet) {
+fn add_row(
+  cells: [Text],
+  number: Int,
+  header: Header,
+  separator: csv.Separator,
+  edit found: Sheet,
+) {
   // The likeliest cause is a separator in a cell, which has moved the rest to the wrong columns.
   if cells.size > header.width and cells[header.width..].any(cell => not cell.is_blank()) {
     message = "This row has more cells than the header. Put quotes around one that has a separator."
-    found.problems.push(Problem { row: number, message })
+    found.problems.push(Problem { row: number, message: with_advice(message, separator) })
     return
   }
 
   var row = Row { number, cells: Map() }
+  if header.places.get(:ref) is some(place) { row.ref = Ref.read(cells.get(place) else "") }
   for column, place in header.places {
-    row.cells[column] = csv.unescape_formula(cells.get(place) else "")
+    row.cells[column] = unescaped(column, cells.get(place) else "", row.ref)
   }
 
-  if row.cells.all((_, cell) => cell.is_blank()) { return }
-  if row.filled(:ref) is some(text) {
-    row.ref = Ref.read(text) else {
-      message = "This ref is damaged. Download the sheet again, or empty the ref to go by name."
-      found.problems.push(Problem { row: number, column: :ref, message })
-      return
-    }
+  if separator == '\t' and has_run_together(cells, row) {
+    message = "An unmatched quote may have run this row into the next."
+    found.problems.push(Problem { row: number, message: with_advice(message, separator) })
+  } else if row.ref is none and row.filled(:ref) is not none {
+    message = "This ref is damaged. Download the sheet again, or empty the ref to go by name."
+    found.problems.push(Problem { row: number, column: :ref, message })
+  } else if row.cells.any((_, cell) => not cell.is_blank()) {
+    found.rows.push(row)
   }
-
-  found.rows.push(row)
 }
+
+// An unmatched quote in each of two pasted rows makes one cell of all that's between them. So only
+// a cell that was downloaded that way can have both a tab and a line break.
+fn has_run_together(cells: [Text], row: Row) -> Bool {
+  cells.count(cell => spans_rows(cell))
+    > row.cells.count((column, cell) => spans_rows(cell) and row.ref?.had(column, cell) == true)
+}
+
+fn spans_rows(cell: Str) -> Bool { cell.has('\t') and (cell.has('\n') or cell.has('\r')) }

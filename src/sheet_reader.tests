@@ -2,7 +2,6 @@ import ../share/notes { weapon }
 import ./edits { Plan }
 import ./patch_draft { PatchDraft, draft_of }
 import ./sheet_cells { cell, parts }
-import ./sheet_effects
 import ./sheet_writer
 
 // As in "3 damage", with a dash for whichever the problem doesn't have.
@@ -108,11 +107,12 @@ test "a download reads back cell for cell" (plan: Plan, picks: [Pick; 5], is_awk
 // ## Pastes
 
 // A cell that often has quotes at its ends, where they can be taken for CSV's.
-data Wording { is_opened: Bool, picks: [Pick?; 3], is_closed: Bool }
+data Wording { is_opened: Bool, picks: [Pick?; 4], is_closed: Bool }
 
 fn Wording.text(self) -> Text {
-  middle = @picks.filter_map(pick => awkward[try pick]).join("")
-  "{if @is_opened { "\"" } else { "" }}{middle}x{if @is_closed { "\"" } else { "" }}"
+  [a, b, c, d] =
+    @picks.map(pick => pick.map(it => awkward[it]) else "") else panic("there are four")
+  "{if @is_opened { "\"" } else { "" }}{a}{b}x{c}{d}{if @is_closed { "\"" } else { "" }}"
 }
 
 // Which cells get quotes around them. Excel copies the second way, and saves text the third.
@@ -169,16 +169,13 @@ test "a pasted download reads back cell for cell, whatever else in a row has cha
   }
 
   found = read(pasted(rows, quoting, line_end))
+  expect found.problems.is_empty() and found.rows.map(row => row.number) == [2, 3, 4]
+  expect found.rows.all(row => reads_back(row, draft, changed: changed))
+}
 
-  // Without quotes, a cell's own tab makes it two cells, and that has to be refused.
-  if quoting is :no_cell and rows.any(row => row.any(it => it.has('\t'))) {
-    var problems = copy found.problems
-    _ = sheet_effects.of_rows(found.rows, draft, Map(), "seed", edit problems)
-    expect not problems.is_empty()
-  } else {
-    expect found.problems.is_empty() and found.rows.map(row => row.number) == [2, 3, 4]
-    expect found.rows.all(row => reads_back(row, draft, changed: changed))
-  }
+test "a paste keeps the quotes around a cell's own tab" {
+  draft = draft_of("1", none, weapon("\"a\tb\"", 5))
+  expect reads_back(read(pasted(cells_of(draft), :no_cell, "\n")).rows[0], draft)
 }
 
 test "Excel's copy of a download reads back with its columns in any order" (
@@ -212,6 +209,30 @@ test "quotes that are typed in a paste's reasons never give one row's cells to a
       == rows[1..].map(row => "{row[2]} {row[7]}")
 }
 
+// Pastes the download of a weapon that's named "Lucky", with `name` typed in that cell.
+fn name_read(name: Str) -> Text? {
+  var rows = cells_of(draft_of("1", none, weapon(`"Lucky"`, 5)))
+  rows[1][Int(Column.name)] = name
+  read(pasted(rows, :no_cell, "\n")).rows[0].filled(:name)
+}
+
+test "quotes around the whole of a changed cell come off, and any others stay" {
+  expect [`"Lucky"`, "Lucky", `"Luckier"`, `"""Luckier"""`, `"Lucky" II`, `28"`].map(name_read)
+    == [`"Lucky"`, "Lucky", "Luckier", `"Luckier"`, `"Lucky" II`, `28"`].map(it => some(Text(it)))
+}
+
+test "a paste whose quotes or tabs leave its cells in doubt is refused, with advice" {
+  rows = each(
+    "weapon\tAxe\t\"Too weak\t\nweapon\tBow\t28\"\t",
+    "weapon\tAxe\t\t\"Ask Eli\nweapon\tBow\t\t28\"",
+    "weapon\tAxe\t\"Too weak\t",
+    "weapon\tAxe\tToo\tweak\tby far",
+  )
+  found = read("kind\tname\treason\tnotes\n{rows}")
+  [problem] = found.problems else panic("there's one")
+  expect found.rows.is_empty() and problem.row == 2 and problem.message.contains("choose the file")
+}
+
 // ## Apostrophes
 
 const starts: List<Str> = ["'", "45", "007", "true", "=", "-", " ", "Colt"]
@@ -225,7 +246,18 @@ test "a leading apostrophe comes off a typed cell just if a download would have 
   expect names("kind,name,reason\nweapon,{typed},{typed}") == ["2 {due}/{due}"]
 }
 
+test "a download's apostrophes still come off a cell that has been added to" {
+  expect names("kind,name,reason\nweapon,''45 Colt II,\"'- one\n'- two\n- three\"")
+    == ["2 '45 Colt II/- one\n- two\n- three"]
+}
+
+test "an untouched name keeps its own apostrophe if the spreadsheet has hidden the download's" {
+  draft = draft_of("1", none, weapon("'007", 5))
+  text = pasted(cells_of(draft), :no_cell, "\n").replace("''007", "'007")
+  expect reads_back(read(text).rows[0], draft)
+}
+
 test "any text is read or refused" (text: Text) {
-  found = read("kind,name,ref\n{text}")
+  found = read("{each("kind,name,ref", "kind\tname\tref")}\n{text}")
   expect found.rows.all(row => row.number >= 2)
 }

@@ -18,9 +18,7 @@ pub fn of_draft(draft: PatchDraft, current: Roster) -> Text {
 
 // Each plan comes with its entry's id.
 fn written(plans: [(Text, Plan)]) -> Text {
-  formats: List<csv.ColumnFormat> =
-    Column.all.map(it => if it is :name | :reason { :words } else { :general })
-  var out = csv.Writer.for_people(',', formats)
+  var out = csv.Writer.for_people(',', Column.all.map(sheet_cells.format_of))
   out.write_row(Column.all.map(column => Text(column.name)))
   for (id, plan) in plans {
     out.write_row(parts.map(column => cell(plan, column)) + [Ref(id, plan).text()])

@@ -53,7 +53,10 @@ def replace_the_game(admin, filler):
     retired = [f"{'weapon' if n < 200 else 'creature'},Entry {n},,,,yes,{reason}" for n in range(600)]
     added = full_game(lambda n: chr(0x20000 + n) + filler * 39, reason)
     assert len(import_sheet(admin, draft_id, sheet_of(retired + added))) == 1_200
-    assert not import_sheet(admin, draft_id, admin.call("drafts/sheet", id=draft_id))
+    download = admin.call("drafts/sheet", id=draft_id)
+    pasted = "\n".join("\t".join(row) for row in csv.reader(io.StringIO(download)))
+    for text in [download, pasted]:
+        assert not import_sheet(admin, draft_id, text)
 
 
 def filled_up(start, filler):
@@ -69,13 +72,21 @@ def send_odd_sheets(admin):
     assert len(shown["problems"]) == 100 and shown["more_problems"] == 24_899
 
     one_edit = "kind,name,damage,notes\nweapon,Entry 1,77,"
+    tabbed = "kind\tname\treason\tref\tnotes\n"
     for start, filler, problems in [
+        (tabbed, "\n", 0), (tabbed, "\t", 0), (tabbed, "\t\n", 0), (tabbed, '\t""\n', 0),
+        (tabbed, "\t\t\t\tx\n", 0), (tabbed + "\t", " \n", 0), (tabbed, '\t"\n"', 0),
+        (tabbed, '\t"x', 1), (tabbed, "\t\t\t_\n", 1), (tabbed[:-1], "\tx", 0),
         ("kind,name", ",", 0), ("kind,name", ",x", 0), ("kind,name", ",name", 1),
         (one_edit, "\n", 0), (one_edit, ",", 0), (one_edit, "\n,,,x", 0),
         ("kind,damage,name\nweapon,1,a", "\u0301\u0323", 1), (one_edit + "x", '"', 0),
         ("kind,damage,name\nweapon,1,", "a ", 1), (one_edit + '"', "x", 1),
     ]:
         assert len(review(admin, draft_id, filled_up(start, filler))["problems"]) == problems
+
+    ref = admin.call("drafts/sheet", id=draft_id).split(",")[-1]
+    for start, filler in [(tabbed, "\t" * 500 + ref + "\t\t\t" + ref), (tabbed, "\t\t\t" + ref)]:
+        assert review(admin, draft_id, filled_up(start, filler))["problems"]
 
     # JSON writes each of these in six bytes.
     assert len(import_sheet(admin, draft_id, filled_up(one_edit, "\x01"))) == 1
