@@ -2,6 +2,7 @@
 import test_tabs { BrowserTab, css, open_tab }
 import server/scenarios
 import ../share/notes { creature, weapon }
+import ../share/roster { Entry }
 import ./account { joined }
 import ./drafts { designer }
 import ./edits { Plan, drafted, entry_named, set_plan }
@@ -227,5 +228,74 @@ test "a patch that comes out while a list is open still comes up with five" {
     publish("Sharp", [weapon("Sword", 12)])
     scenarios.wait(5s)
     expect tab.title() == "Patch 3: Sharp" and listed(tab, card("Sword")).size == 5
+  })
+}
+
+// ## What's folded
+
+fn crabs(armor: Int) -> List<Entry> {
+  ["A", "B", "C", "D", "E", "F", "G"].map(letter => creature("Crab {letter}", 20, armor))
+}
+
+fn first_crabs(hits: Str) -> List<Text> {
+  ["A", "B", "C", "D", "E"].map(letter => "vs Crab {letter}: {hits}")
+}
+
+// What one part of the screen says of the matchups that don't show.
+fn folded(tab: BrowserTab, part: Str) -> List<Text> { tab.texts(css("{part} .folded")) }
+
+fn expect_three_more_lost(tab: BrowserTab, part: Str) {
+  expect listed(tab, part) == first_crabs("7 hits → can't win")
+  expect folded(tab, part) == ["3 of the 7 others can't be won any more."]
+}
+
+test "every list says how many of its folded fights can't be won any more" {
+  play(() => {
+    (dana, pat, id) = draft_of_sample()
+    publish("Crabs", crabs(9))
+    draft = dana.open_tab("/drafts/{id}")
+    draft.click("Edit Sword")
+    draft.type("Damage", "8")
+    expect_three_more_lost(draft, in_form)
+    draft.click("Save to draft")
+    expect_three_more_lost(draft, card("Sword"))
+
+    (releasing, sword) = (previewed(pat, id), entry_named(dana, id, "Sword"))
+    tab = pat.open_tab("/drafts/{id}/preview")
+    expect_three_more_lost(tab, card("Sword"))
+    _ = pat.send(releasing)
+    for address in ["/patches/3", "/patches/2/since"] {
+      tab.visit(address)
+      expect_three_more_lost(tab, card("Sword"))
+    }
+
+    tab.visit("/entries/{sword.id}")
+    expect_three_more_lost(tab, card("Patch 3"))
+  })
+}
+
+test "a list counts the folded fights that can now be won, and leaves out a count of zero" {
+  play(() => {
+    (dana, _, id) = draft_of_sample()
+    publish("Crabs", crabs(9))
+    set_plan(dana, id, "Sword", Plan { entry: weapon("Sword", 11) })
+    set_plan(dana, id, "Dagger", Plan { entry: weapon("Dagger", 10) })
+    tab = dana.open_tab("/drafts/{id}")
+    expect tab.is_visible("Show Sword's 6 other matchups") and folded(tab, card("Sword")).is_empty()
+    expect folded(tab, card("Dagger")) == ["3 of the 7 others can now be won."]
+  })
+}
+
+test "a player is told of folded fights that went both ways" {
+  play(() => {
+    (dana, _, id) = draft_of_sample()
+    publish("Crabs", crabs(9))
+    publish("Molting", crabs(8) + [creature("Stone Golem", 48, 9)])
+    ann = joined("ann")
+    ann.send(Server.follows.set(entry_named(dana, id, "Longbow").id, true))
+    tab = ann.open_tab("/?show=yours")
+    expect listed(tab, card("Longbow")) == first_crabs("can't win → 20 hits")
+    expect folded(tab, card("Longbow"))
+      == ["Of the 3 others, 1 can't be won any more and 2 can now be won."]
   })
 }
