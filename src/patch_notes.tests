@@ -299,3 +299,50 @@ test "a player is told of folded fights that went both ways" {
       == ["Of the 3 others, 1 can't be won any more and 2 can now be won."]
   })
 }
+
+// What a patch does to a creature's armor, against a sword of 12 damage. It's none while the
+// creature isn't in the game.
+table Fate      | before: Int? | after: Int? {
+  lost          | 2            | 12
+  won           | 12           | 2
+  harder        | 2            | 11
+  still_lost    | 12           | 13
+  new_and_lost  | none         | 12
+  lost_and_gone | 12           | none
+}
+
+// The count that's given for the folded fights which `words` describes, or 0 if none is.
+fn count_said(tab: BrowserTab, words: Str) -> Int {
+  (start, some(_)) = folded(tab, card("Sword")).join("").cut_text(words) else return 0
+  numbers = start.words().list().filter_map(word => word.to_int())
+  count = if start.contains(" of the ") { numbers.first() } else { numbers.last() }
+  expect count != 0
+  count else panic("there's no count")
+}
+
+test "each fight that goes to or from can't win is either shown or counted" (fates: [Fate; 14]) {
+  set_time_limit(5m)
+  play(() => {
+    var launch: List<Entry> = [weapon("Sword", 12)], next: List<Entry> = [weapon("Pike", 1)]
+    for i, fate in fates {
+      if fate.before is some(armor) { launch.push(creature("Orc {i}", 20, armor)) }
+      if fate.after is some(armor) { next.push(creature("Orc {i}", 20, armor)) }
+    }
+
+    publish("Launch", launch)
+    admin = account.signed_in("admin")
+    id = drafted(admin, "Next", next)
+    for i, fate in fates {
+      if fate.after is none { edits.retire(admin, id, "Orc {i}") }
+    }
+
+    admin.send(Server.follows.set(entry_named(admin, id, "Sword").id, true))
+    _ = admin.send(previewed(admin, id))
+    tab = admin.open_tab("/?show=yours")
+    lines = listed(tab, card("Sword"))
+    expect lines.count(it => it.ends_with("→ can't win")) + count_said(tab, "can't be won any more")
+      == fates.count(fate => fate is :lost)
+    expect lines.count(it => it.contains("can't win →")) + count_said(tab, "can now be won")
+      == fates.count(fate => fate is :won)
+  })
+}
