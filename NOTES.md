@@ -33,6 +33,7 @@ Who may see and do what:
 17. No matchup is listed above a bigger one.
 18. A draft, its preview and the patch that's released from it list an edit's matchups in the same order.
 19. An import never clears the warning about another patch from an edit that's still in the draft.
+20. A fight that goes to or from “can't win” is never folded away without being counted on the screen.
 
 ## Other rules
 - A weapon whose damage is no more than a creature's armor can't win. There's no least damage for a hit.
@@ -64,6 +65,7 @@ Who may see and do what:
 These go for a patch's notes, old or new, “For you”, a catch-up, a history, a draft, a preview and the edit form.
 - The biggest changes are those to or from “can't win”. Next are those from one number of hits to another, by the larger number divided by the smaller, with no rounding. Last are fights that begin or end, even if they can't be won. Ties go by the opponent's name.
 - A list comes up with just its five biggest, however many edits the screen has. The rest are still in the notes, by rule 3, and a button under the five shows them.
+- A line above that button says how many of the rest can't be won any more, and how many can now be won. It leaves out a count of zero, and doesn't count a fight that begins or ends.
 - An entry that's itself being added or retired lists all of its matchups by name. Outside its form, they're all folded if there are more than four.
 
 ### Downloading a sheet

@@ -1,6 +1,6 @@
 # Patch Notes Players Can Trust
 
-A balance notebook for an online game. Shaving one point off a sword can mean that a troll takes four hits instead of three, so this publishes each changed number together with the fights that it changes. Each edit shows its five biggest changes, starting with fights that go to or from “can't win”, and the rest are a click away.
+A balance notebook for an online game. Shaving one point off a sword can mean that a troll takes four hits instead of three, so this publishes each changed number together with the fights that it changes. Each edit shows its five biggest changes, starting with fights that go to or from “can't win”, and the rest are a click away. If more such fights are among the rest, it says how many.
 
 - **Designers** draft edits to weapons and creatures, and see each matchup move as they type. They can also download a draft as a sheet, and import one after reviewing what it would change.
 - **Producers** preview a draft, and release its numbers and notes together. If it has been edited since, they're shown which names and numbers are different, and have to preview again.
@@ -99,7 +99,7 @@ The proofs don't rule out a call that crashes or runs out of memory. They cover 
 
 ## What's only tested
 - What the page draws from those values, including its totals and words, and what its forms send. Page tests read back its figures, lists and marks against answers that were worked out by hand.
-- That each list comes up with its five biggest, and that the rest open. src/patch_notes.tests reads that back from every screen that has one.
+- That each list comes up with its five biggest, counts the lost and won fights among the rest, and opens them. src/patch_notes.tests reads that back from every screen that has one, and checks the counts on generated patches.
 - The rest of what the queries return, such as the lists of patches and drafts, an entry's matchups today, and the titles and reasons in its history.
 - When the warning that another patch has changed an entry first comes up, and that a draft and its preview show it, on generated runs of edits, imports and patches.
 - Which names count as the same, which are a rename and which can't be read, on generated ways of typing one. Letters of different alphabets that look alike count as different.

@@ -286,6 +286,14 @@ test "a list counts the folded fights that can now be won, and leaves out a coun
   })
 }
 
+test "a lost fight is counted when it's the only one that's folded" {
+  play(() => {
+    publish("Launch", [weapon("Sword", 12)] + crabs(9)[..6])
+    publish("Dull", [weapon("Sword", 9)])
+    expect folded(open_tab("/"), card("Sword")) == ["The 1 other can't be won any more."]
+  })
+}
+
 test "a player is told of folded fights that went both ways" {
   play(() => {
     (dana, _, id) = draft_of_sample()

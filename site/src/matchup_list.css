@@ -1,6 +1,7 @@
 .matchups { margin: 0; padding: 0; list-style: none }
 
 .biggest { display: grid; gap: 0.5rem }
+.folded { margin: 0; font-weight: 600 }
 .biggest > button { justify-self: start; margin: 0; text-align: start; white-space: normal; overflow-wrap: anywhere }
 
 li {

@@ -3,9 +3,9 @@
 .fields > :global(:first-child) { flex: 3 1 12rem }
 
 /* Its height is fixed, so that the buttons stay put as the numbers are typed. It fits five
-   matchups and the button for the rest. */
+   matchups, a line about the rest and their button. */
 .what-if {
-  height: 16.25rem;
+  height: 18.25rem;
   padding: 0.75rem 1rem;
   overflow-y: auto;
   border-radius: var(--radius);
