@@ -21,7 +21,9 @@ pub view BiggestMatchups(name: Str, matchups: [Matchup], is_linked: Bool = false
     <MatchupList matchups={matchups[..min(matchups.size, most_at_first)]} is_linked={is_linked}/>
     if @others > 0 {
       counted = @others.with_noun("other matchup", "other matchups")
-      if wording.folded_text(matchups[most_at_first..]) is some(text) { <p class="folded">{text}</p> }
+      if wording.folded_text(matchups[most_at_first..]) is some(text) {
+        <p class="folded">{text}</p>
+      }
       <button
         type="button"
         class="link"

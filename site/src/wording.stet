@@ -31,7 +31,10 @@ pub fn folded_text(folded: [Matchup]) -> Text? {
   lost = folded.count(it => it.before is :hits(_) and it.after is :cannot_win)
   won = folded.count(it => it.before is :cannot_win and it.after is :hits(_))
   (is_lost, is_won) = ("can't be won any more", "can now be won")
-  if lost > 0 and won > 0 { return "Of the {folded.size} others, {lost} {is_lost} and {won} {is_won}." }
+  if lost > 0 and won > 0 {
+    return "Of the {folded.size} others, {lost} {is_lost} and {won} {is_won}."
+  }
+
   if lost + won == 0 { return none }
 
   which = if folded.size == 1 { "The 1 other" } else { "{lost + won} of the {folded.size} others" }
