@@ -3,6 +3,8 @@
 import test_tabs { BoundingBox, BrowserTab, css, open_tab }
 import server/scenarios
 import ../share/notes { creature, weapon }
+import ./account { signed_in }
+import ./edits { drafted }
 import ./main { play }
 import ./releases { publish }
 import ./sample { draft_of_sample }
@@ -80,5 +82,50 @@ test "long names leave a phone room for the numbers, in a real browser" {
     expect number_for(tab, hammer, "Ember Drake") == "5"
     expect number_for(tab, hammer, wall) == "2"
     expect number_for(tab, "Sword", "Troll") == "3"
+  })
+}
+
+// Each is repeated after a letter, to make a name of 40 characters. They're the widest and the
+// tallest ways to fill one, with and without places to wrap.
+const fillers: List<Str> = ["W", "WWWWW ", "W\n", "剣", "🐉", "سيف ", "\u{fdfd}", "\u{301}", "i"]
+
+fn filling(filler: Str) -> Text {
+  filler.repeat(40).chars.list()[..39].map(c => "{c}").join("")
+}
+
+test "every screen's grid can be read with the longest names and numbers, in a real browser" {
+  test_tabs.browser_only()
+  set_time_limit(5m)
+  play(() => {
+    // The last of the weapons are more than a window below the creatures' names.
+    names = fillers.map(filler => "C{filling(filler)}")
+    weapons = fillers.map(filler => "A{filling(filler)}") + List.filled_by(16, n => "Blade {n}")
+    publish(
+      "Launch",
+      weapons.map(it => weapon(it, 1)) + names.map(it => creature(it, 9_999_999, 0)),
+    )
+    admin = signed_in("admin")
+    softer = names.map(it => creature(it, 8_888_888, 0))
+    publish("Softer", softer)
+    id = drafted(admin, "Next", names.map(it => creature(it, 9_999_999, 0)))
+    admin.send(Server.releases.take_preview(id))
+
+    tab = admin.open_tab("/")
+    for address in [
+      "/?show=matchups",
+      "/entries",
+      "/drafts/{id}",
+      "/drafts/{id}/preview?show=matchups",
+    ] {
+      tab.visit(address)
+      for window in [(360, 640), (640, 360), (1024, 768)] {
+        tab.resize(window.0, window.1)
+        for i in 0..names.size {
+          expect number_at(tab, window, i + 1, i + 2).contains("8,888,888")
+        }
+
+        expect number_at(tab, window, weapons.size, 2).contains("9,999,999")
+      }
+    }
   })
 }
