@@ -58,6 +58,7 @@ Who may see and do what:
 - Patches are numbered from 1 in the order of their release. A mistake is put right by another patch.
 - Everyone who joins is a player, until an admin gives them another role.
 - Until the first patch is out, a designer can start a draft that holds a sample game.
+- From 360 pixels wide, each number in a Matchups grid can be scrolled into view beside its weapon's name and under its creature's. Both stay in view as it scrolls, and a long one wraps.
 - A player can follow whatever is in the game now. “For you” shows a patch's effects on those, whoever was edited.
 - An older patch links to the sum of all those since. That compares the two ends, so a change that was later reversed isn't in it.
 

@@ -108,6 +108,7 @@ The proofs don't rule out a call that crashes or runs out of memory. They cover 
 - That a pasted download reads back as it was. src/sheet_reader.tests pastes generated names and reasons, full of quotes, tabs and line breaks, with and without CSV's quotes around them.
 - What a sheet asks for, and its review's problems, warnings and kept cells. src/sheet_effects.tests compares downloaded sheets with a plain model, on generated edits and hotfixes. Rows without refs, repeated names and the limits have tests that were worked out by hand, and test/sheets.py sends the largest sheets to the built server.
 - What Escape and Retire do with a form's typing, and Escape with a sheet. test/real_browser.sh also presses Escape in Chromium, if there is one, and checks that a review fits a phone.
+- That the Matchups grid can be read on a phone. test/real_browser.sh scrolls it in Chromium, if there is one, with the longest names and numbers. No other browser was tried.
 - That the largest notes open. test/largest_game.py fetches them from the built server, and page tests check that a screen with over 10,000 lines starts with five for each edit. Opening them in Chromium was tried by hand.
 - That released patches read as they did if the rulebook is changed along with the code. share/notes.tests pins the notes of 9,216 small duels, and one patch's order.
 - That a player can't tell that a draft exists by any other route, or what another player follows. The scenes have a draft that's previewed, discarded or refused its release, and then another patch. Timing isn't compared.

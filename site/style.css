@@ -45,9 +45,11 @@ h1, h2, h3 { overflow-wrap: anywhere }
 .entry-name .badge { margin-inline: 0.35rem 0 }
 .entries td.wrap { min-width: 0; overflow-wrap: normal }
 
-/* A phone has room for the numbers and the buttons only if the extras go. */
+/* A phone has room for the numbers and the buttons only if the extras go, and long names break. */
 @media (max-width: 36rem) {
   .entries td small, .entry-name .badge { display: none }
+  .entry-name { display: inline-block; max-width: 33vw; overflow-wrap: break-word }
+  .fights a { overflow-wrap: anywhere }
   .entries :is(th, td) { min-width: 0; padding-inline: 0.3rem }
 }
 dialog.roomy { width: 36rem }

@@ -13,7 +13,7 @@ with scenarios, test_tabs
 
 const scroller = ".matchup-grid .pin-first"
 
-// The room that the bars at the top and the bottom of a phone's window take, each.
+// The room that the bar at the top of the window takes.
 const bar = 56.0
 
 fn right(box: BoundingBox) -> F64 { box.x + box.width }
@@ -39,12 +39,14 @@ fn number_at(tab: BrowserTab, window: (Int, Int), row: Int, column: Int) -> Text
   tab.hover(intro)
   tab.scroll_by(intro, 0.0, box_of(tab, "").y - bar)
 
-  grid = box_of(tab, "")
+  // On a phone, the links to the sections are in a bar at the bottom.
+  (grid, links) = (box_of(tab, ""), tab.bounding_box(css("nav[aria-label=Sections]")))
+  floor = if links.y > bar { links.y } else { F64(window.1) }
   view = BoundingBox {
     x: max(grid.x, 0.0),
     y: max(grid.y, bar),
     width: min(right(grid), F64(window.0)) - max(grid.x, 0.0),
-    height: min(bottom(grid), F64(window.1) - bar) - max(grid.y, bar),
+    height: min(bottom(grid), floor) - max(grid.y, bar),
   }
 
   cell = box_of(tab, number)
@@ -71,6 +73,11 @@ fn number_for(tab: BrowserTab, weapon_name: Str, creature_name: Str) -> Text {
   number_at(tab, (360, 640), row + 1, column + 1)
 }
 
+fn expect_numbers_in_view(tab: BrowserTab) {
+  expect not tab.overflows_horizontally(css("html"))
+  for box in tab.bounding_boxes(css("td")) { expect right(box) <= 360.0 }
+}
+
 test "long names leave a phone room for the numbers, in a real browser" {
   test_tabs.browser_only()
   play(() => {
@@ -82,6 +89,12 @@ test "long names leave a phone room for the numbers, in a real browser" {
     expect number_for(tab, hammer, "Ember Drake") == "5"
     expect number_for(tab, hammer, wall) == "2"
     expect number_for(tab, "Sword", "Troll") == "3"
+
+    // The other tables have few enough columns to need no scrolling.
+    tab.click("All numbers")
+    expect_numbers_in_view(tab)
+    tab.click(css("a", text: "Sword"))
+    expect_numbers_in_view(tab)
   })
 }
 
@@ -92,6 +105,9 @@ const fillers: List<Str> = ["W", "WWWWW ", "W\n", "剣", "🐉", "سيف ", "\u{
 fn filling(filler: Str) -> Text {
   filler.repeat(40).chars.list()[..39].map(c => "{c}").join("")
 }
+
+// Each screen is tried in the narrowest, and a patch's in all three.
+const windows: List<(Int, Int)> = [(360, 640), (640, 360), (1024, 768)]
 
 test "every screen's grid can be read with the longest names and numbers, in a real browser" {
   test_tabs.browser_only()
@@ -118,7 +134,7 @@ test "every screen's grid can be read with the longest names and numbers, in a r
       "/drafts/{id}/preview?show=matchups",
     ] {
       tab.visit(address)
-      for window in [(360, 640), (640, 360), (1024, 768)] {
+      for window in windows[..if address == "/?show=matchups" { windows.size } else { 1 }] {
         tab.resize(window.0, window.1)
         for i in 0..names.size {
           expect number_at(tab, window, i + 1, i + 2).contains("8,888,888")

@@ -127,7 +127,7 @@ view Fights(entry: Entry, opponents: [Opponent]) {
   ]
   live table = data_table.table(@fights, fight => fight.id, @columns, default_sort: "hits")
 
-  <div class="stack">
+  <div class="stack entries fights">
     <h2>"Matchups today"</h2>
     <data_table.Table
       table={@table}

@@ -29,7 +29,7 @@ pub view MatchupGrid(lineup: [Change]) {
         if @by_id.get(field) is some(creature) {
           <Hits own={row.change} opponent={creature}/>
         } else {
-          {row.name}
+          <div class="name">{row.name}</div>
         }
       }
     </data_table.Table>

@@ -15,7 +15,7 @@ li {
 }
 
 li:last-child { padding-bottom: 0 }
-.opponent { overflow-wrap: anywhere }
+.opponent, .cause { overflow-wrap: anywhere }
 .cause { display: block; color: var(--muted-foreground) }
 
 .hits { color: var(--muted-foreground); font-variant-numeric: tabular-nums; text-align: end }
