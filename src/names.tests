@@ -7,6 +7,7 @@ import ../share/roster { Gap, Unseen }
 import ./account { signed_in }
 import ./drafts { version_of }
 import ./edits { Plan, drafted, entries, set_plan }
+import ./imports { imported }
 import ./main { play }
 import ./patches { note_on }
 import ./releases { previewed, publish }
@@ -247,5 +248,28 @@ test "a name of spaces and invisible characters is refused until it has a letter
     }
 
     expect dana.send(Server.drafts.one(id)).patch.notes.is_empty()
+  })
+}
+
+// ## Names that a form can't show as they're saved
+
+test "a name with a line break has a space in its form, and a stray space doesn't rename it"
+    with test_tabs {
+  play(() => {
+    (dana, pat, import_id) = draft_of_sample()
+    _ = imported(dana, import_id, "kind,name,damage\nweapon,\"Great\nSword\",14")
+    _ = pat.send(previewed(pat, import_id))
+    id = dana.send(Server.drafts.start("Later"))
+    (version, tab) = (version_of(dana, id), dana.open_tab("/drafts/{id}"))
+    tab.click("Edit Great Sword")
+    expect tab.value("Name") == "Great Sword"
+    tab.type("Name", "{tab.value("Name")} ")
+    tab.click("Save to draft")
+    expect tab.count(css("dialog")) == 0 and version_of(dana, id) == version
+
+    tab.click("Edit Great Sword")
+    tab.type("Name", "{tab.value("Name")} II")
+    tab.click("Save to draft")
+    expect note_on(tab, "Great Sword II") == ["Renamed", "Name Great Sword → Great Sword II"]
   })
 }
