@@ -273,3 +273,61 @@ test "a name with a line break has a space in its form, and a stray space doesn'
     expect note_on(tab, "Great Sword II") == ["Renamed", "Name Great Sword → Great Sword II"]
   })
 }
+
+// Everything that a page draws as one space.
+const spacings: List<Str> = [" ", "  ", "\n", "\r", "\r\n", "\t", " \n\n "]
+
+type Origin = released | added | renamed
+
+// Starts a draft whose one weapon has that name. Returns its id.
+fn draft_naming(admin: TestClient, origin: Origin, name: Str) -> Text {
+  if origin is :added { return drafted(admin, "Spring", [weapon(name, 12)]) }
+  publish("Launch", [weapon(if origin is :released { name } else { "Sword" }, 12)])
+  id = drafted(admin, "Spring", [])
+  rename(admin, id, name, 12)
+  id
+}
+
+test "a form has any name as players read it, and saving that with stray spaces is no edit"
+    with test_tabs {
+  set_time_limit(5m)
+  (origin, gap) = (each(Origin.all), each(spacings))
+  play(() => {
+    admin = signed_in("admin")
+
+    // With the widest gaps, this is as long as a name can be.
+    id = draft_naming(admin, origin, "{gap}Great{gap}Sword-of-the-Fallen-Sun{gap}")
+    (version, tab) = (version_of(admin, id), admin.open_tab("/drafts/{id}"))
+    due = "Great Sword-of-the-Fallen-Sun"
+    for typed in [none, some(Text(due)), "{due} ", "{due}{" ".repeat(12)}"] {
+      tab.click("Edit {due}")
+      expect tab.value("Name") == due
+      if typed is some(name) { tab.type("Name", name) }
+      tab.click("Save to draft")
+      expect tab.count(css("dialog")) == 0 and version_of(admin, id) == version
+    }
+
+    tab.click("Edit {due}")
+    tab.press("escape")
+    expect tab.count(css("dialog")) == 0
+  })
+}
+
+test "a name that changes while its form is open is shown as players read it too" with test_tabs {
+  play(() => {
+    admin = signed_in("admin")
+    id = draft_naming(admin, :released, "Great\nSword")
+    tab = admin.open_tab("/drafts/{id}")
+    tab.click("Edit Great Sword")
+    tab.type("Damage", "11")
+    rename(admin, id, "Greater\nSword", 12)
+    scenarios.wait(2s)
+    expect tab.value("Name") == "Greater Sword"
+    for _ in 0..2 {
+      tab.click("Save to draft")
+      scenarios.wait(1s)
+    }
+
+    expect entries(admin, id)[0].plan.entry == weapon("Greater\nSword", 11)
+  })
+}
