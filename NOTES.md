@@ -45,6 +45,7 @@ Who may see and do what:
 - A new or changed name is refused at its field if it has nothing but spaces and invisible characters, or has any of U+202A to U+202E or U+2066 to U+2069. That comes before the next rule. Names that are already saved stay, and their entries can still be edited or retired.
 - If a typed name differs from the entry's live name only by extra spaces, the kind of space, invisible characters or how an accent is typed, the entry keeps its live name, and the rest of the form is saved as if that had been typed. So it does if another patch has since given it a name that differs from the draft's only in those ways. A change of case is a rename.
 - So taking U+202E out of a live name isn't a rename. Mending it takes another change too, such as of case.
+- A form shows a name as players read it, with one space for each run of spaces, tabs and line breaks, and none at the ends. Typing the draft's name with other such spacing doesn't change it, even if it hasn't been released.
 - Two things can still read as “Sword → Sword”, so that what's saved reads as it did: a stray rename that a draft held before rule 14, until its form is saved again, and a catch-up across a rename and a rename back that has a stray space.
 - Several drafts can be open, and any designer can edit or discard any of them.
 - A draft holds only the numbers that it changes. The rest follow whatever is released meanwhile, and an edit to something that has since been retired is dropped.

@@ -65,7 +65,7 @@ Notes aren't saved, so the hits, causes and names are proved against share/ruleb
 - A producer can preview any draft. They can release that preview unless the draft has been edited, another patch is out, it changes nothing, it's over a limit or it repeats a name.
 
 **Drafts:**
-- If a save goes through, the draft has the name and numbers that the designer sent, and their reason if it's an edit. There are two exceptions: a name that looks like the entry's live one leaves that as it is, and a retirement ignores the name and numbers. That a valid save isn't refused, and that a new entry doesn't take another's id, are only tested.
+- If a save goes through, the draft has the name and numbers that the designer sent, and their reason if it's an edit. There are three exceptions: a name that looks like the entry's live one leaves that as it is, so does one that's the draft's with other spacing, and a retirement ignores the name and numbers. That a valid save isn't refused, and that a new entry doesn't take another's id, are only tested.
 - A change only goes through from a form that had the live numbers, and an undo puts back what's live. That a form can't overwrite a colleague's newer edit of the same entry is only tested.
 - Adding, changing or undoing an entry leaves the draft's words and its other edits alone, and a new title or summary leaves its edits alone. None of those, nor a discard or a release, changes another draft. A draft isn't discarded if it has been edited since the version on the designer's screen.
 - A draft's edits are all applied, except that one to an entry which another patch has since retired is dropped. Nothing else is changed.
@@ -89,7 +89,7 @@ Those start from rows that have already been read. Writing a sheet, reading a fi
 - Only a designer or an admin can change a draft, apart from closing it by a release. Only a producer or an admin can take a preview or add a patch.
 - Only its owner can add or remove a follow, whatever their role.
 
-Wherever a rule speaks of names that are repeated or look alike, telling which ones are is only tested.
+Wherever a rule speaks of names that are repeated, look alike or differ in spacing, telling which ones are is only tested.
 
 The proofs don't rule out a call that crashes or runs out of memory. They cover what the server is sent and what it answers, and not what the page sends or how it draws the answer. They trust Stet's store and accounts, including who is calling.
 
@@ -103,6 +103,7 @@ The proofs don't rule out a call that crashes or runs out of memory. They cover 
 - The rest of what the queries return, such as the lists of patches and drafts, an entry's matchups today, and the titles and reasons in its history.
 - When the warning that another patch has changed an entry first comes up, and that a draft and its preview show it, on generated runs of edits, imports and patches.
 - Which names count as the same, which are a rename and which can't be read, on generated ways of typing one. Letters of different alphabets that look alike count as different.
+- That a form shows a name as players read it, whatever its spacing.
 - That an add is refused at a limit, and what a draft says about being over one.
 - What a download has, and that none of its cells is a formula. No spreadsheet program was tried.
 - That a pasted download reads back as it was. src/sheet_reader.tests pastes generated names and reasons, full of quotes, tabs and line breaks, with and without CSV's quotes around them.

@@ -63,6 +63,10 @@ pub fn as_read(name: Str) -> Text { unicode.name_key(tidied(name)) }
 // accent is typed.
 pub fn look_alike(one: Str, other: Str) -> Bool { as_drawn(one) == as_drawn(other) }
 
+// A name with its spaces, tabs and line breaks as a page draws them. Unlike `as_drawn`, this keeps
+// invisible characters, which can join letters or make one emoji of two.
+pub fn on_one_line(name: Str) -> Text { name.words().list().join(" ") }
+
 // Says why players couldn't read a name, or returns none if they could. This isn't in Name's
 // `where`, since a name that's already saved has to stay as it is.
 pub fn name_problem(name: Str) -> Text? {

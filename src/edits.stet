@@ -101,13 +101,20 @@ export mutation change(
   claim if succeeds { keeps_the_rest(old db, db, draft_id, id) }
 
   // The form had the live numbers, and the draft then has what was typed, apart from a name that
-  // only looks like the live one.
+  // only looks like the live one, or is the draft's with other spacing.
   claim every was: DraftEntry {
     every now: DraftEntry {
       if succeeds and identical(typed, Edit.of(was, now)) {
+        (drafted, sent) = (was.plan.entry.name, now.plan.entry.name)
+        spaced = if roster.on_one_line(sent) == roster.on_one_line(drafted) {
+          drafted
+        } else {
+          sent
+        }
+
         name = match was.current {
-          some(current) if roster.look_alike(now.plan.entry.name, current.name) => current.name
-          else => now.plan.entry.name
+          some(current) if roster.look_alike(spaced, current.name) => current.name
+          else => spaced
         }
 
         typed_entry = if now.plan.is_retired {
@@ -146,12 +153,17 @@ export mutation change(
 pub fn as_meant(shown: DraftEntry, typed: Plan) -> Plan {
   if typed.is_retired { return Plan { ..typed, entry: shown.plan.entry } }
 
-  name = typed.entry.name
+  // A form shows the draft's name on one line, so that's no change to it.
+  var plan = copy typed
+  if roster.on_one_line(typed.entry.name) == roster.on_one_line(shown.plan.entry.name) {
+    plan.entry.name = shown.plan.entry.name
+  }
+
+  name = copy plan.entry.name
   is_saved_already = name == shown.plan.entry.name or name == shown.current?.name
   if not is_saved_already { check_name_is_readable(name, "plan.entry.name") }
 
   // Nobody means a stray space or an invisible character as a new name.
-  var plan = copy typed
   if shown.current is some(current) and roster.look_alike(name, current.name) {
     plan.entry.name = current.name
   }

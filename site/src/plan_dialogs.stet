@@ -2,7 +2,7 @@
 import editing { Draft }
 import ../../share/changes { Change }
 import ../../share/notes
-import ../../share/roster { Creature, Entry, Kind, Stats, Weapon }
+import ../../share/roster { Creature, Entry, Kind, Name, Stats, Weapon }
 import ../../src/edits { DraftEntry, Plan }
 import ./form_dialog { FormDialog }
 import ./layout { Field }
@@ -57,10 +57,13 @@ pub view EditDialog(draft_id: Text, shown: DraftEntry, lineup: [Change], on.clos
 
   // The server ignores a stray space, but never gets a name that one has made too long.
   fn drop_strays() {
-    current = shown.current else return
-    name = @typed.plan.entry.name
+    (name, drafted) = (@typed.plan.entry.name, shown.plan.entry.name)
     if name.value() is not none or roster.name_problem(name.text()) is not none { return }
-    if roster.look_alike(name.text(), current.name) { @typed.plan.entry.name.set(current.name) }
+    if shown.current is some(current) and roster.look_alike(name.text(), current.name) {
+      @typed.plan.entry.name.set(current.name)
+    } else if roster.on_one_line(name.text()) == roster.on_one_line(drafted) {
+      @typed.plan.entry.name.set(drafted)
+    }
   }
 
   <FormDialog label="Edit {shown.plan.entry.name}" form_id="entry" on.close={on.close()}>
@@ -96,13 +99,7 @@ view PlanFields(edit plan: Draft<Plan>, current: Entry?, lineup: [Change]) {
     @plan.entry.stats.value().map(stats => Entry { name: current?.name else "New", stats })
 
   <div class="fields">
-    <Field
-      label="Name"
-      value={edit @plan.entry.name}
-      required
-      autofocus={current is none}
-      disabled={@is_retired}
-    />
+    <NameField name={edit @plan.entry.name} autofocus={current is none} disabled={@is_retired}/>
     if @plan.entry.stats.weapon.is_on() {
       <NumberField
         label="Damage"
@@ -145,6 +142,29 @@ view PlanFields(edit plan: Draft<Plan>, current: Entry?, lineup: [Change]) {
       <textarea rows="2" value={edit @plan.reason} placeholder="Optional"></textarea>
     </label>
   </div>
+}
+
+// A field would drop a name's line breaks, and join its words. So it shows a name as players read
+// it, and the form keeps the saved one until something is typed.
+view NameField(edit name: Draft<Name>, ...input) {
+  var typed: Text? = none
+  live text = if @typed == @name.text() {
+    Text(@name.text())
+  } else {
+    roster.on_one_line(@name.text())
+  }
+
+  <Field
+    label="Name"
+    value={@text}
+    form-part={edit @name}
+    on.input={
+      @typed = value
+      editing.enter(edit @name, value)
+    }
+    required
+    ...
+  />
 }
 
 view NumberField(label: Str, live_value: Int?, ...input) {
