@@ -122,12 +122,13 @@ test/large_game.py checks the notes, and their matchups' order, for 100 weapons 
 
 ## Reading the code
 - share/ has the game's arithmetic, which the server and the page both use. Start at combat.stet and notes.stet. rulebook.stet is only for their proofs.
-- src/ is the server. state.stet has what's saved, rules.stet how it may change, limits.stet how large a game can be, and access.stet the way to a draft. Each feature has a file, with its tests beside it. An import starts in imports.stet, and goes through sheet_reader.stet, sheet_effects.stet and sheet_rows.stet. sheet_cells.stet has the refs. privacy.stet and as_previewed.stet are only proofs.
+- src/ is the server. state.stet has what's saved, rules.stet how it may change, limits.stet how large a game can be, and access.stet the way to a draft. Each feature has a file, with its tests beside it. An import starts in imports.stet, and goes through sheet_reader.stet, sheet_effects.stet and sheet_rows.stet. sheet_cells.stet has the refs, which sheet_paste.stet uses to tell a pasted cell's own quotes from CSV's. privacy.stet and as_previewed.stet are only proofs.
 - site/src/ is the page, which starts in app.stet.
 
 The page uses Stet's look, data tables, dialogs, tabs, menus, toasts, tooltips, icons, and the file button and drop zone of uploads. It leaves out these parts that might fit:
 - The data table's `grid`, since an edit here is more than a cell. It has a reason, and shows its matchups before it's saved.
 - The data table for an import's review, which is a list by entry. Pages or a search could hide a change from someone who is about to confirm it.
+- The data table's `clipboard_text`, since only a row's ref can say whether a pasted cell's quotes are its own.
 - The queue of uploads, since a sheet is read in the page, and kept there until it's confirmed.
 - extra/panes, since a draft's two columns scroll with the page, and stack on a phone.
 - extra/diff_view, which compares text and not numbers.
