@@ -20,22 +20,26 @@ The first build takes a minute or so. Open http://127.0.0.1:8081 and sign in. Un
     stet test --scripts   # runs the tests, and the built server
     slow/first_try.py     # starts, builds and tests a new clone, in a few minutes
 
-## Spreadsheets
-**Download CSV** is on each patch and each draft. Edit that file and leave its ref column alone, and **Import a sheet** then applies only the cells that you changed, however old the file is. To add an entry by copying a row, empty the copy's ref. You can also start from nothing, and rows then go by kind and name:
+## Using sheets
+Anyone can press **Download CSV** on a patch, and whoever may see a draft can download its sheet too. The columns are kind, name, damage, health, armor, retire, reason and ref. Edit the file, and leave its ref column alone. Then a designer presses **Import a sheet** in any draft, and chooses the file, saved as CSV in UTF-8, or pastes its cells. Commas, semicolons or tabs may separate them. Nothing is saved until the review is confirmed.
+
+A row's ref remembers it as it was downloaded, so an import applies only the cells that you changed, however old the file is. To add an entry by copying a row, empty the copy's ref. You can also start from nothing, and rows then go by kind and name:
 
     kind,name,damage,health,armor,retire,reason
     weapon,Sword,11,,,,"Too safe, too cheap"
     creature,Imp,,10,3,,
     weapon,Dagger,,,,yes,
 
-Save it as CSV in UTF-8, or paste the cells. Excel shows a ' before a name such as =1+1 or 007, and an import takes that off again. It takes one off only where a download would have added it, so `'45 Colt` keeps its own.
+An empty cell, a missing column or a missing row leaves that part alone. A “no” under retire takes back a retirement.
 
-In a paste, a name or a reason that you haven't touched keeps its quotes, as long as its row has its ref. **In a cell that you've changed or typed, quotes around the whole cell come off,** as they do in CSV, and `""` between them is one quote. So `"Lucky"` gives Lucky, `"""Lucky"""` gives "Lucky", and `"Old" Axe` stays as it is. If a changed cell opens a quote and doesn't close it, the paste may be refused, so choose the file instead.
+A download puts a ' before a cell that Excel would run or convert, such as =1+1 or 007, and an import takes that off again. It takes one off only where a download would have added it, so `'45 Colt` keeps its own.
+
+In a paste, a name or a reason that you haven't touched keeps its quotes, as long as its row has its ref. **In any other cell, quotes around the whole cell come off,** as they do in CSV, and `""` between them is one quote. So `"Lucky"` gives Lucky, `"""Lucky"""` gives "Lucky", and `"Old" Axe` stays as it is. With tabs between the cells, a changed cell is refused if it has both a tab and a line break, and may be if it opens a quote and doesn't close it. Choose the CSV file instead.
 
 ## Limits
 A game has at most 200 weapons and 400 creatures, not counting retired ones. If it was larger before there were limits, it can stay at its live count.
 
-A sheet has at most 5,000 rows and 5 MB. The largest download within the game's limits is about 2.6 MB. The built server reviews that in a twentieth of a second, and took under two seconds for each of the 5 MB sheets that were tried.
+A sheet has at most 5,000,000 bytes, and 5,000 rows besides its header and blank rows. The largest download within the game's limits is about 2.6 MB. The built server reviews that in a twentieth of a second, and took under two seconds for each of the 5 MB sheets that were tried.
 
 A patch's notes are sent whole. The largest are for a patch that retires a full game and adds another, which is 1,200 edits and 320,000 lines of hits. These were measured on the built server, before compression:
 
