@@ -6,8 +6,8 @@ import ../share/notes { weapon }
 import ../share/roster { Gap, Unseen }
 import ./account { signed_in }
 import ./drafts { version_of }
-import ./edits { Plan, drafted, entries, set_plan }
-import ./imports { imported }
+import ./edits { Plan, drafted, entries, entry_named, set_plan }
+import ./imports { downloaded, imported }
 import ./main { play }
 import ./patches { note_on }
 import ./releases { previewed, publish }
@@ -329,5 +329,30 @@ test "a name that changes while its form is open is shown as players read it too
     }
 
     expect entries(admin, id)[0].plan.entry == weapon("Greater\nSword", 11)
+  })
+}
+
+// ## Names that haven't been released
+
+test "an unreleased name ignores a stray space, and takes an invisible character only from its form"
+    with test_tabs {
+  play(() => {
+    (dana, _, id) = draft_of_sample()
+    dana.send(Server.edits.add(id, Plan { entry: weapon("Pike", 8) }))
+    (version, tab) = (version_of(dana, id), dana.open_tab("/drafts/{id}"))
+    tab.click("Edit Pike")
+    tab.type("Name", "Pike ")
+    tab.click("Save to draft")
+    expect tab.count(css("dialog")) == 0 and version_of(dana, id) == version
+
+    var grid = downloaded(dana, id)
+    grid.set("Pike", :name, "Pike\u{200b}")
+    expect imported(dana, id, grid.pasted()).is_empty() and version_of(dana, id) == version
+
+    tab.click("Edit Pike")
+    tab.type("Name", "Pike\u{200b}")
+    tab.click("Save to draft")
+    expect version_of(dana, id).revision == version.revision + 1
+    expect entry_named(dana, id, "Pike\u{200b}").plan.entry == weapon("Pike\u{200b}", 8)
   })
 }

@@ -1,4 +1,6 @@
-import ../share/notes { creature }
+import ../share/notes { creature, weapon }
+import ./patch_draft { draft_of }
+import ./sheet_writer
 
 const an_id = "0123456789abcdef01"
 
@@ -27,4 +29,18 @@ test "a ref is written as it was in the first sheets" {
   plan = Plan { entry: creature(" E\u{301}lan  Troll", 30, 2), reason: "Too\r\nsoft " }
   expect Ref(an_id, plan).text()
     == "creature_65e658f4225e__30_2_no_47ef0e1e08b8_0123456789abcdef01_d25d524b"
+}
+
+test "a name's mark goes by its case, and not by its strays" {
+  (name, due) = each(
+    ("Great Sword", "a595d86ba006"),
+    ("Great\nSword", "a595d86ba006"),
+    ("Great\u{2800}Sword", "a595d86ba006"),
+    ("Great Sword\u{fffc}", "a595d86ba006"),
+    ("GREAT SWORD", "583ab11c18f2"),
+  )
+  var draft = draft_of(an_id, none, weapon(name, 14))
+  draft.edits[an_id].reason = ""
+  expect csv.rows(sheet_writer.of_draft(draft, Map()), ',')[1][7]
+    .starts_with("weapon_{due}_14___no__")
 }
