@@ -3,12 +3,13 @@ import server/access_test { Customer }
 import server/scenarios { Reply, TestClient, anonymous, checkpoint }
 import server/two_worlds
 import ../share/notes { creature, weapon }
+import ../share/plans { Plan }
 import ./account { joined, mailed_code, signed_in }
 import ./drafts { retitle }
 import ./main { play }
 import ./people { invited }
 import ./releases { previewed, publish }
-import ./edits { Plan, drafted, entry_named, set_plan }
+import ./edits { drafted, entry_named, set_plan }
 import ./sample
 import ./patches
 import ./follows

@@ -1,9 +1,10 @@
 import test_tabs { css, open_tab }
 import server/scenarios { TestClient, anonymous }
 import ../share/notes { creature, weapon }
+import ../share/plans { Plan }
 import ../share/roster { Entry, Stat }
 import ./account { joined }
-import ./edits { Plan, drafted, entry_named, set_plan }
+import ./edits { drafted, entry_named, set_plan }
 import ./imports { imported }
 import ./main { play }
 import ./patches { note_on }

@@ -1,15 +1,14 @@
 // What designers do to the weapons and creatures in a draft.
 import calls { Edit, Seen }
 import server/backend { Tx, User }
+import ../share/naming
+import ../share/plans { Plan }
 import ../share/roster { Entry, Roster }
 import ./access
 import ./limits
 import ./overtaking
-import ./patch_draft { PatchDraft, Reason }
+import ./patch_draft { PatchDraft }
 import ./state { State }
-
-// What a draft wants for one entry, as a designer fills it in.
-pub data Plan { entry: Entry, is_retired: Bool = false, reason: Reason = "" }
 
 // `current` is the entry as it's live, or none if the draft adds it.
 pub data DraftEntry { key id: Text, current: Entry?, plan: Plan }
@@ -25,10 +24,6 @@ pub fn draft_entry(draft: PatchDraft, live_roster: Roster, id: Str) -> DraftEntr
 
 fn existing_entry(draft: PatchDraft, live_roster: Roster, id: Str) -> DraftEntry {
   draft_entry(draft, live_roster, id) else fail calls.invalid("That's no longer in this draft.")
-}
-
-pub fn check_name_is_readable(name: Str, field: Str) {
-  if roster.name_problem(name) is some(problem) { fail calls.invalid(problem, field: field) }
 }
 
 pub const name_is_taken = "That name is taken in this draft."
@@ -74,7 +69,9 @@ export mutation add(user: User, edit db: State, edit tx: Tx, draft_id: Text, pla
   access.permit(tx, :edit_drafts)
   (saved, live_roster) = (access.draft(db, user, draft_id), db.live_roster())
   if plan.is_retired { fail calls.invalid("Something new can't be retired.") }
-  check_name_is_readable(plan.entry.name, "entry.name")
+  if naming.why_unreadable(plan.entry.name) is some(why) {
+    fail calls.invalid(why, field: "entry.name")
+  }
 
   id = new_entry_id(edit tx)
   var edited = copy saved
@@ -106,14 +103,10 @@ export mutation change(
     every now: DraftEntry {
       if succeeds and identical(typed, Edit.of(was, now)) {
         (drafted, sent) = (was.plan.entry.name, now.plan.entry.name)
-        spaced = if roster.on_one_line(sent) == roster.on_one_line(drafted) {
-          drafted
-        } else {
-          sent
-        }
+        spaced = if naming.form_text(sent) == naming.form_text(drafted) { drafted } else { sent }
 
         name = match was.current {
-          some(current) if roster.look_alike(spaced, current.name) => current.name
+          some(current) if naming.look_alike(spaced, current.name) => current.name
           else => spaced
         }
 
@@ -153,22 +146,11 @@ export mutation change(
 pub fn as_meant(shown: DraftEntry, typed: Plan) -> Plan {
   if typed.is_retired { return Plan { ..typed, entry: shown.plan.entry } }
 
-  // A form shows the draft's name on one line, so that's no change to it.
-  var plan = copy typed
-  if roster.on_one_line(typed.entry.name) == roster.on_one_line(shown.plan.entry.name) {
-    plan.entry.name = shown.plan.entry.name
+  name = naming.meant(typed.entry.name, shown.plan.entry.name, shown.current?.name) catch bad {
+    fail calls.invalid(bad.message, field: "plan.entry.name")
   }
 
-  name = copy plan.entry.name
-  is_saved_already = name == shown.plan.entry.name or name == shown.current?.name
-  if not is_saved_already { check_name_is_readable(name, "plan.entry.name") }
-
-  // Nobody means a stray space or an invisible character as a new name.
-  if shown.current is some(current) and roster.look_alike(name, current.name) {
-    plan.entry.name = current.name
-  }
-
-  plan
+  Plan { ..typed, entry: Entry { ..typed.entry, name } }
 }
 
 pub const kind_is_fixed = "A weapon can't become a creature, or a creature a weapon."

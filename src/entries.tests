@@ -1,8 +1,9 @@
 import test_tabs { BrowserTab, css, open_tab }
 import server/scenarios { anonymous }
 import ../share/notes { creature, weapon }
+import ../share/plans { Plan }
 import ./account { signed_in }
-import ./edits { Plan, drafted, entry_named, set_plan }
+import ./edits { drafted, entry_named, set_plan }
 import ./main { play }
 import ./patches { note_on, two_patches }
 import ./releases { previewed, publish }

@@ -2,8 +2,9 @@
 import test_tabs { BrowserTab, css }
 import server/scenarios
 import ../share/notes { creature, weapon }
+import ../share/plans { Plan }
 import ./drafts { designer, version_of }
-import ./edits { Plan, entry_named, set_plan }
+import ./edits { entry_named, set_plan }
 import ./main { play }
 import ./patches { note_on }
 import ./releases { publish }

@@ -2,8 +2,9 @@
 import test_tabs { BrowserTab, css }
 import server/scenarios { TestClient, wait }
 import ../share/notes { creature, weapon }
+import ../share/plans { Plan }
 import ./drafts { designer, version_of }
-import ./edits { Plan, entry_named, set_plan }
+import ./edits { entry_named, set_plan }
 import ./imports { downloaded, flawed, notes_of, spring }
 import ./main { play }
 import ./releases { previewed, publish }

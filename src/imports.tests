@@ -3,10 +3,11 @@ import csv
 import tasks
 import server/scenarios { TestClient, anonymous }
 import ../share/notes { creature, weapon, written_out }
+import ../share/plans { Plan }
 import ../share/sheet
 import ./account { joined }
 import ./drafts { designer, version_of }
-import ./edits { Plan, entries, entry_named, retire, set_plan }
+import ./edits { entries, entry_named, retire, set_plan }
 import ./main { play }
 import ./patches
 import ./releases { previewed, publish }

@@ -3,10 +3,11 @@ import tasks
 import test_tabs { css, open_tab }
 import server/scenarios { TestClient, anonymous }
 import ../share/notes { creature, game, weapon }
+import ../share/plans { Plan }
 import ../share/roster { Entry }
 import ./account { signed_in }
 import ./drafts { designer, producer }
-import ./edits { DraftEntry, Plan, drafted, entry_named, retire, set_plan }
+import ./edits { DraftEntry, drafted, entry_named, retire, set_plan }
 import ./main { play }
 import ./patches
 import ./releases { previewed, publish }

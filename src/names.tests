@@ -3,10 +3,11 @@ import calls { Seen }
 import test_tabs { css }
 import server/scenarios { TestClient }
 import ../share/notes { weapon }
-import ../share/roster { Gap, Unseen }
+import ../share/naming { Gap, Unseen }
+import ../share/plans { Plan }
 import ./account { signed_in }
 import ./drafts { version_of }
-import ./edits { Plan, drafted, entries, entry_named, set_plan }
+import ./edits { drafted, entries, entry_named, set_plan }
 import ./imports { downloaded, imported }
 import ./main { play }
 import ./patches { note_on }

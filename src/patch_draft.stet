@@ -1,12 +1,13 @@
 // A patch that's being written. It holds only its own edits, so that it doesn't undo another patch
 // that's released meanwhile.
+import ../share/naming
+import ../share/plans { Reason }
 import ../share/roster { Creature, Entry, Roster, Stat }
 
 pub type Title = Text
   where not it.is_blank() and it.char_count() <= 80, "Enter a title of up to 80 characters."
 
 pub type Summary = Text where it.char_count() <= 2_000, "Keep the summary to 2,000 characters."
-pub type Reason = Text where it.char_count() <= 500, "Keep the reason to 500 characters."
 
 // The words at the top of a patch's notes.
 pub data Heading { title: Title, summary: Summary = "" }
@@ -85,7 +86,7 @@ pub fn Proposal.applied_to(self, current: Entry?) -> Entry? {
 // it's live. A name that another patch has given it is kept too, if the designer's looks just like
 // it. An entry keeps its kind, so the three are always of one.
 spec fn takes_just_the_edit(was: Entry, now: Entry, current: Entry, entry: Entry) -> Bool {
-  is_named_already = current.name != was.name and roster.look_alike(now.name, current.name)
+  is_named_already = current.name != was.name and naming.look_alike(now.name, current.name)
   entry.name
       == (if now.name != was.name and not is_named_already { now.name } else { current.name })
     and if was.kind() == now.kind() and was.kind() == current.kind() {
@@ -112,7 +113,7 @@ fn merged(was: Entry, now: Entry, current: Entry) -> Entry {
 
   // Another patch may have made the same rename, give or take a stray space.
   keeps_name =
-    now.name == was.name or (current.name != was.name and roster.look_alike(now.name, current.name))
+    now.name == was.name or (current.name != was.name and naming.look_alike(now.name, current.name))
   Entry { name: if keeps_name { current.name } else { now.name }, stats }
 }
 

@@ -2,10 +2,11 @@
 import test_tabs { BrowserTab, css, open_tab }
 import server/scenarios
 import ../share/notes { creature, weapon }
+import ../share/plans { Plan }
 import ../share/roster { Entry }
 import ./account { joined }
 import ./drafts { designer }
-import ./edits { Plan, drafted, entry_named, set_plan }
+import ./edits { drafted, entry_named, set_plan }
 import ./main { play }
 import ./releases { previewed, publish }
 import ./sample { draft_of_sample }

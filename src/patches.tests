@@ -1,9 +1,10 @@
 import test_tabs { BrowserTab, css, open_tab }
 import server/scenarios { anonymous, becomes_true }
 import ../share/notes { creature, weapon }
+import ../share/plans { Plan }
 import ../share/roster { Entry }
 import ./account { signed_in }
-import ./edits { Plan, drafted, entry_named, set_plan }
+import ./edits { drafted, entry_named, set_plan }
 import ./main { play }
 import ./releases { previewed, publish, weaker_sword }
 

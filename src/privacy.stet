@@ -2,9 +2,10 @@
 // answers, refusals included. Nothing runs this code. A new export has to be added here.
 import calls { Edit, Seen }
 import server/backend { Tx, User }
+import ../share/plans { Plan }
 import ./account
 import ./drafts
-import ./edits { DraftEntry, Plan }
+import ./edits { DraftEntry }
 import ./entries
 import ./follows
 import ./imports

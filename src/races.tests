@@ -5,8 +5,9 @@ import concurrency_check { Call, Timing }
 import tasks
 import server/scenarios { TestClient, anonymous }
 import ../share/notes { weapon }
+import ../share/plans { Plan }
 import ./drafts { Version, designer, producer }
-import ./edits { Plan, drafted }
+import ./edits { drafted }
 import ./main { play }
 import ./patches
 import ./releases { Stamp }

@@ -3,10 +3,11 @@ import tasks
 import test_tabs { css }
 import server/scenarios { TestClient, anonymous, kill, start, wait }
 import ../share/notes { creature, weapon }
+import ../share/plans { Plan }
 import ../share/roster { Entry }
 import ./account { joined, signed_in }
 import ./drafts { designer, producer, retitle }
-import ./edits { Plan, drafted, set_plan }
+import ./edits { drafted, set_plan }
 import ./main { play }
 import ./patch_draft { Title }
 import ./patches { note_on }

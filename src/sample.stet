@@ -1,7 +1,8 @@
 // A small game, so that a studio can try the notebook before it enters its own numbers.
 import calls
 import server/backend { Tx, User }
-import ../share/roster { Creature, Entry, Health, Name, Points, Weapon }
+import ../share/naming { Name }
+import ../share/roster { Creature, Entry, Health, Points, Weapon }
 import ./access
 import ./edits
 import ./patch_draft { Heading, PatchDraft }

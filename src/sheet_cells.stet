@@ -2,9 +2,9 @@
 import codec
 import csv
 import sha256
-import ../share/roster
+import ../share/naming
+import ../share/plans { Plan }
 import ../share/sheet { Column }
-import ./edits { Plan }
 
 // Every column but the ref, in order.
 pub const parts: List<Column> = [:kind, :name, :damage, :health, :armor, :retire, :reason]
@@ -54,7 +54,7 @@ fn apostrophes(text: Str) -> Int { text.bytes.find_where(byte => byte != '\'') e
 pub fn mark(column: Column, text: Str) -> Text {
   match column {
     // A character that reorders a name is invisible, but has to be noticed so that it's refused.
-    :name => digest("{roster.name_problem(text) is none} {roster.as_drawn(text)}", 6)
+    :name => digest("{naming.why_unreadable(text) is none} {naming.rename_key(text)}", 6)
     :reason => if text.is_blank() { "" } else { digest(as_typed(text), 6) }
     :kind | :retire | :ref => text.trim().lower_ascii()
     :damage | :health | :armor => if text.trim().parse_digits(10) is some(number) {

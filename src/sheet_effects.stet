@@ -1,7 +1,9 @@
 // What a whole sheet does to a draft. It finds each row's entry, and judges the result.
+import ../share/naming
+import ../share/plans { Plan }
 import ../share/roster { Kind, Roster }
 import ../share/sheet { Problem }
-import ./edits { Plan }
+import ./edits
 import ./limits
 import ./patch_draft { PatchDraft }
 import ./sheet_cells
@@ -125,7 +127,7 @@ type Names = Map<(Kind, Text), List<Text>>
 fn names_in(game: Roster) -> Names {
   var names: Names = Map()
   for id, entry in game {
-    names.get_or_insert((entry.kind(), roster.as_read(entry.name)), []).push(id)
+    names.get_or_insert((entry.kind(), naming.clash_key(entry.name)), []).push(id)
   }
 
   names
@@ -154,7 +156,7 @@ fn id_for(row: Row, names: Names, seed: Str, edit problems: List<Problem>) -> Te
     problems.push(Problem { row: row.number, column: :name, message: "Enter a name." })
   }
 
-  wanted = (try kind, roster.as_read(try name))
+  wanted = (try kind, naming.clash_key(try name))
   ids = names.get(wanted) else return sheet_cells.digest("{seed} {wanted.0.name} {wanted.1}", 9)
   if ids is [id] { return id }
   message = "More than one entry in this draft has this name. Use a downloaded row, with its ref."

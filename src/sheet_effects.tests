@@ -1,8 +1,9 @@
 // Generated histories between a download and its import, against a plain model of the ticket.
 import ../share/notes { creature, game, weapon }
+import ../share/plans { Plan }
 import ../share/roster { Entry }
 import ../share/sheet { Column }
-import ./edits { Plan }
+import ./edits
 import ./imports { Grid }
 import ./patch_draft { draft_of }
 import ./sheet_cells { Ref, cell, parts }

@@ -1,15 +1,13 @@
 // A spreadsheet copies cells with tabs between them, and leaves a cell's own quotes as they are. So
 // the text alone can't say whether "Lucky" has quotes or is in them, but its row's ref can.
+import ../share/naming { longest_name }
+import ../share/plans { longest_reason }
 import ../share/sheet { Column }
 import ./sheet_cells { Ref }
 
 // One way to read a row. It has the places of the cells that are taken just as they're written,
 // each with the number of tabs that are its own.
 type Bare = Map<Int, Int>
-
-// As many as the characters that each may have.
-const most_name_tabs = 40
-const most_reason_tabs = 500
 
 // Puts CSV's quotes around each name and reason that's written just as it was downloaded, and
 // leaves the rest as it is. `columns` has what each heading names.
@@ -22,7 +20,7 @@ pub fn requoted(text: Str, columns: [Column?]) -> Text {
   while not rest.is_empty() {
     // This only looks ahead after the header or a ref, so that it goes over the text just once.
     tabs = if expects_ref { tabs_before_ref(rest) - ref_place } else { 0 }
-    tabbed = if 0 < tabs <= most_name_tabs + most_reason_tabs {
+    tabbed = if 0 < tabs <= longest_name + longest_reason {
       readings(name, reason, tabs)
     } else {
       []
@@ -52,7 +50,7 @@ pub fn requoted(text: Str, columns: [Column?]) -> Text {
 fn readings(name: Int?, reason: Int?, tabs: Int) -> List<Bare> {
   var found = List<Bare>()
   if name is some(first) and reason is some(second) {
-    for own in 0..=min(tabs, most_name_tabs) {
+    for own in 0..=min(tabs, longest_name) {
       found.push(Map.of([(first, own), (second, tabs - own)], it => it))
     }
   }

@@ -1,5 +1,6 @@
 import ../share/notes { weapon }
-import ./edits { Plan }
+import ../share/plans { Plan }
+import ./edits
 import ./patch_draft { PatchDraft, draft_of }
 import ./sheet_cells { cell, parts }
 import ./sheet_writer

@@ -1,10 +1,11 @@
 // What one row of a sheet does to its entry. A cell that has a problem is left out and the rest
 // still count, so that it doesn't make other rows look wrong too.
 import calls
-import ../share/roster { Creature, Entry, Health, Kind, Name, Points, Stat, Stats, Weapon }
+import ../share/naming
+import ../share/plans { Plan, Reason, longest_reason }
+import ../share/roster { Creature, Entry, Health, Kind, Points, Stat, Stats, Weapon }
 import ../share/sheet { Column, Problem }
-import ./edits { DraftEntry, Plan }
-import ./patch_draft { Reason }
+import ./edits { DraftEntry }
 import ./sheet_cells { Ref, as_typed, cell, mark, parts }
 import ./sheet_reader { Row }
 
@@ -169,7 +170,12 @@ fn enter(edit plan: Plan, column: Column, text: Str, current: Entry?) {
       kind = kind_in(text) else fail calls.invalid(unknown_kind)
       if kind != plan.entry.kind() { fail calls.invalid(edits.kind_is_fixed) }
     }
-    :name => if not plan.is_retired { plan.entry.name = name_in(as_typed(text), current) }
+    :name => if not plan.is_retired {
+      // A cell that looks like the draft's name never gets here, so only the live one can match.
+      plan.entry.name = naming.meant(as_typed(text), none, current?.name) catch e {
+        fail calls.invalid(e.message)
+      }
+    }
     :damage => enter_number(edit plan, :damage, text.trim())
     :health => enter_number(edit plan, :health, text.trim())
     :armor => enter_number(edit plan, :armor, text.trim())
@@ -178,18 +184,10 @@ fn enter(edit plan: Plan, column: Column, text: Str, current: Entry?) {
       "no" => false
       else => fail calls.invalid("Enter yes or no.")
     }
-    :reason => plan.reason =
-      Reason.of(as_typed(text)) else fail calls.invalid("Keep the reason to 500 characters.")
+    :reason => plan.reason = Reason.of(as_typed(text))
+      else fail calls.invalid("Keep the reason to {longest_reason} characters.")
     :ref => {}
   }
-}
-
-fn name_in(text: Str, current: Entry?) -> Name {
-  if text != current?.name { edits.check_name_is_readable(text, "name") }
-
-  // A stray space mustn't make the live name too long.
-  if current is some(entry) and roster.look_alike(text, entry.name) { return entry.name }
-  Name.of(text) else fail calls.invalid("Enter a name of up to 40 characters.")
 }
 
 fn enter_number(edit plan: Plan, stat: Stat, text: Str) {

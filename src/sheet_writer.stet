@@ -1,9 +1,10 @@
 // Writes a game's numbers as CSV, for a spreadsheet to open.
 import csv
 import ../share/changes
+import ../share/plans { Plan }
 import ../share/roster { Roster }
 import ../share/sheet { Column }
-import ./edits { Plan }
+import ./edits
 import ./patch_draft { PatchDraft }
 import ./sheet_cells { Ref, cell, parts }
 

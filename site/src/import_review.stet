@@ -1,6 +1,6 @@
 // What a sheet would do to a draft. Nothing is paged or folded, since all of it is confirmed.
+import ../../share/plans { Plan }
 import ../../share/sheet { Column, Problem }
-import ../../src/edits { Plan }
 import ../../src/imports { Review }
 import ../../src/sheet_rows { Effect }
 

@@ -1,9 +1,11 @@
 // The forms that add an entry to a draft and edit one. Each shows what it would do as it's typed.
 import editing { Draft }
 import ../../share/changes { Change }
+import ../../share/naming { Name }
 import ../../share/notes
-import ../../share/roster { Creature, Entry, Kind, Name, Stats, Weapon }
-import ../../src/edits { DraftEntry, Plan }
+import ../../share/plans { Plan }
+import ../../share/roster { Creature, Entry, Kind, Stats, Weapon }
+import ../../src/edits { DraftEntry }
 import ./form_dialog { FormDialog }
 import ./layout { Field }
 import ./matchup_list { BiggestMatchups, MatchupList }
@@ -55,15 +57,12 @@ fn fill_unfit(edit typed: Draft<Entry>, saved: Entry) {
 pub view EditDialog(draft_id: Text, shown: DraftEntry, lineup: [Change], on.close) {
   var typed = Draft.of(shown)
 
-  // The server ignores a stray space, but never gets a name that one has made too long.
+  // The server works out which name was meant, but never gets one that a stray has made too long.
   fn drop_strays() {
-    (name, drafted) = (@typed.plan.entry.name, shown.plan.entry.name)
-    if name.value() is not none or roster.name_problem(name.text()) is not none { return }
-    if shown.current is some(current) and roster.look_alike(name.text(), current.name) {
-      @typed.plan.entry.name.set(current.name)
-    } else if roster.on_one_line(name.text()) == roster.on_one_line(drafted) {
-      @typed.plan.entry.name.set(drafted)
-    }
+    text = Text(@typed.plan.entry.name.text())
+    if Name.of(text) is not none or naming.why_unreadable(text) is not none { return }
+    name = naming.meant(text, shown.plan.entry.name, shown.current?.name) catch _ { return }
+    @typed.plan.entry.name.set(name)
   }
 
   <FormDialog label="Edit {shown.plan.entry.name}" form_id="entry" on.close={on.close()}>
@@ -151,7 +150,7 @@ view NameField(edit name: Draft<Name>, ...input) {
   live text = if @typed == @name.text() {
     Text(@name.text())
   } else {
-    roster.on_one_line(@name.text())
+    naming.form_text(@name.text())
   }
 
   <Field

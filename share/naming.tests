@@ -1,4 +1,5 @@
 import ./notes { creature, game, weapon }
+import ./roster { has_namesake }
 
 // ## Names that players can't tell apart
 // A name is drawn as what a player would read, and then typed in any way that a page draws alike.
