@@ -1,27 +1,10 @@
-import ./notes { creature, game, weapon }
+import ./game_helpers { Gap, Unseen, creature, game, weapon }
 import ./roster { has_namesake }
 
 // ## Names that players can't tell apart
 // A name is drawn as what a player would read, and then typed in any way that a page draws alike.
 
 type Letter = a | b | a_acute
-
-pub table Gap  | text: Str {
-  space        | " "
-  two_spaces   | "  "
-  no_break     | "\u{a0}"
-  tab          | "\t"
-  line_break   | "\n"
-  hidden_split | " \u{200b} "
-}
-
-pub table Unseen | text: Str {
-  nothing        | ""
-  zero_width     | "\u{200b}"
-  soft_hyphen    | "\u{ad}"
-  direction      | "\u{200e}"
-  order_mark     | "\u{feff}"
-}
 
 // One way to type a letter, and the gap before it if it has one.
 data Habit { gap: Gap, unseen: Unseen, is_capital: Bool, is_accent_apart: Bool }

@@ -1,41 +1,15 @@
 import codec
 import sha256
-import ./roster { Creature, Entry, Weapon }
+import ./game_helpers { brief, creature, game, weapon, written_out }
+import ./roster { Entry }
 
-pub fn weapon(name: Str, damage: Int) -> Entry { Entry { name, stats: :weapon(Weapon { damage }) } }
-
-pub fn creature(name: Str, health: Int, armor: Int) -> Entry {
-  Entry { name, stats: :creature(Creature { health, armor }) }
-}
-
-// Each entry's id is its name.
-pub fn game(entries: [Entry]) -> Roster { Map.of(entries, entry => (Text(entry.name), entry)) }
-
-fn brief(result: Outcome) -> Text {
-  match result {
-    :hits(count) => "{count}"
-    :cannot_win => "never"
-    :no_fight => "-"
-  }
-}
-
-// Writes a note as in "Sword: Troll 3>4", with a * if both edits caused that.
-pub fn written_out(note: Note) -> Text {
-  lines = note.matchups.map(it => {
-    star = if it.cause is :both_edits { "*" } else { "" }
-    " {it.opponent_name} {brief(it.before)}>{brief(it.after)}{star}"
-  })
-
-  "{note.change.name()}:{lines.join(",")}"
-}
-
-fn told(before: [Entry], after: [Entry]) -> List<Text> {
+fn notes_for(before: [Entry], after: [Entry]) -> List<Text> {
   between(game(before), game(after)).map(written_out)
 }
 
 // The notes for an edit to the duel between a sword of 12 damage and a troll with 2 armor.
 fn duel(damage: Int, health: Int, new_health: Int) -> List<Text> {
-  told(
+  notes_for(
     [weapon("Sword", 12), creature("Troll", health, 2)],
     [weapon("Sword", damage), creature("Troll", new_health, 2)],
   )
@@ -43,7 +17,7 @@ fn duel(damage: Int, health: Int, new_health: Int) -> List<Text> {
 
 test "a weaker sword changes the troll's matchup, and not the rat's" {
   creatures = [creature("Troll", 30, 2), creature("Rat", 5, 0), creature("Golem", 3, 11)]
-  expect told([weapon("Sword", 12)] + creatures, [weapon("Sword", 11)] + creatures)
+  expect notes_for([weapon("Sword", 12)] + creatures, [weapon("Sword", 11)] + creatures)
     == ["Sword: Golem 3>never, Troll 3>4"]
 }
 
@@ -69,21 +43,21 @@ test "an edit that makes no difference, or pulls the other way, isn't a cause" {
 }
 
 test "matchups that begin or end are under what was added or retired" {
-  expect told(
+  expect notes_for(
     [weapon("Sword", 12), weapon("Club", 5), creature("Troll", 30, 2)],
     [weapon("Sword", 11), creature("Troll", 27, 2), creature("Rat", 5, 0)],
   ) == ["Club: Troll 10>-", "Sword:", "Rat: Sword ->1", "Troll:"]
 }
 
 test "there are no notes if nothing has changed" {
-  expect told([], []).is_empty() and duel(12, 30, 30).is_empty()
+  expect notes_for([], []).is_empty() and duel(12, 30, 30).is_empty()
 }
 
 // ## The biggest change first
 
 // The notes for an edit to a pin's damage.
 fn pin(damage: Int, new_damage: Int, creatures: [Entry]) -> List<Text> {
-  told([weapon("Pin", damage)] + creatures, [weapon("Pin", new_damage)] + creatures)
+  notes_for([weapon("Pin", damage)] + creatures, [weapon("Pin", new_damage)] + creatures)
 }
 
 test "sizes aren't rounded, however close they are" {
@@ -157,7 +131,7 @@ test "every edit to a small duel keeps its notes" {
   var everything = ""
   for (old_sword, new_sword) in pairs(swords) {
     for (old_troll, new_troll) in pairs(trolls) {
-      everything.add("{told(old_sword + old_troll, new_sword + new_troll).join("; ")}\n")
+      everything.add("{notes_for(old_sword + old_troll, new_sword + new_troll).join("; ")}\n")
     }
   }
 
@@ -175,7 +149,7 @@ fn pairs<T: Copy>(choices: [T]) -> List<(T, T)> {
 type Small = Int where 0 <= it <= 7
 data Slot { damage: Small?, body: (Small, Small)? }
 
-fn game_of(slots: [Slot]) -> Roster {
+fn game_in(slots: [Slot]) -> Roster {
   var entries = List<Entry>()
   for i, slot in slots {
     if slot.damage is some(damage) { entries.push(weapon("w{i}", damage)) }
@@ -200,11 +174,11 @@ fn played_out(attacker: Slot, defender: Slot) -> Text {
 test "the notes list just the fights that play out differently, once for each cause" (
   slots: List<(Slot, Slot)>,
 ) {
-  written = between(game_of(slots.map(pair => pair.0)), game_of(slots.map(pair => pair.1)))
+  written = between(game_in(slots.map(pair => pair.0)), game_in(slots.map(pair => pair.1)))
   for w, attacker in slots {
     for c, defender in slots {
       (was, now) = (played_out(attacker.0, defender.0), played_out(attacker.1, defender.1))
-      found = listed(written, "w{w}", "c{c}") + listed(written, "c{c}", "w{w}")
+      found = matchups_under(written, "w{w}", "c{c}") + matchups_under(written, "c{c}", "w{w}")
       expect found.is_empty() == (was == now)
       for it in found {
         expect (brief(it.before), brief(it.after)) == (was, now)
@@ -214,7 +188,7 @@ test "the notes list just the fights that play out differently, once for each ca
   }
 }
 
-fn listed(written: [Note], id: Str, opponent_id: Str) -> List<Matchup> {
+fn matchups_under(written: [Note], id: Str, opponent_id: Str) -> List<Matchup> {
   under = written.filter(note => note.change.id == id).flat_map(note => note.matchups)
   under.filter(it => it.opponent_id == opponent_id)
 }
@@ -227,7 +201,7 @@ fn place(was: Text, now: Text) -> (Int, Int) {
 }
 
 test "every list goes from the biggest change down, and then by name" (slots: List<(Slot, Slot)>) {
-  (before, after) = (game_of(slots.map(pair => pair.0)), game_of(slots.map(pair => pair.1)))
+  (before, after) = (game_in(slots.map(pair => pair.0)), game_in(slots.map(pair => pair.1)))
   everything = changes.lineup(before, after)
   whoever_was_edited = everything.map(change => changed_matchups(change, everything))
   for matchups in between(before, after).map(note => note.matchups) + whoever_was_edited {

@@ -2,18 +2,20 @@ import calls { Seen }
 import server/access_test { Customer }
 import server/scenarios { Reply, TestClient, anonymous, checkpoint }
 import server/two_worlds
-import ../share/notes { creature, weapon }
+import ../share/game_helpers { creature, weapon }
 import ../share/plans { Plan }
-import ./account { joined, mailed_code, signed_in }
-import ./drafts { retitle }
-import ./main { play }
-import ./people { invited }
-import ./releases { previewed, publish }
-import ./edits { drafted, entry_named, set_plan }
-import ./sample
-import ./patches
+import ./drafts
 import ./follows
+import ./main { play }
+import ./patches
+import ./people
+import ./releases
 import ./reset
+import ./sample
+import ./scene_helpers {
+  drafted, entry_named, invited, joined, mailed_code, previewed, publish, retitle, set_plan,
+  signed_in,
+}
 
 // This fails if a player can see or change what's another's, or if anyone can use what isn't for
 // their role. It finds each export by itself.

@@ -1,25 +1,18 @@
 import test_tabs { css, open_tab }
-import server/scenarios { TestClient, anonymous }
-import ../share/notes { creature, weapon }
+import server/scenarios { anonymous }
+import ../share/game_helpers { creature, weapon }
 import ../share/plans { Plan }
 import ../share/roster { Entry, Stat }
-import ./account { joined }
-import ./edits { drafted, entry_named, set_plan }
-import ./imports { imported }
 import ./main { play }
-import ./patches { note_on }
-import ./people { invited }
-import ./releases { previewed, publish, weaker_sword }
+import ./people
+import ./releases
+import ./scene_helpers {
+  designer, draft_of_weaker_sword, drafted, entry_named, invited, joined, note_on, previewed,
+  producer, publish, retitle, set_plan, signed_in, version_of,
+}
+import ./sheet_helpers { imported }
 
 with scenarios
-
-pub fn designer(name: Str) -> TestClient { invited(name, :designer).0 }
-pub fn producer(name: Str) -> TestClient { invited(name, :producer).0 }
-
-pub fn retitle(member: TestClient, id: Str, title: Title) {
-  heading = member.send(Server.drafts.one(id)).patch.heading
-  _ = member.send(Server.drafts.set_heading(id, Edit.of(heading, Heading { ..heading, title })))
-}
 
 test "the studio sees every draft, with the one that was edited last first" {
   play(() => {
@@ -73,7 +66,7 @@ test "a designer who is made a player can no longer see drafts" {
   play(() => {
     (dana, dana_id) = invited("dana", :designer)
     id = dana.send(Server.drafts.start("Spring"))
-    account.signed_in("admin").send(Server.people.set_role(dana_id, :player))
+    signed_in("admin").send(Server.people.set_role(dana_id, :player))
     expect dana.send(Server.drafts.one(id)) fails e and e.kind is :forbidden
   })
 }
@@ -82,7 +75,7 @@ test "a designer who is made a player can no longer see drafts" {
 
 test "a draft warns if it would retire a creature that another patch has since reworked" {
   play(() => {
-    (dana, _, id) = weaker_sword()
+    (dana, _, id) = draft_of_weaker_sword()
     set_plan(dana, id, "Troll", Plan { entry: creature("Troll", 30, 2), is_retired: true })
     publish("Trolls are fun now", [creature("Troll", 50, 1)])
     expect dana.send(Server.drafts.one(id)).overtaken == ["Troll"]
@@ -91,7 +84,7 @@ test "a draft warns if it would retire a creature that another patch has since r
 
 test "a draft warns if it would repeat an edit that other patches have made and taken back" {
   play(() => {
-    (dana, _, id) = weaker_sword()
+    (dana, _, id) = draft_of_weaker_sword()
     publish("Hotfix", [weapon("Sword", 11)])
     publish("Second thoughts", [weapon("Sword", 12)])
     expect dana.send(Server.drafts.one(id)).overtaken == ["Sword"]
@@ -111,8 +104,8 @@ data Cells { build: Build?, is_retired: Bool }
 fn sheet_of(cells: Cells, reason: Str) -> Text {
   entry = cells.build.map(build => troll(build))
   numbers = [Stat.health, Stat.armor].map(stat => entry?.number(stat).map(n => "{n}") else "")
-  retire = if cells.is_retired { "yes" } else { "no" }
-  "kind,name,health,armor,retire,reason\ncreature,Troll,{numbers.join(",")},{retire},{reason}"
+  retire_cell = if cells.is_retired { "yes" } else { "no" }
+  "kind,name,health,armor,retire,reason\ncreature,Troll,{numbers.join(",")},{retire_cell},{reason}"
 }
 
 type Event =
@@ -134,7 +127,7 @@ test "a draft and its preview warn of just the edits that a patch has overtaken"
   play(() => {
     var live_troll = creature("Troll", 30, 2), is_overtaken = false
     publish("Launch", [weapon("Sword", 12), copy live_troll])
-    admin = account.signed_in("admin")
+    admin = signed_in("admin")
     id = drafted(admin, "Spring", [])
     for turn, event in events + ending {
       (shown, version) = (entry_named(admin, id, "Troll").plan, version_of(admin, id))
@@ -168,10 +161,6 @@ test "a draft and its preview warn of just the edits that a patch has overtaken"
       expect admin.send(Server.releases.my_preview(id))?.overtaken == due
     }
   })
-}
-
-pub fn version_of(member: TestClient, id: Str) -> Version {
-  member.send(Server.drafts.one(id)).version
 }
 
 // ## Through the page
@@ -214,7 +203,7 @@ test "the list says what each draft edits" with test_tabs {
 
 test "a draft's notes start from whatever has been released meanwhile" with test_tabs {
   play(() => {
-    (dana, pat, id) = weaker_sword()
+    (dana, pat, id) = draft_of_weaker_sword()
     tab = pat.open_tab("/drafts/{id}")
     expect note_on(tab, "Sword") == ["Weaker", "Damage 12 → 11 (−1)", "vs Troll", "3 hits → 4 hits"]
     expect not tab.is_visible("Discard draft") and tab.count(css(".alert")) == 0
@@ -233,7 +222,7 @@ test "a draft's notes start from whatever has been released meanwhile" with test
 
 test "a link to a draft shows a player a refusal, and a visitor the sign-in form" with test_tabs {
   play(() => {
-    (_, _, id) = weaker_sword()
+    (_, _, id) = draft_of_weaker_sword()
     tab = joined("ann").open_tab("/drafts/{id}")
     expect tab.is_visible("Only the studio can see drafts.") and not tab.is_visible("Drafts")
     expect not tab.received_text().contains("Dull blades")
@@ -243,10 +232,10 @@ test "a link to a draft shows a player a refusal, and a visitor the sign-in form
 
 test "an open draft stops getting edits once its reader is made a player" with test_tabs {
   play(() => {
-    (dana, _, id) = weaker_sword()
+    (dana, _, id) = draft_of_weaker_sword()
     (eli, eli_id) = invited("eli", :designer)
     tab = eli.open_tab("/drafts/{id}")
-    account.signed_in("admin").send(Server.people.set_role(eli_id, :player))
+    signed_in("admin").send(Server.people.set_role(eli_id, :player))
     retitle(dana, id, "A new secret")
     scenarios.wait(1m)
     expect not tab.received_text().contains("A new secret")
@@ -256,7 +245,7 @@ test "an open draft stops getting edits once its reader is made a player" with t
 
 test "a designer who is still typing when their draft is released is told so" with test_tabs {
   play(() => {
-    (dana, pat, id) = weaker_sword()
+    (dana, pat, id) = draft_of_weaker_sword()
     tab = dana.open_tab("/drafts/{id}")
     tab.click("Edit Troll")
     tab.type("Health", "99")

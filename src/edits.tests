@@ -1,52 +1,15 @@
 import tasks
 import test_tabs { css }
-import server/scenarios { TestClient, kill, start, wait }
-import ../share/notes { creature, weapon }
-import ./account { signed_in }
-import ./drafts { designer, producer }
+import server/scenarios { kill, start, wait }
+import ../share/game_helpers { creature, weapon }
+import ./drafts
 import ./main { play }
-import ./patch_draft { Title }
-import ./patches { note_on }
-import ./releases { Delay, previewed, publish, weaker_sword }
+import ./scene_helpers {
+  Delay, designer, draft_of_weaker_sword, drafted, entries, entry_named, is_closed, note_on,
+  previewed, producer, publish, set_plan, signed_in,
+}
 
 with scenarios
-
-pub fn entries(member: TestClient, draft_id: Str) -> List<DraftEntry> {
-  member.send(Server.drafts.one(draft_id)).entries
-}
-
-pub fn entry_named(member: TestClient, draft_id: Str, name: Str) -> DraftEntry {
-  found = entries(member, draft_id)
-  copy (found.first_where(it => it.plan.entry.name == name) else panic("there's no {name}"))
-}
-
-pub fn set_plan(member: TestClient, draft_id: Str, name: Str, plan: Plan) {
-  shown = entry_named(member, draft_id, name)
-  _ = member.send(Server.edits.change(draft_id, shown.id, Edit.of(shown, DraftEntry {
-    ..shown,
-    plan,
-  })))
-}
-
-pub fn retire(member: TestClient, draft_id: Str, name: Str) {
-  plan = Plan { ..entry_named(member, draft_id, name).plan, is_retired: true }
-  set_plan(member, draft_id, name, plan)
-}
-
-// Starts a draft that adds each entry, or changes the one that has its name. Returns its id.
-pub fn drafted(member: TestClient, title: Title, wanted: [Entry]) -> Text {
-  id = member.send(Server.drafts.start(title))
-  names = entries(member, id).map(it => Text(it.plan.entry.name))
-  for entry in wanted {
-    if names.has(entry.name) {
-      set_plan(member, id, entry.name, Plan { entry })
-    } else {
-      member.send(Server.edits.add(id, Plan { entry }))
-    }
-  }
-
-  id
-}
 
 test "a designer adds entries, changes one, and undoes another" {
   play(() => {
@@ -167,7 +130,7 @@ test "an entry is added once, even if it's sent again after the server is killed
 
 test "a designer sees what a number would do as they type it, and then saves it" with test_tabs {
   play(() => {
-    (dana, _, id) = weaker_sword()
+    (dana, _, id) = draft_of_weaker_sword()
     tab = dana.open_tab("/drafts/{id}")
     tab.click("Edit Troll")
     expect tab.texts(css("dialog .fields small")) == ["Live: 30", "Live: 2"]
@@ -186,13 +149,13 @@ test "a designer sees what a number would do as they type it, and then saves it"
       "Together with the edit to Sword",
       "3 hits → 5 hits",
     ]
-    expect tab.is_visible("Thicker hide.") and tab.count(css("dialog")) == 0
+    expect tab.is_visible("Thicker hide.") and is_closed(tab)
   })
 }
 
 test "a designer adds a creature, after being told what's wrong with it" with test_tabs {
   play(() => {
-    (dana, _, id) = weaker_sword()
+    (dana, _, id) = draft_of_weaker_sword()
     tab = dana.open_tab("/drafts/{id}")
     tab.click("Add a creature")
     tab.type("Name", "troll")
@@ -210,7 +173,7 @@ test "a designer adds a creature, after being told what's wrong with it" with te
 
 test "a designer who renames an entry is told at that field that the name is taken" with test_tabs {
   play(() => {
-    (dana, _, id) = weaker_sword()
+    (dana, _, id) = draft_of_weaker_sword()
     dana.send(Server.edits.add(id, Plan { entry: weapon("Axe", 9) }))
     tab = dana.open_tab("/drafts/{id}")
     tab.click("Edit Sword")
@@ -222,7 +185,7 @@ test "a designer who renames an entry is told at that field that the name is tak
 
 test "a designer retires a weapon, and undoes that" with test_tabs {
   play(() => {
-    (dana, _, id) = weaker_sword()
+    (dana, _, id) = draft_of_weaker_sword()
     tab = dana.open_tab("/drafts/{id}")
     tab.click("Edit Sword")
     tab.click("Retire it from the game")
@@ -239,7 +202,7 @@ test "a designer retires a weapon, and undoes that" with test_tabs {
 test "a designer is asked before they overwrite a number that another has just changed"
     with test_tabs {
   play(() => {
-    (dana, _, id) = weaker_sword()
+    (dana, _, id) = draft_of_weaker_sword()
     (tab, eli) = (dana.open_tab("/drafts/{id}"), designer("eli"))
     tab.click("Edit Sword")
     tab.type("Damage", "10")
@@ -255,7 +218,7 @@ test "a designer is asked before they overwrite a number that another has just c
 
 test "a form that was open during a hotfix doesn't clear the warning unread" with test_tabs {
   play(() => {
-    (dana, _, id) = weaker_sword()
+    (dana, _, id) = draft_of_weaker_sword()
     tab = dana.open_tab("/drafts/{id}")
     tab.click("Edit Sword")
     tab.type("Reason, for players to read", "It was too strong.")
@@ -279,7 +242,7 @@ test "a save that a patch has overtaken is stopped once, and keeps what was type
   is_on_its_way = each(false, true)
   set_time_limit(5m)
   play(() => {
-    ((dana, _, id), admin) = (weaker_sword(), signed_in("admin"))
+    ((dana, _, id), admin) = (draft_of_weaker_sword(), signed_in("admin"))
     set_plan(dana, id, "Troll", earlier)
     hotfix_id = drafted(admin, "Hotfix", [])
     set_plan(admin, hotfix_id, "Troll", Plan { entry: hotfix })
@@ -303,26 +266,28 @@ test "a save that a patch has overtaken is stopped once, and keeps what was type
 
     wait(1s)
     tab.click("Save to draft")
-    expect tab.texts(css(".reason")) == ["Because."] and tab.count(css("dialog, .alert")) == 0
+    expect tab.texts(css(".reason")) == ["Because."]
+      and is_closed(tab)
+      and tab.count(css(".alert")) == 0
   })
 }
 
 test "a weapon is added once, whatever the network does" with test_tabs {
   play(() => {
-    (dana, _, id) = weaker_sword()
+    (dana, _, id) = draft_of_weaker_sword()
     tab = dana.open_tab("/drafts/{id}")
     tab.click("Add a weapon")
     tab.type("Name", "Axe")
     tab.set_network(each(:lost_request(1), :lost_reply(1), :repeat(5s)), only: "edits/add")
     tab.click("Add to draft")
     wait(45s)
-    expect tab.texts(css(".note h3")) == ["Axe", "Sword"] and tab.count(css("dialog")) == 0
+    expect tab.texts(css(".note h3")) == ["Axe", "Sword"] and is_closed(tab)
   })
 }
 
 test "a producer isn't offered the buttons that edit" with test_tabs {
   play(() => {
-    (_, pat, id) = weaker_sword()
+    (_, pat, id) = draft_of_weaker_sword()
     tab = pat.open_tab("/drafts/{id}")
     expect not ["Edit Sword", "Undo the edit to Sword", "Add a weapon"].any(
       it => tab.is_visible(it)

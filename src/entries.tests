@@ -1,12 +1,11 @@
 import test_tabs { BrowserTab, css, open_tab }
 import server/scenarios { anonymous }
-import ../share/notes { creature, weapon }
+import ../share/game_helpers { creature, weapon }
 import ../share/plans { Plan }
-import ./account { signed_in }
-import ./edits { drafted, entry_named, set_plan }
 import ./main { play }
-import ./patches { note_on, two_patches }
-import ./releases { previewed, publish }
+import ./scene_helpers {
+  drafted, entry_named, note_on, previewed, publish, set_plan, signed_in, two_patches,
+}
 
 with scenarios, test_tabs
 

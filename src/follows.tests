@@ -1,11 +1,8 @@
 import test_tabs { css, open_tab }
 import server/scenarios { anonymous }
-import ../share/notes { creature, weapon }
-import ./account { joined, signed_in }
-import ./edits { drafted, entry_named }
+import ../share/game_helpers { creature, weapon }
 import ./main { play }
-import ./patches { note_on, two_patches }
-import ./releases { publish }
+import ./scene_helpers { drafted, entry_named, joined, note_on, publish, signed_in, two_patches }
 
 with scenarios
 

@@ -1,14 +1,12 @@
 // What becomes of a designer's typing in a draft's forms.
-import test_tabs { BrowserTab, css }
+import test_tabs { css }
 import server/scenarios
-import ../share/notes { creature, weapon }
+import ../share/game_helpers { creature, weapon }
 import ../share/plans { Plan }
-import ./drafts { designer, version_of }
-import ./edits { entry_named, set_plan }
 import ./main { play }
-import ./patches { note_on }
-import ./releases { publish }
-import ./sample { draft_of_sample }
+import ./scene_helpers {
+  designer, draft_of_sample, entry_named, is_closed, note_on, publish, retire, set_plan, version_of,
+}
 
 with scenarios, test_tabs
 
@@ -22,7 +20,7 @@ test "Escape closes an untouched form, and asks before it drops a summary" {
     (version, tab) = (version_of(dana, id), dana.open_tab("/drafts/{id}"))
     tab.click("Title and summary")
     tab.press("escape")
-    expect tab.count(css("dialog")) == 0
+    expect is_closed(tab)
 
     tab.click("Title and summary")
     tab.type("Summary", "Swords hit softer")
@@ -33,12 +31,12 @@ test "Escape closes an untouched form, and asks before it drops a summary" {
 
     tab.press("escape")
     tab.click("Discard")
-    expect tab.count(css("dialog")) == 0 and version_of(dana, id) == version
+    expect is_closed(tab) and version_of(dana, id) == version
   })
 }
 
 const reason = "Reason, for players to read"
-const retire = "Retire it from the game"
+const retire_box = "Retire it from the game"
 
 // Each form's button, with each of its fields.
 const fields: List<(Str, Str)> = [
@@ -55,8 +53,6 @@ const fields: List<(Str, Str)> = [
   ("Edit Troll", "Armor"),
   ("Edit Troll", reason),
 ]
-
-fn is_closed(tab: BrowserTab) -> Bool { tab.count(css("dialog")) == 0 }
 
 test "in every form, Escape asks just if something is different, and Cancel never does" {
   set_time_limit(5m)
@@ -104,7 +100,7 @@ test "Escape asks about a tick or a refused save, but not about another designer
     tab.click("Edit Sword")
     happening = each("tick", "refusal", "another's change")
     match happening {
-      "tick" => tab.click(retire)
+      "tick" => tab.click(retire_box)
       "refusal" => {
         tab.type("Name", "Dagger")
         tab.click("Save to draft")
@@ -147,7 +143,7 @@ test "a weapon can be retired after its damage has been cleared" {
     tab = dana.open_tab("/drafts/{id}")
     tab.click("Edit Sword")
     tab.type("Damage", "")
-    tab.click(retire)
+    tab.click(retire_box)
     tab.type(reason, "Too plain")
     tab.click("Save to draft")
     expect is_closed(tab) and tab.texts(css(".reason")) == ["Too plain"]
@@ -187,11 +183,11 @@ test "whatever is wrong with a name or a number stops a save just while Retire i
     (shown, tab) = (entry_named(dana, id, name), dana.open_tab("/drafts/{id}"))
     tab.click("Edit {name}")
     tab.type(field, typed)
-    for _ in 0..2 { tab.click(retire) }
+    for _ in 0..2 { tab.click(retire_box) }
     tab.click("Save to draft")
     expect tab.count(css(".fields .field-error")) == 1 and tab.value(field) == typed
 
-    tab.click(retire)
+    tab.click(retire_box)
     tab.type(reason, "Too plain")
     tab.click("Save to draft")
     expect is_closed(tab)
@@ -208,7 +204,7 @@ test "a retirement that another's change stops keeps the typing that fits, and t
     tab.type("Name", "Ogre")
     tab.type("Health", "44")
     tab.type("Armor", "")
-    tab.click(retire)
+    tab.click(retire_box)
     publish("Hotfix", [creature("Troll", 30, 3)])
     scenarios.wait(2s)
     tab.click("Save to draft")
@@ -223,7 +219,7 @@ test "a retirement that another's change stops keeps the typing that fits, and t
 test "retiring an entry again with another name and number isn't an edit" {
   play(() => {
     (dana, _, id) = draft_of_sample()
-    edits.retire(dana, id, "Sword")
+    retire(dana, id, "Sword")
     publish("Hotfix", [weapon("Dagger", 7)])
     version = version_of(dana, id)
     set_plan(dana, id, "Sword", Plan { entry: weapon("Saber", 1), is_retired: true })

@@ -2,12 +2,10 @@
 // test/real_browser.sh runs these.
 import test_tabs { BoundingBox, BrowserTab, css, open_tab }
 import server/scenarios
-import ../share/notes { creature, weapon }
-import ./account { signed_in }
-import ./edits { drafted }
+import ../share/game_helpers { creature, weapon }
 import ./main { play }
-import ./releases { publish }
-import ./sample { draft_of_sample }
+import ./releases
+import ./scene_helpers { draft_of_sample, drafted, publish, signed_in }
 
 with scenarios, test_tabs
 

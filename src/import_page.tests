@@ -1,14 +1,15 @@
 // Importing a sheet, through the page.
 import test_tabs { BrowserTab, css }
 import server/scenarios { TestClient, wait }
-import ../share/notes { creature, weapon }
+import ../share/game_helpers { creature, weapon }
 import ../share/plans { Plan }
-import ./drafts { designer, version_of }
-import ./edits { entry_named, set_plan }
-import ./imports { downloaded, flawed, notes_of, spring }
 import ./main { play }
-import ./releases { previewed, publish }
-import ./sample { draft_of_sample }
+import ./releases
+import ./scene_helpers {
+  designer, draft_of_sample, entry_named, is_closed, notes_of, previewed, publish, retire, set_plan,
+  version_of,
+}
+import ./sheet_helpers { downloaded, flawed_sheet, spring_sheet }
 
 with scenarios, test_tabs
 
@@ -30,7 +31,6 @@ fn choose(tab: BrowserTab, bytes: [u8]) {
 
 fn changes(tab: BrowserTab) -> List<Text> { tab.texts(css(".changes :is(h4, .badge, p)")) }
 fn alerts(tab: BrowserTab) -> List<Text> { tab.texts(css("dialog .alert")) }
-fn is_closed(tab: BrowserTab) -> Bool { tab.count(css("dialog")) == 0 }
 
 const confirm = "Import to draft"
 
@@ -38,7 +38,7 @@ test "a designer pastes cells, reads the review, and confirms it" {
   play(() => {
     (dana, pat, id) = draft_of_sample()
     expect not pat.open_tab("/drafts/{id}").is_visible("Import a sheet")
-    (tab, text) = (open_import(dana, id), spring.replace("|", "\t"))
+    (tab, text) = (open_import(dana, id), spring_sheet.replace("|", "\t"))
     paste(tab, text)
     expect tab.texts(css(".review .stats :is(dt, dd)"))
       == ["Added", "1", "Changed", "1", "Retired", "1"]
@@ -63,7 +63,7 @@ test "a designer pastes cells, reads the review, and confirms it" {
 test "the review of an old file warns of what it overwrites, and lists what it keeps" {
   play(() => {
     ((dana, _, id), eli) = (draft_of_sample(), designer("eli"))
-    edits.retire(dana, id, "Goblin")
+    retire(dana, id, "Goblin")
     var grid = downloaded(dana, id)
     publish("Hotfix", [creature("Troll", 30, 3)])
     set_plan(eli, id, "Longbow", Plan { entry: weapon("Longbow", 10) })
@@ -98,7 +98,7 @@ test "a sheet with problems can't be confirmed, and Back has the cells to mend" 
   play(() => {
     (dana, _, id) = draft_of_sample()
     tab = open_import(dana, id)
-    paste(tab, flawed)
+    paste(tab, flawed_sheet)
     expect alerts(tab) == ["This sheet has 5 problems, so nothing can be imported."]
     expect tab.texts(css(".problems li")) == [
       "Row 3, damage: Enter a whole number in plain digits, such as 1200.",
@@ -110,7 +110,7 @@ test "a sheet with problems can't be confirmed, and Back has the cells to mend" 
     expect not tab.is_visible(confirm)
 
     tab.click("Back")
-    expect tab.value("Or paste cells") == flawed
+    expect tab.value("Or paste cells") == flawed_sheet
     paste(tab, "kind,name\n{"shield,Buckler\n".repeat(103)}")
     expect tab.texts(css(".problems li"))[99..]
       == ["Row 101, kind: Enter weapon or creature.", "And 3 more."]
@@ -128,7 +128,7 @@ test "a file that's too large or isn't UTF-8 is refused" {
   })
 }
 
-const weaker_sword = "kind,name,damage\nweapon,Sword,11"
+const sword_sheet = "kind,name,damage\nweapon,Sword,11"
 
 test "a review that's out of date is refused and replaced, and only an import spoils a preview" {
   play(() => {
@@ -136,12 +136,12 @@ test "a review that's out of date is refused and replaced, and only an import sp
     set_plan(dana, id, "Longbow", Plan { entry: weapon("Longbow", 10) })
     _ = previewed(pat, id)
     tab = open_import(dana, id)
-    paste(tab, weaker_sword)
+    paste(tab, sword_sheet)
     tab.click("Cancel")
     expect is_closed(tab) and pat.send(Server.releases.my_preview(id))?.is_stale == false
 
     tab.click("Import a sheet")
-    choose(tab, weaker_sword)
+    choose(tab, sword_sheet)
     set_plan(eli, id, "Sword", Plan { entry: weapon("Sword", 14) })
     wait(2s)
     expect changes(tab) == ["Sword", "Changed", "Damage 12 → 11"]
@@ -170,9 +170,9 @@ test "Escape asks before it drops a sheet, however that was given" {
 
     tab.click("Import a sheet")
     match stage {
-      "pasted" => tab.type("Or paste cells", weaker_sword)
-      "paste reviewed" => paste(tab, weaker_sword)
-      else => choose(tab, weaker_sword)
+      "pasted" => tab.type("Or paste cells", sword_sheet)
+      "paste reviewed" => paste(tab, sword_sheet)
+      else => choose(tab, sword_sheet)
     }
 
     tab.press("escape")
@@ -190,7 +190,7 @@ test "a sheet is imported once, whatever the network does" {
   play(() => {
     (dana, _, id) = draft_of_sample()
     (version, tab) = (version_of(dana, id), open_import(dana, id))
-    paste(tab, spring.replace("|", ","))
+    paste(tab, spring_sheet.replace("|", ","))
     tab.set_network(each(:lost_request(1), :lost_reply(1), :repeat(5s)), only: "imports/confirm")
     tab.click(confirm)
     wait(45s)

@@ -1,80 +1,23 @@
 // The ticket's cases, through the exports.
-import csv
 import tasks
 import server/scenarios { TestClient, anonymous }
-import ../share/notes { creature, weapon, written_out }
+import ../share/game_helpers { creature, weapon }
 import ../share/plans { Plan }
-import ../share/sheet
-import ./account { joined }
-import ./drafts { designer, version_of }
-import ./edits { entries, entry_named, retire, set_plan }
+import ./drafts
+import ./edits
 import ./main { play }
 import ./patches
-import ./releases { previewed, publish }
-import ./sample { draft_of_sample }
-import ./sheet_cells { cell, parts }
-import ./sheet_reader { place_of }
+import ./releases
+import ./scene_helpers {
+  Delay, designer, draft_of_sample, drafted, entries, entry_named, joined, notes_of, previewed,
+  producer, publish, retire, retitle, set_plan, version_of,
+}
+import ./sheet_helpers {
+  Grid, confirmed, downloaded, flawed_sheet, imported, places, review_lines, reviewed, spring_sheet,
+}
+import ./state_helpers { draft_of, state_after }
 
 with scenarios
-
-pub fn reviewed(member: TestClient, id: Str, text: Str) -> Review {
-  member.send(Server.imports.review(id, text))
-}
-
-pub fn confirmed(member: TestClient, shown: Review, text: Str) {
-  member.send(Server.imports.confirm(Seen.of(shown.basis), text))
-}
-
-// Imports a sheet, and returns what its review said.
-pub fn imported(member: TestClient, id: Str, text: Str) -> List<Text> {
-  shown = reviewed(member, id, text)
-  confirmed(member, shown, text)
-  told(shown)
-}
-
-// A line for each cell that's changed or kept, with a ! for a warning.
-pub fn told(shown: Review) -> List<Text> {
-  shown.effects.values().flat_map(effect => parts.filter_map(column => {
-    (was, now) = (effect.before.map(it => cell(it, column)), cell(effect.after, column))
-    start = "{effect.before?.entry.name else effect.after.entry.name} {column.name}"
-    if effect.kept.has(column) { return "{start} {now} kept" }
-    if was == now or (was is none and (column.stat() is none or now.is_empty())) { return none }
-    "{start} {was else ""}>{now}{if effect.clashes.has(column) { "!" } else { "" }}"
-  }))
-}
-
-pub fn places(shown: Review) -> List<Text> { shown.problems.map(place_of) }
-
-pub fn notes_of(member: TestClient, id: Str) -> List<Text> {
-  member.send(Server.drafts.one(id)).patch.notes.map(written_out)
-}
-
-// A sheet as a spreadsheet has it.
-pub data Grid { rows: List<List<Text>> }
-
-pub fn Grid.new(text: Str) -> Grid { Grid { rows: csv.rows(text, ',') } }
-
-pub fn downloaded(member: TestClient, id: Str) -> Grid {
-  Grid(member.send(Server.drafts.sheet(id)))
-}
-
-pub fn Grid.place(self, name: Str) -> Int {
-  @rows.find_where(row => row[1] == name) else panic("there's no {name}")
-}
-
-pub fn Grid.set(edit self, name: Str, column: sheet.Column, text: Str) {
-  place = @place(name)
-  @rows[place][Int(column)] = text
-}
-
-pub fn Grid.text(self) -> Text {
-  var out = csv.Writer.for_programs(',')
-  for row in @rows { out.write_row(row) }
-  out.take_text()
-}
-
-// With tabs between the cells, and no quotes but their own.
-pub fn Grid.pasted(self) -> Text { @rows.map(row => row.join("\t")).join("\n") }
 
 test "only whoever may edit a draft can review a sheet or import one" {
   play(() => {
@@ -90,20 +33,12 @@ test "only whoever may edit a draft can review a sheet or import one" {
   })
 }
 
-// Each | stands for a separator.
-pub const spring = """
-  Name|Kind|Damage|Health|Armor|Retire|Reason|Owner
-  sword|weapon|11||||"Too safe, too cheap"|combat
-  Imp|creature||10|3|||
-  Dagger|weapon||||yes||
-  """
-
 test "a sheet without refs adds, changes and retires in one edit, and does nothing a second time" {
-  text = spring.replace("|", each(",", ";", "\t"))
+  text = spring_sheet.replace("|", each(",", ";", "\t"))
   play(() => {
     (dana, _, id) = draft_of_sample()
     (version, shown) = (version_of(dana, id), reviewed(dana, id, text))
-    expect told(shown) == [
+    expect review_lines(shown) == [
       "Sword damage 12>11", "Sword reason >Too safe, too cheap",
       "Imp health >10", "Imp armor >3",
       "Dagger retire no>yes",
@@ -145,22 +80,12 @@ test "an old sheet keeps a hotfix and a colleague's work, and warns where it ove
   })
 }
 
-pub const flawed = """
-  kind,name,damage,health,armor
-  weapon,Sword,11,,
-  weapon,Dagger,6.5,,
-  weapon,Longbow,9,40,
-  creature,Imp,,10,
-  weapon,SWORD,10,,
-  shield,Buckler,,,2
-  """
-
 test "a sheet's problems are shown together, and none of it is imported" {
   play(() => {
     (dana, _, id) = draft_of_sample()
-    shown = reviewed(dana, id, flawed)
+    shown = reviewed(dana, id, flawed_sheet)
     expect places(shown) == ["3 damage", "4 health", "5 armor", "6 -", "7 kind"]
-    expect confirmed(dana, shown, flawed) fails e and e.message.contains("has problems")
+    expect confirmed(dana, shown, flawed_sheet) fails e and e.message.contains("has problems")
     expect notes_of(dana, id).is_empty()
   })
 }
@@ -199,7 +124,7 @@ test "a review is only good for its own sheet, until the draft is edited or a pa
       "edit" => for damage in [7, 6] {
         set_plan(dana, id, "Dagger", Plan { entry: weapon("Dagger", damage) })
       }
-      "title" => drafts.retitle(dana, id, "Thaw")
+      "title" => retitle(dana, id, "Thaw")
       "patch" => publish("Hotfix", [creature("Troll", 30, 3)])
       else => text.add("0")
     }
@@ -309,7 +234,7 @@ const header = "kind,name,damage,health,armor,retire"
 test "a row whose entry has gone is skipped if it's untouched, and is otherwise a problem" {
   play(() => {
     (dana, pat, id) = draft_of_sample()
-    other_id = edits.drafted(dana, "Other", [weapon("Pike", 8)])
+    other_id = drafted(dana, "Other", [weapon("Pike", 8)])
     var grid = downloaded(dana, other_id)
     retire(dana, id, "Dagger")
     _ = pat.send(previewed(pat, id))
@@ -369,10 +294,10 @@ test "only a row that leaves no edit clears the warning about another patch" {
 }
 
 test "an import keeps the warning of an edit that an older build saved, and doesn't make one up" {
-  var draft = patch_draft.draft_of("Sword", weapon("Sword", 12), weapon("Sword", 11))
+  var draft = draft_of("Sword", weapon("Sword", 12), weapon("Sword", 11))
   draft.edits["Sword"].made_on = none
   (damage, is_warned) = each((20, true), (12, false), (11, false))
-  db = overtaking.released([[weapon("Sword", 12)], [weapon("Sword", damage)]])
+  db = state_after([[weapon("Sword", 12)], [weapon("Sword", damage)]])
   edited = with_effects(db, draft, review_of(db, "1", draft, "{header}\nweapon,Sword,13").effects)
   expect edited.edits != draft.edits and warns_of(db, edited, "Sword", 2) == is_warned
 }
@@ -380,7 +305,7 @@ test "an import keeps the warning of an edit that an older build saved, and does
 test "a limit is judged on the result, and only for a kind that the import adds" {
   set_time_limit(5m)
   play(() => {
-    (dana, pat) = (designer("dana"), drafts.producer("pat"))
+    (dana, pat) = (designer("dana"), producer("pat"))
     launch = dana.send(Server.drafts.start("Launch"))
     blades = List.filled_by(200, n => "weapon,Blade {n},12")
     _ = imported(dana, launch, "{header}\n{blades.join("\n")}")
@@ -398,7 +323,7 @@ test "a limit is judged on the result, and only for a kind that the import adds"
 }
 
 test "of designers who confirm at once, one gets all of their sheet in and the others none" (
-  delays: [releases.Delay; 3],
+  delays: [Delay; 3],
 ) {
   play(() => {
     team = ["dana", "eli", "fay"].map(name => designer(name))

@@ -2,40 +2,36 @@ import calls { Edit, Seen }
 import tasks
 import test_tabs { css, open_tab }
 import server/scenarios { TestClient, anonymous }
-import ../share/notes { creature, game, weapon }
+import ../share/game_helpers { blades_and_orcs, creature, game, weapon }
 import ../share/plans { Plan }
-import ../share/roster { Entry }
-import ./account { signed_in }
-import ./drafts { designer, producer }
-import ./edits { DraftEntry, drafted, entry_named, retire, set_plan }
+import ./drafts
+import ./edits { DraftEntry }
+import ./follows
 import ./main { play }
 import ./patches
-import ./releases { previewed, publish }
-import ./follows
+import ./scene_helpers {
+  designer, drafted, entries, entry_named, previewed, producer, publish, retire, set_plan,
+  signed_in,
+}
 
 with scenarios
 
-pub fn game_of(weapons: Int, creatures: Int) -> List<Entry> {
-  List.filled_by(weapons, n => weapon("Blade {n}", 12))
-    + List.filled_by(creatures, n => creature("Orc {n}", 30, 2))
-}
-
 test "a draft is told how far over it is in each kind, and a larger live game sets the limit" {
-  (small, large) = (game(game_of(1, 1)), game(game_of(203, 1_000)))
-  expect warning(small, game(game_of(200, 400))) is none and warning(large, large) is none
-  expect warning(small, game(game_of(202, 401)))
+  (small, large) = (game(blades_and_orcs(1, 1)), game(blades_and_orcs(203, 1_000)))
+  expect warning(small, game(blades_and_orcs(200, 400))) is none and warning(large, large) is none
+  expect warning(small, game(blades_and_orcs(202, 401)))
     == "This draft is 2 weapons over the limit of 200 and 1 creature over the limit of 400, so it can't be released."
-  expect warning(large, game(game_of(204, 999)))
+  expect warning(large, game(blades_and_orcs(204, 999)))
     == "This draft is 1 weapon over the limit of 203, so it can't be released."
-  expect check_room(:creature, large, game(game_of(204, 1_000))) succeeds
-  expect check_room(:creature, large, game(game_of(1, 1_001))) fails e
+  expect check_room(:creature, large, game(blades_and_orcs(204, 1_000))) succeeds
+  expect check_room(:creature, large, game(blades_and_orcs(1, 1_001))) fails e
     and e.message.contains("at most 1,000 creatures")
 }
 
 test "a full game takes a new weapon only in place of a retired one" with test_tabs {
   set_time_limit(5m)
   play(() => {
-    publish("Launch", game_of(200, 1))
+    publish("Launch", blades_and_orcs(200, 1))
     (dana, pat) = (designer("dana"), producer("pat"))
     id = drafted(dana, "Pikes", [])
     version = dana.send(Server.drafts.one(id)).version
@@ -71,7 +67,7 @@ test "a draft that another patch takes over the limit isn't released until it ma
     with test_tabs {
   set_time_limit(5m)
   play(() => {
-    publish("Launch", game_of(1, 399))
+    publish("Launch", blades_and_orcs(1, 399))
     (dana, pat) = (designer("dana"), producer("pat"))
     imps = drafted(dana, "Imps", [creature("Imp", 5, 0)])
     ogres = drafted(dana, "Ogres", [creature("Ogre", 50, 0)])
@@ -95,13 +91,13 @@ test "of designers who add at the same time, only one gets the last place" {
   set_time_limit(5m)
   play(() => {
     team = ["dana", "eli", "fay"].map(name => designer(name))
-    id = drafted(team[0], "Launch", game_of(199, 0))
+    id = drafted(team[0], "Launch", blades_and_orcs(199, 0))
     replies = tasks.map_index(3, i => {
       team[i].post_call(Server.edits.add(id, Plan { entry: weapon("Pike {i}", 9) }))
     })
 
     expect replies.count(reply => reply.contains("at most 200 weapons")) == 2
-    expect edits.entries(team[0], id).size == 200
+    expect entries(team[0], id).size == 200
   })
 }
 
@@ -111,9 +107,9 @@ test "of designers who add at the same time, only one gets the last place" {
 // Releases 71 weapons and 71 creatures, and drafts an edit to each. Every fight is then under both
 // of its sides, which makes 10,082 lines.
 fn draft_a_rebalance(admin: TestClient) -> Text {
-  publish("Launch", game_of(71, 71))
+  publish("Launch", blades_and_orcs(71, 71))
   id = drafted(admin, "Rebalance", [])
-  for shown in edits.entries(admin, id) {
+  for shown in entries(admin, id) {
     name = shown.plan.entry.name
     entry = if shown.plan.entry.kind() is :weapon {
       weapon(name, 11)
@@ -147,7 +143,7 @@ test "a screen with over 10,000 lines of hits starts with five for every note" w
   play(() => {
     admin = signed_in("admin")
     id = draft_a_rebalance(admin)
-    for shown in edits.entries(admin, id) { admin.send(Server.follows.set(shown.id, true)) }
+    for shown in entries(admin, id) { admin.send(Server.follows.set(shown.id, true)) }
     (releasing, tab) = (previewed(admin, id), admin.open_tab("/drafts"))
     for address in ["/drafts/{id}", "/drafts/{id}/preview", "/patches/1/since", "/?show=yours"] {
       if address == "/patches/1/since" { _ = admin.send(releasing) }
@@ -160,7 +156,7 @@ test "a screen with over 10,000 lines of hits starts with five for every note" w
 test "a history starts with five lines for each patch, however long it is" with test_tabs {
   set_time_limit(5m)
   play(() => {
-    publish("Launch", game_of(1, 400))
+    publish("Launch", blades_and_orcs(1, 400))
     for turn in 0..25 { publish("Again", [weapon("Blade 0", 11 + turn % 2)]) }
     blade = anonymous().send(Server.patches.one(2)).patch.notes[0].change
     tab = open_tab("/entries/{blade.id}")

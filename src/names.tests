@@ -2,17 +2,17 @@
 import calls { Seen }
 import test_tabs { css }
 import server/scenarios { TestClient }
-import ../share/notes { weapon }
-import ../share/naming { Gap, Unseen }
+import ../share/game_helpers { Gap, Unseen, weapon }
 import ../share/plans { Plan }
-import ./account { signed_in }
-import ./drafts { version_of }
-import ./edits { drafted, entries, entry_named, set_plan }
-import ./imports { downloaded, imported }
+import ./drafts
+import ./edits
 import ./main { play }
-import ./patches { note_on }
-import ./releases { previewed, publish }
-import ./sample { draft_of_sample }
+import ./patches
+import ./scene_helpers {
+  draft_of_sample, drafted, entries, entry_named, is_closed, note_on, previewed, publish, set_plan,
+  signed_in, version_of,
+}
+import ./sheet_helpers { downloaded, imported }
 
 with scenarios
 
@@ -38,7 +38,7 @@ test "a stray space is neither a rename nor an edit" with test_tabs {
     tab.click("Edit Battle Axe")
     tab.type("Name", "Battle  Axe")
     tab.click("Save to draft")
-    expect tab.count(css("dialog")) == 0 and pat.send(releasing) == 2
+    expect is_closed(tab) and pat.send(releasing) == 2
   })
 }
 
@@ -266,7 +266,7 @@ test "a name with a line break has a space in its form, and a stray space doesn'
     expect tab.value("Name") == "Great Sword"
     tab.type("Name", "{tab.value("Name")} ")
     tab.click("Save to draft")
-    expect tab.count(css("dialog")) == 0 and version_of(dana, id) == version
+    expect is_closed(tab) and version_of(dana, id) == version
 
     tab.click("Edit Great Sword")
     tab.type("Name", "{tab.value("Name")} II")
@@ -305,12 +305,12 @@ test "a form has any name as players read it, and saving that with stray spaces 
       expect tab.value("Name") == due
       if typed is some(name) { tab.type("Name", name) }
       tab.click("Save to draft")
-      expect tab.count(css("dialog")) == 0 and version_of(admin, id) == version
+      expect is_closed(tab) and version_of(admin, id) == version
     }
 
     tab.click("Edit {due}")
     tab.press("escape")
-    expect tab.count(css("dialog")) == 0
+    expect is_closed(tab)
   })
 }
 
@@ -344,7 +344,7 @@ test "an unreleased name ignores a stray space, and takes an invisible character
     tab.click("Edit Pike")
     tab.type("Name", "Pike ")
     tab.click("Save to draft")
-    expect tab.count(css("dialog")) == 0 and version_of(dana, id) == version
+    expect is_closed(tab) and version_of(dana, id) == version
 
     var grid = downloaded(dana, id)
     grid.set("Pike", :name, "Pike\u{200b}")

@@ -1,11 +1,5 @@
-import ../share/notes { creature, game, weapon }
-
-pub fn draft_of(id: Str, current: Entry?, wanted: Entry?) -> PatchDraft {
-  heading = Heading { title: "Spring" }
-  var draft = PatchDraft { heading, editor_id: "dana", edited_at: Moment.epoch() }
-  draft.propose(id, current, wanted, "Because.", 1)
-  draft
-}
+import ../share/game_helpers { creature, game, weapon }
+import ./state_helpers { draft_of }
 
 test "an edit changes its entry, and leaves the rest" {
   current = game([weapon("Sword", 12), creature("Troll", 30, 2)])

@@ -1,16 +1,15 @@
 // The order of an entry's changed matchups and how many show, on every screen that lists them.
 import test_tabs { BrowserTab, css, open_tab }
 import server/scenarios
-import ../share/notes { creature, weapon }
+import ../share/game_helpers { creature, weapon }
 import ../share/plans { Plan }
 import ../share/roster { Entry }
-import ./account { joined }
-import ./drafts { designer }
-import ./edits { drafted, entry_named, set_plan }
-import ./main { play }
-import ./releases { previewed, publish }
-import ./sample { draft_of_sample }
 import ./follows
+import ./main { play }
+import ./scene_helpers {
+  designer, draft_of_sample, drafted, entry_named, joined, previewed, publish, retire, set_plan,
+  signed_in,
+}
 
 with scenarios, test_tabs
 
@@ -19,7 +18,7 @@ const in_form = ".what-if"
 fn card(label: Str) -> Text { "article[aria-label='{label}']" }
 
 // Reads back the matchups that show in one part of the screen.
-fn listed(tab: BrowserTab, part: Str) -> List<Text> {
+fn shown_matchups(tab: BrowserTab, part: Str) -> List<Text> {
   tab.texts(css("{part} :is(.opponent, .hits)")).chunks(2).map(pair => pair.join(": "))
 }
 
@@ -39,16 +38,16 @@ test "an edit's matchups are in one order, from its form to its history" {
     draft = dana.open_tab("/drafts/{id}")
     draft.click("Edit Sword")
     draft.type("Damage", "11")
-    expect listed(draft, in_form) == due
+    expect shown_matchups(draft, in_form) == due
     draft.click("Save to draft")
-    expect listed(draft, card("Sword")) == due
+    expect shown_matchups(draft, card("Sword")) == due
 
     releasing = previewed(pat, id)
-    expect listed(pat.open_tab("/drafts/{id}/preview"), card("Sword")) == due
+    expect shown_matchups(pat.open_tab("/drafts/{id}/preview"), card("Sword")) == due
     _ = pat.send(releasing)
-    expect listed(open_tab("/patches/2"), card("Sword")) == due
-    expect listed(open_tab("/patches/1/since"), card("Sword")) == due
-    expect listed(open_tab("/entries/{sword.id}"), card("Patch 2")) == due
+    expect shown_matchups(open_tab("/patches/2"), card("Sword")) == due
+    expect shown_matchups(open_tab("/patches/1/since"), card("Sword")) == due
+    expect shown_matchups(open_tab("/entries/{sword.id}"), card("Patch 2")) == due
   })
 }
 
@@ -58,7 +57,7 @@ test "a fight that can now be won comes first, and five matchups need no click" 
     set_plan(dana, id, "Dagger", Plan { entry: weapon("Dagger", 9) })
     tab = dana.open_tab("/drafts/{id}")
     expect tab.count(css(".note button")) == 0
-    expect listed(tab, card("Dagger")) == [
+    expect shown_matchups(tab, card("Dagger")) == [
       "vs Stone Golem: can't win → 48 hits",
       "vs Ember Drake: 120 hits → 30 hits",
       "vs Goblin: 4 hits → 2 hits",
@@ -72,7 +71,7 @@ test "easier and harder fights are ranked together" {
   play(() => {
     (dana, _, id) = draft_of_sample()
     set_plan(dana, id, "Ember Drake", Plan { entry: creature("Ember Drake", 100, 6) })
-    expect listed(dana.open_tab("/drafts/{id}"), card("Ember Drake")) == [
+    expect shown_matchups(dana.open_tab("/drafts/{id}"), card("Ember Drake")) == [
       "vs Dagger: 120 hits → can't win",
       "vs Warhammer: 8 hits → 7 hits",
       "vs Longbow: 30 hits → 34 hits",
@@ -89,7 +88,7 @@ test "a shared cause is still marked, a newcomer's list is by name, and a new fi
     publish("Imps", [weapon("Sword", 11), creature("Stone Golem", 48, 11), creature("Imp", 10, 3)])
 
     tab = ann.open_tab("/")
-    expect listed(tab, card("Stone Golem")) == [
+    expect shown_matchups(tab, card("Stone Golem")) == [
       "vs Longbow: 48 hits → can't win",
       "vs Sword: 12 hits → can't win",
       "vs Battle Axe: 7 hits → 12 hits",
@@ -98,13 +97,13 @@ test "a shared cause is still marked, a newcomer's list is by name, and a new fi
     expect tab.texts(css("{card("Stone Golem")} li:nth-child(2) .cause"))
       == ["Together with the edit to Sword"]
 
-    expect listed(tab, card("Imp")).is_empty()
+    expect shown_matchups(tab, card("Imp")).is_empty()
     tab.click("Show Imp's 5 matchups")
     expect tab.texts(css("{card("Imp")} .opponent"))
       == ["vs Battle Axe", "vs Dagger", "vs Longbow", "vs Sword", "vs Warhammer"]
 
     tab.click("For you")
-    expect listed(tab, card("Sword")) == [
+    expect shown_matchups(tab, card("Sword")) == [
       "vs Stone Golem: 12 hits → can't win",
       "vs Dire Wolf: 2 hits → 3 hits",
       "vs Troll: 3 hits → 4 hits",
@@ -122,9 +121,9 @@ test "the page tells apart two sizes that are nearly the same, as the server doe
     due: List<Text> = ["vs Beta: 1 hit → 2 hits", "vs Alpha: 5,000,000 hits → 9,999,999 hits"]
     tab.click("Edit Pin")
     tab.type("Damage", "1")
-    expect listed(tab, in_form) == due
+    expect shown_matchups(tab, in_form) == due
     tab.click("Save to draft")
-    expect listed(tab, card("Pin")) == due
+    expect shown_matchups(tab, card("Pin")) == due
   })
 }
 
@@ -162,11 +161,11 @@ const biggest_five: List<Text> = [
 ]
 
 fn expect_five_and_one_more(tab: BrowserTab, part: Str) {
-  expect listed(tab, part) == biggest_five
+  expect shown_matchups(tab, part) == biggest_five
   tab.click(css("{part} button[aria-expanded=false]", text: "Show Sword's 1 other matchup"))
-  expect listed(tab, part) == biggest_five + ["vs Cave Rat: 1 hit → 2 hits"]
+  expect shown_matchups(tab, part) == biggest_five + ["vs Cave Rat: 1 hit → 2 hits"]
   tab.click(css("{part} button[aria-expanded=true]", text: "Hide Sword's 1 other matchup"))
-  expect listed(tab, part) == biggest_five
+  expect shown_matchups(tab, part) == biggest_five
 }
 
 test "every list comes up with its five biggest, and the rest are a click away" {
@@ -209,7 +208,7 @@ test "a form's list follows the typing while it's open, and is whole for a retir
     tab.type("Damage", "4")
     tab.click("Show Sword's 1 other matchup")
     tab.type("Damage", "11")
-    expect listed(tab, in_form).size == 4 and tab.count(css("{in_form} button")) == 0
+    expect shown_matchups(tab, in_form).size == 4 and tab.count(css("{in_form} button")) == 0
 
     tab.click("Retire it from the game")
     expect tab.count(css("{in_form} button")) == 0
@@ -228,7 +227,7 @@ test "a patch that comes out while a list is open still comes up with five" {
     tab.click("Show Sword's 1 other matchup")
     publish("Sharp", [weapon("Sword", 12)])
     scenarios.wait(5s)
-    expect tab.title() == "Patch 3: Sharp" and listed(tab, card("Sword")).size == 5
+    expect tab.title() == "Patch 3: Sharp" and shown_matchups(tab, card("Sword")).size == 5
   })
 }
 
@@ -246,7 +245,7 @@ fn first_crabs(hits: Str) -> List<Text> {
 fn folded(tab: BrowserTab, part: Str) -> List<Text> { tab.texts(css("{part} .folded")) }
 
 fn expect_three_more_lost(tab: BrowserTab, part: Str) {
-  expect listed(tab, part) == first_crabs("7 hits → can't win")
+  expect shown_matchups(tab, part) == first_crabs("7 hits → can't win")
   expect folded(tab, part) == ["3 of the 7 others can't be won any more."]
 }
 
@@ -303,7 +302,7 @@ test "a player is told of folded fights that went both ways" {
     ann = joined("ann")
     ann.send(Server.follows.set(entry_named(dana, id, "Longbow").id, true))
     tab = ann.open_tab("/?show=yours")
-    expect listed(tab, card("Longbow")) == first_crabs("can't win → 20 hits")
+    expect shown_matchups(tab, card("Longbow")) == first_crabs("can't win → 20 hits")
     expect folded(tab, card("Longbow"))
       == ["Of the 3 others, 1 can't be won any more and 2 can now be won."]
   })
@@ -339,16 +338,16 @@ test "each fight that goes to or from can't win is either shown or counted" (fat
     }
 
     publish("Launch", launch)
-    admin = account.signed_in("admin")
+    admin = signed_in("admin")
     id = drafted(admin, "Next", next)
     for i, fate in fates {
-      if fate.after is none { edits.retire(admin, id, "Orc {i}") }
+      if fate.after is none { retire(admin, id, "Orc {i}") }
     }
 
     admin.send(Server.follows.set(entry_named(admin, id, "Sword").id, true))
     _ = admin.send(previewed(admin, id))
     tab = admin.open_tab("/?show=yours")
-    lines = listed(tab, card("Sword"))
+    lines = shown_matchups(tab, card("Sword"))
     expect lines.count(it => it.ends_with("→ can't win")) + count_said(tab, "can't be won any more")
       == fates.count(fate => fate is :lost)
     expect lines.count(it => it.contains("can't win →")) + count_said(tab, "can now be won")

@@ -1,39 +1,15 @@
-import test_tabs { BrowserTab, css, open_tab }
+import test_tabs { css, open_tab }
 import server/scenarios { anonymous, becomes_true }
-import ../share/notes { creature, weapon }
+import ../share/game_helpers { creature, weapon }
 import ../share/plans { Plan }
 import ../share/roster { Entry }
-import ./account { signed_in }
-import ./edits { drafted, entry_named, set_plan }
 import ./main { play }
-import ./releases { previewed, publish, weaker_sword }
+import ./scene_helpers {
+  draft_of_weaker_sword, drafted, note_on, previewed, publish, retire, set_plan, signed_in,
+  two_patches,
+}
 
 with scenarios, test_tabs
-
-// Releases two patches. The hits before and after the second are:
-//
-//                    Golem        Rat          Troll
-//   health, armor    20, 11       5 → 9, 0     27 → 28, 2
-//   Axe 8 → 9        never        1            5 → 4
-//   Bow 6            never        1 → 2        7
-//   Sword 12 → 11    20 → never   1            3 → 4
-pub fn two_patches() {
-  weapons = [weapon("Axe", 8), weapon("Bow", 6), weapon("Sword", 12)]
-  publish(
-    "Launch",
-    weapons + [creature("Golem", 20, 11), creature("Rat", 5, 0), creature("Troll", 27, 2)],
-  )
-
-  admin = signed_in("admin")
-  id = drafted(admin, "Spring", [weapon("Axe", 9), creature("Rat", 9, 0), creature("Troll", 28, 2)])
-  set_plan(admin, id, "Sword", Plan { entry: weapon("Sword", 11), reason: "It was too good." })
-  _ = admin.send(previewed(admin, id))
-}
-
-// Reads back a note's badge, numbers and matchups.
-pub fn note_on(tab: BrowserTab, name: Str) -> List<Text> {
-  tab.texts(css("article[aria-label='{name}'] :is(.badge, .numbers li, .opponent, .cause, .hits)"))
-}
 
 test "a visitor to a new server is told that nothing is out yet" {
   play(() => {
@@ -115,7 +91,7 @@ test "a fight whose sides are both new or both retired is under each, unmarked, 
     publish("Launch", [weapon("Sword", 12), creature("Troll", 30, 2)])
     admin = signed_in("admin")
     id = drafted(admin, "All new", [weapon("Pike", 9), creature("Ogre", 40, 1)])
-    for name in ["Sword", "Troll"] { edits.retire(admin, id, name) }
+    for name in ["Sword", "Troll"] { retire(admin, id, name) }
     _ = admin.send(previewed(admin, id))
 
     tab = open_tab("/")
@@ -141,7 +117,7 @@ test "a newcomer's long list of matchups is folded until it's asked for" {
 
 test "an open page gets nothing of a draft, and then the whole patch when it's released" {
   play(() => {
-    (_, pat, id) = weaker_sword()
+    (_, pat, id) = draft_of_weaker_sword()
     tab = open_tab("/")
     releasing = previewed(pat, id)
     scenarios.wait(5s)
@@ -170,10 +146,10 @@ test "the grid has every matchup's hits, and marks those that changed" {
 // The fewest entries that get a table its search box.
 fn eleven(make: fn(Int) -> Entry) -> List<Entry> { List.filled_by(11, n => make(n)) }
 
-fn retire(name: Str) {
+fn publish_retirement(name: Str) {
   admin = signed_in("admin")
   id = drafted(admin, "One fewer", [])
-  edits.retire(admin, id, name)
+  retire(admin, id, name)
   _ = admin.send(previewed(admin, id))
 }
 
@@ -182,7 +158,7 @@ test "a search of the grid can be cleared after a patch has retired a weapon" {
     publish("Launch", eleven(n => weapon("Blade {n}", n)))
     tab = open_tab("/?show=matchups")
     tab.type("Search weapons", "Blade 3")
-    retire("Blade 5")
+    publish_retirement("Blade 5")
     scenarios.wait(2s)
     tab.type("Search weapons", "")
     scenarios.wait(1s)
@@ -199,7 +175,9 @@ test "a table that shrinks either shows all its rows, or shows the search that h
     tab = open_tab("/entries")
     box = css("{part} input[type=search]")
     tab.type(box, search)
-    retire(if part == ".entries-creature" { "Orc {retired}" } else { "Blade {retired}" })
+    publish_retirement(
+      if part == ".entries-creature" { "Orc {retired}" } else { "Blade {retired}" }
+    )
     scenarios.wait(2s)
     if not search.is_empty() {
       expect tab.count(box) == 1 and tab.value(box) == search

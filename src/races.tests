@@ -4,14 +4,15 @@ import calls { Seen }
 import concurrency_check { Call, Timing }
 import tasks
 import server/scenarios { TestClient, anonymous }
-import ../share/notes { weapon }
+import ../share/game_helpers { weapon }
 import ../share/plans { Plan }
-import ./drafts { Version, designer, producer }
-import ./edits { drafted }
+import ./drafts { Version }
+import ./edits
 import ./main { play }
+import ./patch_notes { PatchNotes }
 import ./patches
 import ./releases { Stamp }
-import ./patch_notes { PatchNotes }
+import ./scene_helpers { designer, drafted, producer }
 
 type Slot = spring | summer
 type Producer = pat | quin

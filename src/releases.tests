@@ -1,47 +1,25 @@
-import calls { ExportCall }
 import tasks
 import test_tabs { css }
-import server/scenarios { TestClient, anonymous, kill, start, wait }
-import ../share/notes { creature, weapon }
+import server/scenarios { anonymous, kill, start, wait }
+import ../share/game_helpers { creature, weapon }
 import ../share/plans { Plan }
-import ../share/roster { Entry }
-import ./account { joined, signed_in }
-import ./drafts { designer, producer, retitle }
-import ./edits { drafted, set_plan }
+import ./drafts
+import ./edits
 import ./main { play }
-import ./patch_draft { Title }
-import ./patches { note_on }
 import ./patches
-import ./people { invited }
+import ./people
+import ./scene_helpers {
+  Delay, draft_of_weaker_sword, drafted, invited, joined, note_on, previewed, producer, publish,
+  retitle, set_plan, signed_in,
+}
 
 with scenarios
-
-// Takes a preview, and returns the call that would release it.
-pub fn previewed(member: TestClient, draft_id: Str) -> ExportCall<Int> {
-  member.send(Server.releases.take_preview(draft_id))
-  shown = member.send(Server.releases.my_preview(draft_id)) else panic("it was just taken")
-  Server.releases.release(Seen.of(shown.stamp))
-}
-
-// Has the admin draft and release a patch.
-pub fn publish(title: Title, wanted: [Entry]) {
-  admin = signed_in("admin")
-  _ = admin.send(previewed(admin, drafted(admin, title, wanted)))
-}
-
-// Patch 1 has a sword and a troll, and Dana has drafted a weaker sword. Pat is a producer.
-pub fn weaker_sword() -> (TestClient, TestClient, Text) {
-  publish("Launch", [weapon("Sword", 12), creature("Troll", 30, 2)])
-  dana = designer("dana")
-  id = drafted(dana, "Dull blades", [weapon("Sword", 11)])
-  (dana, producer("pat"), id)
-}
 
 fn released_titles() -> List<Text> { anonymous().send(Server.patches.list()).map(it => it.title) }
 
 test "a release publishes the patch, and closes its draft" {
   play(() => {
-    (dana, pat, id) = weaker_sword()
+    (dana, pat, id) = draft_of_weaker_sword()
     releasing = previewed(pat, id)
     expect released_titles() == ["Launch"]
     expect pat.send(releasing) == 2
@@ -54,7 +32,7 @@ test "a release publishes the patch, and closes its draft" {
 
 test "a release is refused after any edit since the preview, even one that was undone" {
   play(() => {
-    (dana, pat, id) = weaker_sword()
+    (dana, pat, id) = draft_of_weaker_sword()
     releasing = previewed(pat, id)
     match each("number", "reason", "title", "undone") {
       "number" => set_plan(dana, id, "Troll", Plan { entry: creature("Troll", 31, 2) })
@@ -74,7 +52,7 @@ test "a release is refused after any edit since the preview, even one that was u
 
 test "saving a form as it was doesn't spoil a preview" {
   play(() => {
-    (dana, pat, id) = weaker_sword()
+    (dana, pat, id) = draft_of_weaker_sword()
     releasing = previewed(pat, id)
     set_plan(dana, id, "Sword", Plan { entry: weapon("Sword", 11) })
     retitle(dana, id, "Dull blades")
@@ -85,7 +63,7 @@ test "saving a form as it was doesn't spoil a preview" {
 // Until it's dropped, that edit would take effect again if a third patch put the number back.
 test "saving a form drops an edit that another patch has made too, which spoils a preview" {
   play(() => {
-    (dana, pat, id) = weaker_sword()
+    (dana, pat, id) = draft_of_weaker_sword()
     set_plan(dana, id, "Troll", Plan { entry: creature("Troll", 31, 2) })
     publish("Hotfix", [weapon("Sword", 11)])
     releasing = previewed(pat, id)
@@ -99,7 +77,7 @@ test "saving a form drops an edit that another patch has made too, which spoils 
 
 test "a newer preview in another tab doesn't let the older one through" {
   play(() => {
-    (dana, pat, id) = weaker_sword()
+    (dana, pat, id) = draft_of_weaker_sword()
     older = previewed(pat, id)
     retitle(dana, id, "Sharp blades")
     _ = previewed(pat, id)
@@ -109,7 +87,7 @@ test "a newer preview in another tab doesn't let the older one through" {
 
 test "only a producer can release, and only from their own preview" {
   play(() => {
-    (dana, pat, id) = weaker_sword()
+    (dana, pat, id) = draft_of_weaker_sword()
     releasing = previewed(pat, id)
     for outsider in [dana, joined("ann")] {
       expect outsider.send(Server.releases.take_preview(id)) fails e and e.kind is :forbidden
@@ -126,7 +104,7 @@ test "only a producer can release, and only from their own preview" {
 // Any other designer has no preview, so they'd be refused even if their role weren't checked.
 test "a producer who is made a designer can't release what they had previewed" {
   play(() => {
-    ((_, _, id), (quin, quin_id)) = (weaker_sword(), invited("quin", :producer))
+    ((_, _, id), (quin, quin_id)) = (draft_of_weaker_sword(), invited("quin", :producer))
     releasing = previewed(quin, id)
     signed_in("admin").send(Server.people.set_role(quin_id, :designer))
     expect quin.send(releasing) fails e and e.kind is :forbidden
@@ -145,7 +123,7 @@ test "a designer who is made a producer can release a draft that they edited" {
 
 test "a release is refused if another patch has changed what its notes would say" {
   play(() => {
-    (_, pat, id) = weaker_sword()
+    (_, pat, id) = draft_of_weaker_sword()
     releasing = previewed(pat, id)
     publish("Hotfix", [creature("Troll", 27, 2)])
     expect pat.send(releasing) fails e and e.message.starts_with("Another patch has come out")
@@ -162,7 +140,7 @@ test "a release is refused if another patch has changed what its notes would say
 
 test "a draft that changes nothing, or would repeat a name, isn't released" {
   play(() => {
-    (dana, pat, id) = weaker_sword()
+    (dana, pat, id) = draft_of_weaker_sword()
     set_plan(dana, id, "Sword", Plan { entry: weapon("Sword", 12) })
     expect pat.send(previewed(pat, id)) fails e and e.message.contains("changes nothing")
     expect set_plan(dana, id, "Sword", Plan { entry: weapon("Sword", 12), reason: "Why" }) fails e
@@ -174,12 +152,9 @@ test "a draft that changes nothing, or would repeat a name, isn't released" {
   })
 }
 
-// How many milliseconds late a caller is. A race that takes these runs in a new order for each.
-pub type Delay = Int where 0 <= it <= 15
-
 test "when an edit races a release, just one of them goes through" (delays: [Delay; 2]) {
   play(() => {
-    (dana, pat, id) = weaker_sword()
+    (dana, pat, id) = draft_of_weaker_sword()
     releasing = previewed(pat, id)
     adding = Server.edits.add(id, Plan { entry: weapon("Axe", 9) })
     simulate(only: [], () => {
@@ -198,7 +173,7 @@ test "of two producers who release different drafts at once, one has to preview 
   delays: [Delay; 2],
 ) {
   play(() => {
-    (dana, pat, id) = weaker_sword()
+    (dana, pat, id) = draft_of_weaker_sword()
     (quin, other_id) = (producer("quin"), drafted(dana, "Hotfix", [creature("Troll", 27, 2)]))
     attempts = [(copy pat, previewed(pat, id)), (copy quin, previewed(quin, other_id))]
     simulate(only: [], () => {
@@ -215,7 +190,7 @@ test "of two producers who release different drafts at once, one has to preview 
 
 test "a preview lasts through a restart, and so does an edit that spoils it" {
   play(() => {
-    (dana, pat, id) = weaker_sword()
+    (dana, pat, id) = draft_of_weaker_sword()
     (releasing, is_edited) = (previewed(pat, id), each(false, true))
     if is_edited { retitle(dana, id, "Sharp blades") }
     kill()
@@ -226,7 +201,7 @@ test "a preview lasts through a restart, and so does an edit that spoils it" {
 
 test "a patch is released once, even if the server crashes or its disk fails" {
   play(() => {
-    (_, pat, id) = weaker_sword()
+    (_, pat, id) = draft_of_weaker_sword()
     (same_call, releasing) = (pat.with_header("idempotency-key", "k1"), previewed(pat, id))
     _ = simulate(() => same_call.post_call(releasing))
     expect same_call.send(releasing) == 2
@@ -238,7 +213,7 @@ test "a patch is released once, even if the server crashes or its disk fails" {
 
 test "a producer previews and releases, and players read the same notes" with test_tabs {
   play(() => {
-    (dana, pat, id) = weaker_sword()
+    (dana, pat, id) = draft_of_weaker_sword()
     expect not dana.open_tab("/drafts/{id}").is_visible("Preview for release")
 
     tab = pat.open_tab("/drafts/{id}")
@@ -254,7 +229,7 @@ test "a producer previews and releases, and players read the same notes" with te
 
 test "an open preview stays as it was, and says what has been edited since" with test_tabs {
   play(() => {
-    (dana, pat, id) = weaker_sword()
+    (dana, pat, id) = draft_of_weaker_sword()
     tab = pat.open_tab("/drafts/{id}/preview")
     tab.click("Preview for release")
     set_plan(dana, id, "Sword", Plan { entry: weapon("Sword", 7) })
@@ -275,7 +250,7 @@ test "an open preview stays as it was, and says what has been edited since" with
 
 test "a release that an edit overtakes on its way to the server is refused" with test_tabs {
   play(() => {
-    (dana, pat, id) = weaker_sword()
+    (dana, pat, id) = draft_of_weaker_sword()
     tab = pat.open_tab("/drafts/{id}")
     tab.click("Preview for release")
     tab.click("Release patch 2")
@@ -290,7 +265,7 @@ test "a release that an edit overtakes on its way to the server is refused" with
 
 test "a producer whose reply is lost still ends up at the one new patch" with test_tabs {
   play(() => {
-    (_, pat, id) = weaker_sword()
+    (_, pat, id) = draft_of_weaker_sword()
     tab = pat.open_tab("/drafts/{id}")
     tab.click("Preview for release")
     tab.click("Release patch 2")
@@ -304,7 +279,7 @@ test "a producer whose reply is lost still ends up at the one new patch" with te
 test "a preview warns of an overtaken edit, and offers nothing for a draft with no changes"
     with test_tabs {
   play(() => {
-    (dana, pat, id) = weaker_sword()
+    (dana, pat, id) = draft_of_weaker_sword()
     publish("Hotfix", [weapon("Sword", 8)])
     tab = pat.open_tab("/drafts/{id}")
     tab.click("Preview for release")

@@ -1,9 +1,8 @@
 import test_tabs { BrowserTab, css }
-import server/scenarios { TestClient, anonymous }
-import ./drafts { designer, producer }
+import server/scenarios { anonymous }
 import ./main { play }
-import ./releases { previewed }
 import ./patches
+import ./scene_helpers { designer, draft_of_sample, previewed, producer }
 
 with scenarios
 
@@ -18,14 +17,6 @@ test "a designer can start from the sample game, but only before the first patch
     expect anonymous().send(Server.patches.one(1)).patch.notes.size == 11
     expect dana.send(Server.sample.start()) fails e and e.message.contains("its own numbers")
   })
-}
-
-// The sample game is patch 1, and Dana has started an empty draft. Pat is a producer.
-pub fn draft_of_sample() -> (TestClient, TestClient, Text) {
-  (dana, pat) = (designer("dana"), producer("pat"))
-  _ = pat.send(previewed(pat, dana.send(Server.sample.start())))
-  id = dana.send(Server.drafts.start("Next"))
-  (dana, pat, id)
 }
 
 // ## Through the page

@@ -1,6 +1,6 @@
-import ../share/notes { creature, weapon }
-import ./patch_draft { draft_of }
+import ../share/game_helpers { creature, weapon }
 import ./sheet_writer
+import ./state_helpers { draft_of }
 
 const an_id = "0123456789abcdef01"
 

@@ -1,13 +1,13 @@
 // Generated histories between a download and its import, against a plain model of the ticket.
-import ../share/notes { creature, game, weapon }
+import ../share/game_helpers { creature, game, weapon }
 import ../share/plans { Plan }
 import ../share/roster { Entry }
 import ../share/sheet { Column }
 import ./edits
-import ./imports { Grid }
-import ./patch_draft { draft_of }
 import ./sheet_cells { Ref, cell, parts }
+import ./sheet_helpers { Grid }
 import ./sheet_writer
+import ./state_helpers { empty_draft }
 
 // ## What happens in the app
 
@@ -32,7 +32,7 @@ fn launched() -> World {
   look = Look { name: 1, first: 1, second: 1 }
   var current = game([])
   for slot in [Slot.sword, Slot.troll] { current[slot.name] = entry_of(slot, look) }
-  World { current, draft: draft_of("", none, none) }
+  World { current, draft: empty_draft() }
 }
 
 fn World.play(edit self, moves: [Move]) {
@@ -143,7 +143,7 @@ test "an edited sheet does what the model does, and its review says just that" (
   world.play(since)
   (effects, problems) = world.review(grid.text())
   imported = World { ..world, draft: applied(effects, world.draft, world.current, 2) }
-  bare = World { ..world, draft: draft_of("", none, none) }
+  bare = World { ..world, draft: empty_draft() }
   for row in 1..ids.size {
     (id, was, typed) = (ids[row], original.rows[row], grid.rows[row])
     has_problem = problems.any(problem => problem.row == row + 1)

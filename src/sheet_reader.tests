@@ -1,16 +1,13 @@
-import ../share/notes { weapon }
+import ../share/game_helpers { weapon }
 import ../share/plans { Plan }
 import ./edits
-import ./patch_draft { PatchDraft, draft_of }
+import ./patch_draft { PatchDraft }
 import ./sheet_cells { cell, parts }
+import ./sheet_helpers { place_of }
 import ./sheet_writer
+import ./state_helpers { draft_of, empty_draft }
 
-// As in "3 damage", with a dash for whichever the problem doesn't have.
-pub fn place_of(problem: Problem) -> Text {
-  "{problem.row.map(row => "{row}") else "-"} {problem.column?.name else "-"}"
-}
-
-fn places(text: Str) -> List<Text> { read(text).problems.map(place_of) }
+fn places_in(text: Str) -> List<Text> { read(text).problems.map(place_of) }
 
 // Each row's number, and then its name and its reason.
 fn names(text: Str) -> List<Text> {
@@ -49,11 +46,11 @@ test "a column with no heading is named by its place, if it has anything in it" 
 
 test "what can't be read is a problem at its row, which a cell of two lines doesn't move" {
   start = "kind,name,reason,ref\nweapon,Axe,\"one\ntwo\",\n\n"
-  expect places("{start}weapon,\"Bow,,\nweapon,Club,,") == ["4 -"]
-  expect places("{start}weapon,Bow,too,safe,indeed\nweapon,Club,,weapon_1") == ["4 -", "5 ref"]
-  expect places("") == ["- -"] and places(" \n,,\n") == ["- -"]
-  expect places("Sword,12") == ["1 kind", "1 name"]
-  expect places("kind,name,Damage,damage,x,x\nweapon,Axe,1,2") == ["1 damage"]
+  expect places_in("{start}weapon,\"Bow,,\nweapon,Club,,") == ["4 -"]
+  expect places_in("{start}weapon,Bow,too,safe,indeed\nweapon,Club,,weapon_1") == ["4 -", "5 ref"]
+  expect places_in("") == ["- -"] and places_in(" \n,,\n") == ["- -"]
+  expect places_in("Sword,12") == ["1 kind", "1 name"]
+  expect places_in("kind,name,Damage,damage,x,x\nweapon,Axe,1,2") == ["1 damage"]
 }
 
 test "a sheet can have 5,000 rows and 5 MB, and no more" {
@@ -141,7 +138,7 @@ fn pasted(rows: [List<Text>], quoting: Quoting, line_end: Str) -> Text {
 
 // Each pair has a new weapon's name and reason.
 fn draft_with(wordings: [(Wording, Wording)]) -> PatchDraft {
-  var draft = draft_of("", none, none)
+  var draft = empty_draft()
   for i, (name, reason) in wordings {
     draft.propose("{i}", none, weapon(name.text(), 5), reason.text(), 1)
   }

@@ -1,4 +1,4 @@
-import ../share/notes { weapon }
+import ../share/game_helpers { weapon }
 import ./sheet_cells { Ref }
 import ./sheet_reader
 
@@ -84,10 +84,11 @@ test "a retirement ignores the name and numbers, and a reason goes when its edit
 }
 
 test "a number has to be plain digits, in its own kind's column, even in a retirement" {
-  (number, retire) = (each("6.5", "+6", "-1", "1e3", `"1,000"`, "1 000", "６"), each("", "yes"))
-  expect changed("weapon,Sword,{number},,,{retire},Why")
+  (number, retire_cell) =
+    (each("6.5", "+6", "-1", "1e3", `"1,000"`, "1 000", "６"), each("", "yes"))
+  expect changed("weapon,Sword,{number},,,{retire_cell},Why")
     == "damage: Enter a whole number in plain digits, such as 1200."
-  expect changed("weapon,Sword,,,0,{retire},")
+  expect changed("weapon,Sword,,,0,{retire_cell},")
     == "armor: A weapon has no armor, so leave this empty."
 }
 

@@ -1,14 +1,11 @@
 import csv
 import test_tabs { open_tab }
-import server/scenarios { TestClient, anonymous }
-import ../share/notes { weapon }
-import ./account { joined }
+import server/scenarios { anonymous }
+import ../share/game_helpers { weapon }
 import ./drafts
-import ./edits { retire, set_plan }
 import ./main { play }
 import ./patches
-import ./releases { publish }
-import ./sample { draft_of_sample }
+import ./scene_helpers { draft_of_sample, joined, previewed, publish, retire, set_plan }
 
 with scenarios
 
@@ -58,7 +55,7 @@ test "only the studio gets a draft's sheet, which has retirements and reasons th
     expect without_refs(file.text())[2..5]
       == ["weapon,Blade,11,,,no,Too safe", "weapon,Dagger,6,,,yes,", "weapon,Longbow,9,,,no,"]
 
-    _ = pat.send(releases.previewed(pat, id))
+    _ = pat.send(previewed(pat, id))
     expect without_refs(pat.send(Server.patches.sheet(2)))[2..4]
       == ["weapon,Blade,11,,,no,", "weapon,Longbow,9,,,no,"]
   })

@@ -1,8 +1,7 @@
 // These tests break each rule in `State.rules` on purpose. The mutations never do, so nothing else
 // would notice if a rule were weakened or removed.
 import ../share/changes
-import ../share/notes
-import ./limits { game_of }
+import ../share/game_helpers { blades_and_orcs, game, weapon }
 import ./patch_draft { Heading, Title }
 
 fn patch_titled(title: Title) -> Patch {
@@ -106,7 +105,7 @@ test "a patch is what its producer previewed, with no edit since" {
   }
 
   var doctored = copy spring
-  doctored.contents.roster["axe"] = notes.weapon("Axe", 9)
+  doctored.contents.roster["axe"] = weapon("Axe", 9)
   expect broken_rule("pat", :admin, db => force_release(edit db, 2, doctored)) == rule
   expect broken_rule("pat", :admin, db => force_release(edit db, 3, spring)) == rule
   expect broken_rule("pat", :admin, db => db.patches.put(2, spring)) == rule
@@ -125,8 +124,8 @@ test "no release takes the game over its limits, or further over them" {
   )
 
   var launch = patch_titled("Launch"), draft = draft_titled("Spring", 2), before = sample_state()
-  launch.contents.roster = notes.game(game_of(live_size.0, live_size.1))
-  next = notes.game(game_of(next_size.0, next_size.1))
+  launch.contents.roster = game(blades_and_orcs(live_size.0, live_size.1))
+  next = game(blades_and_orcs(next_size.0, next_size.1))
   for change in changes.lineup(launch.contents.roster, next) {
     draft.propose(change.id, change.before, change.after, "", 1)
   }
