@@ -1,16 +1,13 @@
 import test_tabs { css, open_tab }
 import server/scenarios { anonymous }
-import ../share/game_helpers { creature, weapon }
+import ../share/game_helpers { weapon }
 import ../share/plans { Plan }
-import ../share/roster { Entry, Stat }
 import ./main { play }
 import ./people
-import ./releases
 import ./scene_helpers {
-  designer, draft_of_weaker_sword, drafted, entry_named, invited, joined, note_on, previewed,
-  producer, publish, retitle, set_plan, signed_in, version_of,
+  designer, draft_of_weaker_sword, drafted, invited, joined, note_on, previewed, producer, publish,
+  retitle, set_plan, signed_in,
 }
-import ./sheet_helpers { imported }
 
 with scenarios
 
@@ -68,98 +65,6 @@ test "a designer who is made a player can no longer see drafts" {
     id = dana.send(Server.drafts.start("Spring"))
     signed_in("admin").send(Server.people.set_role(dana_id, :player))
     expect dana.send(Server.drafts.one(id)) fails e and e.kind is :forbidden
-  })
-}
-
-// ## When another patch overtakes an edit
-
-test "a draft warns if it would retire a creature that another patch has since reworked" {
-  play(() => {
-    (dana, _, id) = draft_of_weaker_sword()
-    set_plan(dana, id, "Troll", Plan { entry: creature("Troll", 30, 2), is_retired: true })
-    publish("Trolls are fun now", [creature("Troll", 50, 1)])
-    expect dana.send(Server.drafts.one(id)).overtaken == ["Troll"]
-  })
-}
-
-test "a draft warns if it would repeat an edit that other patches have made and taken back" {
-  play(() => {
-    (dana, _, id) = draft_of_weaker_sword()
-    publish("Hotfix", [weapon("Sword", 11)])
-    publish("Second thoughts", [weapon("Sword", 12)])
-    expect dana.send(Server.drafts.one(id)).overtaken == ["Sword"]
-  })
-}
-
-// There are only four trolls, so patches often repeat each other, or go back.
-data Build { is_large: Bool, is_armored: Bool }
-
-fn troll(build: Build) -> Entry {
-  creature("Troll", if build.is_large { 40 } else { 30 }, if build.is_armored { 5 } else { 2 })
-}
-
-// What a sheet's row has for the troll. With no build, it leaves the numbers empty.
-data Cells { build: Build?, is_retired: Bool }
-
-fn sheet_of(cells: Cells, reason: Str) -> Text {
-  entry = cells.build.map(build => troll(build))
-  numbers = [Stat.health, Stat.armor].map(stat => entry?.number(stat).map(n => "{n}") else "")
-  retire_cell = if cells.is_retired { "yes" } else { "no" }
-  "kind,name,health,armor,retire,reason\ncreature,Troll,{numbers.join(",")},{retire_cell},{reason}"
-}
-
-type Event =
-  | edited(Build)
-  | retired
-  | saved_as_it_was
-  | imported(Cells)
-  | patched(Build)
-  | sword_patched
-
-test "a draft and its preview warn of just the edits that a patch has overtaken" (
-  events: [Event; 7],
-  endings: [(Build, Cells); 3],
-) {
-  set_time_limit(5m)
-
-  // Left to chance, an import would seldom meet a warning.
-  ending = endings.flat_map(((build, cells)) => [Event.patched(build), Event.imported(cells)])
-  play(() => {
-    var live_troll = creature("Troll", 30, 2), is_overtaken = false
-    publish("Launch", [weapon("Sword", 12), copy live_troll])
-    admin = signed_in("admin")
-    id = drafted(admin, "Spring", [])
-    for turn, event in events + ending {
-      (shown, version) = (entry_named(admin, id, "Troll").plan, version_of(admin, id))
-      match event {
-        :edited(build) => set_plan(admin, id, "Troll", Plan { entry: troll(build) })
-        :retired => set_plan(admin, id, "Troll", Plan { entry: live_troll, is_retired: true })
-        :saved_as_it_was => {
-          set_plan(admin, id, "Troll", shown)
-          expect is_overtaken or version_of(admin, id) == version
-        }
-        :imported(cells) => {
-          // Only a warning that's showing carries over to what the import makes.
-          was_warned = not admin.send(Server.drafts.one(id)).overtaken.is_empty()
-          wanted = cells.build.map(build => troll(build)) else shown.entry
-          is_edit = cells.is_retired or wanted != live_troll
-          _ = imported(admin, id, sheet_of(cells, if is_edit { "Turn {turn}" } else { "" }))
-          if version_of(admin, id) != version { is_overtaken = was_warned }
-        }
-        :patched(build) => if troll(build) != live_troll {
-          (live_troll, is_overtaken) = (troll(build), true)
-          publish("Hotfix", [copy live_troll])
-        }
-        :sword_patched => publish("Swords", [weapon("Sword", turn)])
-      }
-
-      if event is :edited(_) | :retired | :saved_as_it_was { is_overtaken = false }
-      draft = admin.send(Server.drafts.one(id))
-      due: List<Text> = if is_overtaken and draft.patch.notes.size > 0 { ["Troll"] } else { [] }
-      expect draft.overtaken == due
-      admin.send(Server.releases.take_preview(id))
-      expect admin.send(Server.releases.my_preview(id))?.overtaken == due
-    }
   })
 }
 

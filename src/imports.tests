@@ -1,13 +1,13 @@
-// The ticket's cases, through the exports.
+// Reviewing and confirming sheets, through the exports. overtaking.tests has what an import does
+// to the warning about another patch.
 import tasks
-import server/scenarios { TestClient, anonymous }
+import server/scenarios { anonymous }
 import ../share/game_helpers { creature, weapon }
 import ../share/plans { Plan }
 import ./drafts
 import ./edits
 import ./main { play }
 import ./patches
-import ./releases
 import ./scene_helpers {
   Delay, designer, draft_of_sample, drafted, entries, entry_named, joined, notes_of, previewed,
   producer, publish, retire, retitle, set_plan, version_of,
@@ -18,6 +18,10 @@ import ./sheet_helpers {
 import ./state_helpers { draft_of, state_after }
 
 with scenarios
+
+const header = "kind,name,damage,health,armor,retire"
+
+// ## Who may import
 
 test "only whoever may edit a draft can review a sheet or import one" {
   play(() => {
@@ -32,6 +36,8 @@ test "only whoever may edit a draft can review a sheet or import one" {
     expect notes_of(dana, id).is_empty()
   })
 }
+
+// ## Rows without refs
 
 test "a sheet without refs adds, changes and retires in one edit, and does nothing a second time" {
   text = spring_sheet.replace("|", each(",", ";", "\t"))
@@ -57,6 +63,41 @@ test "a sheet without refs adds, changes and retires in one edit, and does nothi
   })
 }
 
+test "a row without a ref goes to the draft's name, and to a retired entry only failing that" {
+  play(() => {
+    (dana, _, id) = draft_of_sample()
+    set_plan(dana, id, "Sword", Plan { entry: weapon("Saber", 12) })
+    for name in ["Dagger", "Longbow"] { retire(dana, id, name) }
+    dana.send(Server.edits.add(id, Plan { entry: weapon("dagger", 3) }))
+    rows = "weapon,SABER,1\nweapon,Sword,2\nweapon,Dagger,4\nweapon,Long\u{ad}bow,,,,no"
+    expect imported(dana, id, "{header}\n{rows}\ncreature,Saber,,5,6") == [
+      "Saber damage 12>1", "Sword damage >2", "dagger damage 3>4", "Longbow retire yes>no",
+      "Saber health >5", "Saber armor >6",
+    ]
+
+    expect places(reviewed(dana, id, "{header}\nweapon,Pike,1\nweapon,PIKE ,1\n,,1"))
+      == ["3 -", "4 kind", "4 name"]
+  })
+}
+
+test "a typed apostrophe comes off only where a download would have added it" {
+  play(() => {
+    (dana, _, id) = draft_of_sample()
+    publish("Guns", [weapon("'45 Colt", 10), weapon("007", 3)])
+    sheet_of_patch = dana.send(Server.patches.sheet(2))
+    expect sheet_of_patch.contains("''45 Colt") and imported(dana, id, sheet_of_patch).is_empty()
+    rows = "weapon,'45 Colt,11,'90s feel\nweapon,'007,4,\nweapon,'Tis 14,8,"
+    expect imported(dana, id, "kind,name,damage,reason\n{rows}") == [
+      "'45 Colt damage 10>11",
+      "'45 Colt reason >'90s feel",
+      "007 damage 3>4",
+      "'Tis 14 damage >8",
+    ]
+  })
+}
+
+// ## Downloaded sheets
+
 test "an old sheet keeps a hotfix and a colleague's work, and warns where it overwrites that" {
   play(() => {
     ((dana, _, id), eli) = (draft_of_sample(), designer("eli"))
@@ -77,16 +118,6 @@ test "an old sheet keeps a hotfix and a colleague's work, and warns where it ove
       == [creature("Troll", 36, 3), weapon("Longbow", 10), weapon("Sword", 11)]
     expect notes_of(dana, id)[1]
       == "Sword: Dire Wolf 2>3, Stone Golem 12>16, Troll 4>5*, Ember Drake 18>20"
-  })
-}
-
-test "a sheet's problems are shown together, and none of it is imported" {
-  play(() => {
-    (dana, _, id) = draft_of_sample()
-    shown = reviewed(dana, id, flawed_sheet)
-    expect places(shown) == ["3 damage", "4 health", "5 armor", "6 -", "7 kind"]
-    expect confirmed(dana, shown, flawed_sheet) fails e and e.message.contains("has problems")
-    expect notes_of(dana, id).is_empty()
   })
 }
 
@@ -114,26 +145,6 @@ test "awkward names go out and come back untouched, and leave a preview up to da
   })
 }
 
-test "a review is only good for its own sheet, until the draft is edited or a patch comes out" {
-  happening = each("edit", "title", "patch", "sheet")
-  play(() => {
-    (dana, _, id) = draft_of_sample()
-    var text = "kind,name,damage\nweapon,Sword,11"
-    shown = reviewed(dana, id, text)
-    match happening {
-      "edit" => for damage in [7, 6] {
-        set_plan(dana, id, "Dagger", Plan { entry: weapon("Dagger", damage) })
-      }
-      "title" => retitle(dana, id, "Thaw")
-      "patch" => publish("Hotfix", [creature("Troll", 30, 3)])
-      else => text.add("0")
-    }
-
-    expect confirmed(dana, shown, text) fails e and e.code == "changed_elsewhere"
-    expect notes_of(dana, id).is_empty()
-  })
-}
-
 test "two rows can swap names, and a copied row is an add once its ref is emptied" {
   play(() => {
     (dana, _, id) = draft_of_sample()
@@ -157,33 +168,19 @@ test "two rows can swap names, and a copied row is an add once its ref is emptie
   })
 }
 
-// The names that the draft warns of, which a new preview has to warn of too.
-fn warned(dana: TestClient, pat: TestClient, id: Str) -> List<Text> {
-  names = dana.send(Server.drafts.one(id)).overtaken
-  pat.send(Server.releases.take_preview(id))
-  expect pat.send(Server.releases.my_preview(id))?.overtaken == names
-  names
-}
-
-test "the warning about a hotfix outlasts imports, until the form is saved or there's no edit" {
-  damage = each(13, 20)
+test "a row whose entry has gone is skipped if it's untouched, and is otherwise a problem" {
   play(() => {
     (dana, pat, id) = draft_of_sample()
-    set_plan(dana, id, "Sword", Plan { entry: weapon("Sword", 11) })
-    publish("Hotfix", [weapon("Sword", 20)])
-    _ = imported(dana, id, "kind,name,reason\nweapon,Sword,Too safe")
-    expect warned(dana, pat, id) == ["Sword"]
-    sword = entry_named(dana, id, "Sword")
-    expect sword.current == weapon("Sword", 20)
-      and sword.plan == Plan { entry: weapon("Sword", 11), reason: "Too safe" }
+    other_id = drafted(dana, "Other", [weapon("Pike", 8)])
+    var grid = downloaded(dana, other_id)
+    retire(dana, id, "Dagger")
+    _ = pat.send(previewed(pat, id))
 
-    _ = imported(dana, id, "kind,name,damage\nweapon,Sword,{damage}")
-    if damage == 13 {
-      expect warned(dana, pat, id) == ["Sword"]
-      set_plan(dana, id, "Sword", entry_named(dana, id, "Sword").plan)
-    }
-
-    expect warned(dana, pat, id).is_empty() and notes_of(dana, id).is_empty() == (damage == 20)
+    next_id = dana.send(Server.drafts.start("Later"))
+    expect imported(dana, next_id, grid.text()).is_empty()
+    grid.set("Dagger", :damage, "7")
+    grid.set("Pike", :reason, "Long")
+    expect places(reviewed(dana, next_id, grid.text())) == ["3 ref", "5 ref"]
   })
 }
 
@@ -211,56 +208,15 @@ test "unmatched quotes in two pasted reasons don't run their rows together" {
   })
 }
 
-test "a typed apostrophe comes off only where a download would have added it" {
+// ## Problems
+
+test "a sheet's problems are shown together, and none of it is imported" {
   play(() => {
     (dana, _, id) = draft_of_sample()
-    publish("Guns", [weapon("'45 Colt", 10), weapon("007", 3)])
-    sheet_of_patch = dana.send(Server.patches.sheet(2))
-    expect sheet_of_patch.contains("''45 Colt") and imported(dana, id, sheet_of_patch).is_empty()
-    rows = "weapon,'45 Colt,11,'90s feel\nweapon,'007,4,\nweapon,'Tis 14,8,"
-    expect imported(dana, id, "kind,name,damage,reason\n{rows}") == [
-      "'45 Colt damage 10>11",
-      "'45 Colt reason >'90s feel",
-      "007 damage 3>4",
-      "'Tis 14 damage >8",
-    ]
-  })
-}
-
-// ## Beyond the ticket's cases
-
-const header = "kind,name,damage,health,armor,retire"
-
-test "a row whose entry has gone is skipped if it's untouched, and is otherwise a problem" {
-  play(() => {
-    (dana, pat, id) = draft_of_sample()
-    other_id = drafted(dana, "Other", [weapon("Pike", 8)])
-    var grid = downloaded(dana, other_id)
-    retire(dana, id, "Dagger")
-    _ = pat.send(previewed(pat, id))
-
-    next_id = dana.send(Server.drafts.start("Later"))
-    expect imported(dana, next_id, grid.text()).is_empty()
-    grid.set("Dagger", :damage, "7")
-    grid.set("Pike", :reason, "Long")
-    expect places(reviewed(dana, next_id, grid.text())) == ["3 ref", "5 ref"]
-  })
-}
-
-test "a row without a ref goes to the draft's name, and to a retired entry only failing that" {
-  play(() => {
-    (dana, _, id) = draft_of_sample()
-    set_plan(dana, id, "Sword", Plan { entry: weapon("Saber", 12) })
-    for name in ["Dagger", "Longbow"] { retire(dana, id, name) }
-    dana.send(Server.edits.add(id, Plan { entry: weapon("dagger", 3) }))
-    rows = "weapon,SABER,1\nweapon,Sword,2\nweapon,Dagger,4\nweapon,Long\u{ad}bow,,,,no"
-    expect imported(dana, id, "{header}\n{rows}\ncreature,Saber,,5,6") == [
-      "Saber damage 12>1", "Sword damage >2", "dagger damage 3>4", "Longbow retire yes>no",
-      "Saber health >5", "Saber armor >6",
-    ]
-
-    expect places(reviewed(dana, id, "{header}\nweapon,Pike,1\nweapon,PIKE ,1\n,,1"))
-      == ["3 -", "4 kind", "4 name"]
+    shown = reviewed(dana, id, flawed_sheet)
+    expect places(shown) == ["3 damage", "4 health", "5 armor", "6 -", "7 kind"]
+    expect confirmed(dana, shown, flawed_sheet) fails e and e.message.contains("has problems")
+    expect notes_of(dana, id).is_empty()
   })
 }
 
@@ -281,27 +237,6 @@ test "a name that another patch has repeated only stops the rows that change its
   })
 }
 
-test "only a row that leaves no edit clears the warning about another patch" {
-  play(() => {
-    (dana, _, id) = draft_of_sample()
-    _ = imported(dana, id, "{header}\nweapon,Sword,11\nweapon,Dagger,5")
-    publish("Hotfix", [weapon("Sword", 13), weapon("Dagger", 7)])
-    _ = imported(dana, id, "{header}\nweapon,Sword,11\nweapon,Dagger,4")
-    expect dana.send(Server.drafts.one(id)).overtaken == ["Sword", "Dagger"]
-    _ = imported(dana, id, "{header}\nweapon,Sword,11\nweapon,Dagger,7")
-    expect dana.send(Server.drafts.one(id)).overtaken == ["Sword"]
-  })
-}
-
-test "an import keeps the warning of an edit that an older build saved, and doesn't make one up" {
-  var draft = draft_of("Sword", weapon("Sword", 12), weapon("Sword", 11))
-  draft.edits["Sword"].made_on = none
-  (damage, is_warned) = each((20, true), (12, false), (11, false))
-  db = state_after([[weapon("Sword", 12)], [weapon("Sword", damage)]])
-  edited = with_effects(db, draft, review_of(db, "1", draft, "{header}\nweapon,Sword,13").effects)
-  expect edited.edits != draft.edits and warns_of(db, edited, "Sword", 2) == is_warned
-}
-
 test "a limit is judged on the result, and only for a kind that the import adds" {
   set_time_limit(5m)
   play(() => {
@@ -319,6 +254,28 @@ test "a limit is judged on the result, and only for a kind that the import adds"
     expect dana.send(Server.drafts.one(id)).over_limits is not none
     expect imported(dana, id, dana.send(Server.drafts.sheet(id))).is_empty()
     expect places(reviewed(dana, id, "{header}\nweapon,Bow,8\nweapon,Blade 1,,,,yes")) == ["- -"]
+  })
+}
+
+// ## Confirming
+
+test "a review is only good for its own sheet, until the draft is edited or a patch comes out" {
+  happening = each("edit", "title", "patch", "sheet")
+  play(() => {
+    (dana, _, id) = draft_of_sample()
+    var text = "kind,name,damage\nweapon,Sword,11"
+    shown = reviewed(dana, id, text)
+    match happening {
+      "edit" => for damage in [7, 6] {
+        set_plan(dana, id, "Dagger", Plan { entry: weapon("Dagger", damage) })
+      }
+      "title" => retitle(dana, id, "Thaw")
+      "patch" => publish("Hotfix", [creature("Troll", 30, 3)])
+      else => text.add("0")
+    }
+
+    expect confirmed(dana, shown, text) fails e and e.code == "changed_elsewhere"
+    expect notes_of(dana, id).is_empty()
   })
 }
 
@@ -346,4 +303,13 @@ test "of designers who confirm at once, one gets all of their sheet in and the o
         == ["Blade {winner}", "Orc {winner}"]
     })
   })
+}
+
+test "an import keeps the warning of an edit that an older build saved, and doesn't make one up" {
+  var draft = draft_of("Sword", weapon("Sword", 12), weapon("Sword", 11))
+  draft.edits["Sword"].made_on = none
+  (damage, is_warned) = each((20, true), (12, false), (11, false))
+  db = state_after([[weapon("Sword", 12)], [weapon("Sword", damage)]])
+  edited = with_effects(db, draft, review_of(db, "1", draft, "{header}\nweapon,Sword,13").effects)
+  expect edited.edits != draft.edits and warns_of(db, edited, "Sword", 2) == is_warned
 }

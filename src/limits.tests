@@ -1,17 +1,15 @@
-import calls { Edit, Seen }
+import calls { Seen }
 import tasks
-import test_tabs { css, open_tab }
-import server/scenarios { TestClient, anonymous }
+import test_tabs { css }
+import server/scenarios { anonymous }
 import ../share/game_helpers { blades_and_orcs, creature, game, weapon }
 import ../share/plans { Plan }
 import ./drafts
-import ./edits { DraftEntry }
-import ./follows
+import ./edits
 import ./main { play }
 import ./patches
 import ./scene_helpers {
   designer, drafted, entries, entry_named, previewed, producer, publish, retire, set_plan,
-  signed_in,
 }
 
 with scenarios
@@ -98,72 +96,5 @@ test "of designers who add at the same time, only one gets the last place" {
 
     expect replies.count(reply => reply.contains("at most 200 weapons")) == 2
     expect entries(team[0], id).size == 200
-  })
-}
-
-// ## Notes that are too long to draw at once
-// A browser takes seconds over 10,000 lines of hits, and the limits allow 160,000.
-
-// Releases 71 weapons and 71 creatures, and drafts an edit to each. Every fight is then under both
-// of its sides, which makes 10,082 lines.
-fn draft_a_rebalance(admin: TestClient) -> Text {
-  publish("Launch", blades_and_orcs(71, 71))
-  id = drafted(admin, "Rebalance", [])
-  for shown in entries(admin, id) {
-    name = shown.plan.entry.name
-    entry = if shown.plan.entry.kind() is :weapon {
-      weapon(name, 11)
-    } else {
-      creature(name, 31, 2)
-    }
-
-    typed = DraftEntry { ..shown, plan: Plan { entry } }
-    _ = admin.send(Server.edits.change(id, shown.id, Edit.of(shown, typed)))
-  }
-
-  id
-}
-
-test "a patch that changes every fight opens with five of them under each edit" with test_tabs {
-  set_time_limit(5m)
-  play(() => {
-    admin = signed_in("admin")
-    _ = admin.send(previewed(admin, draft_a_rebalance(admin)))
-    tab = open_tab("/")
-    expect tab.count(css(".hits")) == 142 * 5
-    expect tab.texts(css(".totals dd")) == ["142", "5,041", "0", "0"]
-    tab.click("Show Orc 7's 66 other matchups")
-    expect tab.texts(css("[aria-label='Orc 7'] .hits")) == List.filled(71, Text("3 hits → 4 hits"))
-    expect tab.count(css(".hits")) == 141 * 5 + 71
-  })
-}
-
-test "a screen with over 10,000 lines of hits starts with five for every note" with test_tabs {
-  set_time_limit(5m)
-  play(() => {
-    admin = signed_in("admin")
-    id = draft_a_rebalance(admin)
-    for shown in entries(admin, id) { admin.send(Server.follows.set(shown.id, true)) }
-    (releasing, tab) = (previewed(admin, id), admin.open_tab("/drafts"))
-    for address in ["/drafts/{id}", "/drafts/{id}/preview", "/patches/1/since", "/?show=yours"] {
-      if address == "/patches/1/since" { _ = admin.send(releasing) }
-      tab.visit(address)
-      expect tab.count(css(".hits")) == 142 * 5 and tab.count(css(".note button")) == 142
-    }
-  })
-}
-
-test "a history starts with five lines for each patch, however long it is" with test_tabs {
-  set_time_limit(5m)
-  play(() => {
-    publish("Launch", blades_and_orcs(1, 400))
-    for turn in 0..25 { publish("Again", [weapon("Blade 0", 11 + turn % 2)]) }
-    blade = anonymous().send(Server.patches.one(2)).patch.notes[0].change
-    tab = open_tab("/entries/{blade.id}")
-    expect tab.count(css(".hits")) == 25 * 5
-
-    publish("Once more", [weapon("Blade 0", 12)])
-    tab.reload()
-    expect tab.count(css(".hits")) == 26 * 5 and tab.count(css(".note button")) == 27
   })
 }

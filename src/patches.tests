@@ -101,20 +101,6 @@ test "a fight whose sides are both new or both retired is under each, unmarked, 
   })
 }
 
-test "a newcomer's long list of matchups is folded until it's asked for" {
-  play(() => {
-    publish(
-      "Launch",
-      [weapon("Sword", 12)] + [1, 2, 3, 4, 5].map(n => creature("Orc {n}", 12 * n, 0)),
-    )
-    tab = open_tab("/")
-    expect note_on(tab, "Sword") == ["New", "Damage 12"]
-    tab.click("Show Sword's 5 matchups")
-    expect tab.texts(css("[aria-label=Sword] .hits"))
-      == ["1 hit", "2 hits", "3 hits", "4 hits", "5 hits"]
-  })
-}
-
 test "an open page gets nothing of a draft, and then the whole patch when it's released" {
   play(() => {
     (_, pat, id) = draft_of_weaker_sword()

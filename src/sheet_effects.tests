@@ -1,4 +1,4 @@
-// Generated histories between a download and its import, against a plain model of the ticket.
+// Generated histories between a download and its import, against a plain model of NOTES.md.
 import ../share/game_helpers { creature, game, weapon }
 import ../share/plans { Plan }
 import ../share/roster { Entry }

@@ -1,14 +1,17 @@
 // The order of an entry's changed matchups and how many show, on every screen that lists them.
+import calls { Edit }
 import test_tabs { BrowserTab, css, open_tab }
-import server/scenarios
-import ../share/game_helpers { creature, weapon }
+import server/scenarios { TestClient, anonymous }
+import ../share/game_helpers { blades_and_orcs, creature, weapon }
 import ../share/plans { Plan }
 import ../share/roster { Entry }
+import ./edits { DraftEntry }
 import ./follows
 import ./main { play }
+import ./patches
 import ./scene_helpers {
-  designer, draft_of_sample, drafted, entry_named, joined, previewed, publish, retire, set_plan,
-  signed_in,
+  designer, draft_of_sample, drafted, entries, entry_named, joined, note_on, previewed, publish,
+  retire, set_plan, signed_in,
 }
 
 with scenarios, test_tabs
@@ -233,6 +236,20 @@ test "a patch that comes out while a list is open still comes up with five" {
 
 // ## What's folded
 
+test "a newcomer's long list of matchups is folded until it's asked for" {
+  play(() => {
+    publish(
+      "Launch",
+      [weapon("Sword", 12)] + [1, 2, 3, 4, 5].map(n => creature("Orc {n}", 12 * n, 0)),
+    )
+    tab = open_tab("/")
+    expect note_on(tab, "Sword") == ["New", "Damage 12"]
+    tab.click("Show Sword's 5 matchups")
+    expect tab.texts(css("[aria-label=Sword] .hits"))
+      == ["1 hit", "2 hits", "3 hits", "4 hits", "5 hits"]
+  })
+}
+
 fn crabs(armor: Int) -> List<Entry> {
   ["A", "B", "C", "D", "E", "F", "G"].map(letter => creature("Crab {letter}", 20, armor))
 }
@@ -352,5 +369,73 @@ test "each fight that goes to or from can't win is either shown or counted" (fat
       == fates.count(fate => fate is :lost)
     expect lines.count(it => it.contains("can't win →")) + count_said(tab, "can now be won")
       == fates.count(fate => fate is :won)
+  })
+}
+
+// ## Large notes
+// The limits allow more lines of hits than a browser can draw at once, so each list starts short
+// however many there are.
+
+// Releases 71 weapons and 71 creatures, and drafts an edit to each. Every fight changes, and is
+// under both of its sides.
+fn draft_a_rebalance(admin: TestClient) -> Text {
+  publish("Launch", blades_and_orcs(71, 71))
+  id = drafted(admin, "Rebalance", [])
+  for shown in entries(admin, id) {
+    name = shown.plan.entry.name
+    entry = if shown.plan.entry.kind() is :weapon {
+      weapon(name, 11)
+    } else {
+      creature(name, 31, 2)
+    }
+
+    typed = DraftEntry { ..shown, plan: Plan { entry } }
+    _ = admin.send(Server.edits.change(id, shown.id, Edit.of(shown, typed)))
+  }
+
+  id
+}
+
+test "a patch that changes every fight opens with five of them under each edit" {
+  set_time_limit(5m)
+  play(() => {
+    admin = signed_in("admin")
+    _ = admin.send(previewed(admin, draft_a_rebalance(admin)))
+    tab = open_tab("/")
+    expect tab.count(css(".hits")) == 142 * 5
+    expect tab.texts(css(".totals dd")) == ["142", "5,041", "0", "0"]
+    tab.click("Show Orc 7's 66 other matchups")
+    expect tab.texts(css("[aria-label='Orc 7'] .hits")) == List.filled(71, Text("3 hits → 4 hits"))
+    expect tab.count(css(".hits")) == 141 * 5 + 71
+  })
+}
+
+test "every screen of a patch that changes every fight starts with five for each note" {
+  set_time_limit(5m)
+  play(() => {
+    admin = signed_in("admin")
+    id = draft_a_rebalance(admin)
+    for shown in entries(admin, id) { admin.send(Server.follows.set(shown.id, true)) }
+    (releasing, tab) = (previewed(admin, id), admin.open_tab("/drafts"))
+    for address in ["/drafts/{id}", "/drafts/{id}/preview", "/patches/1/since", "/?show=yours"] {
+      if address == "/patches/1/since" { _ = admin.send(releasing) }
+      tab.visit(address)
+      expect tab.count(css(".hits")) == 142 * 5 and tab.count(css(".note button")) == 142
+    }
+  })
+}
+
+test "a history starts with five lines for each patch, however long it is" {
+  set_time_limit(5m)
+  play(() => {
+    publish("Launch", blades_and_orcs(1, 400))
+    for turn in 0..25 { publish("Again", [weapon("Blade 0", 11 + turn % 2)]) }
+    blade = anonymous().send(Server.patches.one(2)).patch.notes[0].change
+    tab = open_tab("/entries/{blade.id}")
+    expect tab.count(css(".hits")) == 25 * 5
+
+    publish("Once more", [weapon("Blade 0", 12)])
+    tab.reload()
+    expect tab.count(css(".hits")) == 26 * 5 and tab.count(css(".note button")) == 27
   })
 }
