@@ -184,6 +184,8 @@ test "a row whose entry has gone is skipped if it's untouched, and is otherwise 
   })
 }
 
+// ## Pastes
+
 test "a pasted download keeps the quotes of each name and reason that's untouched" {
   play(() => {
     (dana, _, id) = draft_of_sample()
@@ -205,6 +207,40 @@ test "unmatched quotes in two pasted reasons don't run their rows together" {
     set_plan(dana, id, "Longbow", Plan { entry: weapon("Longbow", 11), reason: `Draw is now 28"` })
     expect imported(dana, id, downloaded(dana, id).pasted()).is_empty()
     expect imported(dana, id, dana.send(Server.drafts.sheet(id))).is_empty()
+  })
+}
+
+test "without its ref, a pasted name's quotes are taken for CSV's" {
+  play(() => {
+    (dana, _, id) = draft_of_sample()
+    publish("Luck", [weapon(`"Lucky"`, 5)])
+    without_refs = Grid { rows: downloaded(dana, id).rows.map(row => row[..7]) }
+    expect review_lines(reviewed(dana, id, without_refs.pasted())) == ["Lucky damage >5"]
+    expect review_lines(reviewed(dana, id, "kind\tname\tdamage\nweapon\t\"\"\"Lucky\"\"\"\t6"))
+      == [`"Lucky" damage 5>6`]
+  })
+}
+
+test "only with tabs between the cells is a tab with a line break refused, or any advice given" {
+  separator = each(",", ";", "\t")
+  advice = " If it was pasted, save it as CSV and choose the file instead."
+  play(() => {
+    (dana, _, id) = draft_of_sample()
+    start = "kind|name|damage|reason\nweapon|Sword|11|".replace("|", separator)
+    shown = reviewed(dana, id, "{start}\"Too\tsafe\nby far\"")
+    if separator == "\t" {
+      message = "An unmatched quote may have run this row into the next.{advice}"
+      expect shown.problems == [Problem { row: 2, message }] and shown.effects.is_empty()
+    } else {
+      expect shown.problems.is_empty()
+      expect review_lines(shown) == ["Sword damage 12>11", "Sword reason >Too\tsafe\nby far"]
+    }
+
+    too_wide =
+      "This row has more cells than the header. Put quotes around one that has a separator."
+    due = if separator == "\t" { "{too_wide}{advice}" } else { too_wide }
+    expect reviewed(dana, id, "{start}Too{separator}safe").problems
+      == [Problem { row: 2, message: due }]
   })
 }
 

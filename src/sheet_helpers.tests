@@ -5,7 +5,10 @@ import server/scenarios { TestClient }
 import ../share/sheet { Column, Problem }
 import ./drafts
 import ./imports { Review }
+import ./patch_draft { PatchDraft }
 import ./sheet_cells { cell, parts }
+import ./sheet_reader
+import ./sheet_writer
 
 // ## In a spreadsheet
 
@@ -36,7 +39,41 @@ pub fn downloaded(member: TestClient, id: Str) -> Grid {
   Grid(member.send(Server.drafts.sheet(id)))
 }
 
-// ## Importing
+pub fn cells_of(draft: PatchDraft) -> List<List<Text>> {
+  csv.rows(sheet_writer.of_draft(draft, Map()), ',')
+}
+
+// What CSV or a spreadsheet treats specially.
+pub const awkward: List<Str> = [
+  "'",
+  "\"",
+  "=",
+  "+",
+  "-",
+  "@",
+  ",",
+  ";",
+  "\t",
+  "\n",
+  "\r",
+  " ",
+  "0",
+  "7",
+  "é",
+  "\u{feff}",
+  "\\",
+]
+
+pub type Pick = Int where 0 <= it < 17
+
+// ## Reading and importing
+
+// Each row's number, and then its name and its reason.
+pub fn names_and_reasons(text: Str) -> List<Text> {
+  found = sheet_reader.read(text)
+  expect found.problems.is_empty()
+  found.rows.map(row => "{row.number} {row.filled(:name) else ""}/{row.filled(:reason) else ""}")
+}
 
 pub fn reviewed(member: TestClient, id: Str, text: Str) -> Review {
   member.send(Server.imports.review(id, text))
