@@ -7,7 +7,7 @@ import ./edits
 import ./limits
 import ./patch_draft { PatchDraft }
 import ./sheet_cells
-import ./sheet_reader { Row }
+import ./sheet_csv { Row }
 import ./sheet_rows { Effect, is_savable }
 
 // By the entry's id, in the order of the rows.

@@ -6,6 +6,7 @@ import ../share/sheet { Column }
 import ./edits
 import ./sheet_cells { Ref, cell, parts }
 import ./sheet_helpers { Grid }
+import ./sheet_reader
 import ./sheet_writer
 import ./state_helpers { empty_draft }
 

@@ -1,9 +1,40 @@
-// A spreadsheet copies cells with tabs between them, and leaves a cell's own quotes as they are. So
-// the text alone can't say whether "Lucky" has quotes or is in them, but its row's ref can.
+// Reads a paste, which is any sheet that has tabs between its cells. A spreadsheet leaves a cell's
+// own quotes as they are when it's copied. So the text alone can't say whether "Lucky" has quotes
+// or is in them, but its row's ref can.
 import ../share/naming { longest_name }
 import ../share/plans { longest_reason }
 import ../share/sheet { Column }
 import ./sheet_cells { Ref }
+import ./sheet_csv { Dialect, Row, Sheet }
+
+pub const dialect = Dialect { separator: '\t', quotes: :allow_stray }
+
+pub fn read(text: Str) -> Sheet {
+  var found =
+    sheet_csv.read(requoted(text, sheet_csv.columns_in(text, dialect)), dialect, run_together)
+
+  // A problem with a row as a whole is about where its cells end, which CSV leaves in no doubt.
+  for edit problem in found.problems {
+    if problem.row is not none and problem.column is none {
+      problem.message.add(" If it was pasted, save it as CSV and choose the file instead.")
+    }
+  }
+
+  found
+}
+
+// An unmatched quote in each of two pasted rows makes one cell of all that's between them. So only
+// a cell that was downloaded that way can have both a tab and a line break.
+fn run_together(row: Row, cells: [Text]) -> Text? {
+  downloaded_so =
+    row.cells.count((column, cell) => spans_rows(cell) and row.ref?.had(column, cell) == true)
+  if cells.count(cell => spans_rows(cell)) <= downloaded_so { return none }
+  "An unmatched quote may have run this row into the next."
+}
+
+fn spans_rows(cell: Str) -> Bool { cell.has('\t') and (cell.has('\n') or cell.has('\r')) }
+
+// ## Keeping the quotes of untouched cells
 
 // One way to read a row. It has the places of the cells that are taken just as they're written,
 // each with the number of tabs that are its own.
@@ -11,7 +42,7 @@ type Bare = Map<Int, Int>
 
 // Puts CSV's quotes around each name and reason that's written just as it was downloaded, and
 // leaves the rest as it is. `columns` has what each heading names.
-pub fn requoted(text: Str, columns: [Column?]) -> Text {
+fn requoted(text: Str, columns: [Column?]) -> Text {
   ref_place = columns.find(some(:ref)) else return text
   (name, reason) = (columns.find(some(:name)), columns.find(some(:reason)))
   usual = readings(name, reason, 0)

@@ -4,7 +4,7 @@ import ./edits
 import ./patch_draft { PatchDraft }
 import ./sheet_cells { cell, parts }
 import ./sheet_helpers { Pick, awkward, cells_of, names_and_reasons }
-import ./sheet_reader { Row, read }
+import ./sheet_reader
 import ./state_helpers { draft_of, empty_draft }
 
 // ## A pasted download
@@ -67,14 +67,14 @@ test "a pasted download reads back cell for cell, whatever else in a row has cha
     for edit row in rows[1..] { row[Int(column)] = "6" }
   }
 
-  found = read(pasted(rows, quoting, line_end))
+  found = sheet_reader.read(pasted(rows, quoting, line_end))
   expect found.problems.is_empty() and found.rows.map(row => row.number) == [2, 3, 4]
   expect found.rows.all(row => reads_back(row, draft, changed: changed))
 }
 
 test "a paste keeps the quotes around a cell's own tab" {
   draft = draft_of("1", none, weapon("\"a\tb\"", 5))
-  expect reads_back(read(pasted(cells_of(draft), :no_cell, "\n")).rows[0], draft)
+  expect reads_back(sheet_reader.read(pasted(cells_of(draft), :no_cell, "\n")).rows[0], draft)
 }
 
 test "Excel's copy of a download reads back with its columns in any order" (
@@ -83,7 +83,7 @@ test "Excel's copy of a download reads back with its columns in any order" (
 ) {
   (draft, order) = (draft_with(wordings), Column.all.sorted_by(column => ranks[Int(column)]))
   rows = cells_of(draft).map(row => order.map(it => row[Int(it)]))
-  found = read(pasted(rows, :breaks_and_tabs, "\r\n"))
+  found = sheet_reader.read(pasted(rows, :breaks_and_tabs, "\r\n"))
   expect found.rows.size == 3 and found.rows.all(row => reads_back(row, draft))
 }
 
@@ -102,7 +102,7 @@ test "quotes that are typed in a paste's reasons never give one row's cells to a
     for edit row in rows[1..] { (row[Int(Column.name)], row[Int(Column.ref)]) = ("Axe", "") }
   }
 
-  found = read(pasted(rows, :breaks_and_tabs, "\n"))
+  found = sheet_reader.read(pasted(rows, :breaks_and_tabs, "\n"))
   expect found.problems.any(it => it.message.contains("choose the file"))
     or found.rows.map(row => "{row.filled(:damage) else ""} {row.ref?.text() else ""}")
       == rows[1..].map(row => "{row[2]} {row[7]}")
@@ -111,7 +111,7 @@ test "quotes that are typed in a paste's reasons never give one row's cells to a
 test "an untouched name keeps its own apostrophe if the spreadsheet has hidden the download's" {
   draft = draft_of("1", none, weapon("'007", 5))
   text = pasted(cells_of(draft), :no_cell, "\n").replace("''007", "'007")
-  expect reads_back(read(text).rows[0], draft)
+  expect reads_back(sheet_reader.read(text).rows[0], draft)
 }
 
 // ## Cells that were changed or typed
@@ -120,7 +120,7 @@ test "an untouched name keeps its own apostrophe if the spreadsheet has hidden t
 fn name_read(name: Str) -> Text? {
   var rows = cells_of(draft_of("1", none, weapon(`"Lucky"`, 5)))
   rows[1][Int(Column.name)] = name
-  read(pasted(rows, :no_cell, "\n")).rows[0].filled(:name)
+  sheet_reader.read(pasted(rows, :no_cell, "\n")).rows[0].filled(:name)
 }
 
 test "quotes around the whole of a changed cell come off, and any others stay" {
@@ -135,7 +135,7 @@ test "a paste whose quotes or tabs leave its cells in doubt is refused, with adv
     "weapon\tAxe\t\"Too weak\t",
     "weapon\tAxe\tToo\tweak\tby far",
   )
-  found = read("kind\tname\treason\tnotes\n{rows}")
+  found = sheet_reader.read("kind\tname\treason\tnotes\n{rows}")
   [problem] = found.problems else panic("there's one")
   expect found.rows.is_empty() and problem.row == 2 and problem.message.contains("choose the file")
 }

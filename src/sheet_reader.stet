@@ -1,23 +1,9 @@
-// Splits a sheet's text into rows, and finds the columns that the app knows.
-import csv
-import ../share/sheet { Column, Problem }
-import ./sheet_cells { Ref, unescaped }
+// Reads a sheet's text, as CSV or as a paste.
+import ../share/sheet { Problem }
+import ./sheet_csv { Dialect, Sheet }
 import ./sheet_paste
 
-// Not counting the header or blank rows.
-const most_rows = 5_000
-
-// `cells` has every known column that the header has, even if this row's is empty.
-pub data Row { number: Int, cells: Map<Column, Text>, ref: Ref? = none }
-
-// Returns none if the cell is empty or its column is missing.
-pub fn Row.filled(self, column: Column) -> Text? {
-  text = try @cells.get(column)
-  if text.is_blank() { none } else { text }
-}
-
-// `ignored` names the unknown columns. A row that has one of the `problems` isn't in `rows`.
-pub data Sheet { rows: List<Row> = [], ignored: List<Text> = [], problems: List<Problem> = [] }
+const dialects = [Dialect { separator: ',' }, Dialect { separator: ';' }, sheet_paste.dialect]
 
 pub fn read(text: Str) -> Sheet {
   if text.size > sheet.most_bytes {
@@ -25,152 +11,16 @@ pub fn read(text: Str) -> Sheet {
   }
 
   unmarked = text.strip_prefix("\u{feff}") else text
-  read_with(unmarked, separator_of(unmarked)) catch problem { Sheet { problems: [problem] } }
-}
-
-// ## The text
-
-// Excel leaves a cell's own quotes as they are when it's copied.
-fn repaired(text: Str, separator: csv.Separator) -> Text {
-  quotes: csv.QuoteMode = if separator == '\t' { :allow_stray } else { :allow_bare }
-  csv.repair(text, separator, csv.Leniency { quotes })
-}
-
-// A file that's saved as CSV leaves no doubt about where a cell ends.
-fn with_advice(message: Str, separator: csv.Separator) -> Text {
-  if separator != '\t' { return message }
-  "{message} If it was pasted, save it as CSV and choose the file instead."
-}
-
-// Moves to the next row that isn't blank. `number` is kept here, since a reader's failure only
-// gives a line, and a row can have several.
-fn next_row(edit reader: csv.Reader, edit number: Int, separator: csv.Separator) -> Bool {
-  loop {
-    number += 1
-    has_row = reader.next() catch e {
-      message = "This can't be read as a sheet: {e.kind.message()}."
-      fail Problem { row: number, message: with_advice(message, separator) }
-    }
-
-    if not has_row or reader.row.any(cell => not cell.is_blank()) { return has_row }
+  dialect = dialect_of(unmarked)
+  if dialect == sheet_paste.dialect {
+    sheet_paste.read(unmarked)
+  } else {
+    sheet_csv.read(unmarked, dialect, (_, _) => none)
   }
-}
-
-// What each of the header's cells names. There are none if it can't be read with that separator.
-fn columns_in(text: Str, separator: csv.Separator) -> List<Column?> {
-  strict = repaired(text, separator)
-  var reader = csv.reader_with_blank_lines(strict, separator), number = 0
-  has_header = next_row(edit reader, edit number, separator) catch _ { false }
-  if has_header { reader.row.map(heading => column_named(heading)) } else { [] }
 }
 
 // The one that gives the header the most known columns.
-fn separator_of(text: Str) -> csv.Separator {
-  separators: [csv.Separator; 3] = [',', ';', '\t']
-  separators.max_by(separator => columns_in(text, separator).count(column => column is not none))
+fn dialect_of(text: Str) -> Dialect {
+  dialects.max_by(it => sheet_csv.columns_in(text, it).count(column => column is not none))
     else panic("there are three")
 }
-
-// ## The columns
-
-fn column_named(heading: Str) -> Column? { Column.from_name(heading.trim().lower_ascii()) }
-
-// `places` has the position of each known column, and `unnamed` of each that has no heading.
-data Header { width: Int, places: Map<Column, Int> = Map(), unnamed: Set<Int> = Set() }
-
-fn read_header(headings: [Text], row: Int, edit found: Sheet) -> Header {
-  var header = Header { width: headings.size }, repeated = Set<Column>()
-  for place, heading in headings {
-    match column_named(heading) {
-      some(column) if header.places.has(column) => _ = repeated.add(column)
-      some(column) => header.places[column] = place
-      none if heading.is_blank() => _ = header.unnamed.add(place)
-      none => found.ignored.push(heading.trim())
-    }
-  }
-
-  for column in Column.all {
-    if repeated.has(column) {
-      found.problems.push(Problem { row, column, message: "The header has this column twice." })
-    } else if column is :kind | :name and not header.places.has(column) {
-      found.problems.push(Problem { row, column, message: "The header needs this column." })
-    }
-  }
-
-  header
-}
-
-// ## The rows
-
-fn read_with(text: Str, separator: csv.Separator) -> Sheet {
-  strict = if separator == '\t' {
-    repaired(sheet_paste.requoted(text, columns_in(text, separator)), separator)
-  } else {
-    repaired(text, separator)
-  }
-
-  var reader = csv.reader_with_blank_lines(strict, separator), number = 0
-  if not next_row(edit reader, edit number, separator) {
-    fail Problem { message: "This sheet is empty." }
-  }
-
-  var found = Sheet {}
-  var header = read_header(reader.row, number, edit found)
-  if not found.problems.is_empty() { return found }
-
-  while next_row(edit reader, edit number, separator) {
-    // A column with no heading is only worth a mention once it has something in it.
-    for place, cell in reader.row {
-      if not cell.is_blank() and header.unnamed.swap_remove(place) {
-        found.ignored.push("column {place + 1}")
-      }
-    }
-
-    add_row(reader.row, number, header, separator, edit found)
-    if found.rows.size + found.problems.size > most_rows {
-      fail Problem { message: "A sheet can have at most {most_rows.with_commas()} rows." }
-    }
-  }
-
-  found
-}
-
-fn add_row(
-  cells: [Text],
-  number: Int,
-  header: Header,
-  separator: csv.Separator,
-  edit found: Sheet,
-) {
-  // The likeliest cause is a separator in a cell, which has moved the rest to the wrong columns.
-  if cells.size > header.width and cells[header.width..].any(cell => not cell.is_blank()) {
-    message = "This row has more cells than the header. Put quotes around one that has a separator."
-    found.problems.push(Problem { row: number, message: with_advice(message, separator) })
-    return
-  }
-
-  var row = Row { number, cells: Map() }
-  if header.places.get(:ref) is some(place) { row.ref = Ref.read(cells.get(place) else "") }
-  for column, place in header.places {
-    row.cells[column] = unescaped(column, cells.get(place) else "", row.ref)
-  }
-
-  if separator == '\t' and has_run_together(cells, row) {
-    message = "An unmatched quote may have run this row into the next."
-    found.problems.push(Problem { row: number, message: with_advice(message, separator) })
-  } else if row.ref is none and row.filled(:ref) is not none {
-    message = "This ref is damaged. Download the sheet again, or empty the ref to go by name."
-    found.problems.push(Problem { row: number, column: :ref, message })
-  } else if row.cells.any((_, cell) => not cell.is_blank()) {
-    found.rows.push(row)
-  }
-}
-
-// An unmatched quote in each of two pasted rows makes one cell of all that's between them. So only
-// a cell that was downloaded that way can have both a tab and a line break.
-fn has_run_together(cells: [Text], row: Row) -> Bool {
-  cells.count(cell => spans_rows(cell))
-    > row.cells.count((column, cell) => spans_rows(cell) and row.ref?.had(column, cell) == true)
-}
-
-fn spans_rows(cell: Str) -> Bool { cell.has('\t') and (cell.has('\n') or cell.has('\r')) }

@@ -1,6 +1,6 @@
 import ../share/game_helpers { weapon }
 import ../share/plans { Plan }
-import ./sheet_cells { cell, parts }
+import ./sheet_cells { Ref, cell, parts }
 import ./sheet_helpers { Pick, awkward, cells_of, names_and_reasons, place_of }
 import ./sheet_writer
 import ./state_helpers { draft_of }

@@ -7,7 +7,7 @@ import ../share/roster { Creature, Entry, Health, Kind, Points, Stat, Stats, Wea
 import ../share/sheet { Column, Problem }
 import ./edits { DraftEntry }
 import ./sheet_cells { Ref, as_typed, cell, mark, parts }
-import ./sheet_reader { Row }
+import ./sheet_csv { Row }
 
 // `before` is none for an add. `clashes` has the cells that are changed here, and have also changed
 // in the app since the download. `kept` has those that only the app has changed.
