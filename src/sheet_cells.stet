@@ -31,23 +31,25 @@ pub fn format_of(column: Column) -> csv.ColumnFormat {
 // Takes out each ' that a download would have added. Some spreadsheets hide the first themselves,
 // so a cell that's already as its ref remembers it is left alone.
 pub fn unescaped(column: Column, text: Str, ref: Ref?) -> Text {
-  bare = csv.unescape_formula(text)
-  if bare == text or ref?.had(column, text) == true { return text }
-  if apostrophes(bare) == apostrophes(text) { return bare }
+  plain = csv.unescape_formula(text)
+  if plain == text or ref?.had(column, text) == true { return text }
 
   // The library also takes one off what only a column of codes would have marked, such as '45 Colt.
-  var out = csv.Writer.for_people(',', [format_of(column)])
-  out.write_cell(bare)
-  written = out.take_text()
-  if apostrophes(written.strip_prefix("\"") else written) > apostrophes(bare) {
-    bare
-  } else {
-    "'{bare}"
-  }
+  has_lost_first = leading_apostrophes(plain) != leading_apostrophes(text)
+  if has_lost_first and not gets_an_apostrophe(column, plain) { "'{plain}" } else { plain }
 }
 
-// How many it starts with.
-fn apostrophes(text: Str) -> Int { text.bytes.find_where(byte => byte != '\'') else text.size }
+// Whether a download puts a ' before that cell. The library only says so by writing it.
+fn gets_an_apostrophe(column: Column, text: Str) -> Bool {
+  var out = csv.Writer.for_people(',', [format_of(column)])
+  out.write_cell(text)
+  written = out.take_text()
+  leading_apostrophes(written.strip_prefix("\"") else written) > leading_apostrophes(text)
+}
+
+fn leading_apostrophes(text: Str) -> Int {
+  text.bytes.find_where(byte => byte != '\'') else text.size
+}
 
 // Two cells of a column say the same just if they have the same mark. It's short, and leaves out
 // what a spreadsheet or a paste may change by itself.

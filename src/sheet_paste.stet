@@ -10,8 +10,7 @@ import ./sheet_csv { Dialect, Row, Sheet }
 pub const dialect = Dialect { separator: '\t', quotes: :allow_stray }
 
 pub fn read(text: Str) -> Sheet {
-  var found =
-    sheet_csv.read(requoted(text, sheet_csv.columns_in(text, dialect)), dialect, run_together)
+  var found = sheet_csv.read(requoted(text), dialect, run_together)
 
   // A problem with a row as a whole is about where its cells end, which CSV leaves in no doubt.
   for edit problem in found.problems {
@@ -35,89 +34,126 @@ fn run_together(row: Row, cells: [Text]) -> Text? {
 fn spans_rows(cell: Str) -> Bool { cell.has('\t') and (cell.has('\n') or cell.has('\r')) }
 
 // ## Keeping the quotes of untouched cells
+// A row is split by one guess after another, until its ref agrees. Take this one, with | for a tab:
+//
+//     weapon|"Lucky"|5|||no|"Too|safe"|REF
+//
+// It has one tab too many before its ref. So the first guess is that the name and the reason are
+// both written just as they were downloaded, and that this tab is the reason's own. If REF
+// remembers those two cells, quotes and all, the row becomes
+//
+//     weapon|"""Lucky"""|5|||no|"""Too|safe"""|REF
+//
+// If no guess fits, the row stays as it is, and its quotes are read as CSV's.
 
-// One way to read a row. It has the places of the cells that are taken just as they're written,
-// each with the number of tabs that are its own.
-type Bare = Map<Int, Int>
+// A cell that's taken just as it's written, with that many tabs of its own.
+data Verbatim { column: Column, place: Int, tabs: Int }
 
-// Puts CSV's quotes around each name and reason that's written just as it was downloaded, and
-// leaves the rest as it is. `columns` has what each heading names.
-fn requoted(text: Str, columns: [Column?]) -> Text {
-  ref_place = columns.find(some(:ref)) else return text
-  (name, reason) = (columns.find(some(:name)), columns.find(some(:reason)))
-  usual = readings(name, reason, 0)
+// Which of a row's cells are verbatim.
+type Guess = List<Verbatim>
 
+// The places of the columns that a guess needs.
+data Layout { name: Int?, reason: Int?, ref: Int }
+
+// Puts CSV's quotes around each name and reason that's written just as it was downloaded.
+fn requoted(text: Str) -> Text {
+  layout = Layout.of_header(text) else return text
+  tabless = layout.guesses(0)
   var out = "", rest = text, expects_ref = false
   while not rest.is_empty() {
     // This only looks ahead after the header or a ref, so that it goes over the text just once.
-    tabs = if expects_ref { tabs_before_ref(rest) - ref_place } else { 0 }
-    tabbed = if 0 < tabs <= longest_name + longest_reason {
-      readings(name, reason, tabs)
-    } else {
-      []
-    }
-
-    bare = tabbed.first_where(it => is_as_downloaded(rest, it, columns, ref_place))
-      else usual.first_where(it => is_as_downloaded(rest, it, columns, ref_place))
-      else Map()
-
-    cells = first_row(rest, bare, ref_place)
-    expects_ref = out.is_empty() or ref_in(cells, ref_place) is not none
-    for place, cell in cells {
-      out.add(if bare.has(place) { "\"{cell.replace("\"", "\"\"")}\"" } else { Text(cell) })
-
-      // This is the tab or the line break after it.
-      after = rest[cell.size..]
-      ending = after.first_bytes(if after.starts_with("\r\n") { 2 } else { 1 })
-      out.add(ending)
-      rest = after[ending.size..]
-    }
+    with_tabs = if expects_ref { layout.guesses_for_extra_tabs(rest) } else { [] }
+    guess = layout.first_to_fit(rest, with_tabs) else layout.first_to_fit(rest, tabless) else []
+    cells = layout.first_row(rest, guess)
+    is_header = out.is_empty()
+    expects_ref = is_header or layout.ref_in(cells) is not none
+    rest = copy_row(rest, cells, guess, edit out)
   }
 
   out
 }
 
+// Returns none if the sheet has no refs.
+fn Layout.of_header(text: Str) -> Layout? {
+  columns = sheet_csv.columns_in(text, dialect)
+  (name, reason) = (columns.find(some(:name)), columns.find(some(:reason)))
+  Layout { name, reason, ref: try columns.find(some(:ref)) }
+}
+
+// Writes the row that `text` starts with, and returns the text after it.
+fn copy_row(text: Str, cells: [Str], guess: Guess, edit out: Text) -> Str {
+  var rest = text
+  for place, cell in cells {
+    is_verbatim = guess.any(it => it.place == place)
+    if is_verbatim { out.add("\"{cell.replace("\"", "\"\"")}\"") } else { out.add(cell) }
+
+    // This is the tab or the line break after it.
+    after = rest[cell.size..]
+    ending = after.first_bytes(if after.starts_with("\r\n") { 2 } else { 1 })
+    out.add(ending)
+    rest = after[ending.size..]
+  }
+
+  rest
+}
+
+// ## Guessing
+
 // Each way for the name and the reason, and then for just one of them, to have `tabs` in all.
-fn readings(name: Int?, reason: Int?, tabs: Int) -> List<Bare> {
-  var found = List<Bare>()
+fn Layout.guesses(self, tabs: Int) -> List<Guess> {
+  name = @name.map(place => Verbatim { column: :name, place, tabs })
+  reason = @reason.map(place => Verbatim { column: :reason, place, tabs })
+  var found = List<Guess>()
   if name is some(first) and reason is some(second) {
     for own in 0..=min(tabs, longest_name) {
-      found.push(Map.of([(first, own), (second, tabs - own)], it => it))
+      found.push([Verbatim { ..first, tabs: own }, Verbatim { ..second, tabs: tabs - own }])
     }
   }
 
-  found + [name, reason].filter_map(place => Map.of([try place], it => (it, tabs)))
+  for alone in [name, reason] {
+    if alone is some(cell) { found.push([cell]) }
+  }
+
+  found
 }
 
-// Returns 0 if there's no ref left.
-fn tabs_before_ref(text: Str) -> Int {
+// There are none unless the next ref comes late, by as many tabs as a name and a reason could hold.
+fn Layout.guesses_for_extra_tabs(self, text: Str) -> List<Guess> {
+  extra = (tabs_before_ref(text) else return []) - @ref
+  if 0 < extra <= longest_name + longest_reason { @guesses(extra) } else { [] }
+}
+
+fn tabs_before_ref(text: Str) -> Int? {
   for tabs, piece in text.split('\t') {
     if Ref.read(piece[..plain_size(piece)]) is not none { return tabs }
   }
 
-  0
+  none
 }
 
-fn ref_in(cells: [Str], ref_place: Int) -> Ref? { Ref.read(try cells.get(ref_place)) }
-
-// Whether reading the first row that way gives it a ref, which remembers each of the bare cells.
-fn is_as_downloaded(text: Str, bare: Bare, columns: [Column?], ref_place: Int) -> Bool {
-  cells = first_row(text, bare, ref_place)
-  ref = ref_in(cells, ref_place) else return false
-  bare.all((place, _) => {
-    columns[place] is some(column)
-      and cells.get(place) is some(cell)
-      and ref.had(column, sheet_cells.unescaped(column, cell, ref))
+// A guess fits if it gives the first row a ref, which remembers each of the verbatim cells.
+fn Layout.first_to_fit(self, text: Str, guesses: [Guess]) -> Guess? {
+  guesses.first_where(guess => {
+    cells = @first_row(text, guess)
+    ref = @ref_in(cells) else return false
+    guess.all(it => {
+      cell = cells.get(it.place) else return false
+      ref.had(it.column, sheet_cells.unescaped(it.column, cell, ref))
+    })
   })
 }
 
+fn Layout.ref_in(self, cells: [Str]) -> Ref? { Ref.read(try cells.get(@ref)) }
+
+// ## Splitting a row
+
 // Gives its cells as they're written, with any quotes.
-fn first_row(text: Str, bare: Bare, ref_place: Int) -> List<Str> {
+fn Layout.first_row(self, text: Str, guess: Guess) -> List<Str> {
   var cells = List<Str>(), rest = text
   loop {
-    // A bare cell can only go past a tab or a line break if a ref is still to show where it ends.
-    size = match bare.get(cells.size) {
-      some(tabs) if 0 < cells.size < ref_place => size_with_tabs(rest, tabs)
+    // A verbatim cell can only pass a tab or a line break if a ref is still to show where it ends.
+    size = match guess.first_where(it => it.place == cells.size) {
+      some(cell) if 0 < cell.place < @ref => size_with_tabs(rest, cell.tabs)
       some(_) => plain_size(rest)
       none => quoted_size(rest) else plain_size(rest)
     }

@@ -77,6 +77,16 @@ test "a paste keeps the quotes around a cell's own tab" {
   expect reads_back(sheet_reader.read(pasted(cells_of(draft), :no_cell, "\n")).rows[0], draft)
 }
 
+test "a row's untouched cells get CSV's quotes, and a changed one is left as it is" {
+  var draft = draft_of("1", none, weapon(`"Lucky"`, 5))
+  draft.edits["1"].reason = "\"Too\tsafe\""
+  text = pasted(cells_of(draft), :no_cell, "\n")
+  expect requoted(text).replace("\t", "|").contains(`weapon|"""Lucky"""|5|||no|"""Too|safe"""|`)
+  expect requoted(text.replace("Lucky", "Luckier"))
+    .replace("\t", "|")
+    .contains(`weapon|"Luckier"|5|||no|"""Too|safe"""|`)
+}
+
 test "Excel's copy of a download reads back with its columns in any order" (
   wordings: [(Wording, Wording); 3],
   ranks: [u8; 8],
