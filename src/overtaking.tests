@@ -6,8 +6,8 @@ import ./drafts
 import ./main { play }
 import ./releases
 import ./scene_helpers {
-  draft_of_sample, draft_of_weaker_sword, drafted, entry_named, notes_of, publish, set_plan,
-  signed_in, version_of,
+  draft_of_sample, draft_of_weaker_sword, drafted, entry_named, notes_of, previewed, publish,
+  set_plan, signed_in, version_of,
 }
 import ./sheet_helpers { imported }
 import ./state_helpers { draft_of, state_after }
@@ -90,6 +90,21 @@ test "only a row that leaves no edit clears the warning about another patch" wit
     expect dana.send(Server.drafts.one(id)).overtaken == ["Sword", "Dagger"]
     _ = imported(dana, id, "kind,name,damage\nweapon,Sword,11\nweapon,Dagger,7")
     expect dana.send(Server.drafts.one(id)).overtaken == ["Sword"]
+  })
+}
+
+test "an import keeps the warning about a renamed entry, and gives none to one with its old name"
+    with scenarios {
+  play(() => {
+    (dana, pat, id) = draft_of_sample()
+    set_plan(dana, id, "Sword", Plan { entry: weapon("Sword", 11) })
+    other_id = drafted(dana, "Sabers", [])
+    set_plan(dana, other_id, "Sword", Plan { entry: weapon("Saber", 12) })
+    _ = pat.send(previewed(pat, other_id))
+    expect warned(dana, pat, id) == ["Saber"]
+    expect imported(dana, id, "kind,name,damage\nweapon,Saber,10\nweapon,Sword,7")
+      == ["Saber damage 11>10", "Sword damage >7"]
+    expect warned(dana, pat, id) == ["Saber"]
   })
 }
 
