@@ -70,8 +70,8 @@ export query one(user: User, db: State, id: Text) -> OpenDraft {
     editor: account.name_of(db, draft.editor_id),
     edited_at: draft.edited_at,
     entries: patch.lineup.filter_map(change => edits.draft_entry(draft, current, change.id)),
-    overtaken: overtaking.warnings(db, draft, db.patches.size()),
-    over_limits: limits.warning(current, contents.roster),
+    overtaken: overtaking.overtaken_names(db, draft, db.patches.size()),
+    over_limits: limits.why_too_large(current, contents.roster),
     patch,
   }
 }

@@ -135,9 +135,9 @@ export mutation change(
   check_name_is_free(edited.contents(live_roster).roster, id, "plan.entry.name")
 
   // Saving a form as it was only counts as an edit if it answers another patch's change.
-  is_overtaken = saved.edits.get(id) is some(earlier)
-    and overtaking.is_overtaken(db, id, earlier, db.patches.size())
-  if plan != shown.plan or is_overtaken { db.revise_draft(tx, draft_id, saved, edited) }
+  answers_a_patch = saved.edits.get(id) is some(earlier)
+    and overtaking.is_patched_since(db, id, earlier, db.patches.size())
+  if plan != shown.plan or answers_a_patch { db.revise_draft(tx, draft_id, saved, edited) }
   existing_entry(edited, live_roster, id)
 }
 

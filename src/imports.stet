@@ -4,7 +4,7 @@ import server/backend { Tx, User }
 import ../share/roster { Roster }
 import ../share/sheet { Problem }
 import ./access
-import ./overtaking { warns_of }
+import ./overtaking
 import ./patch_draft { PatchDraft }
 import ./sheet_cells
 import ./sheet_effects { Effects, fits, plan_in }
@@ -45,8 +45,7 @@ fn review_of(db: State, draft_id: Str, draft: PatchDraft, text: Str) -> Review {
   var problems = copy found.problems
   seed = "{draft_id} {basis.revision} {basis.sheet}"
   effects = sheet_effects.of_rows(found.rows, draft, current, seed, edit problems)
-  next = sheet_effects.applied(effects, draft, current, basis.patch).contents(current).roster
-  problems.append(sheet_effects.problems_with(effects, current, next))
+  problems.append(sheet_effects.problems_with(effects, draft, current))
 
   // Those that are about the whole sheet come first, and then a row's own before its cells'.
   problems.sort_by(it => (it.row else 0, it.column.map(column => Int(column)) else -1))
@@ -76,20 +75,6 @@ spec fn Review.is_carried_out(self, was: PatchDraft, now: PatchDraft, current: R
   }
 }
 
-// Whether each edit that `now` has is still warned of, if it was in `was`.
-spec fn keeps_warnings(db: State, was: PatchDraft, now: PatchDraft) -> Bool {
-  every id, _ in now.edits {
-    if warns_of(db, was, id, db.patches.size()) { warns_of(db, now, id, db.patches.size()) }
-  }
-}
-
-fn with_effects(db: State, draft: PatchDraft, effects: Effects) -> PatchDraft {
-  claim keeps_warnings(db, draft, result)
-
-  warned = overtaking.warned_ids(db, draft, db.patches.size())
-  sheet_effects.applied(effects, draft, db.live_roster(), db.patches.size(), warned)
-}
-
 export mutation confirm(user: User, edit db: State, edit tx: Tx, seen: Seen<Basis>, text: Text) {
   // Rule 15. The draft and the live patch are as they were at the review, which had no problems.
   spec id = seen.value.draft_id
@@ -112,9 +97,9 @@ export mutation confirm(user: User, edit db: State, edit tx: Tx, seen: Seen<Basi
     }
   }
 
-  // Rule 19. Whatever was warned of still is, unless its edit has gone.
+  // Rule 19. Whatever was overtaken still is, unless its edit has gone.
   claim if succeeds and (old db).saved_draft(id) is some(was) and db.saved_draft(id) is some(now) {
-    keeps_warnings(db, was, now)
+    overtaking.stays_overtaken(db, was, now)
   }
 
   access.permit(tx, :edit_drafts)
@@ -130,7 +115,7 @@ export mutation confirm(user: User, edit db: State, edit tx: Tx, seen: Seen<Basi
     fail calls.invalid("This sheet has problems, so nothing was imported.")
   }
 
-  edited = with_effects(db, saved, shown.effects)
+  edited = sheet_effects.applied(shown.effects, saved, db)
   spec current = db.live_roster()
   prove (old db).saved_draft(id) is some(was) and identical(was, saved)
   prove shown.is_carried_out(saved, edited, current)

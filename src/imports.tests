@@ -15,7 +15,6 @@ import ./scene_helpers {
 import ./sheet_helpers {
   Grid, confirmed, downloaded, flawed_sheet, imported, places, review_lines, reviewed, spring_sheet,
 }
-import ./state_helpers { draft_of, state_after }
 
 with scenarios
 
@@ -339,13 +338,4 @@ test "of designers who confirm at once, one gets all of their sheet in and the o
         == ["Blade {winner}", "Orc {winner}"]
     })
   })
-}
-
-test "an import keeps the warning of an edit that an older build saved, and doesn't make one up" {
-  var draft = draft_of("Sword", weapon("Sword", 12), weapon("Sword", 11))
-  draft.edits["Sword"].made_on = none
-  (damage, is_warned) = each((20, true), (12, false), (11, false))
-  db = state_after([[weapon("Sword", 12)], [weapon("Sword", damage)]])
-  edited = with_effects(db, draft, review_of(db, "1", draft, "{header}\nweapon,Sword,13").effects)
-  expect edited.edits != draft.edits and warns_of(db, edited, "Sword", 2) == is_warned
 }

@@ -23,7 +23,7 @@ pub fn check_room(kind: Kind, current: Roster, next: Roster) {
 }
 
 // Says how far over its limits a draft would take the game, or returns none if it wouldn't.
-pub fn warning(current: Roster, next: Roster) -> Text? {
+pub fn why_too_large(current: Roster, next: Roster) -> Text? {
   claim (result is none) == every kind: Kind { rules.is_within_limit(kind, current, next) }
 
   parts = Kind.all.filter_map(kind => excess(kind, current, next))

@@ -16,10 +16,11 @@ with scenarios
 
 test "a draft is told how far over it is in each kind, and a larger live game sets the limit" {
   (small, large) = (game(blades_and_orcs(1, 1)), game(blades_and_orcs(203, 1_000)))
-  expect warning(small, game(blades_and_orcs(200, 400))) is none and warning(large, large) is none
-  expect warning(small, game(blades_and_orcs(202, 401)))
+  expect why_too_large(small, game(blades_and_orcs(200, 400))) is none
+    and why_too_large(large, large) is none
+  expect why_too_large(small, game(blades_and_orcs(202, 401)))
     == "This draft is 2 weapons over the limit of 200 and 1 creature over the limit of 400, so it can't be released."
-  expect warning(large, game(blades_and_orcs(204, 999)))
+  expect why_too_large(large, game(blades_and_orcs(204, 999)))
     == "This draft is 1 weapon over the limit of 203, so it can't be released."
   expect check_room(:creature, large, game(blades_and_orcs(204, 1_000))) succeeds
   expect check_room(:creature, large, game(blades_and_orcs(1, 1_001))) fails e

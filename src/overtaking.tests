@@ -1,7 +1,8 @@
 import server/scenarios { TestClient }
-import ../share/game_helpers { creature, weapon }
+import ../share/game_helpers { creature, game, weapon }
 import ../share/plans { Plan }
 import ../share/roster { Stat }
+import ../share/sheet { Problem }
 import ./drafts
 import ./main { play }
 import ./releases
@@ -9,7 +10,9 @@ import ./scene_helpers {
   draft_of_sample, draft_of_weaker_sword, drafted, entry_named, notes_of, previewed, publish,
   set_plan, signed_in, version_of,
 }
+import ./sheet_effects
 import ./sheet_helpers { imported }
+import ./sheet_reader
 import ./state_helpers { draft_of, state_after }
 
 // ## Which edits are overtaken
@@ -17,15 +20,15 @@ import ./state_helpers { draft_of, state_after }
 test "only the patches up to a draft's base overtake it, even for an edit that has no number" {
   var draft = draft_of("Troll", creature("Troll", 30, 2), creature("Troll", 30, 5))
   if each(false, true) { draft.edits["Troll"].made_on = none }
-  db = state_after([[creature("Troll", 30, 2)], [creature("Troll", 44, 3)]])
-  expect warnings(db, draft, 2) == ["Troll"]
-  expect warnings(db, draft, 1).is_empty()
+  db = state_after([game([creature("Troll", 30, 2)]), game([creature("Troll", 44, 3)])])
+  expect overtaken_names(db, draft, 2) == ["Troll"]
+  expect overtaken_names(db, draft, 1).is_empty()
 }
 
 test "there's no warning if another patch has made the edit too, or retired its entry" {
   draft = draft_of("Sword", weapon("Sword", 12), weapon("Sword", 11))
-  db = state_after([[weapon("Sword", 12)], each([], [weapon("Sword", 11)])])
-  expect warnings(db, draft, 2).is_empty()
+  db = state_after([game([weapon("Sword", 12)]), each(game([]), game([weapon("Sword", 11)]))])
+  expect overtaken_names(db, draft, 2).is_empty()
 }
 
 test "a draft warns if it would retire a creature that another patch has since reworked"
@@ -108,6 +111,18 @@ test "an import keeps the warning about a renamed entry, and gives none to one w
   })
 }
 
+test "an import keeps the warning of an edit that an older build saved, and doesn't make one up" {
+  var draft = draft_of("Sword", weapon("Sword", 12), weapon("Sword", 11))
+  draft.edits["Sword"].made_on = none
+  (damage, is_warned) = each((20, true), (12, false), (11, false))
+  db = state_after([game([weapon("Sword", 12)]), game([weapon("Sword", damage)])])
+  rows = sheet_reader.read("kind,name,damage\nweapon,Sword,13").rows
+  var problems = List<Problem>()
+  effects = sheet_effects.of_rows(rows, draft, db.live_roster(), "seed", edit problems)
+  edited = sheet_effects.applied(effects, draft, db)
+  expect edited.edits != draft.edits and is_overtaken(db, edited, "Sword", 2) == is_warned
+}
+
 // ## Generated runs
 
 // There are only four trolls, so patches often repeat each other, or go back.
@@ -144,7 +159,7 @@ test "a draft and its preview warn of just the edits that a patch has overtaken"
   // Left to chance, an import would seldom meet a warning.
   ending = endings.flat_map(((build, cells)) => [Event.patched(build), Event.imported(cells)])
   play(() => {
-    var live_troll = creature("Troll", 30, 2), is_overtaken = false
+    var live_troll = creature("Troll", 30, 2), is_behind = false
     publish("Launch", [weapon("Sword", 12), copy live_troll])
     admin = signed_in("admin")
     id = drafted(admin, "Spring", [])
@@ -155,7 +170,7 @@ test "a draft and its preview warn of just the edits that a patch has overtaken"
         :retired => set_plan(admin, id, "Troll", Plan { entry: live_troll, is_retired: true })
         :saved_as_it_was => {
           set_plan(admin, id, "Troll", shown)
-          expect is_overtaken or version_of(admin, id) == version
+          expect is_behind or version_of(admin, id) == version
         }
         :imported(cells) => {
           // Only a warning that's showing carries over to what the import makes.
@@ -163,18 +178,18 @@ test "a draft and its preview warn of just the edits that a patch has overtaken"
           wanted = cells.build.map(build => troll(build)) else shown.entry
           is_edit = cells.is_retired or wanted != live_troll
           _ = imported(admin, id, sheet_of(cells, if is_edit { "Turn {turn}" } else { "" }))
-          if version_of(admin, id) != version { is_overtaken = was_warned }
+          if version_of(admin, id) != version { is_behind = was_warned }
         }
         :patched(build) => if troll(build) != live_troll {
-          (live_troll, is_overtaken) = (troll(build), true)
+          (live_troll, is_behind) = (troll(build), true)
           publish("Hotfix", [copy live_troll])
         }
         :sword_patched => publish("Swords", [weapon("Sword", turn)])
       }
 
-      if event is :edited(_) | :retired | :saved_as_it_was { is_overtaken = false }
+      if event is :edited(_) | :retired | :saved_as_it_was { is_behind = false }
       draft = admin.send(Server.drafts.one(id))
-      due: List<Text> = if is_overtaken and draft.patch.notes.size > 0 { ["Troll"] } else { [] }
+      due: List<Text> = if is_behind and draft.patch.notes.size > 0 { ["Troll"] } else { [] }
       expect draft.overtaken == due
       admin.send(Server.releases.take_preview(id))
       expect admin.send(Server.releases.my_preview(id))?.overtaken == due

@@ -35,7 +35,7 @@ fn stamp_of(draft_id: Str, taken: Preview) -> Stamp {
   Stamp { draft_id, revision: taken.draft.revision, number: taken.number }
 }
 
-type Obstacle = edited | superseded | no_changes | over_limits(warning: Text) | same_name(Text)
+type Obstacle = edited | superseded | no_changes | over_limits(why: Text) | same_name(Text)
 
 fn obstacle(db: State, draft: PatchDraft, taken: Preview) -> Obstacle? {
   // The rules would all hold if every release were refused, so this says exactly when one isn't.
@@ -52,7 +52,7 @@ fn obstacle(db: State, draft: PatchDraft, taken: Preview) -> Obstacle? {
 
   next = taken.draft.contents(db.live_roster()).roster
   if next == db.live_roster() { return :no_changes }
-  if limits.warning(db.live_roster(), next) is some(warning) { return :over_limits(warning) }
+  if limits.why_too_large(db.live_roster(), next) is some(why) { return :over_limits(why) }
   for id, entry in next {
     if roster.has_namesake(next, id) { return :same_name(entry.name) }
   }
@@ -66,7 +66,7 @@ fn explained(db: State, draft: PatchDraft, found: Obstacle) -> Text {
     :edited => "{editor} has edited this draft since your preview. Preview it again to release it."
     :superseded => "Another patch has come out since your preview. Preview this one again."
     :no_changes => "This draft changes nothing, so there's nothing to release."
-    :over_limits(warning) => warning
+    :over_limits(why) => why
     :same_name(name) => "Two entries would be named {name}. A designer has to rename one."
   }
 }
@@ -130,7 +130,7 @@ export query my_preview(user: User, db: State, draft_id: Text) -> ShownPreview? 
   ShownPreview {
     stamp: stamp_of(draft_id, taken),
     taken_at: taken.taken_at,
-    overtaken: overtaking.warnings(db, taken.draft, taken.number - 1),
+    overtaken: overtaking.overtaken_names(db, taken.draft, taken.number - 1),
     refusal: found.map(it => explained(db, draft, it)),
     is_stale: found is some(:edited | :superseded),
     since: since.filter(change => change.is_edit()),

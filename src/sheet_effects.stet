@@ -1,14 +1,16 @@
 // What a whole sheet does to a draft. It finds each row's entry, and judges the result.
 import ../share/naming
 import ../share/plans { Plan }
-import ../share/roster { Kind, Roster }
+import ../share/roster { Entry, Kind, Roster }
 import ../share/sheet { Problem }
 import ./edits
 import ./limits
+import ./overtaking
 import ./patch_draft { PatchDraft }
 import ./sheet_cells
 import ./sheet_csv { Row }
 import ./sheet_rows { Effect, is_savable }
+import ./state { State }
 
 // By the entry's id, in the order of the rows.
 pub type Effects = Map<Text, Effect>
@@ -79,44 +81,76 @@ fn effect_on(
   none
 }
 
-// `newest` is the number of the live patch, and `warned` has the ids whose edits another patch has
-// overtaken. A review doesn't show what that patch did, so those edits stay as old as they were.
-pub fn applied(
-  effects: Effects,
-  draft: PatchDraft,
-  current: Roster,
-  newest: Int,
-  warned: [Text] = [],
-) -> PatchDraft {
+// ## Applying them
+
+// The entry as the effect leaves it, or none if it's retired.
+fn wanted(effect: Effect) -> Entry? {
+  if effect.after.is_retired { none } else { effect.after.entry }
+}
+
+// The draft that an import saves.
+pub fn applied(effects: Effects, draft: PatchDraft, db: State) -> PatchDraft {
+  spec live_game = db.live_roster()
   claim result.heading == draft.heading and result.revision == draft.revision
   claim every id: Text {
     if effects.get(id) is some(effect) and effect.is_change() {
-      if is_savable(effect.after, current.get(id)) { plan_in(result, current, id) == effect.after }
+      if is_savable(effect.after, live_game.get(id)) {
+        plan_in(result, live_game, id) == effect.after
+      }
     } else {
       result.edits.get(id) == draft.edits.get(id)
     }
   }
 
-  claim every id, drafted in result.edits {
-    if warned.has(id) and drafted != draft.edits.get(id) {
-      drafted.made_on == (draft.edits.get(id)?.made_on else 0)
-        and drafted.proposal.applied_to(current.get(id)) != current.get(id)
-    }
-  }
-
+  claim overtaking.stays_overtaken(db, draft, result)
   claim if every _, effect in effects { not effect.is_change() } { result == draft }
 
+  current = db.live_roster()
   var edited = copy draft
   for id, effect in effects {
     if not effect.is_change() { continue }
-    wanted = if effect.after.is_retired { none } else { some(effect.after.entry) }
-
-    // One that was saved without a number counts as older than the first patch.
-    made_on = if warned.has(id) { draft.edits.get(id)?.made_on else 0 } else { newest }
-    edited.propose(id, current.get(id), wanted, effect.after.reason, made_on)
+    made_on = overtaking.imported_on(db, draft, id)
+    edited.propose(id, current.get(id), wanted(effect), effect.after.reason, made_on)
   }
 
   edited
+}
+
+// The draft's game once the effects are applied.
+fn game_after(effects: Effects, draft: PatchDraft, current: Roster) -> Roster {
+  claim every id: Text {
+    if effects.get(id) is some(effect) and effect.is_change() {
+      result.get(id) == wanted(effect)
+    } else {
+      result.get(id) == draft.contents(current).roster.get(id)
+    }
+  }
+
+  var next = draft.contents(current).roster
+  for id, effect in effects {
+    if not effect.is_change() { continue }
+    if wanted(effect) is some(entry) { next[id] = entry } else { _ = next.swap_remove(id) }
+  }
+
+  next
+}
+
+// Proves that a review looks for repeated names and broken limits in the very game that its import
+// saves. Nothing runs this.
+pub fn the_judged_game_is_saved(
+  effects: Effects,
+  draft: PatchDraft,
+  db: State,
+  id: Text,
+) -> ProofOnly<Bool> {
+  claim if every its_id, effect in effects { fits(effect, its_id, draft, db.live_roster()) } {
+    result
+  }
+
+  current = db.live_roster()
+  saved = applied(effects, draft, db).contents(current).roster
+  judged = game_after(effects, draft, current)
+  proof_only(saved.get(id) == judged.get(id))
 }
 
 // ## Finding a row's entry
@@ -156,8 +190,8 @@ fn id_for(row: Row, names: Names, seed: Str, edit problems: List<Problem>) -> Te
     problems.push(Problem { row: row.number, column: :name, message: "Enter a name." })
   }
 
-  wanted = (try kind, naming.clash_key(try name))
-  ids = names.get(wanted) else return sheet_cells.digest("{seed} {wanted.0.name} {wanted.1}", 9)
+  sought = (try kind, naming.clash_key(try name))
+  ids = names.get(sought) else return sheet_cells.digest("{seed} {sought.0.name} {sought.1}", 9)
   if ids is [id] { return id }
   message = "More than one entry in this draft has this name. Use a downloaded row, with its ref."
   problems.push(Problem { row: row.number, column: :name, message })
@@ -166,9 +200,10 @@ fn id_for(row: Row, names: Names, seed: Str, edit problems: List<Problem>) -> Te
 
 // ## Judging the result
 
-// `next` is the draft's game once the effects are applied. As in the forms, a repeated name only
-// stops the entries that have it from changing, and a limit only stops an add.
-pub fn problems_with(effects: Effects, current: Roster, next: Roster) -> List<Problem> {
+// As in the forms, a repeated name only stops the entries that have it from changing, and a limit
+// only stops an add.
+pub fn problems_with(effects: Effects, draft: PatchDraft, current: Roster) -> List<Problem> {
+  next = game_after(effects, draft, current)
   var problems = List<Problem>()
   for kind in Kind.all {
     if effects.any((_, it) => it.before is none and it.after.entry.kind() == kind) {

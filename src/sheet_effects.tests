@@ -8,7 +8,7 @@ import ./sheet_cells { Ref, cell, parts }
 import ./sheet_helpers { Grid }
 import ./sheet_reader
 import ./sheet_writer
-import ./state_helpers { empty_draft }
+import ./state_helpers { empty_draft, state_after }
 
 // ## What happens in the app
 
@@ -59,9 +59,15 @@ fn World.review(self, text: Str) -> (Effects, List<Problem>) {
   found = sheet_reader.read(text)
   var problems = copy found.problems
   effects = of_rows(found.rows, @draft, @current, "seed", edit problems)
-  next = applied(effects, @draft, @current, 2).contents(@current).roster
-  problems.append(problems_with(effects, @current, next))
+  problems.append(problems_with(effects, @draft, @current))
   (effects, problems)
+}
+
+fn World.imported(self, effects: Effects) -> World {
+  World {
+    ..self,
+    draft: applied(effects, @draft, state_after([launched().current, copy @current])),
+  }
 }
 
 test "an untouched sheet changes nothing, whatever has happened since" (
@@ -80,7 +86,7 @@ test "an untouched sheet changes nothing, whatever has happened since" (
   world.play(since)
   (effects, problems) = world.review(text)
   expect problems.is_empty() and effects.all((_, effect) => not effect.is_change())
-  expect applied(effects, world.draft, world.current, 2) == world.draft
+  expect world.imported(effects).draft == world.draft
 }
 
 // ## What happens in the spreadsheet
@@ -143,7 +149,7 @@ test "an edited sheet does what the model does, and its review says just that" (
 
   world.play(since)
   (effects, problems) = world.review(grid.text())
-  imported = World { ..world, draft: applied(effects, world.draft, world.current, 2) }
+  after = world.imported(effects)
   bare = World { ..world, draft: empty_draft() }
   for row in 1..ids.size {
     (id, was, typed) = (ids[row], original.rows[row], grid.rows[row])
@@ -158,11 +164,11 @@ test "an edited sheet does what the model does, and its review says just that" (
       continue
     }
 
-    expect not has_problem and imported.cells(id) == due
+    expect not has_problem and after.cells(id) == due
     effect = effects.get(id)
     expect (effect?.is_change() == true) == (due != drafted)
     if effect is some(it) {
-      expect it.before == world.plan(id) and it.after == imported.plan(id)
+      expect it.before == world.plan(id) and it.after == after.plan(id)
     }
 
     for i, column in parts {

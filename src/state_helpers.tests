@@ -1,6 +1,5 @@
 // Drafts and saved states, for the tests that call the server's functions without starting it.
-import ../share/game_helpers { game }
-import ../share/roster { Entry }
+import ../share/roster { Entry, Roster }
 import ./patch_draft { Contents, Heading, PatchDraft }
 import ./state { Patch, State }
 
@@ -15,11 +14,11 @@ pub fn draft_of(id: Str, current: Entry?, wanted: Entry?) -> PatchDraft {
   draft
 }
 
-// Each list has the whole game after a patch.
-pub fn state_after(games: [List<Entry>]) -> State {
+// Each roster is the whole game after a patch.
+pub fn state_after(games: [Roster]) -> State {
   var db = State {}
-  for i, entries in games {
-    contents = Contents { heading: Heading { title: "Patch" }, roster: game(entries) }
+  for i, roster in games {
+    contents = Contents { heading: Heading { title: "Patch" }, roster }
     db.patches.insert(i + 1, Patch { contents, draft_id: "{i}", released_at: Moment.epoch() })
   }
 

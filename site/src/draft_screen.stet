@@ -45,7 +45,7 @@ view DraftScreen(id: Text) at "/drafts/{id}" in Layout {
         if @allowed.has(:release) { <PreviewButton draft_id={id} label="Preview for release"/> }
       </div>
     </header>
-    if @draft.over_limits is some(warning) { <p class="alert warning">{warning}</p> }
+    if @draft.over_limits is some(why) { <p class="alert warning">{why}</p> }
     <Overtaken names={@draft.overtaken}/>
     <div class="workbench">
       <div class="stack spaced">
