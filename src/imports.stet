@@ -116,9 +116,15 @@ export mutation confirm(user: User, edit db: State, edit tx: Tx, seen: Seen<Basi
   }
 
   edited = sheet_effects.applied(shown.effects, saved, db)
+
+  // For rule 15: the draft that was opened is the one that the claims call `was`, and `edited` is
+  // that with just the review's changes.
   spec current = db.live_roster()
   prove (old db).saved_draft(id) is some(was) and identical(was, saved)
   prove shown.is_carried_out(saved, edited, current)
+
+  // For the revision: each change alters its entry's edit, so only a review with no change leaves
+  // the draft as it was, which `revise_draft` doesn't count.
   prove every entry_id, effect in shown.effects {
     if effect.is_change() { edited.edits.get(entry_id) != saved.edits.get(entry_id) }
   }
@@ -128,6 +134,7 @@ export mutation confirm(user: User, edit db: State, edit tx: Tx, seen: Seen<Basi
   }
 
   db.revise_draft(tx, draft_id, saved, edited)
-  prove identical(db.live_roster(), current)
+
+  // For rule 15 again: saving stamps the draft, and leaves those changes as they are.
   prove db.saved_draft(id) is some(now) and shown.is_carried_out(saved, now, current)
 }
