@@ -4,7 +4,8 @@ import ../share/game_helpers { creature, weapon }
 import ../share/plans { Plan }
 import ./main { play }
 import ./scene_helpers {
-  drafted, entry_named, note_on, previewed, publish, set_plan, signed_in, two_patches,
+  draft_of_sample, drafted, entry_named, note_on, previewed, publish, set_plan, signed_in,
+  two_patches,
 }
 
 with scenarios, test_tabs
@@ -38,6 +39,20 @@ test "a name in the notes leads to that creature" {
       "Tougher", "Health 27 → 28 (+1)", "vs Sword", "Together with the edit to Sword",
       "3 hits → 4 hits", "vs Axe", "Caused by the edit to Axe", "5 hits → 4 hits",
     ]
+  })
+}
+
+test "today's matchups get controls for pages once there are more than ten" {
+  play(() => {
+    (dana, _, id) = draft_of_sample()
+    publish("Orcs", ["A", "B", "C", "D"].map(letter => creature("Orc {letter}", 20, 0)))
+    tab = open_tab("/entries/{entry_named(dana, id, "Dagger").id}")
+    expect fights(tab, 4).size == 10 and not tab.has_text(css(".fights"), "Rows per page")
+
+    publish("One more", [creature("Orc E", 20, 0)])
+    tab.reload()
+    expect fights(tab, 4).size == 11 and tab.has_text(css(".fights"), "Rows per page")
+    expect tab.is_visible("1–11 of 11")
   })
 }
 

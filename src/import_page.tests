@@ -93,6 +93,18 @@ test "the review of an old file warns of what it overwrites, and lists what it k
   })
 }
 
+test "a review puts commas in a large number, and the download doesn't" {
+  play(() => {
+    (dana, _, id) = draft_of_sample()
+    tab = open_import(dana, id)
+    paste(tab, "kind,name,health\ncreature,Troll,1234567")
+    expect changes(tab) == ["Troll", "Changed", "Health 30 → 1,234,567"]
+    tab.click(confirm)
+    grid = downloaded(dana, id)
+    expect grid.rows[grid.place("Troll")][..5] == ["creature", "Troll", "", "1234567", "2"]
+  })
+}
+
 test "a sheet with problems can't be confirmed, and Back has the cells to mend" {
   set_time_limit(120s)
   play(() => {

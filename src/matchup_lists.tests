@@ -250,6 +250,27 @@ test "a newcomer's long list of matchups is folded until it's asked for" {
   })
 }
 
+test "a newcomer's list is whole with four matchups, and folded with five" {
+  play(() => {
+    (dana, pat, retiring_id) = draft_of_sample()
+    retire(dana, retiring_id, "Warhammer")
+    _ = pat.send(previewed(pat, retiring_id))
+    id = drafted(dana, "Imps", [creature("Imp", 10, 3)])
+    tab = dana.open_tab("/drafts/{id}")
+    expect tab.count(css("{card("Imp")} button")) == 0
+    expect shown_matchups(tab, card("Imp"))
+      == ["vs Battle Axe: 1 hit", "vs Dagger: 4 hits", "vs Longbow: 2 hits", "vs Sword: 2 hits"]
+
+    dana.send(Server.edits.add(id, Plan { entry: weapon("Pike", 8) }))
+    scenarios.wait(2s)
+    expect shown_matchups(tab, card("Imp")).is_empty()
+    tab.click("Show Imp's 5 matchups")
+    expect shown_matchups(tab, card("Imp")).size == 5
+    tab.click("Hide Imp's 5 matchups")
+    expect shown_matchups(tab, card("Imp")).is_empty()
+  })
+}
+
 fn crabs(armor: Int) -> List<Entry> {
   ["A", "B", "C", "D", "E", "F", "G"].map(letter => creature("Crab {letter}", 20, armor))
 }
