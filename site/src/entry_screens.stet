@@ -6,7 +6,7 @@ import ../../share/roster { Entry, Kind }
 import ../../src/entries { Episode, Opponent }
 import ../../src/follows
 import ../../src/patches
-import ./entry_table { EntryTable }
+import ./entry_table { EntryTable, is_long }
 import ./following { FollowButton }
 import ./layout { Layout }
 import ./matchup_grid { MatchupGrid }
@@ -143,6 +143,6 @@ view Fights(entry: Entry, opponents: [Opponent]) {
         }
       }
     </data_table.Table>
-    if @fights.size > 10 { <data_table.Footer table={@table}/> }
+    if is_long(@fights.size) { <data_table.Footer table={@table}/> }
   </div>
 }

@@ -6,6 +6,9 @@ import ../../share/roster { Kind, Stat }
 import ./matchup_list { EntryName }
 import ./note_card { Number, VerdictBadge }
 
+// A short table needs no search box, and no controls for pages.
+pub fn is_long(rows: Int) -> Bool { rows > 10 }
+
 // A table sorts by a row's fields, so each number has one.
 pub data EntryRow { name: Text, damage: Int?, health: Int?, armor: Int?, change: Change }
 
@@ -64,15 +67,15 @@ pub view EntryTable(
         </data_table.Rows>
       }
     </data_table.Table>
-    if @rows.size > 10 {
+    if is_long(@rows.size) {
       <data_table.Footer table={@table} label="Pages of {kind.name}s"/>
     }
   </div>
 }
 
-// A short table needs no search box, unless it has shrunk while a search is hiding rows.
+// A table that has shrunk keeps its search box while that is hiding rows.
 pub view EntrySearch(table: data_table.table<EntryRow>, label: Str) {
-  if table.records.size > 10 or not table.shown_query.search.is_empty() {
+  if is_long(table.records.size) or not table.shown_query.search.is_empty() {
     <data_table.Search table={table} label={label}/>
   }
 }

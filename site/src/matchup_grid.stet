@@ -2,7 +2,7 @@
 import extra/data_table
 import ../../share/changes { Change }
 import ../../share/combat { Outcome, outcome, shift }
-import ./entry_table { EntryRow, EntrySearch }
+import ./entry_table { EntryRow, EntrySearch, is_long }
 
 pub view MatchupGrid(lineup: [Change]) {
   live in_game = lineup.filter(change => change.after is not none)
@@ -33,7 +33,7 @@ pub view MatchupGrid(lineup: [Change]) {
         }
       }
     </data_table.Table>
-    if @weapons.size > 10 { <data_table.Footer table={@table}/> }
+    if is_long(@weapons.size) { <data_table.Footer table={@table}/> }
   </div>
 }
 

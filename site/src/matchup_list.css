@@ -2,7 +2,7 @@
 
 .biggest { display: grid; gap: 0.5rem }
 .folded { margin: 0; font-weight: 600 }
-.biggest > button { justify-self: start; margin: 0; text-align: start; white-space: normal; overflow-wrap: anywhere }
+.fold { justify-self: start; margin: 0; text-align: start; white-space: normal; overflow-wrap: anywhere }
 
 li {
   display: grid;

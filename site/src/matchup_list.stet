@@ -1,19 +1,38 @@
 // An entry's changed matchups, each with its hits before and after.
+import ../../share/changes { Change }
 import ../../share/combat { Outcome, shift }
 import ../../share/notes { Matchup }
 import ./wording { outcome_text }
 
-pub view MatchupList(matchups: [Matchup], is_linked: Bool = false) {
-  <ul class="matchups">
-    for matchup in matchups { <MatchupRow matchup={matchup} is_linked={is_linked}/> }
-  </ul>
+// A new or retired entry has a matchup with everything, which would bury the rest of the notes.
+const most_unfolded = 4
+
+// The matchups under one edit, in the kind of list that suits it. A form has nothing to bury.
+pub view Matchups(
+  change: Change,
+  matchups: [Matchup],
+  is_linked: Bool = false,
+  is_in_form: Bool = false,
+) {
+  var is_open = false
+
+  if matchups.is_empty() { return }
+  if change.is_new_or_retired() {
+    folds = not is_in_form and matchups.size > most_unfolded
+    if folds {
+      <FoldButton is_open={edit @is_open} what="{change.name()}'s {matchups.size} matchups"/>
+    }
+    if @is_open or not folds { <MatchupList matchups={matchups} is_linked={is_linked}/> }
+  } else {
+    <BiggestMatchups name={change.name()} matchups={matchups} is_linked={is_linked}/>
+  }
 }
 
 const most_at_first = 5
 
 // `matchups` has the biggest first, and `name` is whose they are. The button stays above the rest,
 // so that hiding hundreds of them doesn't lose the reader's place.
-pub view BiggestMatchups(name: Str, matchups: [Matchup], is_linked: Bool = false) {
+view BiggestMatchups(name: Str, matchups: [Matchup], is_linked: Bool) {
   live others = matchups.size - most_at_first
   var is_open = false
 
@@ -24,19 +43,29 @@ pub view BiggestMatchups(name: Str, matchups: [Matchup], is_linked: Bool = false
       if wording.folded_text(matchups[most_at_first..]) is some(text) {
         <p class="folded">{text}</p>
       }
-      <button
-        type="button"
-        class="link"
-        aria-expanded={@is_open}
-        on.click={@is_open = not @is_open}
-      >
-        "{if @is_open { "Hide" } else { "Show" }} {name}'s {counted}"
-      </button>
+      <FoldButton is_open={edit @is_open} what="{name}'s {counted}"/>
       if @is_open {
         <MatchupList matchups={matchups[most_at_first..]} is_linked={is_linked}/>
       }
     }
   </div>
+}
+
+view FoldButton(edit is_open: Bool, what: Str) {
+  <button
+    type="button"
+    class="link fold"
+    aria-expanded={@is_open}
+    on.click={@is_open = not @is_open}
+  >
+    "{if @is_open { "Hide" } else { "Show" }} {what}"
+  </button>
+}
+
+view MatchupList(matchups: [Matchup], is_linked: Bool) {
+  <ul class="matchups">
+    for matchup in matchups { <MatchupRow matchup={matchup} is_linked={is_linked}/> }
+  </ul>
 }
 
 pub view EntryName(id: Str, name: Str, is_linked: Bool) {

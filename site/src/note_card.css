@@ -3,7 +3,6 @@
 .note > header { display: flex; flex-wrap: nowrap; align-items: center; gap: 0.65rem }
 .note :global(h3) { margin: 0; font-family: var(--font-heading); font-size: 1.3rem }
 .note .badge { flex: none; margin-inline-start: auto }
-.note > button { justify-self: start; text-align: start; white-space: normal; overflow-wrap: anywhere }
 
 .kind {
   display: inline-grid;

@@ -3,11 +3,8 @@ import icons { Icon }
 import ../../share/changes { Change }
 import ../../share/notes { Matchup }
 import ../../share/roster { Kind, Stat }
-import ./matchup_list { BiggestMatchups, EntryName, MatchupList }
+import ./matchup_list { EntryName, Matchups }
 import ./wording
-
-// A new or retired entry has a matchup with everything, which would bury the rest of the notes.
-const most_unfolded = 4
 
 // Names are links only in a released patch, since what a draft adds has no screen yet.
 pub view NoteCard(change: Change, matchups: [Matchup], reason: Text?, is_linked: Bool) {
@@ -32,26 +29,14 @@ pub view EditCard(
   children: view(),
   ...article,
 ) {
-  live count = matchups.size
-  var is_open = false
-
   <article class="card note" ...>
     <header>children() <VerdictBadge change={change}/></header>
     if change.is_edit() { <ChangedNumbers change={change}/> }
     if reason is some(text) { <p class="prose reason">{text}</p> }
-    if @count == 0 {
+    if matchups.is_empty() {
       <p class="muted no-effect">"No matchup changes because of this edit."</p>
-    } else if not change.is_new_or_retired() {
-      <BiggestMatchups name={change.name()} matchups={matchups} is_linked={is_linked}/>
-    } else {
-      is_folded = @count > most_unfolded
-      if is_folded {
-        <button class="link" aria-expanded={@is_open} on.click={@is_open = not @is_open}>
-          "{if @is_open { "Hide" } else { "Show" }} {change.name()}'s {@count} matchups"
-        </button>
-      }
-      if @is_open or not is_folded { <MatchupList matchups={matchups} is_linked={is_linked}/> }
     }
+    <Matchups change={change} matchups={matchups} is_linked={is_linked}/>
   </article>
 }
 

@@ -8,7 +8,7 @@ import ../../share/roster { Creature, Entry, Kind, Stats, Weapon }
 import ../../src/edits { DraftEntry }
 import ./form_dialog { FormDialog }
 import ./layout { Field }
-import ./matchup_list { BiggestMatchups, MatchupList }
+import ./matchup_list { Matchups }
 
 // Keep `set` out of the preset's closure, where it can crash Stet 56 if the build cache is empty.
 fn set_first_stats(edit stats: Draft<Stats>, kind: Kind) {
@@ -183,10 +183,6 @@ view WhatIf(before: Entry?, after: Entry?, lineup: [Change]) {
     <p class="muted">"No matchup would change because of this edit."</p>
   } else {
     <p><b>"This {@verb} {@matchups.size.with_noun("matchup", "matchups")}"</b></p>
-    if @change.is_new_or_retired() {
-      <MatchupList matchups={@matchups}/>
-    } else {
-      <BiggestMatchups name={@change.name()} matchups={@matchups}/>
-    }
+    <Matchups change={@change} matchups={@matchups} is_in_form={true}/>
   }
 }
