@@ -1,27 +1,14 @@
-// An entry's cells in a sheet, and the ref that remembers what they were when it was downloaded.
+// How a sheet's cells are escaped and compared, and the ref that remembers a row as it was
+// downloaded.
 import codec
 import csv
 import sha256
 import ../share/naming
 import ../share/plans { Plan }
-import ../share/sheet { Column }
+import ../share/sheet { Column, cell }
 
 // Every column but the ref, in order.
 pub const parts: List<Column> = [:kind, :name, :damage, :health, :armor, :retire, :reason]
-
-pub fn cell(plan: Plan, column: Column) -> Text {
-  match column {
-    :kind => plan.entry.kind().name
-    :name => plan.entry.name
-    :retire => if plan.is_retired { "yes" } else { "no" }
-    :reason => plan.reason
-    else => if column.stat() is some(stat) and plan.entry.number(stat) is some(number) {
-      "{number}"
-    } else {
-      ""
-    }
-  }
-}
 
 // Says which of a column's cells a download puts a ' before, so that no spreadsheet changes them.
 pub fn format_of(column: Column) -> csv.ColumnFormat {

@@ -2,14 +2,14 @@
 import ../share/naming
 import ../share/plans { Plan }
 import ../share/roster { Entry, Kind, Roster }
-import ../share/sheet { Problem }
+import ../share/sheet { Effect, Problem }
 import ./edits
 import ./limits
 import ./overtaking
 import ./patch_draft { PatchDraft }
 import ./sheet_cells
 import ./sheet_csv { Row }
-import ./sheet_rows { Effect, is_savable }
+import ./sheet_rows { is_savable }
 import ./state { State }
 
 // By the entry's id, in the order of the rows.

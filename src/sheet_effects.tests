@@ -2,9 +2,9 @@
 import ../share/game_helpers { creature, game, weapon }
 import ../share/plans { Plan }
 import ../share/roster { Entry }
-import ../share/sheet { Column }
+import ../share/sheet { Column, cell }
 import ./edits
-import ./sheet_cells { Ref, cell, parts }
+import ./sheet_cells { Ref, parts }
 import ./sheet_helpers { Grid }
 import ./sheet_reader
 import ./sheet_writer

@@ -2,11 +2,11 @@
 import calls { Seen }
 import csv
 import server/scenarios { TestClient }
-import ../share/sheet { Column, Problem }
+import ../share/sheet { Column, Problem, cell }
 import ./drafts
 import ./imports { Review }
 import ./patch_draft { PatchDraft }
-import ./sheet_cells { cell, parts }
+import ./sheet_cells { parts }
 import ./sheet_reader
 import ./sheet_writer
 

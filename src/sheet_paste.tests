@@ -1,8 +1,8 @@
 import ../share/game_helpers { weapon }
-import ../share/sheet { Column }
+import ../share/sheet { Column, cell }
 import ./edits
 import ./patch_draft { PatchDraft }
-import ./sheet_cells { cell, parts }
+import ./sheet_cells { parts }
 import ./sheet_helpers { Pick, awkward, cells_of, names_and_reasons }
 import ./sheet_reader
 import ./state_helpers { draft_of, empty_draft }

@@ -1,6 +1,7 @@
 import ../share/game_helpers { weapon }
 import ../share/plans { Plan }
-import ./sheet_cells { Ref, cell, parts }
+import ../share/sheet { cell }
+import ./sheet_cells { Ref, parts }
 import ./sheet_helpers { Pick, awkward, cells_of, names_and_reasons, place_of }
 import ./sheet_writer
 import ./state_helpers { draft_of }

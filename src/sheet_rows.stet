@@ -4,22 +4,10 @@ import calls
 import ../share/naming
 import ../share/plans { Plan, Reason, longest_reason }
 import ../share/roster { Creature, Entry, Health, Kind, Points, Stat, Stats, Weapon }
-import ../share/sheet { Column, Problem }
+import ../share/sheet { Column, Effect, Problem, cell }
 import ./edits { DraftEntry }
-import ./sheet_cells { Ref, as_typed, cell, mark, parts }
+import ./sheet_cells { Ref, as_typed, mark, parts }
 import ./sheet_csv { Row }
-
-// `before` is none for an add. `clashes` has the cells that are changed here, and have also changed
-// in the app since the download. `kept` has those that only the app has changed.
-pub data Effect {
-  row: Int,
-  before: Plan?,
-  after: Plan,
-  clashes: List<Column> = [],
-  kept: List<Column> = [],
-}
-
-pub fn Effect.is_change(self) -> Bool { @before != @after }
 
 // Whether a draft would hold that plan just as it is, for an entry that's live as `current`.
 pub spec fn is_savable(plan: Plan, current: Entry?) -> Bool {

@@ -3,10 +3,10 @@ import csv
 import ../share/changes
 import ../share/plans { Plan }
 import ../share/roster { Roster }
-import ../share/sheet { Column }
+import ../share/sheet { Column, cell }
 import ./edits
 import ./patch_draft { PatchDraft }
-import ./sheet_cells { Ref, cell, parts }
+import ./sheet_cells { Ref, parts }
 
 pub fn of_patch(game: Roster) -> Text {
   written(changes.lineup(Map(), game).filter_map(it => (it.id, Plan { entry: try it.after })))

@@ -1,8 +1,7 @@
 // What a sheet would do to a draft. Nothing is paged or folded, since all of it is confirmed.
 import ../../share/plans { Plan }
-import ../../share/sheet { Column, Problem }
+import ../../share/sheet { Column, Effect, Problem }
 import ../../src/imports { Review }
-import ../../src/sheet_rows { Effect }
 
 table Deed | title: Str | tone: Literal {
   added    | "Added"    | "hue-1"
@@ -10,33 +9,28 @@ table Deed | title: Str | tone: Literal {
   retired  | "Retired"  | "muted"
 }
 
-// Returns none for a row that changes nothing.
-fn deed_of(effect: Effect) -> Deed? {
+// The effect has to be a change.
+fn deed_of(effect: Effect) -> Deed {
   before = effect.before else return :added
-  if before == effect.after { return none }
   if effect.after.is_retired and not before.is_retired { :retired } else { :changed }
 }
 
-pub fn has_changes(review: Review) -> Bool {
-  review.effects.any((_, effect) => deed_of(effect) is not none)
-}
+pub fn has_changes(review: Review) -> Bool { review.effects.any((_, effect) => effect.is_change()) }
 
 fn name_of(effect: Effect) -> Text { effect.before?.entry.name else effect.after.entry.name }
 
-// Returns none for a part that the plan doesn't have.
-fn part_of(plan: Plan, column: Column) -> Text? {
-  match column {
-    :name => Text(plan.entry.name)
-    :retire => if plan.is_retired { "yes" } else { "no" }
-    :reason => if plan.reason.is_empty() { none } else { Text(plan.reason) }
-    else => plan.entry.number(try column.stat())?.with_commas()
-  }
+// A cell as the review shows it, with commas in a number. Returns none if it's empty, and for the
+// kind, which is beside the name.
+fn shown_cell(plan: Plan, column: Column) -> Text? {
+  if column.stat() is some(stat) { return plan.entry.number(stat)?.with_commas() }
+  text = sheet.cell(plan, column)
+  if text.is_empty() or column is :kind { none } else { text }
 }
 
 fn changed_columns(effect: Effect) -> List<Column> {
   Column.all.filter(column => match effect.before {
-    some(before) => part_of(before, column) != part_of(effect.after, column)
-    none => column is not :name | :retire and part_of(effect.after, column) is not none
+    some(before) => shown_cell(before, column) != shown_cell(effect.after, column)
+    none => column is not :name | :retire and shown_cell(effect.after, column) is not none
   })
 }
 
@@ -47,7 +41,7 @@ fn place_of(problem: Problem) -> Text {
 }
 
 pub view ImportReview(review: Review) {
-  live changes = review.effects.values().filter(effect => deed_of(effect) is not none)
+  live changes = review.effects.values().filter(effect => effect.is_change())
   live keeping = review.effects.values().filter(effect => not effect.kept.is_empty())
   live clashes = @changes.sum(effect => effect.clashes.size)
 
@@ -89,7 +83,7 @@ pub view ImportReview(review: Review) {
           for column in effect.kept {
             <li>
               "{name_of(effect)}, {column.name}: "
-              <b>{part_of(effect.after, column) else "(none)"}</b>
+              <b>{shown_cell(effect.after, column) else "(none)"}</b>
             </li>
           }
         }
@@ -109,7 +103,7 @@ view Problems(problems: [Problem], more: Int) {
 }
 
 view Changes(effect: Effect) {
-  deed = deed_of(effect) else return
+  deed = deed_of(effect)
 
   <li>
     <div class="row">
@@ -121,9 +115,9 @@ view Changes(effect: Effect) {
       <p>
         <span class="muted">
           "{column.title} "
-          if effect.before is some(before) { "{part_of(before, column) else "(none)"} → " }
+          if effect.before is some(before) { "{shown_cell(before, column) else "(none)"} → " }
         </span>
-        <b>{part_of(effect.after, column) else "(none)"}</b>
+        <b>{shown_cell(effect.after, column) else "(none)"}</b>
       </p>
       if effect.clashes.has(column) {
         <p class="warning">
