@@ -196,19 +196,8 @@ pub proof fn every_move_has_a_cause(one: Change, other: Change) {
   claim if is_cause(one, other) { one.is_edit() }
 }
 
-// Players would stop trusting notes that blamed a stronger weapon for a harder fight.
-pub proof fn a_buff_is_never_blamed(own: Change, opponent: Change) {
-  claim if own.before?.stats is some(:weapon(was))
-      and own.after?.stats is some(:weapon(now))
-      and was.damage <= now.damage
-      and matchup(own, opponent).cause is not :opponents_edit {
-    shift(matchup(own, opponent).before, matchup(own, opponent).after) is :easier
-  }
-
-  if combat.favors_players(own.before, own.after) { a_favor_is_never_blamed(own, opponent) }
-}
-
-// The same goes for a softer creature.
+// Players would stop trusting notes that blamed a stronger weapon or a softer creature for a harder
+// fight.
 pub proof fn a_favor_is_never_blamed(own: Change, opponent: Change) {
   require combat.favors_players(own.before, own.after)
 
