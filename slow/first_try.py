@@ -34,6 +34,29 @@ class Visitor:
         except OSError:
             return False
 
+    def release(self, draft_id):
+        self.call("releases/take_preview", draft_id=draft_id)
+        preview = self.call("releases/my_preview", draft_id=draft_id)
+        self.call("releases/release", seen=preview["stamp"])
+
+
+# README.md's example. src/main.tests presses its buttons.
+def release_a_weaker_sword(admin):
+    admin.release(admin.call("sample/start"))
+    draft_id = admin.call("drafts/start", title="Dull blades")
+    [sword] = [shown for shown in admin.call("drafts/one", id=draft_id)["entries"]
+               if shown["plan"]["entry"]["name"] == "Sword"]
+    weaker = {"entry": {"name": "Sword", "stats": {"weapon": {"damage": 11}}}}
+    admin.call("edits/change", draft_id=draft_id, id=sword["id"],
+               typed={"was": sword, "now": sword | {"plan": weaker}})
+    admin.release(draft_id)
+
+    [note] = Visitor(admin.url).call("patches/one", number=2)["patch"]["notes"]
+    hits = [(it["opponent_name"], it["before"]["hits"], it["after"]["hits"])
+            for it in note["matchups"]]
+    assert hits == [("Dire Wolf", 2, 3), ("Stone Golem", 12, 16), ("Troll", 3, 4),
+                    ("Ember Drake", 18, 20)], hits
+
 
 def start(clone, settings):
     instructions = (clone / "README.md").read_text().split("## Starting it")[1]
@@ -52,6 +75,7 @@ def start(clone, settings):
         assert visitor.call("patches/latest") is None
         visitor.call("account/sign_in", email=admin["ADMIN_EMAIL"], password=admin["ADMIN_PASSWORD"])
         assert visitor.call("account/me")["role"] == "admin"
+        release_a_weaker_sword(visitor)
     finally:
         with contextlib.suppress(ProcessLookupError):
             os.killpg(server.pid, signal.SIGTERM)
