@@ -138,6 +138,9 @@ export mutation change(
   answers_a_patch = saved.edits.get(id) is some(earlier)
     and overtaking.is_patched_since(db, id, earlier, db.patches.size())
   if plan != shown.plan or answers_a_patch { db.revise_draft(tx, draft_id, saved, edited) }
+
+  // This leaves the claim about what was typed with only the name to work out.
+  prove would_release(db, draft_id, id, wanted) and has_reason(db, draft_id, id, plan.reason)
   existing_entry(edited, live_roster, id)
 }
 
